@@ -1,0 +1,3 @@
+// A stable sort that takes advantage of the order that's already in a slice.
+
+pub module

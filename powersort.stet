@@ -1,3 +1,21 @@
 // A stable sort that takes advantage of the order that's already in a slice.
+//
+//     powersort.sort(edit standings, (a, b) => a.points > b.points)
 
 pub module
+
+import ./engine/schedule { Tuning }
+
+// Sorts the items in place. `before(a, b)` says whether `a` has to come before `b`, and items that
+// tie keep their order.
+//
+// Careful: compare with `<` or `>`. With `<=` or `>=`, tied items change places.
+//
+// If `before` contradicts itself or fails, the slice still has each of its items, once, but in no
+// particular order. A failure stops the sort, and is passed on.
+//
+// The scratch space is copies of at most half of the items. They're only placeholders, so `before`
+// never sees them, and the slice ends with the originals.
+pub fn sort<T: Copy, E>(edit items: [T], before: fn(T, T) -> Bool fails E) fails E {
+  schedule.sort(edit items, Tuning.for_size(items.size), before)
+}

@@ -1,0 +1,48 @@
+// The simple stable sort that the package has to agree with, and tables to try it on.
+
+import random
+
+// `place` is where the record stood before the sort, so no two are the same.
+pub data Standing { points: Int, place: Int }
+
+pub fn is_ahead(a: Standing, b: Standing) -> Bool { a.points > b.points }
+
+pub fn table_of(points: [Int]) -> List<Standing> {
+  List.filled_by(points.size, place => Standing { points: points[place], place })
+}
+
+// Each record moves up, one place at a time, past those that it's ahead of.
+pub fn simply_sorted(table: [Standing]) -> List<Standing> {
+  var sorted = copy table
+  for last in 1..sorted.size {
+    var at = last
+    while at > 0 and is_ahead(sorted[at], sorted[at - 1]) {
+      sorted.swap(at, at - 1)
+      at -= 1
+    }
+  }
+
+  sorted
+}
+
+pub fn has_same_records(table: [Standing], original: [Standing]) -> Bool {
+  table.sorted_by(record => record.place) == original
+}
+
+// A table of up to `limit` records, in stretches that rise, fall, stay level or are shuffled.
+pub fn patchwork(seed: Int, limit: Size) -> List<Standing> {
+  var rng = random.new(seed), points = List<Int>()
+  size = rng.below(limit + 1)
+  spread = [2, 20, 2000][rng.below(3)]
+  while points.size < size {
+    var next = rng.below(spread)
+    slope = rng.between(-3, 3)
+    noise = [1, 1, 4, spread][rng.below(4)]
+    for _ in 0..=rng.below(size - points.size) / rng.between(1, 4) {
+      points.push(next + rng.below(noise))
+      next += slope
+    }
+  }
+
+  table_of(points)
+}

@@ -1,0 +1,99 @@
+// Checks the rules in NOTES.md through the calls that a user makes.
+
+import powersort
+import random
+import sim
+import ./model { Standing, has_same_records, is_ahead, patchwork, simply_sorted, table_of }
+
+data GaveUp { after: Int }
+
+fn comparisons(edit table: [Standing]) -> Int {
+  var count = 0
+  powersort.sort(edit table, (a, b) => {
+    count += 1
+    is_ahead(a, b)
+  })
+
+  count
+}
+
+fn shuffled(size: Size) -> List<Standing> {
+  var points = List.filled_by(size, i => i), rng = random.new(size)
+  rng.shuffle(edit points)
+  table_of(points)
+}
+
+test "the result is what a simple stable sort gives" (seed: Int) {
+  var table = patchwork(seed, 600)
+  expected = simply_sorted(table)
+  powersort.sort(edit table, is_ahead)
+  expect table == expected
+}
+
+test "a long table comes out as it does from the standard library" {
+  var table = patchwork(each(0..12), 20_000)
+  expected = table.sorted_by(record => -record.points)
+  powersort.sort(edit table, is_ahead)
+  expect table == expected
+}
+
+test "records that own or borrow text can be sorted" {
+  names = List.filled_by(200, i => "player {i * 37 % 200}")
+  var owned = copy names, borrowed = names.map(name => name[..])
+  powersort.sort(edit owned, (a, b) => a < b)
+  powersort.sort(edit borrowed, (a, b) => a < b)
+  expect owned == names.sorted()
+  expect borrowed.join(",") == owned.join(",")
+}
+
+test "sorting part of a list leaves the rest alone" {
+  var numbers = [9, 3, 1, 2, 0]
+  powersort.sort(edit numbers[1..4], (a, b) => a < b)
+  expect numbers == [9, 1, 2, 3, 0]
+}
+
+test "a comparison that lies loses no record" (seed: Int) {
+  original = patchwork(seed, 600)
+  var table = copy original, rng = random.new(seed)
+  lies = [0.01, 0.1, 0.5, 0.95][rng.below(4)]
+  powersort.sort(edit table, (a, b) => is_ahead(a, b) != rng.chance(lies))
+  expect has_same_records(table, original)
+}
+
+test "a comparison that goes in a circle loses no record" (seed: Int) {
+  original = patchwork(seed, 600)
+  var table = copy original
+  powersort.sort(edit table, (a, b) => (a.points - b.points).floor_mod(3) == 1)
+  expect has_same_records(table, original)
+}
+
+test "a failure at any comparison is passed on, and loses no record" {
+  original = patchwork(each(0..8), 150)
+  var finished = copy original
+  for patience in 0..comparisons(edit finished) {
+    var table = copy original, asked = 0
+    expect powersort.sort(edit table, (a, b) => {
+      if asked >= patience { fail GaveUp { after: asked } }
+      asked += 1
+      is_ahead(a, b)
+    }) fails GaveUp { after } and after == patience
+
+    expect has_same_records(table, original)
+  }
+}
+
+test "sorted, tied or strictly reversed input takes one pass and no memory" {
+  size = each(0, 1, 2, 31, 33, 5000)
+  step = each(-1, 0, 1)
+  var table = table_of(List.filled_by(size, i => i * step)), count = 0
+  expect sim.bytes_allocated(() => count = comparisons(edit table)) == 0
+  expect count == max(size - 1, 0)
+  expect table.is_sorted_by(record => (-record.points, record.place))
+}
+
+test "all that's allocated has room for at most half of the records" {
+  var table = shuffled(each(33, 100, 1023, 1024, 5001))
+  bytes_each = 16
+  expect sim.bytes_allocated(() => powersort.sort(edit table, is_ahead))
+    <= table.size / 2 * bytes_each
+}

@@ -1,41 +1,68 @@
 // Each item is a key and a label, and only the keys are compared.
 type Item = (Int, Int)
 type Key = Int where 0 <= it < 8
+type Keys = List<Key> where it.size >= 1
 
 data GaveUp {}
 
-fn two_runs(left: [Key], right: [Key]) -> List<Item> {
-  keys = left.sorted() + right.sorted()
-  List.filled_by(keys.size, i => (Int(keys[i]), i))
-}
+fn labeled(keys: [Int]) -> List<Item> { List.filled_by(keys.size, i => (keys[i], i)) }
 
-fn merge_at<E>(edit items: [Item], middle: Size, before: fn(Item, Item) -> Bool fails E) fails E {
-  var merger = Merger<Item>.new(items.size)
-  merger.merge(edit items, middle, before)
-}
-
-test "a merge puts the left run's items first among ties" (left: List<Key>, right: List<Key>) {
-  var items = two_runs(left, right)
+// Merges two runs, checks the result, and returns how many comparisons that took.
+fn checked_merge(left: [Int], right: [Int], min_gallop: Streak) -> Int {
+  var items = labeled(left + right), merger = Merger<Item>.new(items.size, min_gallop), count = 0
   expected = items.sorted()
-  merge_at(edit items, left.size, (a, b) => a.0 < b.0)
+  merger.merge(edit items, left.size, (a, b) => {
+    count += 1
+    a.0 < b.0
+  })
+
   expect items == expected
+  count
 }
 
-// The answers are the bits of a number, so this tries every way that the first eight could go.
-test "a merge keeps every item, whatever it's told and wherever it's stopped" {
-  original = List.filled_by(8, i => (0, i))
-  for middle in 0..=8 {
-    for answers in 0..256 {
-      for patience in 0..=8 {
-        var items = copy original, asked = 0
-        merge_at(edit items, middle, (_, _) => {
-          if asked == patience { fail GaveUp {} }
-          asked += 1
-          (answers >> (asked - 1)) & 1 == 1
-        }) catch _ {}
+test "a merge puts the left run's items first among ties" (left: Keys, right: Keys) {
+  for min_gallop in [1, 2, 7] {
+    _ = checked_merge(left.map(Int).sorted(), right.map(Int).sorted(), min_gallop)
+  }
+}
 
-        expect items.sorted() == original
-      }
+// The longer run decides which way the merge goes.
+test "runs that take turns in long stretches are galloped through, in both directions" {
+  (left_stretch, right_stretch) = each((500, 1000), (1000, 500))
+  left = List.filled_by(10 * left_stretch, i => i / left_stretch * 2 + 1)
+  right = List.filled_by(10 * right_stretch, i => i / right_stretch * 2)
+
+  // Without galloping it would take about 15,000.
+  expect checked_merge(left, right, 7) <= 20 * 20 + 10
+}
+
+test "runs that take turns item by item cost one comparison for each" {
+  odds = List.filled_by(1000, i => 2 * i + 1)
+  evens = List.filled_by(each(999, 1000), i => 2 * i)
+  expect checked_merge(odds, evens, 7) <= 2002
+}
+
+test "only the part where two runs overlap is set aside" {
+  var items = labeled([1, 2, 3, 6, 7, 4, 5, 8, 9, 10]), merger = Merger<Item>.new(10, 7)
+  merger.merge(edit items, 5, (a, b) => a.0 < b.0)
+  expect items.is_sorted() and merger.scratch.size == 2
+}
+
+// The answers are the bits of a number. Its highest one marks where the comparison fails.
+test "a merge keeps every item, whatever it's told and wherever it's stopped" {
+  original = labeled([0; 8])
+  min_gallop = each(1, 2, 7)
+  for middle in 1..8 {
+    for answers in 1..1 << 13 {
+      var items = copy original, merger = Merger<Item>.new(8, min_gallop), rest = answers
+      merger.merge(edit items, middle, (_, _) => {
+        if rest == 1 { fail GaveUp {} }
+        answer = rest & 1 == 1
+        rest >>= 1
+        answer
+      }) catch _ {}
+
+      expect items.sorted() == original
     }
   }
 }

@@ -4,11 +4,11 @@
 // power, and boundaries with higher powers are merged away first. That's close to the order that
 // moves the fewest items, and it can be followed as the runs are found.
 
-import ./merge { Merger }
+import ./merge { Merger, Streak }
 import ./runs
 
 // The thresholds are data so that tests can reach every path with a few items.
-pub data Tuning { min_run: Size } where min_run >= 1
+pub data Tuning { min_run: Size, min_gallop: Streak = 7 } where min_run >= 1
 
 // The shortest run that's worth merging is between half of this and all of it.
 const longest_min_run = 32
@@ -24,7 +24,7 @@ pub fn Tuning.for_size(total: Size) -> Tuning {
 data Waiting { start: Size, power: Int }
 
 pub fn sort<T: Copy, E>(edit items: [T], tuning: Tuning, before: fn(T, T) -> Bool fails E) fails E {
-  var merger = Merger<T>.new(items.size)
+  var merger = Merger<T>.new(items.size, tuning.min_gallop)
 
   // Powers rise strictly up the stack, and are all below 64.
   var stack = [Waiting { start: 0, power: 0 }; 64], height = 0

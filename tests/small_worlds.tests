@@ -5,7 +5,7 @@ import ./model { has_same_records, is_ahead, simply_sorted, table_of }
 
 data GaveUp {}
 
-fn low_tuning() -> Tuning { Tuning { min_run: each(1, 3) } }
+fn low_tuning() -> Tuning { Tuning { min_run: each(1, 3), min_gallop: each(1, 2) } }
 
 test "every table of up to seven records with four scores is sorted stably" {
   tuning = low_tuning()

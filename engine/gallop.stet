@@ -1,0 +1,32 @@
+// Searches that start at one end and take ever longer strides, so that a stretch of k items is
+// measured in about 2 log2(k) tests.
+//
+// `wins` is meant to hold for a stretch at that end and for nothing else. If it doesn't, the count
+// is still within the slice, which is all that a merge needs in order to keep every item.
+
+// Counts the items at the start of the slice that win.
+pub fn from_start<T, E>(items: [T], wins: fn(T) -> Bool fails E) -> Size fails E {
+  count_wins(items.size, steps => wins(items[steps]))
+}
+
+// Counts the items at the end of the slice that win.
+pub fn from_end<T, E>(items: [T], wins: fn(T) -> Bool fails E) -> Size fails E {
+  count_wins(items.size, steps => wins(items[items.size - 1 - steps]))
+}
+
+inline fn count_wins<E>(size: Size, wins: fn(Int) -> Bool fails E) -> Size fails E {
+  // Everything below `low` wins, and nothing from `high` on does.
+  var low = 0, probe = 0
+  while probe < size and wins(probe) {
+    low = probe + 1
+    probe = 2 * probe + 1
+  }
+
+  var high = min(probe, size)
+  while low < high {
+    middle = low + (high - low) / 2
+    if wins(middle) { low = middle + 1 } else { high = middle }
+  }
+
+  low
+}

@@ -35,6 +35,11 @@ fn insert_last<T, E>(edit items: [T], before: fn(T, T) -> Bool fails E) fails E 
   require items.size >= 1
 
   last = items.size - 1
-  place = items[..last].partition_point(item => not before(items[last], item))
-  items[place..].rotate_right(1)
+  var low = 0, high = last
+  while low < high {
+    middle = (low + high) / 2
+    if before(items[last], items[middle]) { high = middle } else { low = middle + 1 }
+  }
+
+  items[low..].rotate_right(1)
 }

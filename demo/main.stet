@@ -12,7 +12,7 @@ data Outcome { table: List<Standing>, comparisons: Int, time: Duration }
 fn sort_by(sorter: Sorter, edit table: [Standing], before: fn(Standing, Standing) -> Bool) {
   match sorter {
     :ordinary => ordinary.merge_sort(edit table, before)
-    :powersort => powersort.sort(edit table, before)
+    :powersort => powersort.sort_plain(edit table, before)
   }
 }
 

@@ -1,3 +1,5 @@
+import ./moves { Copying, Swapping }
+
 // Each item is a key and a label, and only the keys are compared.
 type Item = (Int, Int)
 type Key = Int where 0 <= it < 8
@@ -11,7 +13,7 @@ fn labeled(keys: [Int]) -> List<Item> { List.filled_by(keys.size, i => (keys[i],
 fn checked_merge(left: [Int], right: [Int], min_gallop: Streak) -> Int {
   var items = labeled(left + right), merger = Merger<Item>.new(items.size, min_gallop), count = 0
   expected = items.sorted()
-  merger.merge(edit items, left.size, (a, b) => {
+  merger.merge(Swapping<Item> {}, edit items, left.size, (a, b) => {
     count += 1
     a.0 < b.0
   })
@@ -44,18 +46,18 @@ test "runs that take turns item by item cost one comparison for each" {
 
 test "only the part where two runs overlap is set aside" {
   var items = labeled([1, 2, 3, 6, 7, 4, 5, 8, 9, 10]), merger = Merger<Item>.new(10, 7)
-  merger.merge(edit items, 5, (a, b) => a.0 < b.0)
+  merger.merge(Copying<Item> {}, edit items, 5, (a, b) => a.0 < b.0)
   expect items.is_sorted() and merger.scratch.size == 2
 }
 
 // The answers are the bits of a number. Its highest one marks where the comparison fails.
-test "a merge keeps every item, whatever it's told and wherever it's stopped" {
+fn keeps_every_item(mover: any Mover<Item>) {
   original = labeled([0; 8])
   min_gallop = each(1, 2, 7)
   for middle in 1..8 {
     for answers in 1..1 << 13 {
       var items = copy original, merger = Merger<Item>.new(8, min_gallop), rest = answers
-      merger.merge(edit items, middle, (_, _) => {
+      merger.merge(mover, edit items, middle, (_, _) => {
         if rest == 1 { fail GaveUp {} }
         answer = rest & 1 == 1
         rest >>= 1
@@ -64,5 +66,13 @@ test "a merge keeps every item, whatever it's told and wherever it's stopped" {
 
       expect items.sorted() == original
     }
+  }
+}
+
+test "a merge keeps every item, whatever it's told and wherever it's stopped" {
+  if each(true, false) {
+    keeps_every_item(Copying<Item> {})
+  } else {
+    keeps_every_item(Swapping<Item> {})
   }
 }

@@ -2,15 +2,21 @@
 //
 // A run is a stretch of items in which none comes before the one on its left.
 
+import ./moves { Mover }
+
 // Puts a run at the start of `items`, and returns its size. That's at least `min_size`, unless the
 // items run out.
-pub fn make_run<T, E>(edit items: [T], min_size: Size, before: fn(T, T) -> Bool fails E) -> Size
-    fails E {
+pub fn make_run<T, E>(
+  mover: any Mover<T>,
+  edit items: [T],
+  min_size: Size,
+  before: fn(T, T) -> Bool fails E,
+) -> Size fails E {
   found = find_run(edit items, before)
   wanted = min(min_size, items.size)
   if found >= wanted { return found }
 
-  for last in found..wanted { insert_last(edit items[..=last], before) }
+  for last in found..wanted { insert_last(mover, edit items[..=last], before) }
   wanted
 }
 
@@ -31,7 +37,8 @@ fn find_run<T, E>(edit items: [T], before: fn(T, T) -> Bool fails E) -> Size fai
 }
 
 // Moves the last item to its place in the run on its left, after any that it ties with.
-fn insert_last<T, E>(edit items: [T], before: fn(T, T) -> Bool fails E) fails E {
+fn insert_last<T, E>(mover: any Mover<T>, edit items: [T], before: fn(T, T) -> Bool fails E)
+    fails E {
   require items.size >= 1
 
   last = items.size - 1
@@ -41,5 +48,5 @@ fn insert_last<T, E>(edit items: [T], before: fn(T, T) -> Bool fails E) fails E 
     if before(items[last], items[middle]) { high = middle } else { low = middle + 1 }
   }
 
-  items[low..].rotate_right(1)
+  mover.last_to_front(edit items[low..])
 }

@@ -1,7 +1,9 @@
+import ./moves { Copying }
+
 // Returns the size of the first run, and the numbers as they're left. Only the tens are compared.
 fn first_run(numbers: [Int], min_size: Size) -> (Int, List<Int>) {
   var items = copy numbers
-  size = make_run(edit items, min_size, (a, b) => a / 10 < b / 10)
+  size = make_run(Copying<Int> {}, edit items, min_size, (a, b) => a / 10 < b / 10)
   (size, items)
 }
 

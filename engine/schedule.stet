@@ -5,6 +5,7 @@
 // moves the fewest items, and it can be followed as the runs are found.
 
 import ./merge { Merger, Streak }
+import ./moves { Mover }
 import ./runs
 
 // The thresholds are data so that tests can reach every path with a few items.
@@ -23,23 +24,28 @@ pub fn Tuning.for_size(total: Size) -> Tuning {
 // A run that's waiting to be merged, and the power of the boundary at its end.
 data Waiting { start: Size, power: Int }
 
-pub fn sort<T: Copy, E>(edit items: [T], tuning: Tuning, before: fn(T, T) -> Bool fails E) fails E {
+pub fn sort<T, E>(
+  mover: any Mover<T>,
+  edit items: [T],
+  tuning: Tuning,
+  before: fn(T, T) -> Bool fails E,
+) fails E {
   var merger = Merger<T>.new(items.size, tuning.min_gallop)
 
   // Powers rise strictly up the stack, and are all below 64.
   var stack = [Waiting { start: 0, power: 0 }; 64], height = 0
 
   // The current run is `items[start..end]`.
-  var start = 0, end = runs.make_run(edit items, tuning.min_run, before)
+  var start = 0, end = runs.make_run(mover, edit items, tuning.min_run, before)
   loop {
-    next_end = end + runs.make_run(edit items[end..], tuning.min_run, before)
+    next_end = end + runs.make_run(mover, edit items[end..], tuning.min_run, before)
 
     // The slice's end has a lower power than any boundary, so all that's waiting is merged there.
     power = if end == items.size { 0 } else { boundary_power(start, end, next_end, items.size) }
     while height > 0 and stack[height - 1].power > power {
       height -= 1
       first = stack[height].start
-      merger.merge(edit items[first..end], start - first, before)
+      merger.merge(mover, edit items[first..end], start - first, before)
       start = first
     }
 

@@ -1,3 +1,5 @@
+import ./moves { Copying }
+
 // The paper's definition: the fewest halvings of the slice that separate the two midpoints.
 fn power_by_halving(start: Size, middle: Size, end: Size, total: Size) -> Int {
   var power = 1
@@ -39,7 +41,7 @@ fn merge_sizes(sizes: [Size]) -> List<Int> {
   }
 
   var groups = List.filled_by(sizes.size, run => run), newest = 0, merged = List<Int>()
-  sort(edit items, Tuning { min_run: 1 }, (later, earlier) => {
+  sort(Copying<(Int, Int)> {}, edit items, Tuning { min_run: 1 }, (later, earlier) => {
     (left, right) = (groups[earlier.1], groups[later.1])
     if later.1 > newest {
       newest = later.1  // This comparison only finds where a run ends.

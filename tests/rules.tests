@@ -7,9 +7,19 @@ import ./model { Standing, has_same_records, is_ahead, patchwork, simply_sorted,
 
 data GaveUp { after: Int }
 
-fn comparisons(edit table: [Standing]) -> Int {
+type Call = sort | sort_plain
+
+fn Call.run<E>(self, edit table: [Standing], before: fn(Standing, Standing) -> Bool fails E)
+    fails E {
+  match self {
+    :sort => powersort.sort(edit table, before)
+    :sort_plain => powersort.sort_plain(edit table, before)
+  }
+}
+
+fn comparisons(call: Call, edit table: [Standing]) -> Int {
   var count = 0
-  powersort.sort(edit table, (a, b) => {
+  call.run(edit table, (a, b) => {
     count += 1
     is_ahead(a, b)
   })
@@ -24,16 +34,18 @@ fn shuffled(size: Size) -> List<Standing> {
 }
 
 test "the result is what a simple stable sort gives" (seed: Int) {
+  call = each(Call.all)
   var table = patchwork(seed, 600)
   expected = simply_sorted(table)
-  powersort.sort(edit table, is_ahead)
+  call.run(edit table, is_ahead)
   expect table == expected
 }
 
 test "a long table comes out as it does from the standard library" {
+  call = each(Call.all)
   var table = patchwork(each(0..12), 20_000)
   expected = table.sorted_by(record => -record.points)
-  powersort.sort(edit table, is_ahead)
+  call.run(edit table, is_ahead)
   expect table == expected
 }
 
@@ -53,26 +65,29 @@ test "sorting part of a list leaves the rest alone" {
 }
 
 test "a comparison that lies loses no record" (seed: Int) {
+  call = each(Call.all)
   original = patchwork(seed, 600)
   var table = copy original, rng = random.new(seed)
   lies = [0.01, 0.1, 0.5, 0.95][rng.below(4)]
-  powersort.sort(edit table, (a, b) => is_ahead(a, b) != rng.chance(lies))
+  call.run(edit table, (a, b) => is_ahead(a, b) != rng.chance(lies))
   expect has_same_records(table, original)
 }
 
 test "a comparison that goes in a circle loses no record" (seed: Int) {
+  call = each(Call.all)
   original = patchwork(seed, 600)
   var table = copy original
-  powersort.sort(edit table, (a, b) => (a.points - b.points).floor_mod(3) == 1)
+  call.run(edit table, (a, b) => (a.points - b.points).floor_mod(3) == 1)
   expect has_same_records(table, original)
 }
 
 test "a failure at any comparison is passed on, and loses no record" {
+  call = each(Call.all)
   original = patchwork(each(0..8), 150)
   var finished = copy original
-  for patience in 0..comparisons(edit finished) {
+  for patience in 0..comparisons(call, edit finished) {
     var table = copy original, asked = 0
-    expect powersort.sort(edit table, (a, b) => {
+    expect call.run(edit table, (a, b) => {
       if asked >= patience { fail GaveUp { after: asked } }
       asked += 1
       is_ahead(a, b)
@@ -83,17 +98,32 @@ test "a failure at any comparison is passed on, and loses no record" {
 }
 
 test "sorted, tied or strictly reversed input takes one pass and no memory" {
+  call = each(Call.all)
   size = each(0, 1, 2, 31, 33, 5000)
   step = each(-1, 0, 1)
   var table = table_of(List.filled_by(size, i => i * step)), count = 0
-  expect sim.bytes_allocated(() => count = comparisons(edit table)) == 0
+  expect sim.bytes_allocated(() => count = comparisons(call, edit table)) == 0
   expect count == max(size - 1, 0)
   expect table.is_sorted_by(record => (-record.points, record.place))
 }
 
 test "all that's allocated has room for at most half of the records" {
+  call = each(Call.all)
   var table = shuffled(each(33, 100, 1023, 1024, 5001))
   bytes_each = 16
-  expect sim.bytes_allocated(() => powersort.sort(edit table, is_ahead))
-    <= table.size / 2 * bytes_each
+  expect sim.bytes_allocated(() => call.run(edit table, is_ahead)) <= table.size / 2 * bytes_each
+}
+
+test "both calls make the same comparisons" (seed: Int) {
+  asked = Call.all.map(call => {
+    var table = patchwork(seed, 600), pairs = List<(Int, Int)>()
+    call.run(edit table, (a, b) => {
+      pairs.push((a.place, b.place))
+      is_ahead(a, b)
+    })
+
+    pairs
+  })
+
+  expect asked[0] == asked[1]
 }

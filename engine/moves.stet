@@ -1,0 +1,97 @@
+// The two ways that items are moved. Everything else in the sort is the same for both.
+//
+// Each move is into a gap, whose contents no longer matter, and leaves a gap where the item was.
+
+pub trait Mover<T> {
+  // Moves a run to the start of `scratch`, which has the capacity for it.
+  set_aside(self, edit scratch: List<T>, edit run: [T])
+
+  move(self, edit to: T, edit from: T)
+
+  // The two slices have the same size.
+  move_all(self, edit to: [T], edit from: [T])
+
+  // Fills `items[to]` from `items[from]` if `is_from_items`, and otherwise from `other`.
+  move_either(self, edit items: [T], to: Int, from: Int, edit other: T, is_from_items: Bool)
+
+  // Moves the last `count` items down to the start, across a gap.
+  slide_down(self, edit items: [T], count: Size)
+
+  // Moves the first `count` items up to the end, across a gap.
+  slide_up(self, edit items: [T], count: Size)
+
+  // Moves the last item to the start, and each of the others up by one.
+  last_to_front(self, edit items: [T])
+}
+
+// Overwrites the gap. Only plain items can be copied for the cost of a move.
+pub data Copying<T> {}
+
+pub Copying<T: Plain> is Mover<T> {
+  fn set_aside(self, edit scratch: List<T>, edit run: [T]) {
+    scratch.clear()
+    scratch.extend(run)
+  }
+
+  fn move(self, edit to: T, edit from: T) { to = from }
+
+  fn move_all(self, edit to: [T], edit from: [T]) { to.copy_from(from) }
+
+  fn move_either(self, edit items: [T], to: Int, from: Int, edit other: T, is_from_items: Bool) {
+    // With the read outside the `if`, that compiles to a select. A branch here would be
+    // mispredicted half of the time on shuffled input.
+    item = items[from]
+    items[to] = if is_from_items { item } else { other }
+  }
+
+  fn slide_down(self, edit items: [T], count: Size) {
+    items.copy_items(items.size - count, 0, count)
+  }
+
+  fn slide_up(self, edit items: [T], count: Size) { items.copy_items(0, items.size - count, count) }
+
+  fn last_to_front(self, edit items: [T]) {
+    last = items[items.size - 1]
+    items.copy_items(0, 1, items.size - 1)
+    items[0] = last
+  }
+}
+
+// A slice can't have holes, so this keeps placeholders in the gap, and exchanges an item for one.
+// They're copies, which are made once and never compared.
+pub data Swapping<T> {}
+
+pub Swapping<T: Copy> is Mover<T> {
+  fn set_aside(self, edit scratch: List<T>, edit run: [T]) {
+    if scratch.size < run.size { scratch.extend(run[scratch.size..]) }
+    swap_all(edit scratch[..run.size], edit run)
+  }
+
+  fn move(self, edit to: T, edit from: T) { swap(edit to, edit from) }
+
+  fn move_all(self, edit to: [T], edit from: [T]) { swap_all(edit to, edit from) }
+
+  fn move_either(self, edit items: [T], to: Int, from: Int, edit other: T, is_from_items: Bool) {
+    if is_from_items { items.swap(to, from) } else { swap(edit items[to], edit other) }
+  }
+
+  fn slide_down(self, edit items: [T], count: Size) {
+    gap = items.size - count
+    for i in 0..count { items.swap(i, i + gap) }
+  }
+
+  fn slide_up(self, edit items: [T], count: Size) {
+    gap = items.size - count
+    for i in reverse 0..count { items.swap(i, i + gap) }
+  }
+
+  fn last_to_front(self, edit items: [T]) {
+    for i in reverse 1..items.size { items.swap(i - 1, i) }
+  }
+}
+
+fn swap_all<T>(edit one: [T], edit other: [T]) {
+  require one.size == other.size
+
+  for i in 0..one.size { swap(edit one[i], edit other[i]) }
+}

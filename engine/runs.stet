@@ -16,7 +16,16 @@ pub fn make_run<T, E>(
   wanted = min(min_size, items.size)
   if found >= wanted { return found }
 
-  for last in found..wanted { insert_last(mover, edit items[..=last], before) }
+  // Two items in a row that land side by side suggest that the rest are in order too, and that the
+  // next one will land just after them. Shuffled input seldom gives that hint, so it costs little.
+  var previous: Size? = none, guess: Size? = none
+  for next in found..wanted {
+    place = find_place(items[..next], items[next], guess, before)
+    if place < next { mover.last_to_front(edit items[place..=next]) }
+    guess = if previous == place - 1 { place + 1 } else { none }
+    previous = place
+  }
+
   wanted
 }
 
@@ -36,17 +45,33 @@ fn find_run<T, E>(edit items: [T], before: fn(T, T) -> Bool fails E) -> Size fai
   end
 }
 
-// Moves the last item to its place in the run on its left, after any that it ties with.
-fn insert_last<T, E>(mover: any Mover<T>, edit items: [T], before: fn(T, T) -> Bool fails E)
-    fails E {
-  require items.size >= 1
+// Returns where an item belongs in a run, which is after any that it ties with. A right guess takes
+// at most two comparisons.
+inline fn find_place<T, E>(
+  run: [T],
+  item: T,
+  guess: Size?,
+  before: fn(T, T) -> Bool fails E,
+) -> Size fails E {
+  require if guess is some(place) { 1 <= place <= run.size }
 
-  last = items.size - 1
-  var low = 0, high = last
-  while low < high {
-    middle = (low + high) / 2
-    if before(items[last], items[middle]) { high = middle } else { low = middle + 1 }
+  var low = 0, high = run.size
+  if guess is some(place) {
+    if before(item, run[place - 1]) {
+      high = place - 1
+    } else if place == run.size or before(item, run[place]) {
+      return place
+    } else {
+      low = place + 1
+    }
   }
 
-  mover.last_to_front(edit items[low..])
+  // partition_point would always take its worst case, which is 3% more comparisons in all for a
+  // shuffled thousand.
+  while low < high {
+    middle = (low + high) / 2
+    if before(item, run[middle]) { high = middle } else { low = middle + 1 }
+  }
+
+  low
 }

@@ -32,3 +32,22 @@ test "a run is its own items in order, and the rest stay put" (bytes: List<u8>, 
   expect size >= min(Int(min_size), numbers.size)
   expect items == numbers[..size].sorted_by(n => n / 10) + numbers[size..]
 }
+
+test "an item finds its place, whatever the guess" {
+  run = [10, 20, 20, 30, 40]
+  item = each(5, 10, 15, 20, 35, 40, 45)
+  guess = each(1..=5)
+  expect find_place(run, item, guess, (a, b) => a < b) == run.count(other => other <= item)
+}
+
+// A search would take about four comparisons for each.
+test "items that follow a stray one in order take two comparisons each" {
+  var items = [1, 99] + List.filled_by(30, i => i + 2), count = 0
+  size = make_run(Copying<Int> {}, edit items, 32, (a, b) => {
+    count += 1
+    a < b
+  })
+
+  expect size == 32 and items.is_sorted()
+  expect count <= 2 * 32
+}

@@ -18,11 +18,15 @@ import ./engine/schedule { Tuning }
 // The scratch space is copies of at most half of the items. They're only placeholders, so `before`
 // never sees them, and the slice ends with the originals.
 pub fn sort<T: Copy, E>(edit items: [T], before: fn(T, T) -> Bool fails E) fails E {
+  tested claim is_permutation(items, old items)
+
   schedule.sort(Swapping<T> {}, edit items, Tuning.for_size(items.size), before)
 }
 
 // Does the same as `sort`, with the same comparisons, and is faster. It's for items that own and
 // borrow nothing, such as numbers and records of them.
 pub fn sort_plain<T: Plain, E>(edit items: [T], before: fn(T, T) -> Bool fails E) fails E {
+  tested claim is_permutation(items, old items)
+
   schedule.sort(Copying<T> {}, edit items, Tuning.for_size(items.size), before)
 }

@@ -6,11 +6,15 @@
 
 // Counts the items at the start of the slice that win.
 pub fn from_start<T, E>(items: [T], wins: fn(T) -> Bool fails E) -> Size fails E {
+  claim if succeeds { result <= items.size }
+
   count_wins(items.size, steps => wins(items[steps]))
 }
 
 // Counts the items at the end of the slice that win.
 pub fn from_end<T, E>(items: [T], wins: fn(T) -> Bool fails E) -> Size fails E {
+  claim if succeeds { result <= items.size }
+
   count_wins(items.size, steps => wins(items[items.size - 1 - steps]))
 }
 

@@ -5,23 +5,28 @@
 pub trait Mover<T> {
   // Moves a run to the start of `scratch`, which has the capacity for it.
   set_aside(self, edit scratch: List<T>, edit run: [T])
+    claim scratch.size >= run.size
 
   move(self, edit to: T, edit from: T)
 
-  // The two slices have the same size.
   move_all(self, edit to: [T], edit from: [T])
+    require to.size == from.size
 
   // Fills `items[to]` from `items[from]` if `is_from_items`, and otherwise from `other`.
   move_either(self, edit items: [T], to: Int, from: Int, edit other: T, is_from_items: Bool)
+    require 0 <= to < items.size, 0 <= from < items.size
 
   // Moves the last `count` items down to the start, across a gap.
   slide_down(self, edit items: [T], count: Size)
+    require count <= items.size
 
   // Moves the first `count` items up to the end, across a gap.
   slide_up(self, edit items: [T], count: Size)
+    require count <= items.size
 
   // Moves the last item to the start, and each of the others up by one.
   last_to_front(self, edit items: [T])
+    require items.size >= 1
 }
 
 // Overwrites the gap. Only plain items can be copied for the cost of a move.

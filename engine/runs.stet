@@ -12,6 +12,8 @@ pub fn make_run<T, E>(
   min_size: Size,
   before: fn(T, T) -> Bool fails E,
 ) -> Size fails E {
+  claim if succeeds { min(min_size, items.size) <= result <= items.size }
+
   found = find_run(edit items, before)
   wanted = min(min_size, items.size)
   if found >= wanted { return found }

@@ -24,8 +24,8 @@ pub trait Mover<T> {
   slide_up(self, edit items: [T], count: Size)
     require count <= items.size
 
-  // Moves the last item to the start, and each of the others up by one.
-  last_to_front(self, edit items: [T])
+  // Moves the first item to the end, and each of the others down by one.
+  first_to_back(self, edit items: [T])
     require items.size >= 1
 }
 
@@ -55,10 +55,10 @@ pub Copying<T: Plain> is Mover<T> {
 
   fn slide_up(self, edit items: [T], count: Size) { items.copy_items(0, items.size - count, count) }
 
-  fn last_to_front(self, edit items: [T]) {
-    last = items[items.size - 1]
-    items.copy_items(0, 1, items.size - 1)
-    items[0] = last
+  fn first_to_back(self, edit items: [T]) {
+    first = items[0]
+    items.copy_items(1, 0, items.size - 1)
+    items[items.size - 1] = first
   }
 }
 
@@ -90,8 +90,8 @@ pub Swapping<T: Copy> is Mover<T> {
     for i in reverse 0..count { items.swap(i, i + gap) }
   }
 
-  fn last_to_front(self, edit items: [T]) {
-    for i in reverse 1..items.size { items.swap(i - 1, i) }
+  fn first_to_back(self, edit items: [T]) {
+    for i in 1..items.size { items.swap(i - 1, i) }
   }
 }
 

@@ -21,39 +21,59 @@ pub fn Tuning.for_size(total: Size) -> Tuning {
   Tuning { min_run }
 }
 
-// A run that's waiting to be merged, and the power of the boundary at its end.
-data Waiting { start: Size, power: Int }
+// A run that's waiting to be merged, and the power of the boundary at its start.
+data Waiting { end: Size, power: Int }
 
+// Works from the end of the slice to its start, which is the way that a player who scores moves.
 pub fn sort<T, E>(
   mover: any Mover<T>,
   edit items: [T],
   tuning: Tuning,
   before: fn(T, T) -> Bool fails E,
 ) fails E {
+  // The current run is `items[start..end]`.
+  var start = items.size - make_run(mover, edit items, tuning, before), end = items.size
+  if start == 0 { return }
+
   var merger = Merger<T>.new(items.size, tuning.min_gallop)
 
   // Powers rise strictly up the stack, and are all below 64.
-  var stack = [Waiting { start: 0, power: 0 }; 64], height = 0
-
-  // The current run is `items[start..end]`.
-  var start = 0, end = runs.make_run(mover, edit items, tuning.min_run, before)
+  var stack = [Waiting { end: 0, power: 0 }; 64], height = 0
   loop {
-    next_end = end + runs.make_run(mover, edit items[end..], tuning.min_run, before)
+    next_start = start - make_run(mover, edit items[..start], tuning, before)
 
-    // The slice's end has a lower power than any boundary, so all that's waiting is merged there.
-    power = if end == items.size { 0 } else { boundary_power(start, end, next_end, items.size) }
+    // The slice's start has a lower power than any boundary, so all that's waiting is merged there.
+    power = if start == 0 { 0 } else { boundary_power(next_start, start, end, items.size) }
     while height > 0 and stack[height - 1].power > power {
       height -= 1
-      first = stack[height].start
-      merger.merge(mover, edit items[first..end], start - first, before)
-      start = first
+      last = stack[height].end
+      merger.merge(mover, edit items[start..last], end - start, before)
+      end = last
     }
 
-    if end == items.size { return }
-    stack[height] = Waiting { start, power }
+    if start == 0 { return }
+    stack[height] = Waiting { end, power }
     height += 1
-    (start, end) = (end, next_end)
+    (start, end) = (next_start, start)
   }
+}
+
+// Puts a run at the end of `items`, and returns its size. That's at least `min_run`, unless the
+// items run out.
+fn make_run<T, E>(
+  mover: any Mover<T>,
+  edit items: [T],
+  tuning: Tuning,
+  before: fn(T, T) -> Bool fails E,
+) -> Size fails E {
+  claim if succeeds { min(tuning.min_run, items.size) <= result <= items.size }
+
+  found = runs.find(edit items, before)
+  wanted = min(tuning.min_run, items.size)
+  if found >= wanted { return found }
+
+  runs.extend(mover, edit items[items.size - wanted..], found, before)
+  wanted
 }
 
 // The power of the boundary between the runs `start..middle` and `middle..end`. Write each run's

@@ -32,19 +32,20 @@ test "powers are exact, and fit the stack, in the largest slices" {
   expect power < 64
 }
 
-// Sorts runs of these sizes, and returns how many items each merge joined, in order. Each item is a
-// key and the number of its run. Two runs are taken to be merged once their items are compared.
+// Sorts runs of these sizes, listed from the end, and returns how many items each merge joined, in
+// order. Each item is a key and the number of its run. Two runs are taken to be merged once their
+// items are compared.
 fn merge_sizes(sizes: [Size]) -> List<Int> {
   var items = List<(Int, Int)>()
-  for run, size in sizes {
+  for run, size in reverse sizes {
     for key in 0..size { items.push((key, run)) }
   }
 
   var groups = List.filled_by(sizes.size, run => run), newest = 0, merged = List<Int>()
   sort(Copying<(Int, Int)> {}, edit items, Tuning { min_run: 1 }, (later, earlier) => {
     (left, right) = (groups[earlier.1], groups[later.1])
-    if later.1 > newest {
-      newest = later.1  // This comparison only finds where a run ends.
+    if earlier.1 > newest {
+      newest = earlier.1  // This comparison only finds where a run ends.
     } else if left != right {
       groups = groups.map(group => if group == right { left } else { group })
       merged.push(

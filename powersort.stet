@@ -5,7 +5,8 @@
 pub module
 
 import ./engine/moves { Copying, Swapping }
-import ./engine/schedule { Tuning }
+import ./engine/schedule
+import ./engine/tuning { Tuning }
 
 // Sorts the items in place. `before(a, b)` says whether `a` has to come before `b`, and items that
 // tie keep their order.

@@ -18,6 +18,25 @@ pub fn from_end<T, E>(items: [T], wins: fn(T) -> Bool fails E) -> Size fails E {
   count_wins(items.size, steps => wins(items[items.size - 1 - steps]))
 }
 
+// Returns how many of the first `count` items of a merge of two runs come from the left one.
+pub inline fn split<T, E>(
+  left: [T],
+  right: [T],
+  count: Size,
+  before: fn(T, T) -> Bool fails E,
+) -> Size fails E {
+  require count <= left.size + right.size
+  claim if succeeds { count - right.size <= result <= min(count, left.size) }
+
+  var low = max(count - right.size, 0), high = min(count, left.size)
+  while low < high {
+    middle = (low + high) / 2
+    if before(right[count - middle - 1], left[middle]) { high = middle } else { low = middle + 1 }
+  }
+
+  low
+}
+
 inline fn count_wins<E>(size: Size, wins: fn(Int) -> Bool fails E) -> Size fails E {
   // Everything below `low` wins, and nothing from `high` on does.
   var low = 0, probe = 0

@@ -4,25 +4,13 @@
 // power, and boundaries with higher powers are merged away first. That's close to the order that
 // moves the fewest items, and it can be followed as the runs are found.
 
-import ./merge { Merger, Streak }
+import hint
+import ./merge { Merger }
 import ./moves { Mover }
+import ./order { Order }
 import ./runs
-
-// The thresholds are data so that tests can reach every path with a few items.
-pub data Tuning { min_run: Size, min_gallop: Streak = 7 } where min_run >= 1
-
-// The shortest run that's worth merging is between half of this and all of it.
-const longest_min_run = 32
-
-pub fn Tuning.for_size(total: Size) -> Tuning {
-  // Dividing by a power of two, rounded up, gives shuffled input merges of nearly equal halves.
-  var min_run = max(total, 1)
-  while min_run > longest_min_run { min_run = min_run.ceil_div(2) }
-  Tuning { min_run }
-}
-
-// A run that's waiting to be merged, and the power of the boundary at its start.
-data Waiting { end: Size, power: Int }
+import ./shuffled
+import ./tuning { Tuning }
 
 // Works from the end of the slice to its start, which is the way that a player who scores moves.
 pub fn sort<T, E>(
@@ -31,16 +19,43 @@ pub fn sort<T, E>(
   tuning: Tuning,
   before: fn(T, T) -> Bool fails E,
 ) fails E {
-  // The current run is `items[start..end]`.
-  var start = items.size - make_run(mover, edit items, tuning, before), end = items.size
-  if start == 0 { return }
+  found = runs.find(edit items, before)
+  if found == items.size { return }
 
-  var merger = Merger<T>.new(items.size, tuning.min_gallop)
+  if items.size <= tuning.min_run {
+    runs.extend(mover, edit items, found, before)
+  } else {
+    merge_runs(mover, edit items, found, tuning, before)
+  }
+}
+
+// A run that's waiting to be merged, and the power of the boundary at its start.
+data Waiting { end: Size, power: Int }
+
+// The last `found` items are a run already.
+fn merge_runs<T, E>(
+  mover: any Mover<T>,
+  edit items: [T],
+  found: Size,
+  tuning: Tuning,
+  before: fn(T, T) -> Bool fails E,
+) fails E {
+  require found <= items.size
+
+  // This has a large frame, which a tiny slice shouldn't pay for.
+  hint.no_inline()
+  var merger = Merger<T>.new(items.size, tuning.min_gallop), order: Order? = none
+  if items.size >= tuning.least_for_blocks { order = Order {} }
 
   // Powers rise strictly up the stack, and are all below 64.
   var stack = [Waiting { end: 0, power: 0 }; 64], height = 0
+
+  // The current run is `items[start..end]`.
+  var start = items.size - lengthen(mover, edit order, edit items, found, tuning, before)
+  var end = items.size
   loop {
-    next_start = start - make_run(mover, edit items[..start], tuning, before)
+    next = runs.find(edit items[..start], before)
+    next_start = start - lengthen(mover, edit order, edit items[..start], next, tuning, before)
 
     // The slice's start has a lower power than any boundary, so all that's waiting is merged there.
     power = if start == 0 { 0 } else { boundary_power(next_start, start, end, items.size) }
@@ -58,19 +73,29 @@ pub fn sort<T, E>(
   }
 }
 
-// Puts a run at the end of `items`, and returns its size. That's at least `min_run`, unless the
-// items run out.
-fn make_run<T, E>(
+// Lengthens the run of `found` items at the end of `items`, and returns its size. That's at least
+// `min_run`, unless the items run out.
+fn lengthen<T, E>(
   mover: any Mover<T>,
+  edit order: Order?,
   edit items: [T],
+  found: Size,
   tuning: Tuning,
   before: fn(T, T) -> Bool fails E,
 ) -> Size fails E {
+  require found <= items.size
   claim if succeeds { min(tuning.min_run, items.size) <= result <= items.size }
 
-  found = runs.find(edit items, before)
   wanted = min(tuning.min_run, items.size)
   if found >= wanted { return found }
+
+  if found <= tuning.sample / 2 and edit order is some(room) {
+    size = shuffled.measure(items, tuning, before)
+    if size >= wanted {
+      shuffled.sort_block(edit room, edit items[items.size - size..], tuning, before)
+      return size
+    }
+  }
 
   runs.extend(mover, edit items[items.size - wanted..], found, before)
   wanted

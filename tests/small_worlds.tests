@@ -1,12 +1,24 @@
 // Tries every small case, with thresholds so low that a few records reach every path.
 
 import /engine/moves { Copying, Swapping }
-import /engine/schedule { Tuning }
+import /engine/schedule
+import /engine/tuning { Tuning }
 import ./model { Standing, has_same_records, is_ahead, simply_sorted, table_of }
 
 data GaveUp {}
 
-fn low_tuning() -> Tuning { Tuning { min_run: each(1, 3), min_gallop: each(1, 2) } }
+fn low_tuning() -> Tuning {
+  plain = Tuning { min_run: 3, min_gallop: 1 }
+  in_blocks = Tuning { ..plain, least_for_blocks: 0, least_shuffled: 3, sample: 4 }
+  each(
+    plain,
+    Tuning { ..plain, min_run: 1 },
+    Tuning { ..plain, min_gallop: 2 },
+    Tuning { ..plain, min_run: 1, min_gallop: 2 },
+    Tuning { ..in_blocks, block: 8, piece: 2 },
+    Tuning { ..in_blocks, block: 4, piece: 3 },
+  )
+}
 
 fn sort<E>(
   is_copying: Bool,

@@ -1,0 +1,17 @@
+import random
+
+// Measures a slice that has `in_order` sorted numbers, and then `mixed` shuffled ones.
+fn measured(in_order: Size, mixed: Size) -> Size {
+  var rng = random.new(1)
+  items = List.filled_by(in_order, k => k) + List.filled_by(mixed, _ => rng.below(1000))
+  measure(items, Tuning { min_run: 32 }, (a, b) => a < b)
+}
+
+test "a shuffled stretch ends at the first sample that's in order" {
+  expect measured(5000, 1000) == 1024
+  expect measured(0, 1000) == 1000
+}
+
+test "a shuffled stretch is at most a block" { expect measured(0, 20_000) == 8192 }
+
+test "a few shuffled items are left to insertion" { expect measured(5000, 100) == 0 }

@@ -1,0 +1,41 @@
+// The sort's thresholds. They're data so that tests can reach every path with a few items.
+
+import ./lanes
+import ./merge { Streak }
+import ./order { PieceSize }
+
+pub data Tuning {
+  // A shorter run than this is extended by insertion.
+  min_run: Size where it >= 1,
+  min_gallop: Streak = 7,
+
+  // The most items that are worked on at once, which should fit in a core's own cache.
+  block: Size where 1 <= it <= lanes.capacity / 2 = longest_block,
+
+  // A smaller slice than this isn't worked on in blocks, since it takes time to clear their room.
+  least_for_blocks: Size = 1024,
+
+  // A stretch counts as shuffled if it's this long, and no sample of it is in order.
+  least_shuffled: Size = 256,
+  sample: Size = 7,
+
+  // A shuffled stretch is cut into pieces of up to this many, which are sorted by insertion.
+  piece: PieceSize = 16,
+}
+
+const longest_min_run = 32
+const longest_block = 8192
+
+pub fn Tuning.for_size(total: Size) -> Tuning {
+  Tuning { min_run: even_share(total, longest_min_run), block: even_share(total, longest_block) }
+}
+
+// Dividing by a power of two, rounded up, gives shuffled input merges of nearly equal halves. The
+// share is more than half of `most`, unless the total is less.
+fn even_share(total: Size, most: Size) -> Size {
+  require most >= 1
+
+  var share = max(total, 1)
+  while share > most { share = share.ceil_div(2) }
+  share
+}

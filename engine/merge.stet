@@ -9,7 +9,7 @@ import ./gallop
 import ./moves { Mover }
 
 // What one sort keeps from each merge to the next.
-pub type Merger<T> { scratch: List<T>, capacity: Size, pace: Pace }
+pub type Merger<T> { pub scratch: List<T>, pub readonly capacity: Size, pace: Pace }
 
 // Nothing is allocated until a merge needs it.
 pub fn Merger.new(total: Size, min_gallop: Streak) -> Merger<T> {
@@ -32,7 +32,7 @@ fn Pace.keeps_galloping(edit self, one_side: Size, other_side: Size) -> Bool {
 }
 
 // Merges the runs `items[..middle]` and `items[middle..]`. On a tie, the left one's item is first.
-pub fn Merger.merge<T, E>(
+pub fn Merger.merge<T: Copy, E>(
   edit self,
   mover: any Mover<T>,
   edit items: [T],
@@ -61,12 +61,22 @@ pub fn Merger.merge<T, E>(
   }
 }
 
-fn Merger.set_aside(edit self, mover: any Mover<T>, edit run: [T]) {
-  require run.size <= @capacity
+fn Merger.set_aside<T: Copy>(edit self, mover: any Mover<T>, edit run: [T]) {
+  @make_room(run)
+  mover.move_all(edit @scratch[..run.size], edit run)
+}
+
+// Makes the scratch space at least as long as `like`, with copies of its items as placeholders.
+pub fn Merger.make_room<T: Copy>(edit self, like: [T]) {
+  from like
+  require like.size <= @capacity
+  claim @scratch.size >= like.size
+
+  if @scratch.size >= like.size { return }
 
   // Reserving it all at once means that growing never needs an old block and a new one together.
   @scratch.reserve_exact(@capacity - @scratch.size)
-  mover.set_aside(edit @scratch, edit run)
+  @scratch.extend(like[@scratch.size..])
 }
 
 // The left run is in `aside`, and its gap is at the start of `items`.

@@ -2,15 +2,16 @@
 //
 // Each move is into a gap, whose contents no longer matter, and leaves a gap where the item was.
 
-pub trait Mover<T> {
-  // Moves a run to the start of `scratch`, which has the capacity for it.
-  set_aside(self, edit scratch: List<T>, edit run: [T])
-    claim scratch.size >= run.size
+import ./cache
 
+pub trait Mover<T> {
   move(self, edit to: T, edit from: T)
 
   move_all(self, edit to: [T], edit from: [T])
     require to.size == from.size
+
+  move_within(self, edit items: [T], to: Int, from: Int)
+    require 0 <= to < items.size, 0 <= from < items.size
 
   // Fills `items[to]` from `items[from]` if `is_from_items`, and otherwise from `other`.
   move_either(self, edit items: [T], to: Int, from: Int, edit other: T, is_from_items: Bool)
@@ -33,14 +34,11 @@ pub trait Mover<T> {
 pub data Copying<T> {}
 
 pub Copying<T: Plain> is Mover<T> {
-  fn set_aside(self, edit scratch: List<T>, edit run: [T]) {
-    scratch.clear()
-    scratch.extend(run)
-  }
-
   fn move(self, edit to: T, edit from: T) { to = from }
 
   fn move_all(self, edit to: [T], edit from: [T]) { to.copy_from(from) }
+
+  fn move_within(self, edit items: [T], to: Int, from: Int) { items[to] = items[from] }
 
   fn move_either(self, edit items: [T], to: Int, from: Int, edit other: T, is_from_items: Bool) {
     // With the read outside the `if`, that compiles to a select. A branch here would be
@@ -67,14 +65,11 @@ pub Copying<T: Plain> is Mover<T> {
 pub data Swapping<T> {}
 
 pub Swapping<T: Copy> is Mover<T> {
-  fn set_aside(self, edit scratch: List<T>, edit run: [T]) {
-    if scratch.size < run.size { scratch.extend(run[scratch.size..]) }
-    swap_all(edit scratch[..run.size], edit run)
-  }
-
   fn move(self, edit to: T, edit from: T) { swap(edit to, edit from) }
 
   fn move_all(self, edit to: [T], edit from: [T]) { swap_all(edit to, edit from) }
+
+  fn move_within(self, edit items: [T], to: Int, from: Int) { items.swap(to, from) }
 
   fn move_either(self, edit items: [T], to: Int, from: Int, edit other: T, is_from_items: Bool) {
     if is_from_items { items.swap(to, from) } else { swap(edit items[to], edit other) }
@@ -87,7 +82,11 @@ pub Swapping<T: Copy> is Mover<T> {
 
   fn slide_up(self, edit items: [T], count: Size) {
     gap = items.size - count
-    for i in reverse 0..count { items.swap(i, i + gap) }
+    for i in reverse 0..count {
+      // Swaps take long enough for the next block to be fetched meanwhile.
+      cache.look_ahead(items, i, 8192)
+      items.swap(i, i + gap)
+    }
   }
 
   fn first_to_back(self, edit items: [T]) {

@@ -7,7 +7,6 @@
 
 import ./lanes { Index, Indexes, Place }
 
-// Room for the indexes, which is on the stack, and is the same whatever the slice's size.
 pub data Order { indexes: Indexes = [0; lanes.capacity], spare: Indexes = [0; lanes.capacity] }
 
 const longest_piece = 16

@@ -2,6 +2,7 @@
 //
 // A run is a stretch of items in which none comes before the one on its left.
 
+import ./cache
 import ./moves { Mover }
 
 // Returns the size of the run at the end of `items`, after reversing it if it descends.
@@ -16,7 +17,10 @@ pub fn find<T, E>(edit items: [T], before: fn(T, T) -> Bool fails E) -> Size fai
     while start > 0 and before(items[start], items[start - 1]) { start -= 1 }
     items[start..].reverse()
   } else {
-    while start > 0 and not before(items[start], items[start - 1]) { start -= 1 }
+    while start > 0 and not before(items[start], items[start - 1]) {
+      cache.look_ahead(items, start, 1024)
+      start -= 1
+    }
   }
 
   items.size - start

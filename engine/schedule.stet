@@ -10,10 +10,12 @@ import ./moves { Mover }
 import ./order { Order }
 import ./runs
 import ./shuffled
+import ./spans { Spans }
+import ./strays
 import ./tuning { Tuning }
 
 // Works from the end of the slice to its start, which is the way that a player who scores moves.
-pub fn sort<T, E>(
+pub fn sort<T: Copy, E>(
   mover: any Mover<T>,
   edit items: [T],
   tuning: Tuning,
@@ -29,11 +31,14 @@ pub fn sort<T, E>(
   }
 }
 
+// What it takes to work in blocks. It's on the stack, and is the same whatever the slice's size.
+data Room { order: Order, spans: Spans }
+
 // A run that's waiting to be merged, and the power of the boundary at its start.
 data Waiting { end: Size, power: Int }
 
 // The last `found` items are a run already.
-fn merge_runs<T, E>(
+fn merge_runs<T: Copy, E>(
   mover: any Mover<T>,
   edit items: [T],
   found: Size,
@@ -44,18 +49,20 @@ fn merge_runs<T, E>(
 
   // This has a large frame, which a tiny slice shouldn't pay for.
   hint.no_inline()
-  var merger = Merger<T>.new(items.size, tuning.min_gallop), order: Order? = none
-  if items.size >= tuning.least_for_blocks { order = Order {} }
+  var merger = Merger<T>.new(items.size, tuning.min_gallop), room: Room? = none
+  if items.size >= tuning.least_for_blocks { room = Room { order: Order {}, spans: Spans.new() } }
 
   // Powers rise strictly up the stack, and are all below 64.
   var stack = [Waiting { end: 0, power: 0 }; 64], height = 0
 
   // The current run is `items[start..end]`.
-  var start = items.size - lengthen(mover, edit order, edit items, found, tuning, before)
+  var start =
+    items.size - lengthen(mover, edit merger, edit room, edit items, found, tuning, before)
   var end = items.size
   loop {
     next = runs.find(edit items[..start], before)
-    next_start = start - lengthen(mover, edit order, edit items[..start], next, tuning, before)
+    next_start =
+      start - lengthen(mover, edit merger, edit room, edit items[..start], next, tuning, before)
 
     // The slice's start has a lower power than any boundary, so all that's waiting is merged there.
     power = if start == 0 { 0 } else { boundary_power(next_start, start, end, items.size) }
@@ -75,9 +82,10 @@ fn merge_runs<T, E>(
 
 // Lengthens the run of `found` items at the end of `items`, and returns its size. That's at least
 // `min_run`, unless the items run out.
-fn lengthen<T, E>(
+fn lengthen<T: Copy, E>(
   mover: any Mover<T>,
-  edit order: Order?,
+  edit merger: Merger<T>,
+  edit room: Room?,
   edit items: [T],
   found: Size,
   tuning: Tuning,
@@ -87,17 +95,31 @@ fn lengthen<T, E>(
   claim if succeeds { min(tuning.min_run, items.size) <= result <= items.size }
 
   wanted = min(tuning.min_run, items.size)
-  if found >= wanted { return found }
-
-  if found <= tuning.sample / 2 and edit order is some(room) {
-    size = shuffled.measure(items, tuning, before)
-    if size >= wanted {
-      shuffled.sort_block(edit room, edit items[items.size - size..], tuning, before)
-      return size
+  var size = found
+  if edit room is some(work) {
+    if found <= tuning.sample / 2 {
+      mixed = shuffled.measure(items, tuning, before)
+      if mixed >= wanted {
+        shuffled.sort_block(edit work.order, edit items[items.size - mixed..], tuning, before)
+        return mixed
+      }
     }
+
+    size = strays.extend(
+      mover,
+      edit merger,
+      edit work.order,
+      edit work.spans,
+      edit items,
+      found,
+      tuning,
+      before,
+    )
   }
 
-  runs.extend(mover, edit items[items.size - wanted..], found, before)
+  if size >= wanted { return size }
+
+  runs.extend(mover, edit items[items.size - wanted..], size, before)
   wanted
 }
 

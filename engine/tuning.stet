@@ -21,6 +21,15 @@ pub data Tuning {
 
   // A shuffled stretch is cut into pieces of up to this many, which are sorted by insertion.
   piece: PieceSize = 16,
+
+  // Strays are looked for among this many items at once, and at most this many are carried along.
+  stray_block: Size where 1 <= it <= lanes.capacity = longest_block,
+
+  // An item that has to follow more than this many on its right ends a run.
+  most_passed: Size = 8,
+
+  // Strays are inserted in a span of up to this many item by item, and in a longer one by search.
+  short_span: Size = 100,
 }
 
 const longest_min_run = 32

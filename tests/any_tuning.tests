@@ -5,7 +5,7 @@ import random
 import /engine/moves { Copying, Swapping }
 import /engine/schedule
 import /engine/tuning { Tuning }
-import ./model { Standing, has_same_records, is_ahead, patchwork, simply_sorted }
+import ./model { Standing, after_a_round, has_same_records, is_ahead, patchwork, simply_sorted }
 
 data GaveUp {}
 
@@ -20,6 +20,9 @@ fn sort<E>(seed: Int, edit table: [Standing], before: fn(Standing, Standing) -> 
     least_shuffled: rng.below(20),
     sample: rng.below(8),
     piece: rng.between(1, 16),
+    stray_block: rng.between(1, 80),
+    most_passed: rng.below(10),
+    short_span: rng.below(10),
   }
 
   if rng.chance(0.5) {
@@ -29,7 +32,9 @@ fn sort<E>(seed: Int, edit table: [Standing], before: fn(Standing, Standing) -> 
   }
 }
 
-fn any_table(seed: Int) -> List<Standing> { patchwork(seed, 400) }
+fn any_table(seed: Int) -> List<Standing> {
+  if seed % 2 == 0 { patchwork(seed, 400) } else { after_a_round(seed, 400) }
+}
 
 test "the result is what a simple stable sort gives" (seed: Int) {
   var table = any_table(seed)

@@ -46,3 +46,21 @@ pub fn patchwork(seed: Int, limit: Size) -> List<Standing> {
 
   table_of(points)
 }
+
+// A table of up to `limit` records that was sorted, before some players scored, a few lost points,
+// and newcomers were added.
+pub fn after_a_round(seed: Int, limit: Size) -> List<Standing> {
+  var rng = random.new(seed)
+  size = rng.below(limit + 1)
+  ties = [1, 3, 30][rng.below(3)]
+  reach = 1 + size / ties / [1, 4, 40][rng.below(3)]
+  gains = [0.01, 0.05, 0.3][rng.below(3)]
+  losses = [0.0, 0.0, 0.01][rng.below(3)]
+  var points = List.filled_by(size, place => {
+    change = Int(rng.chance(gains)) - Int(rng.chance(losses))
+    (size - place) / ties + change * rng.between(1, reach)
+  })
+
+  for edit newcomer in points.last_items(rng.below(size / 8 + 1)) { newcomer = rng.below(reach) }
+  table_of(points)
+}

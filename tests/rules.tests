@@ -3,7 +3,9 @@
 import powersort
 import random
 import sim
-import ./model { Standing, has_same_records, is_ahead, patchwork, simply_sorted, table_of }
+import ./model {
+  Standing, after_a_round, has_same_records, is_ahead, patchwork, simply_sorted, table_of,
+}
 
 data GaveUp { after: Int }
 
@@ -43,7 +45,8 @@ test "the result is what a simple stable sort gives" (seed: Int) {
 
 test "a long table comes out as it does from the standard library" {
   call = each(Call.all)
-  var table = patchwork(each(0..12), 20_000)
+  seed = each(0..12)
+  var table = each(patchwork(seed, 20_000), after_a_round(seed, 40_000))
   expected = table.sorted_by(record => -record.points)
   call.run(edit table, is_ahead)
   expect table == expected

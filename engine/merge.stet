@@ -4,16 +4,19 @@
 // Each move fills one end of the gap, so the gap is always as large as what's left aside. That
 // doesn't depend on what the comparison says, so however a merge ends, putting the rest in the gap
 // leaves the slice with every item, once.
+//
+// If both runs are too long for the scratch space, the merge is first divided into smaller ones.
 
 import ./gallop
 import ./moves { Mover }
+import ./pair { Pair }
 
 // What one sort keeps from each merge to the next.
 pub type Merger<T> { pub scratch: List<T>, pub readonly capacity: Size, pace: Pace }
 
 // Nothing is allocated until a merge needs it.
-pub fn Merger.new(total: Size, min_gallop: Streak) -> Merger<T> {
-  Merger { scratch: [], capacity: total / 2, pace: Pace { min_gallop, streak: min_gallop } }
+pub fn Merger.new(capacity: Size, min_gallop: Streak) -> Merger<T> {
+  Merger { scratch: [], capacity, pace: Pace { min_gallop, streak: min_gallop } }
 }
 
 pub type Streak = Int where it >= 1
@@ -39,13 +42,29 @@ pub fn Merger.merge<T: Copy, E>(
   middle: Size,
   before: fn(T, T) -> Bool fails E,
 ) fails E {
-  require 0 < middle < items.size
+  require middle <= items.size
+  decreases items.size
 
-  // The items at each end that are already in place are neither moved nor set aside.
-  start = gallop.from_start(items[..middle], item => not before(items[middle], item))
-  if start == middle { return }
-  end = items.size - gallop.from_end(items[middle..], item => not before(item, items[middle - 1]))
+  var pair = Pair { start: 0, middle, end: items.size }.overlap(items, before)
+  while pair.shorter() > @capacity {
+    // Only the smaller part is merged by recursion, which keeps that shallow.
+    (left, right) = pair.divide(edit items, before)
+    (small, large) = if left.size() <= right.size() { (left, right) } else { (right, left) }
+    @merge(mover, edit items[small.start..small.end], small.middle - small.start, before)
+    pair = large.overlap(items, before)
+  }
 
+  if pair.shorter() > 0 { @merge_at_once(mover, edit items, pair, before) }
+}
+
+fn Merger.merge_at_once<T: Copy, E>(
+  edit self,
+  mover: any Mover<T>,
+  edit items: [T],
+  pair: Pair,
+  before: fn(T, T) -> Bool fails E,
+) fails E {
+  Pair { start, middle, end } = pair
   if middle - start <= end - middle {
     @set_aside(mover, edit items[start..middle])
     merge_forward(

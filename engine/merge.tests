@@ -11,7 +11,9 @@ fn labeled(keys: [Int]) -> List<Item> { List.filled_by(keys.size, i => (keys[i],
 
 // Merges two runs, checks the result, and returns how many comparisons that took.
 fn checked_merge(left: [Int], right: [Int], min_gallop: Streak) -> Int {
-  var items = labeled(left + right), merger = Merger<Item>.new(items.size, min_gallop), count = 0
+  var items = labeled(left + right)
+  var merger = Merger<Item>.new(items.size / 2, min_gallop)
+  var count = 0
   expected = items.sorted()
   merger.merge(Swapping<Item> {}, edit items, left.size, (a, b) => {
     count += 1
@@ -45,18 +47,26 @@ test "runs that take turns item by item cost one comparison for each" {
 }
 
 test "only the part where two runs overlap is set aside" {
-  var items = labeled([1, 2, 3, 6, 7, 4, 5, 8, 9, 10]), merger = Merger<Item>.new(10, 7)
+  var items = labeled([1, 2, 3, 6, 7, 4, 5, 8, 9, 10]), merger = Merger<Item>.new(5, 7)
   merger.merge(Copying<Item> {}, edit items, 5, (a, b) => a.0 < b.0)
   expect items.is_sorted() and merger.scratch.size == 2
+}
+
+test "runs that are longer than the scratch space are merged too" (left: Keys, right: Keys) {
+  var items = labeled(left.map(Int).sorted() + right.map(Int).sorted())
+  var merger = Merger<Item>.new(each(0, 1, 3), 7)
+  expected = items.sorted()
+  merger.merge(Swapping<Item> {}, edit items, left.size, (a, b) => a.0 < b.0)
+  expect items == expected and merger.scratch.size <= merger.capacity
 }
 
 // The answers are the bits of a number. Its highest one marks where the comparison fails.
 fn keeps_every_item(mover: any Mover<Item>) {
   original = labeled([0; 8])
-  min_gallop = each(1, 2, 7)
+  (capacity, min_gallop) = each((4, 1), (4, 2), (4, 7), (1, 7))
   for middle in 1..8 {
     for answers in 1..1 << 13 {
-      var items = copy original, merger = Merger<Item>.new(8, min_gallop), rest = answers
+      var items = copy original, merger = Merger<Item>.new(capacity, min_gallop), rest = answers
       merger.merge(mover, edit items, middle, (_, _) => {
         if rest == 1 { fail GaveUp {} }
         answer = rest & 1 == 1

@@ -94,7 +94,7 @@ pub Swapping<T: Copy> is Mover<T> {
   }
 }
 
-fn swap_all<T>(edit one: [T], edit other: [T]) {
+pub fn swap_all<T>(edit one: [T], edit other: [T]) {
   require one.size == other.size
 
   for i in 0..one.size { swap(edit one[i], edit other[i]) }

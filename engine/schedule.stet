@@ -49,7 +49,8 @@ fn merge_runs<T: Copy, E>(
 
   // This has a large frame, which a tiny slice shouldn't pay for.
   hint.no_inline()
-  var merger = Merger<T>.new(items.size, tuning.min_gallop), room: Room? = none
+  var merger = Merger<T>.new(min(items.size / 2, tuning.scratch), tuning.min_gallop)
+  var room: Room? = none
   if items.size >= tuning.least_for_blocks { room = Room { order: Order {}, spans: Spans.new() } }
 
   // Powers rise strictly up the stack, and are all below 64.

@@ -7,7 +7,7 @@ type Item = (Int, Int)
 // Extends the run of one item at the end, checks the result, and returns the run's size.
 fn checked_extend(keys: [Int], tuning: Tuning) -> Size {
   original = List.filled_by(keys.size, k => (keys[k], k))
-  var items = copy original, merger = Merger<Item>.new(keys.size, 7)
+  var items = copy original, merger = Merger<Item>.new(keys.size / 2, 7)
   var order = Order {}, spans = Spans.new()
   size = extend(
     Copying<Item> {},

@@ -9,6 +9,9 @@ pub data Tuning {
   min_run: Size where it >= 1,
   min_gallop: Streak = 7,
 
+  // The most items that scratch space holds, if that's no more than half of them.
+  scratch: Size where it >= 1 = longest_block,
+
   // The most items that are worked on at once, which should fit in a core's own cache.
   block: Size where 1 <= it <= lanes.capacity / 2 = longest_block,
 

@@ -15,6 +15,7 @@ fn low_tuning() -> Tuning {
     Tuning { ..plain, min_run: 1 },
     Tuning { ..plain, min_gallop: 2 },
     Tuning { ..plain, min_run: 1, min_gallop: 2 },
+    Tuning { ..plain, min_run: 1, scratch: 1 },
     Tuning { ..in_blocks, block: 8, piece: 2 },
     Tuning { ..in_blocks, block: 4, piece: 3 },
     Tuning { ..in_blocks, least_shuffled: 9, stray_block: 3, most_passed: 2 },

@@ -1,0 +1,43 @@
+// Narrows and divides a merge, without any scratch space.
+
+import ./gallop
+import ./moves
+
+// The runs `start..middle` and `middle..end` of a slice, which are waiting to be merged.
+pub data Pair { start: Size, middle: Size, end: Size } where start <= middle <= end
+
+pub fn Pair.size(self) -> Size { @end - @start }
+
+pub fn Pair.shorter(self) -> Size { min(@middle - @start, @end - @middle) }
+
+// Leaves out the items at each end that are already in place.
+pub fn Pair.overlap<T, E>(self, items: [T], before: fn(T, T) -> Bool fails E) -> Pair fails E {
+  require @end <= items.size
+
+  (left, right) = (items[@start..@middle], items[@middle..@end])
+  nothing = Pair { start: @middle, middle: @middle, end: @middle }
+  if @shorter() == 0 { return nothing }
+
+  first = gallop.from_start(left, item => not before(right[0], item))
+  if first == left.size { return nothing }
+  last = gallop.from_end(right, item => not before(item, left[left.size - 1]))
+  Pair { start: @start + first, middle: @middle, end: @end - last }
+}
+
+// Puts each item on the side of `middle` where it belongs, and returns the merges that are left on
+// the two sides. As many items cross one way as the other, so they only have to change places.
+pub fn Pair.divide<T, E>(self, edit items: [T], before: fn(T, T) -> Bool fails E) -> (Pair, Pair)
+    fails E {
+  require @end <= items.size
+  claim if succeeds {
+    result.0.size() == @middle - @start and result.1.size() == @end - @middle
+  }
+
+  staying = gallop.split(items[@start..@middle], items[@middle..@end], @middle - @start, before)
+  (low, high) = (@start + staying, 2 * @middle - @start - staying)
+  moves.swap_all(edit items[low..@middle], edit items[@middle..high])
+  (
+    Pair { start: @start, middle: low, end: @middle },
+    Pair { start: @middle, middle: high, end: @end },
+  )
+}

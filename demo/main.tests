@@ -25,6 +25,6 @@ test "a table that has barely changed costs little more than one pass" {
 }
 
 test "a shuffled table costs within 3% of an ordinary merge sort's comparisons" {
-  table = league.table_after(:shuffled, each(1000, 4096, 4097, 20_000))
+  table = league.table_after(:shuffled, each(1000, 1500, 4096, 4097, 9000, 20_000))
   expect measure(:powersort, table).comparisons * 100 <= measure(:ordinary, table).comparisons * 103
 }

@@ -101,7 +101,7 @@ fn lengthen<T: Copy, E>(
     if found <= tuning.sample / 2 {
       mixed = shuffled.measure(items, tuning, before)
       if mixed >= wanted {
-        shuffled.sort_block(edit work.order, edit items[items.size - mixed..], tuning, before)
+        shuffled.sort(edit work.order, edit items[items.size - mixed..], tuning, before)
         return mixed
       }
     }

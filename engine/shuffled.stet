@@ -1,23 +1,23 @@
 // Makes one run of a stretch that has no order to profit from.
 
 import ./order { Order }
+import ./pages { Layout }
+import ./sweep
 import ./tuning { Tuning }
 
-// Returns how many items at the end of the slice seem to be shuffled, up to a block. That's 0 if
-// they're too few to be worth sorting by their indexes.
+// Returns how many items at the end of the slice seem to be shuffled. That's 0 if they're too few
+// to be worth sorting by their indexes.
 pub fn measure<T, E>(items: [T], tuning: Tuning, before: fn(T, T) -> Bool fails E) -> Size fails E {
-  claim if succeeds { result <= min(tuning.block, items.size) }
+  claim if succeeds { result <= items.size }
 
-  // Each sample is twice as far from the end, so at least half of the stretch lies between samples
-  // that show no order.
-  most = min(tuning.block, items.size)
+  // Each sample is twice as far from the end, until they're a block apart. So at least half of the
+  // stretch lies between samples that show no order.
   var size = tuning.min_run
-  while size < most and not ends_in_order(items[..items.size - size], tuning.sample, before) {
-    size *= 2
+  while size < items.size and not ends_in_order(items[..items.size - size], tuning.sample, before) {
+    size += min(size, tuning.block)
   }
 
-  size = min(size, most)
-  if size >= tuning.least_shuffled { size } else { 0 }
+  if min(size, items.size) >= tuning.least_shuffled { min(size, items.size) } else { 0 }
 }
 
 // Says whether the last `count` pairs of neighbors all ascend or all descend.
@@ -31,8 +31,32 @@ fn ends_in_order<T, E>(items: [T], count: Size, before: fn(T, T) -> Bool fails E
   items.size > count
 }
 
-// Sorts up to a block of items.
-pub fn sort_block<T, E>(
+// Sorts a stretch of any size, as equal runs that are then merged in one sweep.
+pub fn sort<T, E>(
+  edit order: Order,
+  edit items: [T],
+  tuning: Tuning,
+  before: fn(T, T) -> Bool fails E,
+) fails E {
+  decreases items.size
+
+  if items.size <= tuning.block {
+    sort_block(edit order, edit items, tuning, before)
+    return
+  }
+
+  // If it takes several sweeps to get down to blocks, they share the levels evenly.
+  levels = u64((items.size - 1) / tuning.block).bit_width()
+  deepest = min(u64(tuning.block / 4).bit_width(), pages.deepest)
+  layout = Layout.new(items.size, levels.ceil_div(levels.ceil_div(deepest)), tuning.block)
+  for run in reverse 0..layout.runs() {
+    sort(edit order, edit items[layout.run_start(run)..layout.run_start(run + 1)], tuning, before)
+  }
+
+  sweep.merge(edit order, edit items, layout, before)
+}
+
+fn sort_block<T, E>(
   edit order: Order,
   edit items: [T],
   tuning: Tuning,

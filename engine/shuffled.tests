@@ -12,6 +12,8 @@ test "a shuffled stretch ends at the first sample that's in order" {
   expect measured(0, 1000) == 1000
 }
 
-test "a shuffled stretch is at most a block" { expect measured(0, 20_000) == 8192 }
+test "a long shuffled stretch is sampled once in each block" {
+  expect measured(50_000, 40_000) == 3 * 16_384
+}
 
 test "a few shuffled items are left to insertion" { expect measured(5000, 100) == 0 }

@@ -10,10 +10,7 @@ pub data Tuning {
   min_gallop: Streak = 7,
 
   // The most items that scratch space holds, if that's no more than half of them.
-  scratch: Size where it >= 1 = longest_block,
-
-  // The most items that are worked on at once, which should fit in a core's own cache.
-  block: Size where 1 <= it <= lanes.capacity / 2 = longest_block,
+  scratch: Size where it >= 1 = 8192,
 
   // A smaller slice than this isn't worked on in blocks, since it takes time to clear their room.
   least_for_blocks: Size = 1024,
@@ -22,11 +19,14 @@ pub data Tuning {
   least_shuffled: Size = 256,
   sample: Size = 7,
 
-  // A shuffled stretch is cut into pieces of up to this many, which are sorted by insertion.
+  // The most shuffled items that are worked on at once, which should fit in a core's own cache.
+  block: Size where 4 <= it <= lanes.capacity = lanes.capacity,
+
+  // A shuffled block is cut into pieces of up to this many, which are sorted by insertion.
   piece: PieceSize = 16,
 
   // Strays are looked for among this many items at once, and at most this many are carried along.
-  stray_block: Size where 1 <= it <= lanes.capacity = longest_block,
+  stray_block: Size where 1 <= it <= lanes.capacity = 8192,
 
   // An item that has to follow more than this many on its right ends a run.
   most_passed: Size = 8,
@@ -35,19 +35,12 @@ pub data Tuning {
   short_span: Size = 100,
 }
 
+// The shortest run that's worth merging is between half of this and all of it.
 const longest_min_run = 32
-const longest_block = 8192
 
 pub fn Tuning.for_size(total: Size) -> Tuning {
-  Tuning { min_run: even_share(total, longest_min_run), block: even_share(total, longest_block) }
-}
-
-// Dividing by a power of two, rounded up, gives shuffled input merges of nearly equal halves. The
-// share is more than half of `most`, unless the total is less.
-fn even_share(total: Size, most: Size) -> Size {
-  require most >= 1
-
-  var share = max(total, 1)
-  while share > most { share = share.ceil_div(2) }
-  share
+  // Dividing by a power of two, rounded up, gives shuffled input merges of nearly equal halves.
+  var min_run = max(total, 1)
+  while min_run > longest_min_run { min_run = min_run.ceil_div(2) }
+  Tuning { min_run }
 }

@@ -16,7 +16,7 @@ fn sort<E>(seed: Int, edit table: [Standing], before: fn(Standing, Standing) -> 
     min_run: rng.between(1, 8),
     min_gallop: rng.between(1, 7),
     scratch: rng.between(1, 80),
-    block: rng.between(1, 80),
+    block: rng.between(4, 80),
     least_for_blocks: 0,
     least_shuffled: rng.below(20),
     sample: rng.below(8),

@@ -112,7 +112,7 @@ test "sorted, tied or strictly reversed input takes one pass and no memory" {
 
 test "all that's allocated has room for at most half of the records" {
   call = each(Call.all)
-  var table = shuffled(each(33, 100, 1023, 1024, 5001))
+  var table = shuffled(each(33, 100, 1023, 1024, 5001, 40_000))
   bytes_each = 16
   expect sim.bytes_allocated(() => call.run(edit table, is_ahead)) <= table.size / 2 * bytes_each
 }

@@ -6,6 +6,7 @@ pub module
 
 import ./engine/moves { Copying, Swapping }
 import ./engine/schedule
+import ./engine/sharing
 import ./engine/tuning { Tuning }
 
 // Sorts the items in place. `before(a, b)` says whether `a` has to come before `b`, and items that
@@ -31,3 +32,29 @@ pub fn sort_plain<T: Plain, E>(edit items: [T], before: fn(T, T) -> Bool fails E
 
   schedule.sort(Copying<T> {}, edit items, Tuning.for_size(items.size), before)
 }
+
+// Gives the same result as `sort`, on up to `threads` cores, so it's the faster one for a large
+// slice. `before` can't have effects or change what it captures, and the items can't hold borrows.
+pub fn sort_parallel<T: Copy + Owned, E>(
+  edit items: [T],
+  before: pure fn(T, T) -> Bool fails E,
+  threads: Size = usual_threads,
+) fails E {
+  tested claim is_permutation(items, old items)
+
+  sharing.sort(Swapping<T> {}, edit items, threads, Tuning.for_size(items.size), before)
+}
+
+// Does the same as `sort_parallel`, for items that own and borrow nothing, and is a little faster.
+pub fn sort_plain_parallel<T: Plain, E>(
+  edit items: [T],
+  before: pure fn(T, T) -> Bool fails E,
+  threads: Size = usual_threads,
+) fails E {
+  tested claim is_permutation(items, old items)
+
+  sharing.sort(Copying<T> {}, edit items, threads, Tuning.for_size(items.size), before)
+}
+
+// A package can't ask how many cores there are, but a program can pass `cores.count()`.
+const usual_threads = 4

@@ -1,6 +1,7 @@
 // Times a season of one league, in milliseconds. Only the sorts are timed.
 //
-// Pass `plain` for records of three numbers, or `named` for ones that also hold text.
+// Pass `plain` for records of three numbers, or `named` for ones that also hold text, and then
+// `parallel` to sort on several cores.
 
 import powersort
 import random { Rng }
@@ -101,8 +102,13 @@ fn main() -> u8 {
     ["named"] => season(named, (edit table) => {
       powersort.sort(edit table, (a, b) => is_ahead(a.standing, b.standing))
     })
+    ["plain", "parallel"] =>
+      season(itself, (edit table) => { powersort.sort_plain_parallel(edit table, is_ahead) })
+    ["named", "parallel"] => season(named, (edit table) => {
+      powersort.sort_parallel(edit table, (a, b) => is_ahead(a.standing, b.standing))
+    })
     else => {
-      Log.line("usage: season plain|named")
+      Log.line("usage: season plain|named [parallel]")
       return 2
     }
   }

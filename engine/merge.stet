@@ -47,8 +47,10 @@ pub fn Merger.merge<T: Copy, E>(
 
   var pair = Pair { start: 0, middle, end: items.size }.overlap(items, before)
   while pair.shorter() > @capacity {
-    // Only the smaller part is merged by recursion, which keeps that shallow.
-    (left, right) = pair.divide(edit items, before)
+    (left, right) = pair.halves(items, before)
+    moves.swap_all(edit items[left.middle..pair.middle], edit items[pair.middle..right.middle])
+
+    // Only the smaller half is merged by recursion, which keeps that shallow.
     (small, large) = if left.size() <= right.size() { (left, right) } else { (right, left) }
     @merge(mover, edit items[small.start..small.end], small.middle - small.start, before)
     pair = large.overlap(items, before)

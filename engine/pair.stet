@@ -1,7 +1,6 @@
 // Narrows and divides a merge, without any scratch space.
 
 import ./gallop
-import ./moves
 
 // The runs `start..middle` and `middle..end` of a slice, which are waiting to be merged.
 pub data Pair { start: Size, middle: Size, end: Size } where start <= middle <= end
@@ -24,9 +23,10 @@ pub fn Pair.overlap<T, E>(self, items: [T], before: fn(T, T) -> Bool fails E) ->
   Pair { start: @start + first, middle: @middle, end: @end - last }
 }
 
-// Puts each item on the side of `middle` where it belongs, and returns the merges that are left on
-// the two sides. As many items cross one way as the other, so they only have to change places.
-pub fn Pair.divide<T, E>(self, edit items: [T], before: fn(T, T) -> Bool fails E) -> (Pair, Pair)
+// A merge can be divided by putting each item on the side of `middle` where it belongs. As many
+// cross one way as the other, so the left half's second run only has to change places with the
+// right half's first. This returns the merges that are left once they have.
+pub fn Pair.halves<T, E>(self, items: [T], before: fn(T, T) -> Bool fails E) -> (Pair, Pair)
     fails E {
   require @end <= items.size
   claim if succeeds {
@@ -34,10 +34,9 @@ pub fn Pair.divide<T, E>(self, edit items: [T], before: fn(T, T) -> Bool fails E
   }
 
   staying = gallop.split(items[@start..@middle], items[@middle..@end], @middle - @start, before)
-  (low, high) = (@start + staying, 2 * @middle - @start - staying)
-  moves.swap_all(edit items[low..@middle], edit items[@middle..high])
+  crossing = @middle - @start - staying
   (
-    Pair { start: @start, middle: low, end: @middle },
-    Pair { start: @middle, middle: high, end: @end },
+    Pair { start: @start, middle: @middle - crossing, end: @middle },
+    Pair { start: @middle, middle: @middle + crossing, end: @end },
   )
 }

@@ -33,6 +33,9 @@ pub data Tuning {
 
   // Strays are inserted in a span of up to this many item by item, and in a longer one by search.
   short_span: Size = 100,
+
+  // It isn't worth a thread to sort or merge fewer items than this.
+  least_share: Size where it >= 1 = 16_384,
 }
 
 // The shortest run that's worth merging is between half of this and all of it.

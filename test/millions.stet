@@ -5,12 +5,16 @@ import /demo/league { Round, Standing, is_ahead }
 
 const players = 4_000_000
 
-fn check(
+data Named { standing: Standing, name: Text }
+
+fn named(standing: Standing) -> Named { Named { standing, name: "player {standing.player}" } }
+
+fn check<T: Copy + Equal>(
   name: Str,
   round: Round,
-  unsorted: [Standing],
-  expected: [Standing],
-  sort: fn(edit [Standing]),
+  unsorted: [T],
+  expected: [T],
+  sort: fn(edit [T]),
 ) {
   var table = copy unsorted
   start = Clock.monotonic()
@@ -27,12 +31,17 @@ fn main() {
     unsorted = league.table_after(round, players)
     expected = unsorted.sorted_by(standing => -standing.points)
     check("sort", round, unsorted, expected, (edit table) => powersort.sort(edit table, is_ahead))
-    check(
-      "sort_plain",
-      round,
-      unsorted,
-      expected,
-      (edit table) => powersort.sort_plain(edit table, is_ahead),
-    )
+    check("sort_plain", round, unsorted, expected, (edit table) => {
+      powersort.sort_plain(edit table, is_ahead)
+    })
+
+    // Only a built program has real threads.
+    check("sort_plain_parallel", round, unsorted, expected, (edit table) => {
+      powersort.sort_plain_parallel(edit table, is_ahead)
+    })
+
+    check("sort_parallel", round, unsorted.map(named), expected.map(named), (edit table) => {
+      powersort.sort_parallel(edit table, (a, b) => is_ahead(a.standing, b.standing))
+    })
   }
 }

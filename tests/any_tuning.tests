@@ -1,18 +1,17 @@
 // Tries generated tables with drawn thresholds, so that a few hundred records are worked on in many
 // blocks, as a few million would be.
 
-import random
+import random { Rng }
 import /engine/moves { Copying, Swapping }
 import /engine/schedule
+import /engine/sharing
 import /engine/tuning { Tuning }
 import ./model { Standing, after_a_round, has_same_records, is_ahead, patchwork, simply_sorted }
 
 data GaveUp {}
 
-fn sort<E>(seed: Int, edit table: [Standing], before: fn(Standing, Standing) -> Bool fails E)
-    fails E {
-  var rng = random.stream(seed, 1)
-  tuning = Tuning {
+fn any_tuning(edit rng: Rng) -> Tuning {
+  Tuning {
     min_run: rng.between(1, 8),
     min_gallop: rng.between(1, 7),
     scratch: rng.between(1, 80),
@@ -24,12 +23,32 @@ fn sort<E>(seed: Int, edit table: [Standing], before: fn(Standing, Standing) -> 
     stray_block: rng.between(1, 80),
     most_passed: rng.below(10),
     short_span: rng.below(10),
+    least_share: rng.between(1, 30),
   }
+}
 
+fn sort<E>(seed: Int, edit table: [Standing], before: fn(Standing, Standing) -> Bool fails E)
+    fails E {
+  var rng = random.stream(seed, 1)
+  tuning = any_tuning(edit rng)
   if rng.chance(0.5) {
     schedule.sort(Copying<Standing> {}, edit table, tuning, before)
   } else {
     schedule.sort(Swapping<Standing> {}, edit table, tuning, before)
+  }
+}
+
+fn sort_in_parts<E>(
+  seed: Int,
+  edit table: [Standing],
+  before: pure fn(Standing, Standing) -> Bool fails E,
+) fails E {
+  var rng = random.stream(seed, 1)
+  (tuning, threads) = (any_tuning(edit rng), rng.below(10))
+  if rng.chance(0.5) {
+    sharing.sort(Copying<Standing> {}, edit table, threads, tuning, before)
+  } else {
+    sharing.sort(Swapping<Standing> {}, edit table, threads, tuning, before)
   }
 }
 
@@ -60,6 +79,26 @@ test "a comparison that lies and then fails loses no record" (seed: Int) {
     if patience == 0 { fail GaveUp {} }
     patience -= 1
     is_ahead(a, b) != rng.chance(lies)
+  }) catch _ {}
+
+  expect has_same_records(table, original)
+}
+
+test "a sort that's shared between threads gives the same result" (seed: Int) {
+  var table = any_table(seed)
+  expected = simply_sorted(table)
+  sort_in_parts(seed, edit table, is_ahead)
+  expect table == expected
+}
+
+test "a shared sort loses no record to a comparison that lies or fails" (seed: Int) {
+  original = any_table(seed)
+  var table = copy original, rng = random.stream(seed, 2)
+  (lie_odds, failure_odds) = ([1, 2, 10, 1000][rng.below(4)], rng.between(1, 5000))
+  sort_in_parts(seed, edit table, (a, b) => {
+    draw = a.place * 7919 + b.place * 104_729 + 1
+    if draw % failure_odds == 0 { fail GaveUp {} }
+    is_ahead(a, b) != (draw % lie_odds == 0)
   }) catch _ {}
 
   expect has_same_records(table, original)

@@ -130,3 +130,34 @@ test "both calls make the same comparisons" (seed: Int) {
 
   expect asked[0] == asked[1]
 }
+
+test "the parallel calls give the same result, on any number of threads" {
+  original = each(shuffled(70_000), after_a_round(1, 200_000), patchwork(0, 100))
+  expected = original.sorted_by(record => -record.points)
+  var swapped = copy original, copied = copy original
+  threads = each(0, 3, 4, 1 << 56)
+  powersort.sort_parallel(edit swapped, is_ahead, threads)
+  powersort.sort_plain_parallel(edit copied, is_ahead, threads)
+  expect swapped == expected and copied == expected
+}
+
+test "a failure on any thread is passed on, and loses no record" {
+  original = shuffled(70_000)
+  var table = copy original
+  fatal = each(0, 30_000, 69_999)
+  expect powersort.sort_parallel(edit table, (a, b) => {
+    if a.place == fatal or b.place == fatal { fail GaveUp { after: fatal } }
+    is_ahead(a, b)
+  }) fails GaveUp { after } and after == fatal
+
+  expect has_same_records(table, original)
+}
+
+// The count is of all that's allocated, but each level of merges frees its room before the next.
+test "threads together have room for at most half of the records" {
+  (size, levels) = each((32_768, 1), (70_000, 2))
+  var table = shuffled(size)
+  bytes_each = 16
+  allocated = sim.bytes_allocated(() => powersort.sort_parallel(edit table, is_ahead))
+  expect allocated <= levels * (size / 2) * bytes_each
+}

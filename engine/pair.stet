@@ -40,3 +40,10 @@ pub fn Pair.halves<T, E>(self, items: [T], before: fn(T, T) -> Bool fails E) -> 
     Pair { start: @middle, middle: @middle + crossing, end: @end },
   )
 }
+
+// Says whether both runs have a good share of their items on each side of `middle`.
+pub fn Pair.is_well_mixed<T, E>(self, items: [T], before: fn(T, T) -> Bool fails E) -> Bool
+    fails E {
+  (left, right) = @halves(items, before)
+  min(left.shorter(), right.shorter()) >= @size() / 16
+}

@@ -18,7 +18,7 @@ pub fn find<T, E>(edit items: [T], before: fn(T, T) -> Bool fails E) -> Size fai
     items[start..].reverse()
   } else {
     while start > 0 and not before(items[start], items[start - 1]) {
-      cache.look_ahead(items, start, 1024)
+      if start > 2048 { cache.look_ahead(items, start, 1024) }
       start -= 1
     }
   }

@@ -12,6 +12,7 @@ import ./runs
 import ./shuffled
 import ./spans { Spans }
 import ./strays
+import ./sweep
 import ./tuning { Tuning }
 
 // Works from the end of the slice to its start, which is the way that a player who scores moves.
@@ -70,7 +71,21 @@ fn merge_runs<T: Copy, E>(
     while height > 0 and stack[height - 1].power > power {
       height -= 1
       last = stack[height].end
-      merger.merge(mover, edit items[start..last], end - start, before)
+      edit both = items[start..last]
+      if edit room is some(work) {
+        sweep.merge_two(
+          mover,
+          edit merger,
+          edit work.order,
+          edit both,
+          end - start,
+          tuning.block,
+          before,
+        )
+      } else {
+        merger.merge(mover, edit both, end - start, before)
+      }
+
       end = last
     }
 

@@ -5,8 +5,10 @@
 import parallel
 import ./merge { Merger }
 import ./moves { Mover }
+import ./order { Order }
 import ./pair { Pair }
 import ./schedule
+import ./sweep
 import ./tuning { Tuning }
 
 pub fn sort<T: Copy + Owned, E>(
@@ -94,7 +96,17 @@ fn merge_each<T: Copy + Owned, E>(
   parallel.parts(edit items, bounds, (k, edit part) => {
     share = shares[k]
     var merger = Merger<T>.new(min(share.size() / 2, tuning.scratch), tuning.min_gallop)
-    merger.merge(mover, edit part[..share.size()], share.middle - share.start, before)
+    var order = Order {}
+    middle = share.middle - share.start
+    sweep.merge_two(
+      mover,
+      edit merger,
+      edit order,
+      edit part[..share.size()],
+      middle,
+      tuning.block,
+      before,
+    )
   })
 }
 

@@ -48,12 +48,12 @@ pub fn sort<T, E>(
   // If it takes several sweeps to get down to blocks, they share the levels evenly.
   levels = u64((items.size - 1) / tuning.block).bit_width()
   deepest = min(u64(tuning.block / 4).bit_width(), pages.deepest)
-  layout = Layout.new(items.size, levels.ceil_div(levels.ceil_div(deepest)), tuning.block)
+  layout = Layout.even(items.size, levels.ceil_div(levels.ceil_div(deepest)), tuning.block)
   for run in reverse 0..layout.runs() {
     sort(edit order, edit items[layout.run_start(run)..layout.run_start(run + 1)], tuning, before)
   }
 
-  sweep.merge(edit order, edit items, layout, before)
+  sweep.merge_runs(edit order, edit items, layout, before)
 }
 
 fn sort_block<T, E>(

@@ -1,4 +1,4 @@
-// Merges many equal runs in one sweep, in place. Merging them two at a time would take every item
+// Merges many runs in one sweep, in place. Merging them two at a time would take every item
 // through memory at each level of the powersort rule's tree.
 //
 // A window is filled with pages, in the order of their first items. An item of the window that
@@ -9,27 +9,54 @@
 // Items only ever change places, so none can be lost, whatever the comparison does.
 
 import ./lanes { Index, Indexes, Place }
+import ./merge { Merger }
+import ./moves { Mover }
 import ./order { Order }
-import ./pages { Layout, Queue }
-
-const most_runs = 1 << pages.deepest
+import ./pages { Layout, Queue, most_runs }
+import ./pair { Pair }
 
 // A number for each run, and one more so that they can be the bounds between runs.
 type PerRun = [Place; most_runs + 1]
 
-pub fn merge<T, E>(
+// Merges the runs `items[..middle]` and `items[middle..]`. If they're long and well mixed, a sweep
+// does that in fewer passes than the merger would take.
+pub fn merge_two<T: Copy, E>(
+  mover: any Mover<T>,
+  edit merger: Merger<T>,
+  edit order: Order,
+  edit items: [T],
+  middle: Size,
+  block: Size,
+  before: fn(T, T) -> Bool fails E,
+) fails E {
+  require middle <= items.size
+
+  var pair = Pair { start: 0, middle, end: items.size }
+  if pair.shorter() >= block { pair = pair.overlap(items, before) }
+  if pair.shorter() >= block and pair.is_well_mixed(items, before) {
+    layout = Layout.of_two(pair.middle - pair.start, pair.end - pair.middle, block)
+    pair.middle = pair.start + layout.size()
+    merge_runs(edit order, edit items[pair.start..pair.middle], layout, before)
+  }
+
+  merger.merge(mover, edit items[pair.start..pair.end], pair.middle - pair.start, before)
+}
+
+pub fn merge_runs<T, E>(
   edit order: Order,
   edit items: [T],
   layout: Layout,
   before: fn(T, T) -> Bool fails E,
 ) fails E {
+  require items.size == layout.size()
+
   var queue = Queue.new(items, layout, before), held: PerRun = [0; most_runs + 1], start = 0
   held[0] = layout.page_start(0)
   while start < items.size {
     // The runs hold at most half of a window, so there's always room for more pages.
     first = queue.fetched
-    room = 2 * layout.runs() - (layout.page_start(first) - start).ceil_div(layout.page_size)
-    for _ in 0..min(room, layout.pages - first) { queue.fetch(edit items) }
+    room = (layout.block - (layout.page_start(first) - start)) / layout.page_size
+    for _ in 0..min(room, layout.pages() - first) { queue.fetch(edit items) }
 
     end = layout.page_start(queue.fetched)
     groups = group_by_run(edit order.spare, held, queue.pages[first..queue.fetched], layout)

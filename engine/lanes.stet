@@ -1,7 +1,6 @@
 // Merges runs of indexes, by the items that they stand for. Eight merges take turns, each in a lane
 // of its own, so that the processor has others to work on while one waits for its comparison.
 
-import hint
 import ./gallop
 
 pub const capacity = 16_384
@@ -88,7 +87,6 @@ fn run<T, E>(
 ) fails E {
   require merges.size <= lane_count
 
-  hint.no_inline()
   var lanes = [Lane.of(0, 0, 0); lane_count], marks = [0; lane_count], is_busy = true
   lanes[..merges.size].copy_from(merges)
   while is_busy {

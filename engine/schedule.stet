@@ -4,7 +4,6 @@
 // power, and boundaries with higher powers are merged away first. That's close to the order that
 // moves the fewest items, and it can be followed as the runs are found.
 
-import hint
 import ./merge { Merger }
 import ./moves { Mover }
 import ./order { Order }
@@ -48,8 +47,6 @@ fn merge_runs<T: Copy, E>(
 ) fails E {
   require found <= items.size
 
-  // This has a large frame, which a tiny slice shouldn't pay for.
-  hint.no_inline()
   var merger = Merger<T>.new(min(items.size / 2, tuning.scratch), tuning.min_gallop)
   var room: Room? = none
   if items.size >= tuning.least_for_blocks { room = Room { order: Order {}, spans: Spans.new() } }

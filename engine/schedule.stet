@@ -31,9 +31,6 @@ pub fn sort<T: Copy, E>(
   }
 }
 
-// What it takes to work in blocks. It's on the stack, and is the same whatever the slice's size.
-data Room { order: Order, spans: Spans }
-
 // A run that's waiting to be merged, and the power of the boundary at its start.
 data Waiting { end: Size, power: Int }
 
@@ -47,42 +44,27 @@ fn merge_runs<T: Copy, E>(
 ) fails E {
   require found <= items.size
 
-  var merger = Merger<T>.new(min(items.size / 2, tuning.scratch), tuning.min_gallop)
-  var room: Room? = none
-  if items.size >= tuning.least_for_blocks { room = Room { order: Order {}, spans: Spans.new() } }
+  merger = Merger<T>.new(min(items.size / 2, tuning.scratch), tuning.min_gallop)
+  var work = Work { tuning, merger, room: none }
+  if items.size >= tuning.least_for_blocks {
+    work.room = Room { order: Order {}, spans: Spans.new() }
+  }
 
   // Powers rise strictly up the stack, and are all below 64.
   var stack = [Waiting { end: 0, power: 0 }; 64], height = 0
 
   // The current run is `items[start..end]`.
-  var start =
-    items.size - lengthen(mover, edit merger, edit room, edit items, found, tuning, before)
-  var end = items.size
+  var start = items.size - work.lengthen(mover, edit items, found, before), end = items.size
   loop {
     next = runs.find(edit items[..start], before)
-    next_start =
-      start - lengthen(mover, edit merger, edit room, edit items[..start], next, tuning, before)
+    next_start = start - work.lengthen(mover, edit items[..start], next, before)
 
     // The slice's start has a lower power than any boundary, so all that's waiting is merged there.
     power = if start == 0 { 0 } else { boundary_power(next_start, start, end, items.size) }
     while height > 0 and stack[height - 1].power > power {
       height -= 1
       last = stack[height].end
-      edit both = items[start..last]
-      if edit room is some(work) {
-        sweep.merge_two(
-          mover,
-          edit merger,
-          edit work.order,
-          edit both,
-          end - start,
-          tuning.block,
-          before,
-        )
-      } else {
-        merger.merge(mover, edit both, end - start, before)
-      }
-
+      work.merge(mover, edit items[start..last], end - start, before)
       end = last
     }
 
@@ -93,39 +75,44 @@ fn merge_runs<T: Copy, E>(
   }
 }
 
+// What one sort keeps from each run to the next. A small slice has no room for blocks.
+type Work<T> { tuning: Tuning, merger: Merger<T>, room: Room? }
+
+// This is on the stack, and is the same whatever the slice's size.
+data Room { order: Order, spans: Spans }
+
 // Lengthens the run of `found` items at the end of `items`, and returns its size. That's at least
 // `min_run`, unless the items run out.
-fn lengthen<T: Copy, E>(
+fn Work.lengthen<T: Copy, E>(
+  edit self,
   mover: any Mover<T>,
-  edit merger: Merger<T>,
-  edit room: Room?,
   edit items: [T],
   found: Size,
-  tuning: Tuning,
   before: fn(T, T) -> Bool fails E,
 ) -> Size fails E {
   require found <= items.size
-  claim if succeeds { min(tuning.min_run, items.size) <= result <= items.size }
+  claim if succeeds { min(old @tuning.min_run, items.size) <= result <= items.size }
 
-  wanted = min(tuning.min_run, items.size)
+  wanted = min(@tuning.min_run, items.size)
   var size = found
-  if edit room is some(work) {
-    if found <= tuning.sample / 2 {
-      mixed = shuffled.measure(items, tuning, before)
+  if edit @room is some(room) {
+    // Shuffled input seldom has a longer run than this, so only a very short one prompts samples.
+    if found <= @tuning.sample / 2 {
+      mixed = shuffled.measure(items, @tuning, before)
       if mixed >= wanted {
-        shuffled.sort(edit work.order, edit items[items.size - mixed..], tuning, before)
+        shuffled.sort(edit room.order, edit items[items.size - mixed..], @tuning, before)
         return mixed
       }
     }
 
     size = strays.extend(
       mover,
-      edit merger,
-      edit work.order,
-      edit work.spans,
+      edit @merger,
+      edit room.order,
+      edit room.spans,
       edit items,
       found,
-      tuning,
+      @tuning,
       before,
     )
   }
@@ -134,6 +121,20 @@ fn lengthen<T: Copy, E>(
 
   runs.extend(mover, edit items[items.size - wanted..], size, before)
   wanted
+}
+
+fn Work.merge<T: Copy, E>(
+  edit self,
+  mover: any Mover<T>,
+  edit items: [T],
+  middle: Size,
+  before: fn(T, T) -> Bool fails E,
+) fails E {
+  if edit @room is some(room) {
+    sweep.merge_two(mover, edit @merger, edit room.order, edit items, middle, @tuning.block, before)
+  } else {
+    @merger.merge(mover, edit items, middle, before)
+  }
 }
 
 // The power of the boundary between the runs `start..middle` and `middle..end`. Write each run's

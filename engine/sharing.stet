@@ -80,12 +80,12 @@ fn merge_parts<T: Copy + Owned, E>(
 fn merge_each<T: Copy + Owned, E>(
   mover: any Mover<T>,
   edit items: [T],
-  take pairs: List<Pair>,
+  pairs: [Pair],
   threads: Size,
   tuning: Tuning,
   before: pure fn(T, T) -> Bool fails E,
 ) fails E {
-  var shares = take pairs, each_has = 1
+  var shares = copy pairs, each_has = 1
   while each_has < threads {
     shares =
       shares.flat_map(share => divide(share.overlap(items, before), edit items, tuning, before))

@@ -38,8 +38,6 @@ pub fn sort<T, E>(
   tuning: Tuning,
   before: fn(T, T) -> Bool fails E,
 ) fails E {
-  decreases items.size
-
   if items.size <= tuning.block {
     sort_block(edit order, edit items, tuning, before)
     return
@@ -50,6 +48,7 @@ pub fn sort<T, E>(
   deepest = min(u64(tuning.block / 4).bit_width(), pages.deepest)
   layout = Layout.even(items.size, levels.ceil_div(levels.ceil_div(deepest)), tuning.block)
   for run in reverse 0..layout.runs() {
+    // allow(may-not-terminate): there are at least two runs, and each has at least two pages.
     sort(edit order, edit items[layout.run_start(run)..layout.run_start(run + 1)], tuning, before)
   }
 

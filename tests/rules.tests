@@ -61,6 +61,31 @@ test "records that own or borrow text can be sorted" {
   expect borrowed.join(",") == owned.join(",")
 }
 
+// Such a table is worked on in blocks, with the thresholds that users get.
+fn large_table() -> List<Standing> {
+  each(shuffled(40_000), after_a_round(1, 200_000)[..40_000].list())
+}
+
+test "a large table of records that own text keeps each name with its record" {
+  table = large_table()
+  var named = table.map(record => (record, "player {record.place}"))
+  powersort.sort(edit named, (a, b) => is_ahead(a.0, b.0))
+  expect named.map(entry => entry.0) == table.sorted_by(record => -record.points)
+  expect named.all(entry => entry.1 == "player {entry.0.place}")
+}
+
+test "a large table loses no record to a comparison that lies, and may then fail" {
+  (call, original) = (each(Call.all), large_table())
+  var table = copy original, rng = random.new(1), patience = each(30_000, 550_000, 1 << 40)
+  call.run(edit table, (a, b) => {
+    if patience == 0 { fail GaveUp { after: 0 } }
+    patience -= 1
+    is_ahead(a, b) != rng.chance(0.001)
+  }) catch _ {}
+
+  expect has_same_records(table, original)
+}
+
 test "sorting part of a list leaves the rest alone" {
   var numbers = [9, 3, 1, 2, 0]
   powersort.sort(edit numbers[1..4], (a, b) => a < b)
@@ -117,18 +142,24 @@ test "all that's allocated has room for at most half of the records" {
   expect sim.bytes_allocated(() => call.run(edit table, is_ahead)) <= table.size / 2 * bytes_each
 }
 
-test "both calls make the same comparisons" (seed: Int) {
-  asked = Call.all.map(call => {
-    var table = patchwork(seed, 600), pairs = List<(Int, Int)>()
-    call.run(edit table, (a, b) => {
-      pairs.push((a.place, b.place))
-      is_ahead(a, b)
-    })
-
-    pairs
+fn pairs_asked(call: Call, original: [Standing]) -> List<(Int, Int)> {
+  var table = copy original, pairs = List<(Int, Int)>()
+  call.run(edit table, (a, b) => {
+    pairs.push((a.place, b.place))
+    is_ahead(a, b)
   })
 
-  expect asked[0] == asked[1]
+  pairs
+}
+
+test "both calls make the same comparisons" (seed: Int) {
+  table = patchwork(seed, 600)
+  expect pairs_asked(:sort, table) == pairs_asked(:sort_plain, table)
+}
+
+test "both calls make the same comparisons in a large table" {
+  table = large_table()
+  expect pairs_asked(:sort, table) == pairs_asked(:sort_plain, table)
 }
 
 test "the parallel calls give the same result, on any number of threads" {

@@ -2,6 +2,8 @@
 
 ## Open questions
 - SPEC.md doesn't say what happens when the comparison fails. The sort stops and passes the failure on, with every record kept but perhaps moved. The standard library's sorts leave the order as it was, which would take more scratch space than SPEC.md allows.
+- SPEC.md says that short runs are extended by insertion, and doesn't say how far. Here a run of any length is extended, for as long as the only items out of place belong nearer the start. So an ordinary round is often one run, and the powersort rule schedules the merges of whatever runs are left.
+- SPEC.md doesn't mention threads. `sort` and `sort_plain` use one, and the parallel calls are additions. Those sort equal parts by the method in SPEC.md, and then merge the parts in pairs.
 
 ## Rules that must always hold
 1. The table comes out exactly as a simple stable sort would leave it, so tied players keep their earlier order.
@@ -12,8 +14,11 @@
 6. A shuffled table costs about as much as an ordinary merge sort.
 
 ## Other rules
-- A short run is extended to between 17 and 32 items, chosen so that it divides the slice almost evenly. A slice of up to 32 items is sorted by insertion alone, and allocates nothing.
-- A merge starts to gallop after 7 wins in a row. That number falls while galloping pays, and rises when it doesn't.
-- The first merge that moves anything reserves room for half of the items, but only as much of it is touched as the merges need.
+- A short run is extended to at least a size between 17 and 32 items, chosen so that it divides the slice almost evenly. A slice of up to 32 items is sorted by insertion alone, and allocates nothing.
+- Only items that belong nearer the start are inserted in one pass, and only in a slice of at least 1,024. An item that belongs over 8 places nearer the end ends a run, so a table that's sorted with the lowest score first takes longer after a round.
+- A stretch of at least 256 items counts as shuffled if no sample of 8 neighbors in it is in order. It's cut into equal runs of up to 16, whatever order lies between the samples.
+- A merge starts to gallop after 7 wins in a row. That number falls while galloping pays, and rises when it doesn't. A merge of indexes gallops after 32.
+- The first merge or insertion that needs scratch space reserves all of it, but only as much of it is touched as is needed. A sweep over more than 16,384 items also allocates a few numbers for each page, which is 128 to 512 items.
 - `sort` fills its scratch space with copies of items, along with any text or lists that they own. They're dropped when it returns.
+- A parallel call gives each thread at least 16,384 items. If the comparison fails on one thread, the others may finish their parts first.
 - Items that can't be copied can't be sorted, since a slice can't be left with a hole.

@@ -2,6 +2,8 @@
 
 A stable sort for Stet that profits from the order already in a slice, such as a huge league table in which a few players have moved. It finds the runs that are there, reverses strictly descending ones, extends short ones by insertion, merges them by the powersort rule, and gallops when one side of a merge keeps winning.
 
+Insertion also carries a run on past the players who have scored, so a round usually costs one pass over the table. A shuffled stretch is sorted by its indexes, a few thousand at a time, so that its records seldom move.
+
 ## Using it
 
 Add it to your program with `stet add PATH/TO/THIS/FOLDER quiz/powersort`.
@@ -26,14 +28,36 @@ fn main() {
 }
 ```
 
+For a table of more than about 30,000 records, call `sort_parallel` in the same way. On four cores it's about two and a half times as fast.
+
 | Call | What it sorts |
 |-|-|
 | `sort(edit items, before)` | Any items that can be copied, including those that hold text or lists. |
-| `sort_plain(edit items, before)` | Items that own and borrow nothing, such as records of numbers. It gives the same result, and is about twice as fast. |
+| `sort_plain(edit items, before)` | Items that own and borrow nothing, such as records of numbers. It's a little faster, and up to twice as fast where long stretches move. |
+| `sort_parallel(edit items, before, threads: 4)` | What `sort` does, apart from items that hold borrows, on several cores. |
+| `sort_plain_parallel(edit items, before, threads: 4)` | What `sort_plain` does, on several cores. |
 
-- `before(a, b)` says whether `a` has to come first. Write it with `<` or `>`, since `<=` and `>=` make tied items change places.
+- All four give the same result.
+- `before(a, b)` says whether `a` has to come first. Write it with `<` or `>`, since `<=` and `>=` make tied items change places. For the parallel calls it has to be pure, so it can't count or log.
 - If `before` contradicts itself or fails, the slice still has each of its items, once, in no particular order. A failure stops the sort and is passed on.
-- Scratch space holds at most half of the items. Sorted input takes one comparison for each pair of neighbors, and allocates nothing.
+- Scratch space holds at most half of the items, and at most 8,192 for each thread. A sort also takes about 80 KB of each thread's stack.
+- On one thread, sorted input takes one comparison for each pair of neighbors, and allocates nothing.
+
+## A season
+
+`stet build bench/season.stet -o tmp/season && tmp/season named parallel` times a season of 4 million players. That's one sort of the shuffled table, and 30 rounds in which some players gain points and 1,000 join. Pass `plain` for records of three numbers, and leave out `parallel` for one core.
+
+| Milliseconds | `sort_plain` | `sort_plain_parallel` | `sort`, with text | `sort_parallel`, with text |
+|-|-:|-:|-:|-:|
+| The shuffled table | 710 | 273 | 955 | 363 |
+| A round of 1 in 100,000 | 16 | 5 | 35 | 14 |
+| A round of 1 in 1,000 | 19 | 7 | 53 | 19 |
+| A round of 1 in 100 | 31 | 11 | 74 | 27 |
+| A round of 1 in 20 | 70 | 24 | 121 | 50 |
+| The season | 1,744 | 635 | 2,983 | 1,212 |
+| Peak memory in MB, nearly all of it the table | 95 | 96 | 467 | 475 |
+
+The times on this page are from a shared machine with four cores, which was up to twice as fast when it was quiet.
 
 ## The made-up league
 
@@ -42,35 +66,37 @@ fn main() {
 ```
 3,000,000 players         comparisons                           milliseconds
                            merge sort    powersort        saved   merge sort    powersort
-Nobody played              31,722,432    2,999,999        90.5%           63            1
-1 in 1,000 played          31,743,845    3,183,670        90.0%           61            4
-1 in 20 played             32,805,497    8,508,698        74.1%           69           31
-1 in 1,000 got any score   47,814,505    3,211,692        93.3%           71           23
-Listed from the bottom     34,563,192    4,829,531        86.0%           73           38
-Shuffled                   60,820,017   59,020,953         3.0%          311          239
+Nobody played              31,722,432    2,999,999        90.5%          166            7
+1 in 1,000 played          31,743,845    3,070,411        90.3%          181            7
+1 in 20 played             32,805,497    7,478,952        77.2%          181           37
+1 in 1,000 got any score   47,814,505    3,182,182        93.3%          216           59
+Listed from the bottom     34,563,192    5,129,978        85.2%          219           95
+Shuffled                   60,820,017   60,867,407        -0.1%          606          546
 ```
 
-`stet build bench/main.stet -o tmp/bench && tmp/bench` times both calls beside the standard library's `sort_with`, in milliseconds. If your data is usually shuffled, `sort_with` is the faster choice.
+`stet build bench/main.stet -o tmp/bench && tmp/bench` times the calls for one core beside the standard library's `sort_with`, in milliseconds. If your records are plain and usually shuffled, `sort_with` is the faster choice on one core.
 
 ```
 4,000,000 players              plain                                     with a name
                           sort_plain        sort  merge sort   sort_with        sort   sort_with
-Nobody played                      2           2          92           2           4           4
-1 in 1,000 played                  7          22          92          55          29          94
-1 in 20 played                    49          66         110          78          86         195
-1 in 1,000 got any score          37          66         113          66         176         125
-Listed from the bottom            57          83         103         117         255         275
-Shuffled                         370         661         486         162         989         563
+Nobody played                      6           7         167          14          12          23
+1 in 1,000 played                 10          14         157         203          16         273
+1 in 20 played                    39          37         230         262          37         339
+1 in 1,000 got any score          47          97         184         151         162         483
+Listed from the bottom           119         189         314         261         398         420
+Shuffled                         502         524         834         273         601         822
 ```
+
+bench/shapes.stet times tiny tables and unusual ones.
 
 ## What's proved and what's tested
 
-The sort itself is tested, and not proved. Only a few bounds inside it are proved, for the comparisons that this package passes: a gallop or a run stays inside its slice, and the scratch space is long enough for the run that's moved there. Indexes that aren't proved are checked at run time.
+The sort itself is tested, and not proved. Only a few bounds inside it are proved, for the comparisons that this package passes: a gallop or a run stays inside its slice, and the scratch space grows to the size that's asked for. Indexes that aren't proved are checked at run time.
 
 | Rule | How it's tested |
 |-|-|
-| The result is a simple stable sort's | Against an insertion sort, on every table of up to seven records with four scores, and on generated ones. Against the standard library, on up to four million records. |
-| No record is lost or duplicated | With every series of up to 14 answers followed by a failure, on eight records. On larger tables, with comparisons that lie, go in a circle or fail at each step in turn. |
+| The result is a simple stable sort's | Against an insertion sort, on every table of up to seven records with four scores, and on generated ones with drawn thresholds and numbers of threads. Against the standard library, on up to four million records. Only test/millions.stet has real threads. |
+| No record is lost or duplicated | With every series of up to 14 answers followed by a failure, on eight records. On larger tables, with comparisons that lie, go in a circle or fail. |
 | Scratch space is at most half | By counting the bytes that are allocated to sort plain records. |
 | Sorted input costs one pass | By counting comparisons and allocations. |
 | Nearly sorted input is quick | test/millions.stet gives four million records a second. |

@@ -25,8 +25,8 @@ pub fn sort<T: Copy, E>(edit items: [T], before: fn(T, T) -> Bool fails E) fails
   schedule.sort(Swapping<T> {}, edit items, Tuning.for_size(items.size), before)
 }
 
-// Does the same as `sort`, with the same comparisons, and is faster. It's for items that own and
-// borrow nothing, such as numbers and records of them.
+// Does the same as `sort`, with the same comparisons, and is a little faster. It's for items that
+// own and borrow nothing, such as numbers and records of them.
 pub fn sort_plain<T: Plain, E>(edit items: [T], before: fn(T, T) -> Bool fails E) fails E {
   tested claim is_permutation(items, old items)
 

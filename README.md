@@ -28,7 +28,7 @@ fn main() {
 }
 ```
 
-For a table of more than about 30,000 records, call `sort_parallel` in the same way. On four cores it's about two and a half times as fast.
+For a large table, call `sort_parallel` in the same way. On four cores it runs the season below about two and a half times as fast.
 
 | Call | What it sorts |
 |-|-|

@@ -97,7 +97,9 @@ pub fn Merger.make_room<T: Copy>(edit self, like: [T]) {
 
   // Reserving it all at once means that growing never needs an old block and a new one together.
   @scratch.reserve_exact(@capacity - @scratch.size)
-  @scratch.extend(like[@scratch.size..])
+
+  // `extend` would first copy items that own memory to a second list.
+  for item in like[@scratch.size..] { @scratch.push(item) }
 }
 
 // The left run is in `aside`, and its gap is at the start of `items`.

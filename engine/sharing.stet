@@ -25,9 +25,7 @@ pub fn sort<T: Copy + Owned, E>(
   }
 
   bounds = List.filled_by(parts + 1, part => Int(i128(part) * items.size / parts))
-  parallel.parts(edit items, bounds, (_, edit part) => {
-    schedule.sort(mover, edit part, tuning, before)
-  })
+  sort_each(mover, edit items, bounds, tuning, before)
 
   // In a table that has barely changed, the parts only overlap near the seams between them. Those
   // merges don't touch each other, so their order doesn't matter and they can all be done at once.
@@ -40,6 +38,19 @@ pub fn sort<T: Copy + Owned, E>(
   } else {
     merge_parts(mover, edit items, bounds, tuning, before)
   }
+}
+
+// Sorts each of the parts that lie between the bounds.
+fn sort_each<T: Copy + Owned, E>(
+  mover: any Mover<T>,
+  edit items: [T],
+  bounds: [Int],
+  tuning: Tuning,
+  before: pure fn(T, T) -> Bool fails E,
+) fails E {
+  parallel.parts(edit items, bounds, (_, edit part) => {
+    schedule.sort(mover, edit part, tuning, before)
+  })
 }
 
 // Says whether there's an item between each seam and the next, which keeps their items in order.

@@ -29,6 +29,12 @@ pub fn has_same_records(table: [Standing], original: [Standing]) -> Bool {
   table.sorted_by(record => record.place) == original
 }
 
+pub fn shuffled(size: Size) -> List<Standing> {
+  var points = List.filled_by(size, i => i), rng = random.new(size)
+  rng.shuffle(edit points)
+  table_of(points)
+}
+
 // A table of up to `limit` records, in stretches that rise, fall, stay level or are shuffled.
 pub fn patchwork(seed: Int, limit: Size) -> List<Standing> {
   var rng = random.new(seed), points = List<Int>()

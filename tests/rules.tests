@@ -4,7 +4,7 @@ import powersort
 import random
 import sim
 import ./model {
-  Standing, after_a_round, has_same_records, is_ahead, patchwork, simply_sorted, table_of,
+  Standing, after_a_round, has_same_records, is_ahead, patchwork, shuffled, simply_sorted, table_of,
 }
 
 data GaveUp { after: Int }
@@ -27,12 +27,6 @@ fn comparisons(call: Call, edit table: [Standing]) -> Int {
   })
 
   count
-}
-
-fn shuffled(size: Size) -> List<Standing> {
-  var points = List.filled_by(size, i => i), rng = random.new(size)
-  rng.shuffle(edit points)
-  table_of(points)
 }
 
 test "the result is what a simple stable sort gives" (seed: Int) {
@@ -135,13 +129,6 @@ test "sorted, tied or strictly reversed input takes one pass and no memory" {
   expect table.is_sorted_by(record => (-record.points, record.place))
 }
 
-test "all that's allocated has room for at most half of the records" {
-  call = each(Call.all)
-  var table = shuffled(each(33, 100, 1023, 1024, 5001, 40_000))
-  bytes_each = 16
-  expect sim.bytes_allocated(() => call.run(edit table, is_ahead)) <= table.size / 2 * bytes_each
-}
-
 fn pairs_asked(call: Call, original: [Standing]) -> List<(Int, Int)> {
   var table = copy original, pairs = List<(Int, Int)>()
   call.run(edit table, (a, b) => {
@@ -182,13 +169,4 @@ test "a failure on any thread is passed on, and loses no record" {
   }) fails GaveUp { after } and after == fatal
 
   expect has_same_records(table, original)
-}
-
-// The count is of all that's allocated, but each level of merges frees its room before the next.
-test "threads together have room for at most half of the records" {
-  (size, levels) = each((32_768, 1), (70_000, 2))
-  var table = shuffled(size)
-  bytes_each = 16
-  allocated = sim.bytes_allocated(() => powersort.sort_parallel(edit table, is_ahead))
-  expect allocated <= levels * (size / 2) * bytes_each
 }

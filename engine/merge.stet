@@ -7,12 +7,16 @@
 //
 // If both runs are too long for the scratch space, the merge is first divided into smaller ones.
 
+must only panic explicitly
+
 import ./gallop
+import ./keeping { cut, fills, is_copy, is_same }
 import ./moves { Mover }
 import ./pair { Pair }
 
 // What one sort keeps from each merge to the next.
 pub type Merger<T> { pub scratch: List<T>, pub readonly capacity: Size, pace: Pace }
+  where scratch.size <= capacity
 
 // Nothing is allocated until a merge needs it.
 pub fn Merger.new(capacity: Size, min_gallop: Streak) -> Merger<T> {
@@ -30,7 +34,7 @@ type Pace { min_gallop: Streak, streak: Streak }
 // hardly ever tries it.
 fn Pace.keeps_galloping(edit self, one_side: Size, other_side: Size) -> Bool {
   has_paid = max(one_side, other_side) >= @min_gallop
-  @streak = if has_paid { max(@streak - 1, 1) } else { @streak + 1 }
+  @streak = if has_paid { max(@streak - 1, 1) } else { @streak.saturating_add(1) }
   has_paid
 }
 
@@ -43,12 +47,17 @@ pub fn Merger.merge<T: Copy, E>(
   before: fn(T, T) -> Bool fails E,
 ) fails E {
   require middle <= items.size
+  claim is_permutation(items, old items)
+  claim terminates
   decreases items.size
 
   var pair = Pair { start: 0, middle, end: items.size }.overlap(items, before)
   while pair.shorter() > @capacity {
+    invariant pair.end <= items.size and is_permutation(items, old items)
+    decreases pair.size()
+
     (left, right) = pair.halves(items, before)
-    moves.swap_all(edit items[left.middle..pair.middle], edit items[pair.middle..right.middle])
+    pair.cross(edit items, pair.middle - left.middle)
 
     // Only the smaller half is merged by recursion, which keeps that shallow.
     (small, large) = if left.size() <= right.size() { (left, right) } else { (right, left) }
@@ -56,33 +65,36 @@ pub fn Merger.merge<T: Copy, E>(
     pair = large.overlap(items, before)
   }
 
-  if pair.shorter() > 0 { @merge_at_once(mover, edit items, pair, before) }
+  if pair.shorter() > 0 {
+    @merge_at_once(mover, edit items[pair.start..pair.end], pair.middle - pair.start, before)
+  }
 }
 
 fn Merger.merge_at_once<T: Copy, E>(
   edit self,
   mover: any Mover<T>,
   edit items: [T],
-  pair: Pair,
+  middle: Size,
   before: fn(T, T) -> Bool fails E,
 ) fails E {
-  Pair { start, middle, end } = pair
-  if middle - start <= end - middle {
-    @set_aside(mover, edit items[start..middle])
-    merge_forward(
-      mover,
-      edit items[start..end],
-      edit @scratch[..middle - start],
-      edit @pace,
-      before,
-    )
+  require middle <= items.size, min(middle, items.size - middle) <= @capacity
+  claim is_permutation(items, old items)
+
+  if middle <= items.size - middle {
+    @set_aside(mover, edit items[..middle])
+    prove identical(@scratch[..middle] + items[middle..], old items)
+    merge_forward(mover, edit items, edit @scratch[..middle], edit @pace, before)
   } else {
-    @set_aside(mover, edit items[middle..end])
-    merge_backward(mover, edit items[start..end], edit @scratch[..end - middle], edit @pace, before)
+    @set_aside(mover, edit items[middle..])
+    prove identical(items[..middle] + @scratch[..items.size - middle], old items)
+    merge_backward(mover, edit items, edit @scratch[..items.size - middle], edit @pace, before)
   }
 }
 
 fn Merger.set_aside<T: Copy>(edit self, mover: any Mover<T>, edit run: [T]) {
+  require run.size <= @capacity
+  claim @scratch.size >= run.size and identical(@scratch[..run.size], old run)
+
   @make_room(run)
   mover.move_all(edit @scratch[..run.size], edit run)
 }
@@ -99,7 +111,7 @@ pub fn Merger.make_room<T: Copy>(edit self, like: [T]) {
   @scratch.reserve_exact(@capacity - @scratch.size)
 
   // `extend` would first copy items that own memory to a second list.
-  for item in like[@scratch.size..] { @scratch.push(item) }
+  while @scratch.size < like.size { @scratch.push(like[@scratch.size]) }
 }
 
 // The left run is in `aside`, and its gap is at the start of `items`.
@@ -110,46 +122,86 @@ fn merge_forward<T, E>(
   edit pace: Pace,
   before: fn(T, T) -> Bool fails E,
 ) fails E {
+  spec a = old aside
+  spec b = (old items)[aside.size..]
   require aside.size <= items.size
+  claim is_permutation(items, a + b)
+  claim terminates
 
   // What's left is `aside[left..]` and `items[right..]`, and the gap is `items[out..right]`.
   var left = 0, right = aside.size, out = 0
   {
     while left < aside.size and right < items.size {
+      invariant is_going_forward(items, aside, a, b, left, right, out)
+      decreases items.size - out
+
       // One item at a time, by arithmetic and not branches, since the winner can't be predicted.
       var left_wins = 0, right_wins = 0
       while left < aside.size and right < items.size and left_wins + right_wins < pace.streak {
+        invariant is_going_forward(items, aside, a, b, left, right, out)
+
         right_won = before(items[right], aside[left])
+        spec (was, via) = (items, cut(left, out - left))
         mover.move_either(edit items, out, right, edit aside[left], right_won)
         left_wins = (left_wins + 1) * Int(not right_won)
         right_wins = (right_wins + 1) * Int(right_won)
         left += Int(not right_won)
         right += Int(right_won)
         out += 1
+        proof keeping.fills_on(items, was, a, b, cut(0, 0), via, cut(left, out - left))
       }
 
       // A stretch at a time. The item that ends one comes next, with no comparison of its own.
       while left < aside.size and right < items.size {
+        invariant is_going_forward(items, aside, a, b, left, right, out)
+
         lefts = gallop.from_start(aside[left..], item => not before(items[right], item))
+        spec var was = items, via = cut(left, out - left)
         mover.move_all(edit items[out..out + lefts], edit aside[left..left + lefts])
         (left, out) = (left + lefts, out + lefts)
+        proof keeping.fills_on(items, was, a, b, cut(0, 0), via, cut(left, out - left))
         if left == aside.size { break }
 
         rights = 1 + gallop.from_start(items[right + 1..], item => before(item, aside[left]))
+        spec was = items
+        spec via = cut(left, out - left)
         mover.slide_down(edit items[out..right + rights], rights)
         (right, out) = (right + rights, out + rights)
+        proof keeping.fills_on(items, was, a, b, cut(0, 0), via, cut(left, out - left))
 
+        spec was = items
+        spec via = cut(left, out - left)
         mover.move(edit items[out], edit aside[left])
         (left, out) = (left + 1, out + 1)
+        proof keeping.fills_on(items, was, a, b, cut(0, 0), via, cut(left, out - left))
         if not pace.keeps_galloping(lefts, rights) { break }
       }
     }
   } catch failure {
+    spec was = items
     mover.move_all(edit items[out..right], edit aside[left..])
+    proof keeping.stops_forward(items, was, a, b, cut(left, out - left))
     fail failure
   }
 
+  spec was = items
   mover.move_all(edit items[out..right], edit aside[left..])
+  proof keeping.stops_forward(items, was, a, b, cut(left, out - left))
+}
+
+spec fn is_going_forward<T: Exact>(
+  items: [T],
+  aside: [T],
+  a: [T],
+  b: [T],
+  left: Int,
+  right: Int,
+  out: Int,
+) -> Bool {
+  fills(items, a, b, cut(0, 0), cut(left, out - left))
+    and right - out == a.size - left
+    and is_same(aside, a, left, a.size)
+    and is_copy(items, right, items.size, b, out - left)
 }
 
 // The mirror image of `merge_forward`. The right run is in `aside`, and its gap is at the end.
@@ -160,42 +212,82 @@ fn merge_backward<T, E>(
   edit pace: Pace,
   before: fn(T, T) -> Bool fails E,
 ) fails E {
+  spec a = (old items)[..items.size - aside.size]
+  spec b = old aside
   require aside.size <= items.size
+  claim is_permutation(items, a + b)
+  claim terminates
 
   // What's left is `items[..left]` and `aside[..right]`, and the gap is `items[left..out]`.
   var left = items.size - aside.size, right = aside.size, out = items.size
   {
     while left > 0 and right > 0 {
+      invariant is_going_backward(items, aside, a, b, left, right, out)
+      decreases out
+
       var left_wins = 0, right_wins = 0
       while left > 0 and right > 0 and left_wins + right_wins < pace.streak {
+        invariant is_going_backward(items, aside, a, b, left, right, out)
+
         left_won = before(aside[right - 1], items[left - 1])
+        spec (was, via) = (items, cut(left, right))
         mover.move_either(edit items, out - 1, left - 1, edit aside[right - 1], left_won)
         left_wins = (left_wins + 1) * Int(left_won)
         right_wins = (right_wins + 1) * Int(not left_won)
         left -= Int(left_won)
         right -= Int(not left_won)
         out -= 1
+        proof keeping.fills_back(items, was, a, b, via, cut(left, right))
       }
 
       while left > 0 and right > 0 {
+        invariant is_going_backward(items, aside, a, b, left, right, out)
+
         rights = gallop.from_end(aside[..right], item => not before(item, items[left - 1]))
+        spec var was = items, via = cut(left, right)
         mover.move_all(edit items[out - rights..out], edit aside[right - rights..right])
         (right, out) = (right - rights, out - rights)
+        proof keeping.fills_back(items, was, a, b, via, cut(left, right))
         if right == 0 { break }
 
         lefts = 1 + gallop.from_end(items[..left - 1], item => before(aside[right - 1], item))
+        spec was = items
+        spec via = cut(left, right)
         mover.slide_up(edit items[left - lefts..out], lefts)
         (left, out) = (left - lefts, out - lefts)
+        proof keeping.fills_back(items, was, a, b, via, cut(left, right))
 
+        spec was = items
+        spec via = cut(left, right)
         mover.move(edit items[out - 1], edit aside[right - 1])
         (right, out) = (right - 1, out - 1)
+        proof keeping.fills_back(items, was, a, b, via, cut(left, right))
         if not pace.keeps_galloping(rights, lefts) { break }
       }
     }
   } catch failure {
+    spec was = items
     mover.move_all(edit items[left..out], edit aside[..right])
+    proof keeping.stops_backward(items, was, a, b, cut(left, right))
     fail failure
   }
 
+  spec was = items
   mover.move_all(edit items[left..out], edit aside[..right])
+  proof keeping.stops_backward(items, was, a, b, cut(left, right))
+}
+
+spec fn is_going_backward<T: Exact>(
+  items: [T],
+  aside: [T],
+  a: [T],
+  b: [T],
+  left: Int,
+  right: Int,
+  out: Int,
+) -> Bool {
+  fills(items, a, b, cut(left, right), cut(a.size, b.size))
+    and out == left + right
+    and is_same(items, a, 0, left)
+    and is_same(aside, b, 0, right)
 }

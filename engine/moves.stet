@@ -2,32 +2,47 @@
 //
 // Each move is into a gap, whose contents no longer matter, and leaves a gap where the item was.
 
+must only panic explicitly
+
 import ./cache
 
+// The claims say where each item goes, and nothing about what's left in a gap.
 pub trait Mover<T> {
   move(self, edit to: T, edit from: T)
+    claim identical(to, old from)
 
   move_all(self, edit to: [T], edit from: [T])
     require to.size == from.size
+    claim identical(to, old from)
 
   move_within(self, edit items: [T], to: Int, from: Int)
     require 0 <= to < items.size, 0 <= from < items.size
+    claim identical(items[to], (old items)[from])
+    claim every k in 0..items.size { k == to or k == from or identical(items[k], (old items)[k]) }
 
   // Fills `items[to]` from `items[from]` if `is_from_items`, and otherwise from `other`.
   move_either(self, edit items: [T], to: Int, from: Int, edit other: T, is_from_items: Bool)
     require 0 <= to < items.size, 0 <= from < items.size
+    claim identical(items[to], if is_from_items { (old items)[from] } else { old other })
+    claim if is_from_items { identical(other, old other) }
+    claim every k in 0..items.size {
+      k == to or (is_from_items and k == from) or identical(items[k], (old items)[k])
+    }
 
   // Moves the last `count` items down to the start, across a gap.
   slide_down(self, edit items: [T], count: Size)
     require count <= items.size
+    claim identical(items[..count], (old items)[items.size - count..])
 
   // Moves the first `count` items up to the end, across a gap.
   slide_up(self, edit items: [T], count: Size)
     require count <= items.size
+    claim identical(items[items.size - count..], (old items)[..count])
 
   // Moves the first item to the end, and each of the others down by one.
   first_to_back(self, edit items: [T])
     require items.size >= 1
+    claim identical(items, (old items)[1..] + [(old items)[0]])
 }
 
 // Overwrites the gap. Only plain items can be copied for the cost of a move.
@@ -77,12 +92,20 @@ pub Swapping<T: Copy> is Mover<T> {
 
   fn slide_down(self, edit items: [T], count: Size) {
     gap = items.size - count
-    for i in 0..count { items.swap(i, i + gap) }
+    for i in 0..count {
+      invariant every k in 0..i { identical(items[k], (old items)[k + gap]) }
+      invariant every k in i + gap..items.size { identical(items[k], (old items)[k]) }
+
+      items.swap(i, i + gap)
+    }
   }
 
   fn slide_up(self, edit items: [T], count: Size) {
     gap = items.size - count
     for i in reverse 0..count {
+      invariant every k in i + gap..items.size { identical(items[k], (old items)[k - gap]) }
+      invariant every k in 0..i { identical(items[k], (old items)[k]) }
+
       // Swaps take long enough for the next block to be fetched meanwhile.
       cache.look_ahead(items, i, 8192)
       items.swap(i, i + gap)
@@ -90,12 +113,19 @@ pub Swapping<T: Copy> is Mover<T> {
   }
 
   fn first_to_back(self, edit items: [T]) {
-    for i in 1..items.size { items.swap(i - 1, i) }
+    for i in 1..items.size {
+      invariant every k in 0..i - 1 { identical(items[k], (old items)[k + 1]) }
+      invariant identical(items[i - 1], (old items)[0])
+      invariant every k in i..items.size { identical(items[k], (old items)[k]) }
+
+      items.swap(i - 1, i)
+    }
   }
 }
 
 pub fn swap_all<T>(edit one: [T], edit other: [T]) {
   require one.size == other.size
+  claim identical(one, old other) and identical(other, old one)
 
   for i in 0..one.size { swap(edit one[i], edit other[i]) }
 }

@@ -1,6 +1,9 @@
 // Narrows and divides a merge, without any scratch space.
 
+must only panic explicitly
+
 import ./gallop
+import ./moves
 
 // The runs `start..middle` and `middle..end` of a slice, which are waiting to be merged.
 pub data Pair { start: Size, middle: Size, end: Size } where start <= middle <= end
@@ -12,6 +15,9 @@ pub fn Pair.shorter(self) -> Size { min(@middle - @start, @end - @middle) }
 // Leaves out the items at each end that are already in place.
 pub fn Pair.overlap<T, E>(self, items: [T], before: fn(T, T) -> Bool fails E) -> Pair fails E {
   require @end <= items.size
+  claim if succeeds {
+    @start <= result.start and result.middle == @middle and result.end <= @end
+  }
 
   (left, right) = (items[@start..@middle], items[@middle..@end])
   nothing = Pair { start: @middle, middle: @middle, end: @middle }
@@ -30,7 +36,11 @@ pub fn Pair.halves<T, E>(self, items: [T], before: fn(T, T) -> Bool fails E) -> 
     fails E {
   require @end <= items.size
   claim if succeeds {
-    result.0.size() == @middle - @start and result.1.size() == @end - @middle
+    result.0.start == @start
+      and result.0.end == @middle
+      and result.1.start == @middle
+      and result.1.end == @end
+      and @middle - result.0.middle == result.1.middle - @middle
   }
 
   staying = gallop.split(items[@start..@middle], items[@middle..@end], @middle - @start, before)
@@ -41,9 +51,23 @@ pub fn Pair.halves<T, E>(self, items: [T], before: fn(T, T) -> Bool fails E) -> 
   )
 }
 
+// Has the `count` items on each side of `middle` change places.
+pub fn Pair.cross<T>(self, edit items: [T], count: Size) {
+  require @end <= items.size, count <= @shorter()
+  claim is_permutation(items, old items)
+
+  moves.swap_all(edit items[@middle - count..@middle], edit items[@middle..@middle + count])
+  spec was = old items
+  spec (low, high) = (@middle - count, @middle + count)
+  prove identical(items, was[..low] + was[@middle..high] + was[low..@middle] + was[high..])
+  prove identical(was, was[..low] + was[low..@middle] + was[@middle..high] + was[high..])
+}
+
 // Says whether both runs have a good share of their items on each side of `middle`.
 pub fn Pair.is_well_mixed<T, E>(self, items: [T], before: fn(T, T) -> Bool fails E) -> Bool
     fails E {
+  require @end <= items.size
+
   (left, right) = @halves(items, before)
   min(left.shorter(), right.shorter()) >= @size() / 16
 }

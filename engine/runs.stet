@@ -2,12 +2,16 @@
 //
 // A run is a stretch of items in which none comes before the one on its left.
 
+must only panic explicitly
+
 import ./cache
 import ./moves { Mover }
 
 // Returns the size of the run at the end of `items`, after reversing it if it descends.
 pub fn find<T, E>(edit items: [T], before: fn(T, T) -> Bool fails E) -> Size fails E {
   claim if succeeds { min(2, items.size) <= result <= items.size }
+  claim is_permutation(items, old items)
+  claim terminates
 
   if items.size < 2 { return items.size }
 
@@ -34,6 +38,8 @@ pub fn extend<T, E>(
   before: fn(T, T) -> Bool fails E,
 ) fails E {
   require found <= items.size
+  claim is_permutation(items, old items)
+  claim terminates
 
   // Two items in a row that land side by side suggest that the rest are in order too, and that the
   // next one will land just before them. Shuffled input seldom gives that hint, so it costs little.

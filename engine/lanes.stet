@@ -1,7 +1,13 @@
 // Merges runs of indexes, by the items that they stand for. Eight merges take turns, each in a lane
 // of its own, so that the processor has others to work on while one waits for its comparison.
 
+must only panic explicitly
+
+part proofs/lanes
+
+import ./bounds { Bounds, Depth }
 import ./gallop
+import ./keeping { Cut, cut, fills, is_same, is_stretch }
 
 pub const capacity = 16_384
 pub type Index = u16
@@ -16,38 +22,72 @@ const turns = 32
 // It takes a search to share a merge between lanes, which isn't worth it for fewer items than this.
 const least_share = 256
 
-// Merges each of `pairs` pairs of runs in `from` into the same place in `to`. Run k starts at
-// `bound(k)`. On a tie, the left one's index is first.
+// Says that the first `count` indexes are all less than `limit`.
+pub spec fn are_below(indexes: [Index], count: Int, limit: Int) -> Bool {
+  0 <= count <= indexes.size and every k in 0..count { indexes[k] < limit }
+}
+
+// Merges each pair of a level's runs in `from` into the same place in `to`. On a tie, the left
+// one's index is first.
 pub fn merge_pairs<T, E>(
   items: [T],
   from: Indexes,
   edit to: Indexes,
-  pairs: Int,
-  bound: fn(Int) -> Place,
+  runs: Bounds,
+  level: Depth,
   before: fn(T, T) -> Bool fails E,
 ) fails E {
-  require pairs >= 1
+  spec size = runs.size
+  proved require 1 <= level <= runs.depth, are_below(from, size, items.size)
+  claim if succeeds { is_permutation(to[..size], from[..size]) }
+  claim if succeeds { is_same(to, old to, size, capacity) }
+  claim terminates
 
-  shares = max(min(bound(2 * pairs) / least_share, lane_count) / pairs, 1)
+  pairs = 1 << (level - 1)
+  shares = max(min(runs.size / least_share, lane_count) / pairs, 1)
   var lanes = [Lane.of(0, 0, 0); lane_count], filled = 0
+  proof done_up_to(to, from, 0)
+  proof bounds.each_level_covers(runs, level)
   for pair in 0..pairs {
-    var rest = Lane.of(bound(2 * pair), bound(2 * pair + 1), bound(2 * pair + 2))
-    for shares_left in reverse 1..=shares {
+    invariant 0 <= filled < lane_count and (pair < pairs or filled == 0)
+    invariant are_waiting(lanes[..filled], to, from, point(0, 0, runs.at(level, 2 * pair)), size)
+    invariant is_same(to, old to, size, capacity)
+
+    var rest = Lane.of(
+      runs.start(level, 2 * pair),
+      runs.start(level, 2 * pair + 1),
+      runs.start(level, 2 * pair + 2),
+    )
+    for shares_left in reverse 1..shares + 1 {
+      invariant 0 <= filled < lane_count
+      invariant if shares_left == 1 { rest.size() == 0 and (pair < pairs - 1 or filled == 0) }
+      invariant rest.left_end == rest.middle and rest.right_end == runs.at(level, 2 * pair + 2)
+      invariant are_waiting(lanes[..filled], to, from, rest.start(), size)
+      invariant is_same(to, old to, size, capacity)
+
+      spec earlier = lanes[..filled]
       lanes[filled] = rest.split_off(rest.size() / shares_left, items, from, before)
       filled += 1
+      proof one_more_waits(lanes[..filled], earlier, to, from, size)
       if filled == lane_count or (pair == pairs - 1 and shares_left == 1) {
+        prove every lane in lanes[..filled] { lane.right_end <= size }
         run(items, from, edit to, lanes[..filled], before)
         filled = 0
       }
     }
   }
+
+  proof done_up_to(to, from, size)
 }
 
 // What's left of a merge of `from[left..left_end]` and `from[right..right_end]`, which is part of a
 // merge of two runs that meet at `middle`.
-data Lane { left: Place, left_end: Place, right: Place, right_end: Place, middle: Place }
+type Lane { left: Place, left_end: Place, right: Place, right_end: Place, middle: Place }
+  claim @left <= @left_end <= @middle <= @right <= @right_end
 
 fn Lane.of(start: Place, middle: Place, end: Place) -> Lane {
+  proved require start <= middle <= end
+
   Lane { left: start, left_end: middle, right: middle, right_end: end, middle }
 }
 
@@ -66,6 +106,17 @@ fn Lane.split_off<T, E>(
   from: Indexes,
   before: fn(T, T) -> Bool fails E,
 ) -> Lane fails E {
+  proved require count <= @size(), are_below(from, @right_end, items.size)
+  claim if succeeds {
+    result.start() == (old self).start() and result.end() == @start()
+  }
+
+  claim if succeeds {
+    @size() == (old self).size() - count and result.right_end <= @right_end
+  }
+
+  claim @left_end == old @left_end and @right_end == old @right_end and @middle == old @middle
+
   lefts = gallop.split(
     from[@left..@left_end],
     from[@right..@right_end],
@@ -85,22 +136,39 @@ fn run<T, E>(
   merges: [Lane],
   before: fn(T, T) -> Bool fails E,
 ) fails E {
-  require merges.size <= lane_count
+  spec last = merges[merges.size - 1]
+  require 1 <= merges.size <= lane_count
+  proved require is_chain(merges), is_done(to, from, merges[0].start())
+  proved require every lane in merges { are_below(from, lane.right_end, items.size) }
+  claim if succeeds { is_done(to, from, last.end()) }
+  claim if succeeds { is_same(to, old to, last.out_end(), capacity) }
+  claim terminates
 
-  var lanes = [Lane.of(0, 0, 0); lane_count], marks = [0; lane_count], is_busy = true
+  var lanes = [Lane.of(0, 0, 0); lane_count]
+  var marks: [Place; lane_count] = [0; lane_count]
+  var is_busy = true
   lanes[..merges.size].copy_from(merges)
+  proof lanes_start(lanes, merges, to, from)
   while is_busy {
+    invariant are_going(lanes, merges, to, old to, from)
+    decreases work_in(lanes) + Int(is_busy)
+
+    spec work = work_in(lanes)
     for k, lane in lanes { marks[k] = lane.left }
-    for _ in 0..turns {
+    for turn in 0..turns {
+      invariant are_going(lanes, merges, to, old to, from)
+      invariant work_in(lanes) + Int(is_busy and turn > 0) <= work
+
       is_busy = false
-      for edit lane in lanes {
+      for k, edit lane in lanes {
+        invariant are_going(lanes, merges, to, old to, from)
+        invariant work_in(lanes) + Int(is_busy) <= work
+
         if not lane.is_busy() { continue }
 
-        // An `if` here can compile to a branch, which takes twice as long.
-        (left, right) = (lane.left, lane.right)
-        right_won = Int(before(items[from[right]], items[from[left]]))
-        to[lane.out()] = from[left + (right - left) * right_won]
-        (lane.left, lane.right) = (left + 1 - right_won, right + right_won)
+        spec (earlier, was) = (lanes, to)
+        lane.take_one(items, from, edit to, before)
+        proof lane_moved(earlier, k, lane, merges, to, was, old to, from)
         is_busy = true
       }
 
@@ -108,17 +176,50 @@ fn run<T, E>(
     }
 
     for k, edit lane in lanes {
+      invariant are_going(lanes, merges, to, old to, from)
+      invariant work_in(lanes) + Int(is_busy) <= work
+
       left_wins = lane.left - marks[k]
       if lane.is_busy() and (left_wins == 0 or left_wins == turns) {
+        spec (earlier, was) = (lanes, to)
         lane.gallop(left_wins == turns, items, from, edit to, before)
+        proof lane_moved(earlier, k, lane, merges, to, was, old to, from)
       }
     }
   }
 
-  for edit lane in lanes[..merges.size] {
-    lane.take_lefts(lane.left_end - lane.left, from, edit to)
-    lane.take_rights(lane.right_end - lane.right, from, edit to)
+  for k in 0..merges.size {
+    invariant are_going(lanes, merges, to, old to, from)
+    invariant every done in 0..k { lanes[done].size() == 0 }
+
+    spec (earlier, was) = (lanes, to)
+    lanes[k].take_lefts(lanes[k].left_end - lanes[k].left, from, edit to)
+    proof lane_moved(earlier, k, lanes[k], merges, to, was, old to, from)
+    spec (later, with_lefts) = (lanes, to)
+    lanes[k].take_rights(lanes[k].right_end - lanes[k].right, from, edit to)
+    proof lane_moved(later, k, lanes[k], merges, to, with_lefts, old to, from)
   }
+
+  proof lanes_end(lanes, merges, to, old to, from)
+}
+
+inline fn Lane.take_one<T, E>(
+  edit self,
+  items: [T],
+  from: Indexes,
+  edit to: Indexes,
+  before: fn(T, T) -> Bool fails E,
+) fails E {
+  proved require @is_busy(), are_below(from, @right_end, items.size)
+  claim if succeeds {
+    @has_moved(old self, to, old to, from) and @size() < (old self).size()
+  }
+
+  // An `if` here can compile to a branch, which takes twice as long.
+  (left, right) = (@left, @right)
+  right_won = Int(before(items[from[right]], items[from[left]]))
+  to[@out()] = from[left + (right - left) * right_won]
+  (@left, @right) = (left + 1 - right_won, right + right_won)
 }
 
 // Takes the whole stretch that one side wins.
@@ -130,6 +231,9 @@ fn Lane.gallop<T, E>(
   edit to: Indexes,
   before: fn(T, T) -> Bool fails E,
 ) fails E {
+  proved require @is_busy(), are_below(from, @right_end, items.size)
+  claim if succeeds { @has_moved(old self, to, old to, from) }
+
   (lefts, rights) = (from[@left..@left_end], from[@right..@right_end])
   if is_left {
     count = gallop.from_start(lefts, left => not before(items[rights[0]], items[left]))
@@ -141,11 +245,19 @@ fn Lane.gallop<T, E>(
 }
 
 fn Lane.take_lefts(edit self, count: Size, from: Indexes, edit to: Indexes) {
+  proved require @left + count <= @left_end
+  claim @has_moved(old self, to, old to, from)
+  claim @left == old @left + count and @right == old @right
+
   to[@out()..@out() + count].copy_from(from[@left..@left + count])
   @left += count
 }
 
 fn Lane.take_rights(edit self, count: Size, from: Indexes, edit to: Indexes) {
+  proved require @right + count <= @right_end
+  claim @has_moved(old self, to, old to, from)
+  claim @left == old @left and @right == old @right + count
+
   to[@out()..@out() + count].copy_from(from[@right..@right + count])
   @right += count
 }

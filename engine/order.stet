@@ -5,12 +5,60 @@
 // wait for it. So several searches or merges take turns, and use arithmetic in place of branches.
 // The processor then works on all of them at once.
 
-import ./lanes { Index, Indexes, Place }
+must only panic explicitly
+
+part proofs/order
+
+import ./bounds { Bounds, Depth }
+import ./keeping { is_same }
+import ./lanes { Index, Indexes, Place, are_below }
 
 pub data Order { indexes: Indexes = [0; lanes.capacity], spare: Indexes = [0; lanes.capacity] }
 
 const longest_piece = 16
 pub type PieceSize = Int where 1 <= it <= longest_piece
+
+// Says that the first `count` indexes name each of `count` items once.
+pub spec fn name_each_once(indexes: [Index], count: Int) -> Bool {
+  are_below(indexes, count, count) and every last in 0..count {
+    every k in 0..last { indexes[k] != indexes[last] }
+  }
+}
+
+// Says that the first `count` indexes have only changed places, and that the rest are as they were.
+pub spec fn are_reordered(now: Indexes, was: Indexes, count: Place) -> Bool {
+  is_permutation(now[..count], was[..count]) and is_same(now, was, count, lanes.capacity)
+}
+
+pub proof fn still_below(now: Indexes, was: Indexes, count: Place, limit: Int) {
+  require is_permutation(now[..count], was[..count]), are_below(was, count, limit)
+  claim are_below(now, count, limit)
+
+  permutation_all(now[..count], was[..count], index => index < limit)
+  prove every k in 0..count { now[..count][k] < limit }
+}
+
+pub proof fn more_are_reordered(now: Indexes, was: Indexes, count: Place, total: Place) {
+  require count <= total, are_reordered(now, was, count)
+  claim are_reordered(now, was, total)
+
+  prove now[..total][..count] == now[..count] and was[..total][..count] == was[..count]
+
+  keeping.reordered_within(now[..total], was[..total], 0, count)
+}
+
+pub proof fn still_name_each_once(now: Indexes, was: Indexes, count: Place, total: Place) {
+  require count <= total, are_reordered(now, was, count), name_each_once(was, total)
+  claim name_each_once(now, total)
+
+  more_are_reordered(now, was, count, total)
+  still_below(now, was, total, total)
+  permutation_distinct(now[..total], was[..total], index => index)
+  prove was[..total].all_distinct(index => index)
+  prove every last in 0..total {
+    every k in 0..last { now[..total][k] != now[..total][last] }
+  }
+}
 
 // Sorts the first `size` indexes by their items, and those that tie keep their order.
 pub fn Order.sort<T, E>(
@@ -20,43 +68,72 @@ pub fn Order.sort<T, E>(
   piece_size: PieceSize,
   before: fn(T, T) -> Bool fails E,
 ) fails E {
+  proved require are_below(@indexes, size, items.size)
+  claim if succeeds { are_reordered(@indexes, old @indexes, size) }
+  claim terminates
+
   // The pieces are equal, and a power of two in number, so the powersort rule merges them in pairs.
-  var depth = 0
+  var depth: Depth = 0
   while size > piece_size << depth { depth += 1 }
 
-  insert_pieces(items, edit @indexes, size, depth, before)
-  @merge_pieces(items, depth, piece => (piece * size) >> depth, before)
+  pieces = Bounds.even(size, depth)
+  prove size.ceil_div(1 << depth) <= piece_size by { cases depth }
+  insert_pieces(items, edit @indexes, pieces, before)
+  proof still_below(@indexes, old @indexes, size, items.size)
+  @merge_pieces(items, pieces, before)
 }
 
-// Makes one run of 2^depth sorted pieces of the indexes. Piece k starts at `bound(k)`.
+// Makes one run of some sorted pieces of the indexes.
 pub fn Order.merge_pieces<T, E>(
   edit self,
   items: [T],
-  depth: Int,
-  bound: fn(Int) -> Place,
+  pieces: Bounds,
   before: fn(T, T) -> Bool fails E,
 ) fails E {
+  proved require are_below(@indexes, pieces.size, items.size)
+  claim if succeeds { are_reordered(@indexes, old @indexes, pieces.size) }
+  claim terminates
+
   // The passes go back and forth, and the last has to write to `indexes`.
-  size = bound(1 << depth)
-  if depth % 2 == 1 { @spare[..size].copy_from(@indexes[..size]) }
-  for level in reverse 0..depth {
-    width = 1 << (depth - 1 - level)
+  size = pieces.size
+  if pieces.depth % 2 == 1 { @spare[..size].copy_from(@indexes[..size]) }
+  for level in reverse 0..pieces.depth {
+    spec latest = if level % 2 == 0 { @indexes } else { @spare }
+
+    invariant is_permutation(latest[..size], (old @indexes)[..size])
+    invariant is_same(@indexes, old @indexes, size, lanes.capacity)
+
     if level % 2 == 0 {
-      lanes.merge_pairs(items, @spare, edit @indexes, 1 << level, run => bound(run * width), before)
+      proof still_below(@spare, old @indexes, size, items.size)
+      lanes.merge_pairs(items, @spare, edit @indexes, pieces, level + 1, before)
     } else {
-      lanes.merge_pairs(items, @indexes, edit @spare, 1 << level, run => bound(run * width), before)
+      proof still_below(@indexes, old @indexes, size, items.size)
+      lanes.merge_pairs(items, @indexes, edit @spare, pieces, level + 1, before)
     }
   }
 }
 
 // Puts `items[indexes[k]]` at k, for each k. The indexes have to name each item once.
 pub fn Order.apply<T>(edit self, edit items: [T]) {
+  spec sources = old @indexes
   require items.size <= lanes.capacity
+  proved require name_each_once(@indexes, items.size)
+  claim is_permutation(items, old items)
+  claim every k in 0..items.size { identical(items[k], (old items)[sources[k]]) }
+  claim terminates
 
   // Each swap puts one item in its place, and passes the cycle's first item along.
   for start in 0..items.size {
+    invariant is_permutation(items, old items)
+    invariant is_in_cycle(items, old items, @indexes, sources, start, start)
+
     var at = start
     loop {
+      invariant is_permutation(items, old items) and start <= at < items.size
+      invariant is_in_cycle(items, old items, @indexes, sources, start, at)
+      decreases misplaced(@indexes, items.size)
+
+      proof if @indexes[at] != at { one_fewer_misplaced(@indexes, items.size, at) }
       next = Int(replace(edit @indexes[at], Index(at)))
       if next == start { break }
       items.swap(at, next)
@@ -77,36 +154,114 @@ data Piece {
 
 const pieces_at_once = 16
 
-// Divides the first `size` indexes into 2^depth pieces, and sorts each.
+// Sorts each of the pieces.
 simd fn insert_pieces<T, E>(
   items: [T],
   edit indexes: Indexes,
-  size: Place,
-  depth: Int,
+  all: Bounds,
   before: fn(T, T) -> Bool fails E,
 ) fails E {
-  var all_pieces = [Piece {}; pieces_at_once]
-  edit pieces = all_pieces[..min(pieces_at_once, 1 << depth)]
-  for first in 0..1 << depth by pieces_at_once {
+  spec most = all.size.ceil_div(1 << all.depth)
+  proved require are_below(indexes, all.size, items.size), most <= longest_piece
+  proved require every k in 0..1 << all.depth {
+    all.at(all.depth, k + 1) - all.at(all.depth, k) <= most
+  }
+
+  claim if succeeds { are_reordered(indexes, old indexes, all.size) }
+  claim terminates
+
+  (depth, count) = (all.depth, 1 << all.depth)
+  longest = all.size.ceil_div(count)
+  var pieces = [Piece {}; pieces_at_once], first = 0
+  proof bounds.each_level_covers(all, depth)
+  while first < count {
+    invariant 0 <= first <= count and are_reordered(indexes, old indexes, all.size)
+
+    at_once = min(pieces_at_once, count - first)
+    for k in 0..at_once {
+      invariant every j in 0..k { pieces[j].start == all.at(depth, first + j) }
+      invariant every j in 0..k { pieces[j].end() == all.at(depth, first + j + 1) }
+      invariant every j in 0..k { pieces[j].place == 0 and pieces[j].size <= longest }
+
+      start = all.start(depth, first + k)
+      pieces[k] = Piece { start, size: all.start(depth, first + k + 1) - start }
+    }
+
+    spec was = indexes
+    proof still_below(indexes, old indexes, all.size, items.size)
+    insert_all(items, indexes, edit pieces[..at_once], longest, before)
+    write_back(pieces[..at_once], edit indexes, proof_only(all.size))
+    first += at_once
+  }
+}
+
+// Fills each piece's run with its indexes, in order.
+inline fn insert_all<T, E>(
+  items: [T],
+  indexes: Indexes,
+  edit pieces: [Piece],
+  longest: Size,
+  before: fn(T, T) -> Bool fails E,
+) fails E {
+  proved require pieces.size <= pieces_at_once, longest <= longest_piece
+  proved require every piece in pieces { piece.place == 0 and piece.size <= longest }
+  proved require every piece in pieces { are_below(indexes, piece.end(), items.size) }
+  claim if succeeds { have_same_bounds(pieces, old pieces) }
+  claim if succeeds {
+    every piece in pieces { piece.has_taken(indexes, piece.size) }
+  }
+
+  for done in 0..longest {
+    invariant have_same_bounds(pieces, old pieces)
+    invariant every piece in pieces {
+      piece.place == 0 and piece.has_taken(indexes, min(done, piece.size))
+    }
+
+    spec ready = pieces
     for k, edit piece in pieces {
-      start = ((first + k) * size) >> depth
-      piece = Piece { start, size: (((first + k + 1) * size) >> depth) - start }
+      invariant every j in 0..k { pieces[j] == ready[j].with_next(indexes, done) }
+      invariant is_same(pieces, ready, k, pieces.size)
+
+      if done < piece.size { piece.index = indexes[piece.start + done] }
     }
 
-    for done in 0..size.ceil_div(1 << depth) {
-      for edit piece in pieces {
-        if done < piece.size { piece.index = indexes[piece.start + done] }
+    prove every k in 0..pieces.size {
+      if done < pieces[k].size { are_below(pieces[k].run, done, items.size) }
+    } by {
+      taken_are_below(ready[k], indexes, done, items.size)
+    }
+
+    find_places(items, edit pieces, done, before)
+    spec placed = pieces
+    for k, edit piece in pieces {
+      invariant have_same_bounds(pieces, old pieces) and is_same(pieces, placed, k, pieces.size)
+      invariant every j in 0..k {
+        pieces[j].place == 0 and pieces[j].has_taken(indexes, min(done + 1, pieces[j].size))
       }
 
-      find_places(items, edit pieces, done, before)
-      for edit piece in pieces {
-        if done < piece.size { piece.insert() }
+      if done < piece.size {
+        piece.insert()
+        proof one_more_taken(piece, ready[k], indexes, done, placed[k].place)
       }
     }
+  }
+}
 
-    for piece in pieces {
-      indexes[piece.start..piece.start + piece.size].copy_from(piece.run[..piece.size])
-    }
+inline fn write_back(pieces: [Piece], edit indexes: Indexes, size: ProofOnly<Place>) {
+  proved require every piece in pieces {
+    piece.has_taken(indexes, piece.size) and piece.end() <= size
+  }
+
+  proved require every k in 1..pieces.size { pieces[k - 1].end() == pieces[k].start }
+  claim are_reordered(indexes, old indexes, size)
+
+  for k, piece in pieces {
+    invariant are_reordered(indexes, old indexes, size)
+    invariant k == pieces.size or is_same(indexes, old indexes, pieces[k].start, lanes.capacity)
+
+    spec was = indexes
+    indexes[piece.start..piece.start + piece.size].copy_from(piece.run[..piece.size])
+    proof piece_is_written(piece, indexes, was, old indexes, size)
   }
 }
 
@@ -118,13 +273,32 @@ inline fn find_places<T, E>(
   before: fn(T, T) -> Bool fails E,
 ) fails E {
   require done < longest_piece
+  proved require pieces.size <= pieces_at_once, every piece in pieces { piece.place == 0 }
+  proved require every piece in pieces {
+    if done < piece.size {
+      piece.index < items.size and are_below(piece.run, done, items.size)
+    }
+  }
+
+  claim if succeeds { only_places_differ(pieces, old pieces, done) }
+  claim if succeeds {
+    every piece in pieces { piece.place <= done }
+  }
 
   // All of the searches take the same steps to choose one of 2^steps groups of places. The first
   // `pairs` groups have two places, and the rest have one.
   steps = u64(done + 1).bit_width() - 1
   pairs = done + 1 - (1 << steps)
+  prove 0 <= steps <= 4 and 0 <= pairs < 1 << steps by { cases done }
   for step in reverse 0..steps {
-    for edit piece in pieces {
+    invariant only_places_differ(pieces, old pieces, done)
+    invariant every piece in pieces { piece.place + (1 << step) <= 1 << steps }
+
+    for k, edit piece in pieces {
+      invariant only_places_differ(pieces, old pieces, done)
+      invariant every j in 0..k { pieces[j].place + (1 << step) <= 1 << steps }
+      invariant every j in k..pieces.size { pieces[j].place + (2 << step) <= 1 << steps }
+
       if done >= piece.size { continue }
       group = piece.place + (1 << step)
       rival = piece.run[group + min(group, pairs) - 1]
@@ -134,12 +308,24 @@ inline fn find_places<T, E>(
 
   var unsettled = [0; pieces_at_once], count = 0
   for k, edit piece in pieces {
+    invariant only_places_differ(pieces, old pieces, done) and 0 <= count <= k
+    invariant every j in 0..k { pieces[j].place <= done }
+    invariant every j in k..pieces.size { pieces[j].place < 1 << steps }
+    invariant every n in 0..count { 0 <= unsettled[n] < k and pieces[unsettled[n]].is_open(done) }
+    invariant every n in 0..count {
+      every m in 0..n { unsettled[m] < unsettled[n] }
+    }
+
     unsettled[count] = k
     count += Int((piece.place < pairs) & (done < piece.size))
     piece.place += min(piece.place, pairs)
   }
 
-  for k in unsettled[..count] {
+  for n, k in unsettled[..count] {
+    invariant only_places_differ(pieces, old pieces, done)
+    invariant every piece in pieces { piece.place <= done }
+    invariant every m in n..count { pieces[unsettled[m]].is_open(done) }
+
     edit piece = pieces[k]
     piece.place += Int(not before(items[piece.index], items[piece.run[piece.place]]))
   }
@@ -147,6 +333,10 @@ inline fn find_places<T, E>(
 
 // This is written so that it compiles to a few vector instructions.
 inline fn Piece.insert(edit self) {
+  proved require @place < longest_piece
+  claim @place == 0 and @start == old @start and @size == old @size
+  claim is_inserted(@run, old @run, old @index, old @place)
+
   (earlier, place) = (copy @run, i16(@place))
   var run = [Index(0); longest_piece]
   for k in 0..longest_piece { run[k] = earlier[max(k - 1, 0)] }

@@ -3,11 +3,58 @@
 // A stray has to come strictly before some item on its left. So it belongs nearer the start, as a
 // player who has scored does, and after any item of the spans that it ties with.
 
+must only panic explicitly
+
 import ./cache
-import ./lanes { Index, Indexes, Place }
+import ./lanes { Index, Indexes }
 import ./tuning { Tuning }
 
 pub data Span { start: Index, end: Index }
+
+// Says that no span is empty, and that they're listed from right to left, within `start..end`.
+pub spec fn are_within(spans: [Span], start: Int, end: Int) -> Bool {
+  (every span in spans { start <= span.start < span.end <= end }) and every k in 0..spans.size {
+    every j in 0..k { spans[k].end <= spans[j].start }
+  }
+}
+
+// Where the strays that follow span k end.
+pub spec fn next_start(spans: [Span], k: Int, end: Int) -> Int {
+  if 1 <= k <= spans.size { spans[k - 1].start } else { end }
+}
+
+// Where the strays are that follow the first `count` spans, from left to right.
+pub spec fn strays_of(spans: [Span], count: Int, end: Int) -> List<Int> {
+  if not (1 <= count <= spans.size) { return [] }
+
+  range_list(spans[count - 1].end, next_start(spans, count - 1, end))
+    + strays_of(spans, count - 1, end)
+}
+
+// How many items the first `count` spans have.
+pub spec fn covered(spans: [Span], count: Int) -> Int {
+  if not (1 <= count <= spans.size) { return 0 }
+
+  covered(spans, count - 1) + spans[count - 1].end - spans[count - 1].start
+}
+
+pub proof fn strays_are_the_rest(spans: [Span], count: Int, end: Int) {
+  spec strays = strays_of(spans, count, end)
+
+  require are_within(spans, 0, end), 0 <= count <= spans.size
+
+  claim strays.size + covered(spans, count) == end - next_start(spans, count, end)
+  claim covered(spans, count) >= count
+
+  if count > 0 { strays_are_the_rest(spans, count - 1, end) }
+}
+
+proof fn covers_the_same(now: [Span], was: [Span], count: Int) {
+  require 0 <= count <= min(now.size, was.size), every k in 0..count { now[k] == was[k] }
+  claim covered(now, count) == covered(was, count)
+
+  if count > 0 { covers_the_same(now, was, count - 1) }
+}
 
 const most_spans = 2048
 
@@ -32,10 +79,26 @@ pub fn Spans.scan<T, E>(
   before: fn(T, T) -> Bool fails E,
 ) -> Scan fails E {
   require 1 <= block.size <= lanes.capacity
+  claim if succeeds {
+    @count >= 1 and are_within(@list(), result.start, block.size)
+  }
+
+  claim if succeeds { @list()[@count - 1].start == result.start }
+  claim if succeeds {
+    result.strays + covered(@list(), @count) == block.size - result.start
+  }
+
+  claim terminates
 
   var start = block.size, strays = 0
   @count = 0
   loop {
+    invariant 1 <= start <= block.size and @count < most_spans and strays >= 0
+    invariant are_within(@list(), start, block.size)
+    invariant strays + covered(@list(), @count) == block.size - start
+    decreases start
+
+    spec was = @list()
     end = start
     start -= 1
     while start > 0 and not before(block[start], block[start - 1]) {
@@ -45,6 +108,8 @@ pub fn Spans.scan<T, E>(
 
     @spans[@count] = Span { start: Index(start), end: Index(end) }
     @count += 1
+    proof covers_the_same(@list(), was, was.size)
+    proof strays_are_the_rest(@list(), @count, block.size)
     if start == 0 or @count == most_spans { return Scan { start, strays } }
 
     is_crowded = 3 * strays > block.size - start + tuning.min_run
@@ -63,8 +128,24 @@ inline fn Spans.make_way<T, E>(
   most: Size,
   before: fn(T, T) -> Bool fails E,
 ) -> Size? fails E {
+  spec was = (old self).list()
+  proved require @count >= 1, are_within(@list(), 0, block.size), block.size <= lanes.capacity
+  claim if succeeds and result is none { self == old self }
+  claim if succeeds and result is some(passed) {
+    passed + covered(@list(), @count) == covered(was, was.size)
+  }
+
+  claim if succeeds and result is not none {
+    @count <= was.size and are_within(@list(), was[was.size - 1].start, block.size)
+  }
+
   var passed = 1, count = @count, next = Int(@spans[count - 1].start) + 1
   loop {
+    invariant self == old self and 1 <= count <= @count
+    invariant was[count - 1].start < next <= was[count - 1].end and 1 <= passed <= next
+    invariant passed + covered(was, count) - (next - was[count - 1].start) == covered(was, was.size)
+    decreases block.size - next
+
     if next == @spans[count - 1].end {
       count -= 1
       if count == 0 { break }
@@ -81,15 +162,30 @@ inline fn Spans.make_way<T, E>(
   }
 
   @count = count
+  proof covers_the_same(@list(), was, max(count - 1, 0))
   passed
 }
 
-// Writes where the strays are, from left to right.
-pub fn Spans.list_strays(self, block_size: Place, edit indexes: Indexes) {
+// Writes where the strays are, from left to right. All that's between the spans and `end` counts.
+pub fn Spans.list_strays(self, end: Index, edit indexes: Indexes) {
+  spec all = strays_of(@list(), @count, end)
+  proved require are_within(@list(), 0, end), all.size <= lanes.capacity
+  claim every k in 0..all.size { indexes[k] == all[k] }
+
   var listed = 0
+  proof strays_are_the_rest(@list(), @count, end)
   for k, span in reverse @list() {
-    next_span = if k == 0 { Index(block_size) } else { @spans[k - 1].start }
+    invariant 0 <= listed <= all.size and all[listed..] == strays_of(@list(), k, end)
+    invariant every j in 0..listed { indexes[j] == all[j] }
+
+    next_span = if k == 0 { end } else { @spans[k - 1].start }
+    spec first = listed
+    prove all[first..] == range_list(span.end, next_span) + strays_of(@list(), k, end)
     for stray in span.end..next_span {
+      invariant listed == first + stray - span.end
+      invariant every j in 0..listed { indexes[j] == all[j] }
+
+      prove all[first..][stray - span.end] == stray
       indexes[listed] = stray
       listed += 1
     }

@@ -2,7 +2,7 @@
 fn scanned(block: [Int]) -> (Scan, List<Index>) {
   var spans = Spans.new(), indexes = [Index(0); lanes.capacity]
   scan = spans.scan(block, Tuning { min_run: 8, most_passed: 3 }, (a, b) => a < b)
-  spans.list_strays(block.size, edit indexes)
+  spans.list_strays(Index(block.size), edit indexes)
   (scan, copy indexes[..scan.strays])
 }
 

@@ -8,6 +8,7 @@
 //
 // Items only ever change places, so none can be lost, whatever the comparison does.
 
+import ./bounds { Bounds }
 import ./lanes { Index, Indexes, Place }
 import ./merge { Merger }
 import ./moves { Mover }
@@ -77,7 +78,7 @@ pub fn merge_runs<T, E>(
     }
 
     ready = list_ready_first(order.spare, edit order.indexes, groups, held, layout.runs())
-    order.merge_pieces(items[start..end], layout.depth, run => ready[run], before)
+    order.merge_pieces(items[start..end], Bounds.of(ready, layout.depth), before)
     order.apply(edit items[start..end])
     start += ready[layout.runs()]
   }

@@ -1,5 +1,7 @@
 // The sort's thresholds. They're data so that tests can reach every path with a few items.
 
+must only panic explicitly
+
 import ./lanes
 import ./merge { Streak }
 import ./order { PieceSize }

@@ -1,0 +1,84 @@
+// Cuts some indexes into a power of two of pieces, which are then merged in pairs. At the deepest
+// level each piece is a run, and each level above that has half as many.
+
+must only panic explicitly
+
+import ./lanes { Place }
+
+// That's enough for each index to have a piece of its own.
+pub type Depth = Int where 0 <= it <= 14
+
+// The pieces are equal, unless their bounds are listed.
+pub type Bounds { pub readonly size: Place, pub readonly depth: Depth, listed: [Place] }
+  claim @listed.size == 0 or (are_in_turn(@listed, 1 << @depth) and @listed[1 << @depth] == @size)
+
+// Says that the first `count` + 1 bounds start at 0 and never fall.
+pub spec fn are_in_turn(bounds: [Place], count: Int) -> Bool {
+  0 <= count < bounds.size and bounds[0] == 0 and every last in 0..count + 1 {
+    every k in 0..last { bounds[k] <= bounds[last] }
+  }
+}
+
+pub fn Bounds.even(size: Place, depth: Depth) -> Bounds {
+  claim result.size == size and result.depth == depth
+  claim every piece in 0..1 << depth {
+    result.at(depth, piece + 1) - result.at(depth, piece) <= size.ceil_div(1 << depth)
+  } by {
+    cases depth
+  }
+
+  Bounds { size, depth, listed: [] }
+}
+
+pub fn Bounds.of(listed: [Place], depth: Depth) -> Bounds {
+  proved require are_in_turn(listed, 1 << depth)
+  claim result.size == listed[1 << depth] and result.depth == depth
+  claim every piece in 0..(1 << depth) + 1 { result.at(depth, piece) == listed[piece] }
+
+  Bounds { size: listed[1 << depth], depth, listed }
+}
+
+// Where a run starts, at the level that has 2^level of them.
+pub fn Bounds.start(self, level: Depth, run: Size) -> Place {
+  proved require level <= @depth, run <= 1 << level
+  claim result == @at(level, run)
+
+  prove run * @size <= @size << level and run << (@depth - level) <= 1 << @depth by { cases level }
+  if @listed.is_empty() { (run * @size) >> level } else { @listed[run << (@depth - level)] }
+}
+
+pub spec fn Bounds.at(self, level: Depth, run: Int) -> Int {
+  opaque
+
+  if @listed.is_empty() { return (run * @size) >> level }
+  @listed.get(run << max(@depth - level, 0)) else 0
+}
+
+// Says that the runs of a level lie side by side, and cover the indexes.
+pub spec fn Bounds.covers(self, level: Depth) -> Bool {
+  @at(level, 0) == 0 and @at(level, 1 << level) == @size and every last in 0..(1 << level) + 1 {
+    every k in 0..last { @at(level, k) <= @at(level, last) }
+  }
+}
+
+pub proof fn each_level_covers(bounds: Bounds, level: Depth) {
+  require level <= bounds.depth
+  claim bounds.covers(level)
+
+  prove bounds.at(level, 0) == 0
+  prove bounds.at(level, 1 << level) == bounds.size by { cases level }
+  prove every last in 0..(1 << level) + 1 {
+    every k in 0..last { bounds.at(level, k) <= bounds.at(level, last) }
+  } by {
+    runs_are_in_turn(bounds, level, k, last)
+  }
+}
+
+proof fn runs_are_in_turn(bounds: Bounds, level: Depth, k: Int, last: Int) {
+  require level <= bounds.depth, 0 <= k < last <= 1 << level
+  claim bounds.at(level, k) <= bounds.at(level, last)
+
+  shift = bounds.depth - level
+  prove k << shift < last << shift <= 1 << bounds.depth by { cases shift }
+  prove (k * bounds.size) >> level <= (last * bounds.size) >> level by { cases level }
+}

@@ -47,11 +47,10 @@ pub proof fn more_are_reordered(now: Indexes, was: Indexes, count: Place, total:
   keeping.reordered_within(now[..total], was[..total], 0, count)
 }
 
-pub proof fn still_name_each_once(now: Indexes, was: Indexes, count: Place, total: Place) {
-  require count <= total, are_reordered(now, was, count), name_each_once(was, total)
+pub proof fn still_name_each_once(now: Indexes, was: Indexes, total: Place) {
+  require is_permutation(now[..total], was[..total]), name_each_once(was, total)
   claim name_each_once(now, total)
 
-  more_are_reordered(now, was, count, total)
   still_below(now, was, total, total)
   permutation_distinct(now[..total], was[..total], index => index)
   prove was[..total].all_distinct(index => index)

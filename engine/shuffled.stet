@@ -1,6 +1,8 @@
 // Makes one run of a stretch that has no order to profit from.
 
-import ./order { Order }
+must only panic explicitly
+
+import ./order as ordering { Order }
 import ./pages { Layout }
 import ./sweep
 import ./tuning { Tuning }
@@ -9,6 +11,7 @@ import ./tuning { Tuning }
 // to be worth sorting by their indexes.
 pub fn measure<T, E>(items: [T], tuning: Tuning, before: fn(T, T) -> Bool fails E) -> Size fails E {
   claim if succeeds { result <= items.size }
+  claim terminates
 
   // Each sample is twice as far from the end, until they're a block apart. So at least half of the
   // stretch lies between samples that show no order.
@@ -38,21 +41,36 @@ pub fn sort<T, E>(
   tuning: Tuning,
   before: fn(T, T) -> Bool fails E,
 ) fails E {
+  claim is_permutation(items, old items)
+  claim terminates
+  decreases items.size
+
   if items.size <= tuning.block {
     sort_block(edit order, edit items, tuning, before)
     return
   }
 
-  // If it takes several sweeps to get down to blocks, they share the levels evenly.
-  levels = u64((items.size - 1) / tuning.block).bit_width()
-  deepest = min(u64(tuning.block / 4).bit_width(), pages.deepest)
-  layout = Layout.even(items.size, levels.ceil_div(levels.ceil_div(deepest)), tuning.block)
+  layout = Layout.even(items.size, sweep_depth(items.size, tuning), tuning.block)
   for run in reverse 0..layout.runs() {
-    // allow(may-not-terminate): there are at least two runs, and each has at least two pages.
+    invariant is_permutation(items, old items)
+
     sort(edit order, edit items[layout.run_start(run)..layout.run_start(run + 1)], tuning, before)
   }
 
   sweep.merge_runs(edit order, edit items, layout, before)
+}
+
+// If it takes several sweeps to get down to blocks, they share the levels evenly.
+fn sweep_depth(size: Size, tuning: Tuning) -> pages.Depth {
+  require size > tuning.block
+  claim 2 << result <= tuning.block
+
+  levels = u64((size - 1) / tuning.block).bit_width()
+  deepest = min(u64(tuning.block / 4).bit_width(), pages.deepest)
+  prove levels >= 1 and deepest >= 1
+  prove 2 << deepest <= tuning.block by { cases deepest }
+  prove 1 <= levels.ceil_div(levels.ceil_div(deepest)) <= deepest by { cases deepest }
+  levels.ceil_div(levels.ceil_div(deepest))
 }
 
 fn sort_block<T, E>(
@@ -62,12 +80,15 @@ fn sort_block<T, E>(
   before: fn(T, T) -> Bool fails E,
 ) fails E {
   require items.size <= tuning.block
+  claim is_permutation(items, old items)
 
   for k in 0..items.size {
     items.prefetch(k)
     order.indexes[k] = u16(k)
   }
 
+  spec in_turn = order.indexes
   order.sort(items, items.size, tuning.piece, before)
+  proof ordering.still_name_each_once(order.indexes, in_turn, items.size)
   order.apply(edit items)
 }

@@ -8,11 +8,16 @@
 //
 // Items only ever change places, so none can be lost, whatever the comparison does.
 
-import ./bounds { Bounds }
+must only panic explicitly
+
+part proofs/sweep
+
+import ./bounds as pieces { Bounds, are_in_turn }
+import ./keeping { is_copy, is_same }
 import ./lanes { Index, Indexes, Place }
 import ./merge { Merger }
 import ./moves { Mover }
-import ./order { Order }
+import ./order as ordering { Order, name_each_once }
 import ./pages { Layout, Queue, most_runs }
 import ./pair { Pair }
 
@@ -30,7 +35,9 @@ pub fn merge_two<T: Copy, E>(
   block: Size,
   before: fn(T, T) -> Bool fails E,
 ) fails E {
-  require middle <= items.size
+  require middle <= items.size, 4 <= block <= lanes.capacity
+  claim is_permutation(items, old items)
+  claim terminates
 
   var pair = Pair { start: 0, middle, end: items.size }
   if pair.shorter() >= block { pair = pair.overlap(items, before) }
@@ -50,60 +57,206 @@ pub fn merge_runs<T, E>(
   before: fn(T, T) -> Bool fails E,
 ) fails E {
   require items.size == layout.size()
+  claim is_permutation(items, old items)
+  claim terminates
 
   var queue = Queue.new(items, layout, before), held: PerRun = [0; most_runs + 1], start = 0
   held[0] = layout.page_start(0)
+  proof only_first_counts(held, layout.runs())
   while start < items.size {
+    invariant queue.layout == layout and is_permutation(items, old items)
+    invariant 0 <= start and start + total(held, layout.runs()) == layout.page_start(queue.fetched)
+    invariant every run in 0..layout.runs() { held[run] <= layout.page_size }
+    decreases layout.pages() - queue.fetched + Int(start < items.size)
+
     // The runs hold at most half of a window, so there's always room for more pages.
+    proof total_is_at_most(held, layout.runs(), layout.page_size)
     first = queue.fetched
-    room = (layout.block - (layout.page_start(first) - start)) / layout.page_size
-    for _ in 0..min(room, layout.pages() - first) { queue.fetch(edit items) }
+    count = pages_that_fit(layout, first, layout.page_start(first) - start)
+    for done in 0..count {
+      invariant queue.layout == layout and queue.fetched == first + done
+      invariant is_permutation(items, old items)
+
+      queue.fetch(edit items)
+    }
 
     end = layout.page_start(queue.fetched)
     groups = group_by_run(edit order.spare, held, queue.pages[first..queue.fetched], layout)
     held = [0; most_runs + 1]
+    proof only_first_counts(held, layout.runs())
     if queue.next_start() is some(next) {
       next_run = layout.run_of(queue.pages[queue.fetched])
-      for run in 0..layout.runs() {
-        latest = order.spare[groups[run]..groups[run + 1]].last_items(layout.page_size)
-
-        // Of items that tie, the one from the earlier run is first.
-        held[run] = latest.size
-          - if run <= next_run {
-            latest.partition_point(index => not before(items[next], items[start + index]))
-          } else {
-            latest.partition_point(index => before(items[start + index], items[next]))
-          }
-      }
+      held =
+        hold_back(items[start..end], order.spare, groups, items[next], next_run, layout, before)
     }
 
-    ready = list_ready_first(order.spare, edit order.indexes, groups, held, layout.runs())
-    order.merge_pieces(items[start..end], Bounds.of(ready, layout.depth), before)
-    order.apply(edit items[start..end])
-    start += ready[layout.runs()]
+    start += merge_ready(edit order, edit items[start..end], groups, held, layout, before)
   }
+}
+
+// How many pages from `first` on go in a window that holds `held` items already.
+fn pages_that_fit(layout: Layout, first: Size, held: Size) -> Size {
+  proved require first <= layout.pages(), held <= layout.runs() * layout.page_size
+  claim min(layout.pages() - first, 1) <= result <= layout.pages() - first
+  claim held + result * layout.page_size <= layout.block
+
+  prove held + layout.page_size <= layout.block by { cases layout.depth }
+  min((layout.block - held) / layout.page_size, layout.pages() - first)
+}
+
+// Counts the items of each run's group that have to follow `next`, which is from `next_run`.
+fn hold_back<T, E>(
+  window: [T],
+  indexes: Indexes,
+  groups: PerRun,
+  next: T,
+  next_run: Size,
+  layout: Layout,
+  before: fn(T, T) -> Bool fails E,
+) -> PerRun fails E {
+  proved require are_in_turn(groups, layout.runs()), groups[layout.runs()] == window.size
+  proved require name_each_once(indexes, window.size)
+  claim if succeeds {
+    every run in 0..layout.runs() {
+      result[run] <= min(layout.page_size, groups[run + 1] - groups[run])
+    }
+  }
+
+  var held: PerRun = [0; most_runs + 1]
+  for run in 0..layout.runs() {
+    invariant every done in 0..run {
+      held[done] <= min(layout.page_size, groups[done + 1] - groups[done])
+    }
+
+    latest = indexes[max(groups[run], groups[run + 1] - layout.page_size)..groups[run + 1]]
+
+    // Of items that tie, the one from the earlier run is first.
+    held[run] = latest.size
+      - if run <= next_run {
+        latest.partition_point(index => not before(next, window[index]))
+      } else {
+        latest.partition_point(index => before(window[index], next))
+      }
+  }
+
+  held
+}
+
+// Puts the ready items at the start of the window, in order, and counts them. The others follow,
+// run by run.
+fn merge_ready<T, E>(
+  edit order: Order,
+  edit window: [T],
+  groups: PerRun,
+  held: PerRun,
+  layout: Layout,
+  before: fn(T, T) -> Bool fails E,
+) -> Size fails E {
+  proved require are_in_turn(groups, layout.runs()), groups[layout.runs()] == window.size
+  proved require name_each_once(order.spare, window.size)
+  proved require every run in 0..layout.runs() { held[run] <= groups[run + 1] - groups[run] }
+  claim is_permutation(window, old window)
+  claim if succeeds { result + total(held, layout.runs()) == window.size }
+
+  ready = list_ready_first(order.spare, edit order.indexes, groups, held, layout.runs())
+  spec listed = order.indexes
+  proof ready_first_has_all(listed, order.spare, ready, groups, held, layout.runs(), layout.runs())
+  proof ordering.still_name_each_once(listed, order.spare, window.size)
+  order.merge_pieces(window, Bounds.of(ready, layout.depth), before)
+  proof ordering.more_are_reordered(order.indexes, listed, ready[layout.runs()], window.size)
+  proof ordering.still_name_each_once(order.indexes, listed, window.size)
+  order.apply(edit window)
+  ready[layout.runs()]
 }
 
 // Lists the indexes of a window run by run, and returns the bounds of those groups. The window has
 // what each run holds, and then the fresh pages.
 fn group_by_run(edit indexes: Indexes, held: PerRun, fresh: [Size], layout: Layout) -> PerRun {
-  var sizes = copy held, bounds: PerRun = [0; most_runs + 1]
-  for page in fresh { sizes[layout.run_of(page)] += layout.page_size }
-  for run in 0..layout.runs() { bounds[run + 1] = bounds[run] + sizes[run] }
+  spec runs = layout.runs()
+  spec size = total(held, runs) + fresh.size * layout.page_size
+  spec owners = owners_of(held, fresh, layout)
+  proved require size <= lanes.capacity
+  claim are_in_turn(result, runs) and result[runs] == size and name_each_once(indexes, size)
+  claim are_grouped(indexes, result, result[1..], owners, size, runs)
 
+  bounds = group_bounds(held, fresh, layout)
   var ends = copy bounds, next = 0
   for run in 0..layout.runs() {
+    invariant next == total(held, run) and are_grouped(indexes, bounds, ends, owners, next, runs)
+    invariant every r in 0..runs {
+      ends[r] == bounds[r] + if r < run { held[r] } else { 0 }
+    }
+
+    spec (was, earlier, first) = (indexes, ends, next)
+    proof held_are_owned(held, fresh, layout, run)
     list_next(edit indexes, edit ends[run], edit next, held[run])
+    proof more_are_grouped(indexes, was, bounds, earlier, owners, first, runs, run, held[run])
   }
 
-  for page in fresh {
-    list_next(edit indexes, edit ends[layout.run_of(page)], edit next, layout.page_size)
+  for k, page in fresh {
+    invariant next == total(held, runs) + k * layout.page_size
+    invariant are_grouped(indexes, bounds, ends, owners, next, runs)
+    invariant every r in 0..runs { ends[r] == bounds[r] + held[r] + share(fresh, k, layout, r) }
+
+    run = layout.run_of(page)
+    spec (was, earlier, first) = (indexes, ends, next)
+    proof fresh_are_owned(held, fresh, layout, k)
+    proof shares_grow(fresh, k + 1, fresh.size, layout, run)
+    list_next(edit indexes, edit ends[run], edit next, layout.page_size)
+    proof more_are_grouped(
+      indexes, was, bounds, earlier, owners, first, runs, run, layout.page_size,
+    )
+  }
+
+  proof groups_name_each_once(indexes, bounds, ends, owners, runs)
+  bounds
+}
+
+fn group_bounds(held: PerRun, fresh: [Size], layout: Layout) -> PerRun {
+  spec runs = layout.runs()
+  spec size = total(held, runs) + fresh.size * layout.page_size
+  proved require size <= lanes.capacity
+  claim are_in_turn(result, runs) and result[runs] == size
+  claim every r in 0..runs {
+    result[r + 1] == result[r] + held[r] + share(fresh, fresh.size, layout, r)
+  }
+
+  var sizes = copy held, bounds: PerRun = [0; most_runs + 1]
+  for k, page in fresh {
+    invariant total(sizes, runs) == total(held, runs) + k * layout.page_size
+    invariant every r in 0..runs { sizes[r] == held[r] + share(fresh, k, layout, r) }
+
+    run = layout.run_of(page)
+    spec was = sizes
+    proof totals_grow(sizes, run + 1, runs)
+    prove (k + 1) * layout.page_size <= fresh.size * layout.page_size
+    sizes[run] += layout.page_size
+    proof one_is_added_to(sizes, was, run, runs)
+  }
+
+  for run in 0..layout.runs() {
+    invariant every r in 0..run + 1 { bounds[r] == total(sizes, r) }
+
+    proof totals_grow(sizes, run + 1, runs)
+    bounds[run + 1] = bounds[run] + sizes[run]
+  }
+
+  prove every last in 0..runs + 1 {
+    every r in 0..last { bounds[r] <= bounds[last] }
+  } by {
+    totals_grow(sizes, r, last)
   }
 
   bounds
 }
 
 fn list_next(edit indexes: Indexes, edit end: Place, edit next: Int, count: Size) {
+  proved require end + count <= lanes.capacity, 0 <= next <= lanes.capacity - count
+  claim end == old end + count and next == old next + count
+  claim is_same(indexes, old indexes, 0, old end)
+    and is_same(indexes, old indexes, end, lanes.capacity)
+  claim every at in old end..end { indexes[at] == old next + at - old end }
+
   for k, edit index in indexes[end..end + count] { index = Index(next + k) }
   (end, next) = (end + count, next + count)
 }
@@ -117,8 +270,14 @@ fn list_ready_first(
   held: PerRun,
   runs: Size,
 ) -> PerRun {
+  proved require runs <= most_runs, are_in_turn(groups, runs)
+  proved require every run in 0..runs { held[run] <= groups[run + 1] - groups[run] }
+  claim are_in_turn(result, runs) and is_ready_first(to, from, result, groups, held, runs)
+
   var bounds: PerRun = [0; most_runs + 1]
   for run in 0..runs {
+    invariant are_in_turn(bounds, run) and are_ready(to, from, bounds, groups, held, run)
+
     ready = from[groups[run]..groups[run + 1] - held[run]]
     bounds[run + 1] = bounds[run] + ready.size
     to[bounds[run]..bounds[run + 1]].copy_from(ready)
@@ -126,6 +285,12 @@ fn list_ready_first(
 
   var end = Int(bounds[runs])
   for run in 0..runs {
+    invariant end == bounds[runs] + total(held, run)
+      and are_ready(to, from, bounds, groups, held, runs)
+    invariant every r in 0..run { total(held, r + 1) <= total(held, run) }
+    invariant are_held(to, from, bounds[runs], groups, held, run)
+
+    proof totals_grow(held, run + 1, runs)
     to[end..end + held[run]].copy_from(from[groups[run + 1] - held[run]..groups[run + 1]])
     end += held[run]
   }

@@ -3,6 +3,7 @@
 //     powersort.sort(edit standings, (a, b) => a.points > b.points)
 
 pub module
+must only panic explicitly
 
 import ./engine/moves { Copying, Swapping }
 import ./engine/schedule
@@ -20,7 +21,8 @@ import ./engine/tuning { Tuning }
 // The scratch space is copies of at most half of the items. They're only placeholders, so `before`
 // never sees them, and the slice ends with the originals.
 pub fn sort<T: Copy, E>(edit items: [T], before: fn(T, T) -> Bool fails E) fails E {
-  tested claim is_permutation(items, old items)
+  claim is_permutation(items, old items)
+  claim terminates
 
   schedule.sort(Swapping<T> {}, edit items, Tuning.for_size(items.size), before)
 }
@@ -28,7 +30,8 @@ pub fn sort<T: Copy, E>(edit items: [T], before: fn(T, T) -> Bool fails E) fails
 // Does the same as `sort`, with the same comparisons, and is a little faster. It's for items that
 // own and borrow nothing, such as numbers and records of them.
 pub fn sort_plain<T: Plain, E>(edit items: [T], before: fn(T, T) -> Bool fails E) fails E {
-  tested claim is_permutation(items, old items)
+  claim is_permutation(items, old items)
+  claim terminates
 
   schedule.sort(Copying<T> {}, edit items, Tuning.for_size(items.size), before)
 }
@@ -40,7 +43,8 @@ pub fn sort_parallel<T: Copy + Owned, E>(
   before: pure fn(T, T) -> Bool fails E,
   threads: Size = usual_threads,
 ) fails E {
-  tested claim is_permutation(items, old items)
+  claim is_permutation(items, old items)
+  claim terminates
 
   sharing.sort(Swapping<T> {}, edit items, threads, Tuning.for_size(items.size), before)
 }
@@ -51,7 +55,8 @@ pub fn sort_plain_parallel<T: Plain, E>(
   before: pure fn(T, T) -> Bool fails E,
   threads: Size = usual_threads,
 ) fails E {
-  tested claim is_permutation(items, old items)
+  claim is_permutation(items, old items)
+  claim terminates
 
   sharing.sort(Copying<T> {}, edit items, threads, Tuning.for_size(items.size), before)
 }

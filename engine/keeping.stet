@@ -28,6 +28,25 @@ pub proof fn reordered_within<T: Exact>(now: [T], was: [T], start: Int, end: Int
   prove identical(was, was[..start] + was[start..end] + was[end..])
 }
 
+// Says that the `count` items on each side of `middle` have changed places.
+pub spec fn have_crossed<T: Exact>(now: [T], was: [T], middle: Int, count: Int) -> Bool {
+  (low, high) = (middle - count, middle + count)
+  now.size == was.size
+    and is_same(now, was, 0, low)
+    and is_same(now, was, high, now.size)
+    and is_copy(now, low, middle, was, middle)
+    and is_copy(now, middle, high, was, low)
+}
+
+pub proof fn crossing_reorders<T: Exact>(now: [T], was: [T], middle: Int, count: Int) {
+  require have_crossed(now, was, middle, count)
+  claim is_permutation(now, was)
+
+  (low, high) = (middle - count, middle + count)
+  prove identical(now, was[..low] + was[middle..high] + was[low..middle] + was[high..])
+  prove identical(was, was[..low] + was[low..middle] + was[middle..high] + was[high..])
+}
+
 // A point in a merge, when this many items of each run lie before it.
 pub spec data Cut { left: Int, right: Int }
 

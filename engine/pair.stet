@@ -3,6 +3,7 @@
 must only panic explicitly
 
 import ./gallop
+import ./keeping { have_crossed }
 import ./moves
 
 // The runs `start..middle` and `middle..end` of a slice, which are waiting to be merged.
@@ -54,13 +55,10 @@ pub fn Pair.halves<T, E>(self, items: [T], before: fn(T, T) -> Bool fails E) -> 
 // Has the `count` items on each side of `middle` change places.
 pub fn Pair.cross<T>(self, edit items: [T], count: Size) {
   require @end <= items.size, count <= @shorter()
-  claim is_permutation(items, old items)
+  claim have_crossed(items, old items, @middle, count) and is_permutation(items, old items)
 
   moves.swap_all(edit items[@middle - count..@middle], edit items[@middle..@middle + count])
-  spec was = old items
-  spec (low, high) = (@middle - count, @middle + count)
-  prove identical(items, was[..low] + was[@middle..high] + was[low..@middle] + was[high..])
-  prove identical(was, was[..low] + was[low..@middle] + was[@middle..high] + was[high..])
+  proof keeping.crossing_reorders(items, old items, @middle, count)
 }
 
 // Says whether both runs have a good share of their items on each side of `middle`.

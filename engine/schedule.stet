@@ -4,6 +4,10 @@
 // power, and boundaries with higher powers are merged away first. That's close to the order that
 // moves the fewest items, and it can be followed as the runs are found.
 
+must only panic explicitly
+
+part proofs/schedule
+
 import ./merge { Merger }
 import ./moves { Mover }
 import ./order { Order }
@@ -21,6 +25,9 @@ pub fn sort<T: Copy, E>(
   tuning: Tuning,
   before: fn(T, T) -> Bool fails E,
 ) fails E {
+  claim is_permutation(items, old items)
+  claim terminates
+
   found = runs.find(edit items, before)
   if found == items.size { return }
 
@@ -42,26 +49,36 @@ fn merge_runs<T: Copy, E>(
   tuning: Tuning,
   before: fn(T, T) -> Bool fails E,
 ) fails E {
-  require found <= items.size
+  require found < items.size
+  claim is_permutation(items, old items)
+  claim terminates
 
-  merger = Merger<T>.new(min(items.size / 2, tuning.scratch), tuning.min_gallop)
-  var work = Work { tuning, merger, room: none }
+  var work = Work { tuning, merger: tuning.merger<T>(items.size), room: none }
   if items.size >= tuning.least_for_blocks {
     work.room = Room { order: Order {}, spans: Spans.new() }
   }
 
-  // Powers rise strictly up the stack, and are all below 64.
+  // Powers rise strictly up the stack, and none is over 64.
   var stack = [Waiting { end: 0, power: 0 }; 64], height = 0
 
   // The current run is `items[start..end]`.
   var start = items.size - work.lengthen(mover, edit items, found, before), end = items.size
   loop {
+    invariant is_permutation(items, old items) and 0 <= start < end <= items.size
+    invariant 0 <= height <= 64 and are_stacked(stack[..height], end, items.size)
+    invariant lie_right_of(stack[..height], midpoint(start, end, items.size))
+    decreases start
+
     next = runs.find(edit items[..start], before)
     next_start = start - work.lengthen(mover, edit items[..start], next, before)
 
     // The slice's start has a lower power than any boundary, so all that's waiting is merged there.
     power = if start == 0 { 0 } else { boundary_power(next_start, start, end, items.size) }
+    spec (tallest, first_end) = (height, end)
     while height > 0 and stack[height - 1].power > power {
+      invariant is_permutation(items, old items) and start < end <= items.size
+      invariant 0 <= height <= tallest and are_stacked(stack[..height], end, items.size)
+
       height -= 1
       last = stack[height].end
       work.merge(mover, edit items[start..last], end - start, before)
@@ -69,6 +86,10 @@ fn merge_runs<T: Copy, E>(
     }
 
     if start == 0 { return }
+    spec (lower, upper) =
+      (midpoint(next_start, start, items.size), midpoint(start, first_end, items.size))
+    proof midpoints_differ(next_start, start, first_end, items.size)
+    proof no_power_is_repeated(stack[..height], lower, upper)
     stack[height] = Waiting { end, power }
     height += 1
     (start, end) = (next_start, start)
@@ -92,6 +113,8 @@ fn Work.lengthen<T: Copy, E>(
 ) -> Size fails E {
   require found <= items.size
   claim if succeeds { min(old @tuning.min_run, items.size) <= result <= items.size }
+  claim is_permutation(items, old items)
+  claim terminates
 
   wanted = min(@tuning.min_run, items.size)
   var size = found
@@ -130,6 +153,10 @@ fn Work.merge<T: Copy, E>(
   middle: Size,
   before: fn(T, T) -> Bool fails E,
 ) fails E {
+  require middle <= items.size
+  claim is_permutation(items, old items)
+  claim terminates
+
   if edit @room is some(room) {
     sweep.merge_two(mover, edit @merger, edit room.order, edit items, middle, @tuning.block, before)
   } else {

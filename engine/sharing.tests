@@ -25,7 +25,7 @@ fn low_tuning() -> Tuning {
 test "threads that sort their parts have room for at most half of the items together" {
   (tuning, parts) = (low_tuning(), each(2..=5))
   var items = drawn_items(each(100, 333))
-  bounds = List.filled_by(parts + 1, part => part * items.size / parts)
+  bounds = equal_parts(items.size, parts)
   allocated = sim.bytes_allocated(() => {
     sort_each(Swapping<Item> {}, edit items, bounds, tuning, is_less)
   })

@@ -3,7 +3,7 @@
 must only panic explicitly
 
 import ./lanes
-import ./merge { Streak }
+import ./merge { Merger, Streak }
 import ./order { PieceSize }
 
 pub data Tuning {
@@ -40,10 +40,19 @@ pub data Tuning {
   least_share: Size where it >= 1 = 16_384,
 }
 
+// Returns a merger for `size` items.
+pub fn Tuning.merger<T>(self, size: Size) -> Merger<T> {
+  claim 2 * result.capacity <= size and result.capacity <= @scratch
+
+  Merger<T>.new(min(size / 2, @scratch), @min_gallop)
+}
+
 // The shortest run that's worth merging is between half of this and all of it.
 const longest_min_run = 32
 
 pub fn Tuning.for_size(total: Size) -> Tuning {
+  claim terminates
+
   // Dividing by a power of two, rounded up, gives shuffled input merges of nearly equal halves.
   var min_run = max(total, 1)
   while min_run > longest_min_run { min_run = min_run.ceil_div(2) }

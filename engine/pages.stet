@@ -33,7 +33,11 @@ pub type Layout {
 pub fn Layout.even(size: Size, depth: Depth, block: Size) -> Layout {
   require 2 << depth <= block <= lanes.capacity
   claim result.size() == size
-  claim if size > block { 0 < result.run_start(1) < size }
+  claim if size > block {
+    every run in 0..result.runs() {
+      4 * (result.run_start(run + 1) - result.run_start(run)) <= 3 * size
+    }
+  }
 
   page_size = page_size_for(depth, block)
   pages = size / page_size
@@ -53,6 +57,13 @@ pub fn Layout.even(size: Size, depth: Depth, block: Size) -> Layout {
 
   proof shares_cover(pages, depth)
   prove if size > block { pages >= 4 } by { cases depth }
+  prove every run in 0..1 << depth {
+    2 * (first_pages[run + 1] - first_pages[run]) * page_size <= (pages + 1) * page_size
+  } by {
+    shares_are_even(pages, run, depth)
+  }
+
+  prove if size > block { 4 * page_size <= pages * page_size }
   Layout { depth, block, page_size, odd: size % page_size, first_pages }
 }
 
@@ -73,7 +84,14 @@ proof fn shares_grow(pages: Size, fewer: Int, more: Int, depth: Depth) {
 
 proof fn shares_cover(pages: Size, depth: Depth) {
   claim share_of(pages, 0, depth) == 0 and share_of(pages, 1 << depth, depth) == pages
-  claim if pages >= 2 { 0 < share_of(pages, 1, depth) < pages }
+
+  cases depth
+}
+
+proof fn shares_are_even(pages: Size, run: Int, depth: Depth) {
+  claim 2 * (share_of(pages, run + 1, depth) - share_of(pages, run, depth)) <= pages + 1
+
+  prove (run + 1) * pages == run * pages + pages
 
   cases depth
 }
@@ -175,6 +193,7 @@ fn merge_heads<T, E>(
   bounds: [Size],
   before: fn(T, T) -> Bool fails E,
 ) fails E {
+  require bounds.size <= most_runs + 1
   proved require every last in 0..bounds.size {
     bounds[last] <= heads.size and every k in 0..last { bounds[k] <= bounds[last] }
   }

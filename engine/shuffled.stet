@@ -43,7 +43,7 @@ pub fn sort<T, E>(
 ) fails E {
   claim is_permutation(items, old items)
   claim terminates
-  decreases items.size
+  decreases depth_for(items.size)
 
   if items.size <= tuning.block {
     sort_block(edit order, edit items, tuning, before)
@@ -54,10 +54,45 @@ pub fn sort<T, E>(
   for run in reverse 0..layout.runs() {
     invariant is_permutation(items, old items)
 
+    proof runs_are_shallower(layout.run_start(run + 1) - layout.run_start(run), items.size)
     sort(edit order, edit items[layout.run_start(run)..layout.run_start(run + 1)], tuning, before)
   }
 
   sweep.merge_runs(edit order, edit items, layout, before)
+}
+
+// A limit on how deep `sort` recurses. No run has over three quarters of the items, so the cube of
+// its size is at least one bit shorter.
+spec fn depth_for(size: Size) -> Int {
+  opaque
+
+  claim 0 <= result <= 170
+
+  bits_in(size * size * size, 170)
+}
+
+spec fn bits_in(number: Int, most: Int) -> Int {
+  claim 0 <= result <= max(most, 0)
+
+  if most <= 0 or number >= 1 << (most - 1) { max(most, 0) } else { bits_in(number, most - 1) }
+}
+
+proof fn half_is_shorter(half: Int, whole: Int, most: Int) {
+  require most >= 0, 0 <= 2 * half <= whole, 1 <= whole < 1 << most
+  claim bits_in(half, most) < bits_in(whole, most)
+
+  if most > 0 and whole < 1 << (most - 1) { half_is_shorter(half, whole, most - 1) }
+}
+
+proof fn runs_are_shallower(run: Size, size: Size) {
+  require size >= 1, 4 * run <= 3 * size
+  claim depth_for(run) < depth_for(size)
+
+  prove 16 * run * run <= 9 * size * size
+  prove 64 * run * run * run <= 27 * size * size * size
+  prove 1 <= size * size <= 1 << 112 and 1 <= size * size * size <= 1 << 168
+
+  half_is_shorter(run * run * run, size * size * size, 170)
 }
 
 // If it takes several sweeps to get down to blocks, they share the levels evenly.

@@ -9,6 +9,8 @@ must only panic explicitly
 // Counts the items at the start of the slice that win.
 pub fn from_start<T, E>(items: [T], wins: fn(T) -> Bool fails E) -> Size fails E {
   claim if succeeds { result <= items.size }
+  claim if succeeds and result > 0 { wins(items[result - 1]) }
+  claim if succeeds and result < items.size { not wins(items[result]) }
 
   count_wins(items.size, steps => wins(items[steps]))
 }
@@ -16,6 +18,8 @@ pub fn from_start<T, E>(items: [T], wins: fn(T) -> Bool fails E) -> Size fails E
 // Counts the items at the end of the slice that win.
 pub fn from_end<T, E>(items: [T], wins: fn(T) -> Bool fails E) -> Size fails E {
   claim if succeeds { result <= items.size }
+  claim if succeeds and result > 0 { wins(items[items.size - result]) }
+  claim if succeeds and result < items.size { not wins(items[items.size - 1 - result]) }
 
   count_wins(items.size, steps => wins(items[items.size - 1 - steps]))
 }
@@ -29,6 +33,13 @@ pub inline fn split<T, E>(
 ) -> Size fails E {
   require count <= left.size + right.size
   claim if succeeds { count - right.size <= result <= min(count, left.size) }
+  claim if succeeds and result > max(count - right.size, 0) {
+    not before(right[count - result], left[result - 1])
+  }
+
+  claim if succeeds and result < min(count, left.size) {
+    before(right[count - result - 1], left[result])
+  }
 
   var low = max(count - right.size, 0), high = min(count, left.size)
   while low < high {
@@ -49,6 +60,8 @@ inline fn count_wins<E>(size: Size, wins: fn(Int) -> Bool fails E) -> Size fails
 
   var high = min(probe, size)
   while low < high {
+    invariant 0 <= low <= high <= size and (high == size or not wins(high))
+
     middle = low + (high - low) / 2
     if wins(middle) { low = middle + 1 } else { high = middle }
   }

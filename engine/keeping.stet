@@ -17,6 +17,14 @@ pub spec fn is_copy<T: Exact>(now: [T], start: Int, end: Int, source: [T], from:
     and every k in start..end { identical(now[k], source[from + k - start]) }
 }
 
+// Says that only `start..end` may have changed.
+pub spec fn differs_within<T: Exact>(now: [T], was: [T], start: Int, end: Int) -> Bool {
+  now.size == was.size
+    and 0 <= start <= end <= now.size
+    and is_same(now, was, 0, start)
+    and is_same(now, was, end, now.size)
+}
+
 // Reordering a part of a list reorders the list.
 pub proof fn reordered_within<T: Exact>(now: [T], was: [T], start: Int, end: Int) {
   require now.size == was.size, start <= end
@@ -125,18 +133,12 @@ pub proof fn fills_back<T: Exact>(now: [T], was: [T], a: [T], b: [T], via: Cut, 
   fills_both(now, a, b, from, via, to)
 }
 
-// A merge that goes forward can stop anywhere, and leave the rest of each run in turn.
-pub proof fn stops_forward<T: Exact>(now: [T], was: [T], a: [T], b: [T], via: Cut) {
-  require fills(was, a, b, cut(0, 0), via), is_same(now, was, 0, via.at())
-  require now.size == a.size + b.size, is_copy(now, via.at(), a.size + via.right, a, via.left)
-  require is_copy(now, a.size + via.right, now.size, b, via.right)
-  claim is_permutation(now, a + b)
-
-  fills_on(now, was, a, b, cut(0, 0), via, cut(a.size, via.right))
-  fills_on(now, now, a, b, cut(0, 0), cut(a.size, via.right), cut(a.size, b.size))
+pub proof fn fills_all<T: Exact>(out: [T], a: [T], b: [T]) {
+  require out.size == a.size + b.size, fills(out, a, b, cut(0, 0), cut(a.size, b.size))
+  claim is_permutation(out, a + b)
 }
 
-// So can one that goes backward.
+// A merge that goes backward can stop anywhere, and leave the rest of each run in turn.
 pub proof fn stops_backward<T: Exact>(now: [T], was: [T], a: [T], b: [T], via: Cut) {
   require fills(was, a, b, via, cut(a.size, b.size)), is_same(now, was, via.at(), now.size)
   require now.size == a.size + b.size, is_copy(now, via.left, via.at(), b, 0)

@@ -9,10 +9,13 @@
 
 must only panic explicitly
 
+part proofs/merge
+
 import ./gallop
-import ./keeping { cut, fills, is_copy, is_same }
+import ./keeping { Cut, cut, fills, is_copy, is_same }
 import ./moves { Mover }
-import ./pair { Pair }
+import ./pair as pairs { Pair }
+import ./ranking { are_runs, simply_sorted, yields }
 
 // What one sort keeps from each merge to the next.
 pub type Merger<T> { pub scratch: List<T>, pub readonly capacity: Size, pace: Pace }
@@ -46,28 +49,41 @@ pub fn Merger.merge<T: Copy, E>(
   middle: Size,
   before: fn(T, T) -> Bool fails E,
 ) fails E {
+  spec goal = simply_sorted(old items, before)
+  spec has_runs = are_runs(old items, middle, before)
   require middle <= items.size
   claim is_permutation(items, old items)
+  claim if succeeds and has_runs { identical(items, goal) }
   claim terminates
   decreases items.size
 
-  var pair = Pair { start: 0, middle, end: items.size }.overlap(items, before)
+  whole = Pair { start: 0, middle, end: items.size }
+  var pair = whole.overlap(items, before)
+  proof pairs.all_awaits(whole, items, before)
+  proof pairs.narrowed(whole, pair, items, goal, before)
   while pair.shorter() > @capacity {
     invariant pair.end <= items.size and is_permutation(items, old items)
+    invariant if has_runs { pair.is_all_that_awaits(items, goal, before) }
     decreases pair.size()
 
     (left, right) = pair.halves(items, before)
+    spec uncrossed = items
     pair.cross(edit items, pair.middle - left.middle)
+    proof pairs.halved(pair, left, right, items, uncrossed, goal, before)
 
     // Only the smaller half is merged by recursion, which keeps that shallow.
     (small, large) = if left.size() <= right.size() { (left, right) } else { (right, left) }
+    spec unmerged = items
     @merge(mover, edit items[small.start..small.end], small.middle - small.start, before)
+    proof pairs.merged(small, items, unmerged, goal, before)
+    proof pairs.still_awaits(large, items, unmerged, goal, before)
     pair = large.overlap(items, before)
+    proof pairs.narrowed(large, pair, items, goal, before)
   }
 
-  if pair.shorter() > 0 {
-    @merge_at_once(mover, edit items[pair.start..pair.end], pair.middle - pair.start, before)
-  }
+  spec unmerged = items
+  @merge_at_once(mover, edit items[pair.start..pair.end], pair.middle - pair.start, before)
+  proof pairs.merged(pair, items, unmerged, goal, before)
 }
 
 fn Merger.merge_at_once<T: Copy, E>(
@@ -79,8 +95,13 @@ fn Merger.merge_at_once<T: Copy, E>(
 ) fails E {
   require middle <= items.size, min(middle, items.size - middle) <= @capacity
   claim is_permutation(items, old items)
+  claim if succeeds and are_runs(old items, middle, before) {
+    identical(items, simply_sorted(old items, before))
+  }
 
-  if middle <= items.size - middle {
+  if middle == 0 or middle == items.size {
+    proof ranking.run_stays(items, before)
+  } else if middle <= items.size - middle {
     @set_aside(mover, edit items[..middle])
     prove identical(@scratch[..middle] + items[middle..], old items)
     merge_forward(mover, edit items, edit @scratch[..middle], edit @pace, before)
@@ -126,82 +147,82 @@ fn merge_forward<T, E>(
   spec b = (old items)[aside.size..]
   require aside.size <= items.size
   claim is_permutation(items, a + b)
+  claim if succeeds and are_runs(a + b, a.size, before) {
+    identical(items, simply_sorted(a + b, before))
+  }
+
   claim terminates
 
   // What's left is `aside[left..]` and `items[right..]`, and the gap is `items[out..right]`.
   var left = 0, right = aside.size, out = 0
+  proof starts_forward(items, aside)
+  proof starts_right(items, a, b, before)
   {
     while left < aside.size and right < items.size {
-      invariant is_going_forward(items, aside, a, b, left, right, out)
+      invariant out == left + right - aside.size
+      invariant is_going_forward(items, aside, cut(left, out - left), a, b)
+      invariant is_right_forward(items, cut(left, out - left), a, b, before)
       decreases items.size - out
 
       // One item at a time, by arithmetic and not branches, since the winner can't be predicted.
       var left_wins = 0, right_wins = 0
       while left < aside.size and right < items.size and left_wins + right_wins < pace.streak {
-        invariant is_going_forward(items, aside, a, b, left, right, out)
+        invariant out == left + right - aside.size
+        invariant is_going_forward(items, aside, cut(left, out - left), a, b)
+        invariant is_right_forward(items, cut(left, out - left), a, b, before)
 
+        spec was = (items, aside, cut(left, out - left))
         right_won = before(items[right], aside[left])
-        spec (was, via) = (items, cut(left, out - left))
         mover.move_either(edit items, out, right, edit aside[left], right_won)
         left_wins = (left_wins + 1) * Int(not right_won)
         right_wins = (right_wins + 1) * Int(right_won)
         left += Int(not right_won)
         right += Int(right_won)
         out += 1
-        proof keeping.fills_on(items, was, a, b, cut(0, 0), via, cut(left, out - left))
+        proof steps_forward(items, aside, cut(left, out - left), was, a, b)
+        proof wins_forward(items, cut(left, out - left), was, a, b, before)
       }
 
       // A stretch at a time. The item that ends one comes next, with no comparison of its own.
       while left < aside.size and right < items.size {
-        invariant is_going_forward(items, aside, a, b, left, right, out)
+        invariant out == left + right - aside.size
+        invariant is_going_forward(items, aside, cut(left, out - left), a, b)
+        invariant is_right_forward(items, cut(left, out - left), a, b, before)
 
+        spec var was = (items, aside, cut(left, out - left))
         lefts = gallop.from_start(aside[left..], item => not before(items[right], item))
-        spec var was = items, via = cut(left, out - left)
         mover.move_all(edit items[out..out + lefts], edit aside[left..left + lefts])
         (left, out) = (left + lefts, out + lefts)
-        proof keeping.fills_on(items, was, a, b, cut(0, 0), via, cut(left, out - left))
+        proof steps_forward(items, aside, cut(left, out - left), was, a, b)
+        proof wins_forward(items, cut(left, out - left), was, a, b, before)
         if left == aside.size { break }
 
+        spec was = (items, aside, cut(left, out - left))
         rights = 1 + gallop.from_start(items[right + 1..], item => before(item, aside[left]))
-        spec was = items
-        spec via = cut(left, out - left)
         mover.slide_down(edit items[out..right + rights], rights)
         (right, out) = (right + rights, out + rights)
-        proof keeping.fills_on(items, was, a, b, cut(0, 0), via, cut(left, out - left))
+        proof steps_forward(items, aside, cut(left, out - left), was, a, b)
+        proof wins_forward(items, cut(left, out - left), was, a, b, before)
 
-        spec was = items
-        spec via = cut(left, out - left)
+        spec was = (items, aside, cut(left, out - left))
         mover.move(edit items[out], edit aside[left])
         (left, out) = (left + 1, out + 1)
-        proof keeping.fills_on(items, was, a, b, cut(0, 0), via, cut(left, out - left))
+        proof steps_forward(items, aside, cut(left, out - left), was, a, b)
+        proof wins_forward(items, cut(left, out - left), was, a, b, before)
         if not pace.keeps_galloping(lefts, rights) { break }
       }
     }
   } catch failure {
-    spec was = items
+    spec was = (items, aside, cut(left, out - left))
     mover.move_all(edit items[out..right], edit aside[left..])
-    proof keeping.stops_forward(items, was, a, b, cut(left, out - left))
+    proof stops_forward(items, was, a, b)
     fail failure
   }
 
-  spec was = items
+  spec was = (items, aside, cut(left, out - left))
   mover.move_all(edit items[out..right], edit aside[left..])
-  proof keeping.stops_forward(items, was, a, b, cut(left, out - left))
-}
-
-spec fn is_going_forward<T: Exact>(
-  items: [T],
-  aside: [T],
-  a: [T],
-  b: [T],
-  left: Int,
-  right: Int,
-  out: Int,
-) -> Bool {
-  fills(items, a, b, cut(0, 0), cut(left, out - left))
-    and right - out == a.size - left
-    and is_same(aside, a, left, a.size)
-    and is_copy(items, right, items.size, b, out - left)
+  proof stops_forward(items, was, a, b)
+  proof ends_forward(items, was, a, b, before)
 }
 
 // The mirror image of `merge_forward`. The right run is in `aside`, and its gap is at the end.
@@ -216,78 +237,78 @@ fn merge_backward<T, E>(
   spec b = old aside
   require aside.size <= items.size
   claim is_permutation(items, a + b)
+  claim if succeeds and are_runs(a + b, a.size, before) {
+    identical(items, simply_sorted(a + b, before))
+  }
+
   claim terminates
 
   // What's left is `items[..left]` and `aside[..right]`, and the gap is `items[left..out]`.
   var left = items.size - aside.size, right = aside.size, out = items.size
+  proof starts_backward(items, aside)
+  proof starts_right(items, a, b, before)
   {
     while left > 0 and right > 0 {
-      invariant is_going_backward(items, aside, a, b, left, right, out)
+      invariant out == left + right
+      invariant is_going_backward(items, aside, cut(left, right), a, b)
+      invariant is_right_backward(items, cut(left, right), a, b, before)
       decreases out
 
       var left_wins = 0, right_wins = 0
       while left > 0 and right > 0 and left_wins + right_wins < pace.streak {
-        invariant is_going_backward(items, aside, a, b, left, right, out)
+        invariant out == left + right
+        invariant is_going_backward(items, aside, cut(left, right), a, b)
+        invariant is_right_backward(items, cut(left, right), a, b, before)
 
+        spec was = (items, aside, cut(left, right))
         left_won = before(aside[right - 1], items[left - 1])
-        spec (was, via) = (items, cut(left, right))
         mover.move_either(edit items, out - 1, left - 1, edit aside[right - 1], left_won)
         left_wins = (left_wins + 1) * Int(left_won)
         right_wins = (right_wins + 1) * Int(not left_won)
         left -= Int(left_won)
         right -= Int(not left_won)
         out -= 1
-        proof keeping.fills_back(items, was, a, b, via, cut(left, right))
+        proof steps_backward(items, aside, cut(left, right), was, a, b)
+        proof wins_backward(items, cut(left, right), was, a, b, before)
       }
 
       while left > 0 and right > 0 {
-        invariant is_going_backward(items, aside, a, b, left, right, out)
+        invariant out == left + right
+        invariant is_going_backward(items, aside, cut(left, right), a, b)
+        invariant is_right_backward(items, cut(left, right), a, b, before)
 
+        spec var was = (items, aside, cut(left, right))
         rights = gallop.from_end(aside[..right], item => not before(item, items[left - 1]))
-        spec var was = items, via = cut(left, right)
         mover.move_all(edit items[out - rights..out], edit aside[right - rights..right])
         (right, out) = (right - rights, out - rights)
-        proof keeping.fills_back(items, was, a, b, via, cut(left, right))
+        proof steps_backward(items, aside, cut(left, right), was, a, b)
+        proof wins_backward(items, cut(left, right), was, a, b, before)
         if right == 0 { break }
 
+        spec was = (items, aside, cut(left, right))
         lefts = 1 + gallop.from_end(items[..left - 1], item => before(aside[right - 1], item))
-        spec was = items
-        spec via = cut(left, right)
         mover.slide_up(edit items[left - lefts..out], lefts)
         (left, out) = (left - lefts, out - lefts)
-        proof keeping.fills_back(items, was, a, b, via, cut(left, right))
+        proof steps_backward(items, aside, cut(left, right), was, a, b)
+        proof wins_backward(items, cut(left, right), was, a, b, before)
 
-        spec was = items
-        spec via = cut(left, right)
+        spec was = (items, aside, cut(left, right))
         mover.move(edit items[out - 1], edit aside[right - 1])
         (right, out) = (right - 1, out - 1)
-        proof keeping.fills_back(items, was, a, b, via, cut(left, right))
+        proof steps_backward(items, aside, cut(left, right), was, a, b)
+        proof wins_backward(items, cut(left, right), was, a, b, before)
         if not pace.keeps_galloping(rights, lefts) { break }
       }
     }
   } catch failure {
-    spec was = items
+    spec was = (items, aside, cut(left, right))
     mover.move_all(edit items[left..out], edit aside[..right])
-    proof keeping.stops_backward(items, was, a, b, cut(left, right))
+    proof stops_backward(items, was, a, b)
     fail failure
   }
 
-  spec was = items
+  spec was = (items, aside, cut(left, right))
   mover.move_all(edit items[left..out], edit aside[..right])
-  proof keeping.stops_backward(items, was, a, b, cut(left, right))
-}
-
-spec fn is_going_backward<T: Exact>(
-  items: [T],
-  aside: [T],
-  a: [T],
-  b: [T],
-  left: Int,
-  right: Int,
-  out: Int,
-) -> Bool {
-  fills(items, a, b, cut(left, right), cut(a.size, b.size))
-    and out == left + right
-    and is_same(items, a, 0, left)
-    and is_same(aside, b, 0, right)
+  proof stops_backward(items, was, a, b)
+  proof ends_backward(items, was, a, b, before)
 }

@@ -2,9 +2,12 @@
 
 must only panic explicitly
 
+part proofs/pair
+
 import ./gallop
-import ./keeping { have_crossed }
+import ./keeping { cut, have_crossed, is_same }
 import ./moves
+import ./ranking { are_runs, is_order, is_run, simply_sorted }
 
 // The runs `start..middle` and `middle..end` of a slice, which are waiting to be merged.
 pub data Pair { start: Size, middle: Size, end: Size } where start <= middle <= end
@@ -13,12 +16,57 @@ pub fn Pair.size(self) -> Size { @end - @start }
 
 pub fn Pair.shorter(self) -> Size { min(@middle - @start, @end - @middle) }
 
+// Says that both sides are runs, and that merging them gives what `goal` has there.
+pub spec fn Pair.awaits<T>(self, items: [T], goal: [T], before: fn(T, T) -> Bool) -> Bool {
+  opaque
+
+  claim if result {
+    is_order(before) and @end <= items.size and goal.size == items.size
+  }
+
+  @has_runs(items, before)
+    and goal.size == items.size
+    and identical(goal[@start..@end], simply_sorted(items[@start..@end], before))
+}
+
+pub spec fn Pair.has_runs<T>(self, items: [T], before: fn(T, T) -> Bool) -> Bool {
+  is_order(before)
+    and is_run(items, @start, @middle, before)
+    and is_run(items, @middle, @end, before)
+}
+
+// Says that what's outside `inner` is in place already, judging by the items next to it.
+pub spec fn Pair.narrows_to<T>(self, inner: Pair, items: [T], before: fn(T, T) -> Bool) -> Bool {
+  @start <= inner.start
+    and inner.middle == @middle
+    and inner.end <= @end <= items.size
+    and if @shorter() == 0 {
+      inner.size() == 0
+    } else {
+      (inner.start == @start or not before(items[@middle], items[inner.start - 1]))
+        and (inner.end == @end
+          or inner.start == @middle
+          or not before(items[inner.end], items[@middle - 1]))
+    }
+}
+
+// Says that `count` items belong on the other side of `middle`, judging by the items next to them.
+pub spec fn Pair.crosses<T>(self, count: Int, items: [T], before: fn(T, T) -> Bool) -> Bool {
+  (low, high) = (@middle - count, @middle + count)
+  0 <= count <= @shorter()
+    and @end <= items.size
+    and (count == @shorter() or not before(items[high], items[low - 1]))
+    and (count == 0 or before(items[high - 1], items[low]))
+}
+
 // Leaves out the items at each end that are already in place.
 pub fn Pair.overlap<T, E>(self, items: [T], before: fn(T, T) -> Bool fails E) -> Pair fails E {
   require @end <= items.size
   claim if succeeds {
     @start <= result.start and result.middle == @middle and result.end <= @end
   }
+
+  claim if succeeds { @narrows_to(result, items, before) }
 
   (left, right) = (items[@start..@middle], items[@middle..@end])
   nothing = Pair { start: @middle, middle: @middle, end: @middle }
@@ -43,6 +91,8 @@ pub fn Pair.halves<T, E>(self, items: [T], before: fn(T, T) -> Bool fails E) -> 
       and result.1.end == @end
       and @middle - result.0.middle == result.1.middle - @middle
   }
+
+  claim if succeeds { @crosses(@middle - result.0.middle, items, before) }
 
   staying = gallop.split(items[@start..@middle], items[@middle..@end], @middle - @start, before)
   crossing = @middle - @start - staying

@@ -4,13 +4,21 @@
 
 must only panic explicitly
 
+part proofs/runs
+
 import ./cache
+import ./keeping
 import ./moves { Mover }
+import ./ranking { ends_in_run, is_order, is_run, simply_sorted, sorts_alike }
 
 // Returns the size of the run at the end of `items`, after reversing it if it descends.
 pub fn find<T, E>(edit items: [T], before: fn(T, T) -> Bool fails E) -> Size fails E {
   claim if succeeds { min(2, items.size) <= result <= items.size }
   claim is_permutation(items, old items)
+  claim if succeeds and is_order(before) {
+    ends_in_run(items, result, before) and sorts_alike(items, old items, before)
+  }
+
   claim terminates
 
   if items.size < 2 { return items.size }
@@ -18,12 +26,28 @@ pub fn find<T, E>(edit items: [T], before: fn(T, T) -> Bool fails E) -> Size fai
   var start = items.size - 2
   if before(items[start + 1], items[start]) {
     // A tie ends a descending run, since reversing it would change the tied items' order.
-    while start > 0 and before(items[start], items[start - 1]) { start -= 1 }
+    while start > 0 and before(items[start], items[start - 1]) {
+      invariant every k in start + 1..items.size { before(items[k], items[k - 1]) }
+
+      start -= 1
+    }
+
     items[start..].reverse()
+    proof if is_order(before) {
+      reversing_sorts((old items)[start..], items[start..], before)
+    }
+
+    proof ranking.sorted_within(items, old items, start, items.size, before)
   } else {
     while start > 0 and not before(items[start], items[start - 1]) {
+      invariant every k in start + 1..items.size { not before(items[k], items[k - 1]) }
+
       if start > 2048 { cache.look_ahead(items, start, 1024) }
       start -= 1
+    }
+
+    proof if is_order(before) {
+      ranking.neighbors_make_a_run(items, start, items.size, before)
     }
   }
 
@@ -37,19 +61,30 @@ pub fn extend<T, E>(
   found: Size,
   before: fn(T, T) -> Bool fails E,
 ) fails E {
+  spec has_run = ends_in_run(old items, found, before)
   require found <= items.size
   claim is_permutation(items, old items)
+  claim if succeeds and has_run { identical(items, simply_sorted(old items, before)) }
   claim terminates
 
   // Two items in a row that land side by side suggest that the rest are in order too, and that the
   // next one will land just before them. Shuffled input seldom gives that hint, so it costs little.
   var previous: Size? = none, guess: Size? = none
   for next in reverse 0..items.size - found {
+    invariant is_permutation(items, old items)
+    invariant if has_run {
+      is_run(items, next, items.size, before) and sorts_alike(items, old items, before)
+    }
+
+    spec was = items
     passed = find_place(items[next + 1..], items[next], guess, before)
     if passed > 0 { mover.first_to_back(edit items[next..=next + passed]) }
+    proof if has_run { inserting_sorts(items, was, next, passed, before) }
     guess = if previous == passed { passed } else { none }
     previous = passed
   }
+
+  proof ranking.run_stays(items, before)
 }
 
 // Returns where an item belongs in a run, which is before any that it ties with. A right guess
@@ -61,6 +96,9 @@ inline fn find_place<T, E>(
   before: fn(T, T) -> Bool fails E,
 ) -> Size fails E {
   require if guess is some(place) { place < run.size }
+  claim if succeeds { result <= run.size }
+  claim if succeeds and result > 0 { before(run[result - 1], item) }
+  claim if succeeds and result < run.size { not before(run[result], item) }
 
   var low = 0, high = run.size
   if guess is some(place) {

@@ -4,6 +4,7 @@
 must only panic explicitly
 
 import ./lanes { Place }
+import ./ranking { are_bounds }
 
 // That's enough for each index to have a piece of its own.
 pub type Depth = Int where 0 <= it <= 14
@@ -54,6 +55,16 @@ pub spec fn Bounds.at(self, level: Depth, run: Int) -> Int {
   @listed.get(run << max(@depth - level, 0)) else 0
 }
 
+// The bounds of a level's runs.
+pub spec fn Bounds.list(self, level: Depth) -> List<Int> {
+  opaque
+
+  claim result.size == (1 << level) + 1
+    and every run in 0..result.size { result[run] == @at(level, run) }
+
+  range_list(0, (1 << level) + 1).map(run => @at(level, run))
+}
+
 // Says that the runs of a level lie side by side, and cover the indexes.
 pub spec fn Bounds.covers(self, level: Depth) -> Bool {
   @at(level, 0) == 0 and @at(level, 1 << level) == @size and every last in 0..(1 << level) + 1 {
@@ -63,7 +74,7 @@ pub spec fn Bounds.covers(self, level: Depth) -> Bool {
 
 pub proof fn each_level_covers(bounds: Bounds, level: Depth) {
   require level <= bounds.depth
-  claim bounds.covers(level)
+  claim bounds.covers(level) and are_bounds(bounds.list(level), bounds.size)
 
   prove bounds.at(level, 0) == 0
   prove bounds.at(level, 1 << level) == bounds.size by { cases level }
@@ -81,4 +92,14 @@ proof fn runs_are_in_turn(bounds: Bounds, level: Depth, k: Int, last: Int) {
   shift = bounds.depth - level
   prove k << shift < last << shift <= 1 << bounds.depth by { cases shift }
   prove (k * bounds.size) >> level <= (last * bounds.size) >> level by { cases level }
+}
+
+// Each run is made of two from the level below.
+pub proof fn levels_agree(bounds: Bounds, level: Depth, run: Int) {
+  require 1 <= level <= bounds.depth, 0 <= run
+  claim bounds.at(level, 2 * run) == bounds.at(level - 1, run)
+
+  shift = bounds.depth - level
+  prove (2 * run) << shift == run << (shift + 1) by { cases shift }
+  prove (2 * run * bounds.size) >> level == (run * bounds.size) >> (level - 1) by { cases level }
 }

@@ -8,6 +8,7 @@ part proofs/lanes
 import ./bounds { Bounds, Depth }
 import ./gallop
 import ./keeping { Cut, cut, fills, is_same, is_stretch }
+import ./ranking { are_all_runs, each_sorted }
 
 pub const capacity = 16_384
 pub type Index = u16
@@ -27,6 +28,25 @@ pub spec fn are_below(indexes: [Index], count: Int, limit: Int) -> Bool {
   0 <= count <= indexes.size and every k in 0..count { indexes[k] < limit }
 }
 
+// The items that these indexes stand for.
+pub spec fn picked<T>(items: [T], indexes: [Index]) -> List<T> {
+  opaque
+
+  claim if are_below(indexes, indexes.size, items.size) {
+    result.size == indexes.size and stand_for(indexes, items, result, 0, indexes.size)
+  }
+
+  if items.size == 0 { return [] }
+  indexes.map(index => items[min(Int(index), items.size - 1)])
+}
+
+// Says that from `start` to `end`, the indexes stand for the items that `seen` has there.
+pub spec fn stand_for<T>(indexes: [Index], items: [T], seen: [T], start: Int, end: Int) -> Bool {
+  0 <= start and end <= indexes.size and end <= seen.size and every k in start..end {
+    indexes[k] < items.size and identical(items[indexes[k]], seen[k])
+  }
+}
+
 // Merges each pair of a level's runs in `from` into the same place in `to`. On a tie, the left
 // one's index is first.
 pub fn merge_pairs<T, E>(
@@ -38,9 +58,13 @@ pub fn merge_pairs<T, E>(
   before: fn(T, T) -> Bool fails E,
 ) fails E {
   spec size = runs.size
+  spec seen = picked(items, from[..size])
+  spec goal = each_sorted(seen, runs.list(level - 1), before)
+  spec has_runs = are_all_runs(seen, runs.list(level), before)
   proved require 1 <= level <= runs.depth, are_below(from, size, items.size)
   claim if succeeds { is_permutation(to[..size], from[..size]) }
   claim if succeeds { is_same(to, old to, size, capacity) }
+  claim if succeeds and has_runs { stand_for(to, items, goal, 0, size) }
   claim terminates
 
   pairs = 1 << (level - 1)
@@ -51,6 +75,10 @@ pub fn merge_pairs<T, E>(
   for pair in 0..pairs {
     invariant 0 <= filled < lane_count and (pair < pairs or filled == 0)
     invariant are_waiting(lanes[..filled], to, from, point(0, 0, runs.at(level, 2 * pair)), size)
+    invariant if has_runs {
+      will_yield(lanes[..filled], runs.at(level, 2 * pair), to, items, seen, goal, before)
+    }
+
     invariant is_same(to, old to, size, capacity)
 
     var rest = Lane.of(
@@ -58,20 +86,38 @@ pub fn merge_pairs<T, E>(
       runs.start(level, 2 * pair + 1),
       runs.start(level, 2 * pair + 2),
     )
+    proof pair_yields(rest, seen, runs, level, pair, before)
     for shares_left in reverse 1..shares + 1 {
       invariant 0 <= filled < lane_count
       invariant if shares_left == 1 { rest.size() == 0 and (pair < pairs - 1 or filled == 0) }
       invariant rest.left_end == rest.middle and rest.right_end == runs.at(level, 2 * pair + 2)
       invariant are_waiting(lanes[..filled], to, from, rest.start(), size)
+      invariant if has_runs {
+        will_yield(lanes[..filled], rest.out(), to, items, seen, goal, before)
+          and rest.yields(goal, seen, before)
+      }
+
       invariant is_same(to, old to, size, capacity)
 
-      spec earlier = lanes[..filled]
+      spec (earlier, whole) = (lanes[..filled], rest)
       lanes[filled] = rest.split_off(rest.size() / shares_left, items, from, before)
       filled += 1
       proof one_more_waits(lanes[..filled], earlier, to, from, size)
+      proof if has_runs {
+        both_yield(lanes[filled - 1], rest, whole, items, from, seen, goal, before)
+      }
+
       if filled == lane_count or (pair == pairs - 1 and shares_left == 1) {
         prove every lane in lanes[..filled] { lane.right_end <= size }
-        run(items, from, edit to, lanes[..filled], before)
+        run(
+          items,
+          from,
+          edit to,
+          lanes[..filled],
+          proof_only(seen),
+          proof_only(runs.list(level - 1)),
+          before,
+        )
         filled = 0
       }
     }
@@ -115,6 +161,11 @@ fn Lane.split_off<T, E>(
     @size() == (old self).size() - count and result.right_end <= @right_end
   }
 
+  claim if succeeds {
+    result == Lane { ..old self, left_end: @left, right_end: @right }
+  }
+
+  claim if succeeds { @has_won(old self, items, from, before) }
   claim @left_end == old @left_end and @right_end == old @right_end and @middle == old @middle
 
   lefts = gallop.split(
@@ -134,14 +185,23 @@ fn run<T, E>(
   from: Indexes,
   edit to: Indexes,
   merges: [Lane],
+  seen: ProofOnly<List<T>>,
+  pairs: ProofOnly<List<Int>>,
   before: fn(T, T) -> Bool fails E,
 ) fails E {
   spec last = merges[merges.size - 1]
+  spec goal = each_sorted(seen, pairs, before)
   require 1 <= merges.size <= lane_count
+  proved require stand_for(from, items, seen, 0, seen.size)
   proved require is_chain(merges), is_done(to, from, merges[0].start())
   proved require every lane in merges { are_below(from, lane.right_end, items.size) }
   claim if succeeds { is_done(to, from, last.end()) }
+  claim if succeeds { is_same(to, old to, 0, merges[0].out()) }
   claim if succeeds { is_same(to, old to, last.out_end(), capacity) }
+  claim if succeeds and all_yield(merges, goal, seen, before) {
+    stand_for(to, items, goal, merges[0].out(), last.out_end())
+  }
+
   claim terminates
 
   var lanes = [Lane.of(0, 0, 0); lane_count]
@@ -149,26 +209,34 @@ fn run<T, E>(
   var is_busy = true
   lanes[..merges.size].copy_from(merges)
   proof lanes_start(lanes, merges, to, from)
+  proof lanes_start_right(lanes, merges, to, items, seen, goal, before)
   while is_busy {
     invariant are_going(lanes, merges, to, old to, from)
+    invariant are_right(lanes, merges, to, items, seen, goal, before)
+    invariant is_busy or are_idle(lanes, lane_count)
     decreases work_in(lanes) + Int(is_busy)
 
     spec work = work_in(lanes)
     for k, lane in lanes { marks[k] = lane.left }
     for turn in 0..turns {
       invariant are_going(lanes, merges, to, old to, from)
+      invariant are_right(lanes, merges, to, items, seen, goal, before)
       invariant work_in(lanes) + Int(is_busy and turn > 0) <= work
+      invariant is_busy or are_idle(lanes, lane_count)
 
       is_busy = false
       for k, edit lane in lanes {
         invariant are_going(lanes, merges, to, old to, from)
+        invariant are_right(lanes, merges, to, items, seen, goal, before)
         invariant work_in(lanes) + Int(is_busy) <= work
+        invariant is_busy or are_idle(lanes, k)
 
         if not lane.is_busy() { continue }
 
         spec (earlier, was) = (lanes, to)
         lane.take_one(items, from, edit to, before)
         proof lane_moved(earlier, k, lane, merges, to, was, old to, from)
+        proof lane_won(earlier, k, lane, merges, (to, was, old to, from), items, seen, goal, before)
         is_busy = true
       }
 
@@ -177,30 +245,47 @@ fn run<T, E>(
 
     for k, edit lane in lanes {
       invariant are_going(lanes, merges, to, old to, from)
+      invariant are_right(lanes, merges, to, items, seen, goal, before)
       invariant work_in(lanes) + Int(is_busy) <= work
+      invariant is_busy or are_idle(lanes, lane_count)
 
       left_wins = lane.left - marks[k]
       if lane.is_busy() and (left_wins == 0 or left_wins == turns) {
         spec (earlier, was) = (lanes, to)
         lane.gallop(left_wins == turns, items, from, edit to, before)
         proof lane_moved(earlier, k, lane, merges, to, was, old to, from)
+        proof lane_won(earlier, k, lane, merges, (to, was, old to, from), items, seen, goal, before)
       }
     }
   }
 
   for k in 0..merges.size {
     invariant are_going(lanes, merges, to, old to, from)
-    invariant every done in 0..k { lanes[done].size() == 0 }
+    invariant are_right(lanes, merges, to, items, seen, goal, before)
+    invariant are_idle(lanes, lane_count) and every done in 0..k { lanes[done].size() == 0 }
 
     spec (earlier, was) = (lanes, to)
     lanes[k].take_lefts(lanes[k].left_end - lanes[k].left, from, edit to)
     proof lane_moved(earlier, k, lanes[k], merges, to, was, old to, from)
+    proof lane_won(earlier, k, lanes[k], merges, (to, was, old to, from), items, seen, goal, before)
     spec (later, with_lefts) = (lanes, to)
     lanes[k].take_rights(lanes[k].right_end - lanes[k].right, from, edit to)
     proof lane_moved(later, k, lanes[k], merges, to, with_lefts, old to, from)
+    proof lane_won(
+      later,
+      k,
+      lanes[k],
+      merges,
+      (to, with_lefts, old to, from),
+      items,
+      seen,
+      goal,
+      before,
+    )
   }
 
   proof lanes_end(lanes, merges, to, old to, from)
+  proof lanes_end_right(lanes, merges, to, items, seen, goal, before)
 }
 
 inline fn Lane.take_one<T, E>(
@@ -214,6 +299,8 @@ inline fn Lane.take_one<T, E>(
   claim if succeeds {
     @has_moved(old self, to, old to, from) and @size() < (old self).size()
   }
+
+  claim if succeeds { @has_won(old self, items, from, before) }
 
   // An `if` here can compile to a branch, which takes twice as long.
   (left, right) = (@left, @right)
@@ -233,6 +320,7 @@ fn Lane.gallop<T, E>(
 ) fails E {
   proved require @is_busy(), are_below(from, @right_end, items.size)
   claim if succeeds { @has_moved(old self, to, old to, from) }
+  claim if succeeds { @has_won(old self, items, from, before) }
 
   (lefts, rights) = (from[@left..@left_end], from[@right..@right_end])
   if is_left {

@@ -10,8 +10,9 @@ must only panic explicitly
 part proofs/order
 
 import ./bounds { Bounds, Depth }
-import ./keeping { is_same }
-import ./lanes { Index, Indexes, Place, are_below }
+import ./keeping { is_copy, is_same }
+import ./lanes { Index, Indexes, Place, are_below, picked, stand_for }
+import ./ranking { are_all_runs, each_sorted, is_order, simply_sorted, sorts_alike }
 
 pub data Order { indexes: Indexes = [0; lanes.capacity], spare: Indexes = [0; lanes.capacity] }
 
@@ -67,8 +68,13 @@ pub fn Order.sort<T, E>(
   piece_size: PieceSize,
   before: fn(T, T) -> Bool fails E,
 ) fails E {
+  spec seen = picked(items, (old @indexes)[..size])
   proved require are_below(@indexes, size, items.size)
   claim if succeeds { are_reordered(@indexes, old @indexes, size) }
+  claim if succeeds and is_order(before) {
+    identical(picked(items, @indexes[..size]), simply_sorted(seen, before))
+  }
+
   claim terminates
 
   // The pieces are equal, and a power of two in number, so the powersort rule merges them in pairs.
@@ -79,6 +85,7 @@ pub fn Order.sort<T, E>(
   prove size.ceil_div(1 << depth) <= piece_size by { cases depth }
   insert_pieces(items, edit @indexes, pieces, before)
   proof still_below(@indexes, old @indexes, size, items.size)
+  proof level_is_sorted(@indexes, items, seen, pieces, depth, before)
   @merge_pieces(items, pieces, before)
 }
 
@@ -89,8 +96,14 @@ pub fn Order.merge_pieces<T, E>(
   pieces: Bounds,
   before: fn(T, T) -> Bool fails E,
 ) fails E {
+  spec seen = picked(items, (old @indexes)[..pieces.size])
+  spec has_runs = are_all_runs(seen, pieces.list(pieces.depth), before)
   proved require are_below(@indexes, pieces.size, items.size)
   claim if succeeds { are_reordered(@indexes, old @indexes, pieces.size) }
+  claim if succeeds and has_runs {
+    identical(picked(items, @indexes[..pieces.size]), simply_sorted(seen, before))
+  }
+
   claim terminates
 
   // The passes go back and forth, and the last has to write to `indexes`.
@@ -101,15 +114,23 @@ pub fn Order.merge_pieces<T, E>(
 
     invariant is_permutation(latest[..size], (old @indexes)[..size])
     invariant is_same(@indexes, old @indexes, size, lanes.capacity)
+    invariant if has_runs {
+      is_sorted_at(picked(items, latest[..size]), seen, pieces, level, before)
+    }
 
     if level % 2 == 0 {
       proof still_below(@spare, old @indexes, size, items.size)
       lanes.merge_pairs(items, @spare, edit @indexes, pieces, level + 1, before)
+      proof level_is_sorted(@indexes, items, picked(items, @spare[..size]), pieces, level, before)
     } else {
       proof still_below(@indexes, old @indexes, size, items.size)
       lanes.merge_pairs(items, @indexes, edit @spare, pieces, level + 1, before)
+      proof level_is_sorted(@spare, items, picked(items, @indexes[..size]), pieces, level, before)
     }
   }
+
+  proof still_below(@indexes, old @indexes, size, items.size)
+  proof top_is_sorted(picked(items, @indexes[..size]), seen, pieces, before)
 }
 
 // Puts `items[indexes[k]]` at k, for each k. The indexes have to name each item once.
@@ -118,7 +139,7 @@ pub fn Order.apply<T>(edit self, edit items: [T]) {
   require items.size <= lanes.capacity
   proved require name_each_once(@indexes, items.size)
   claim is_permutation(items, old items)
-  claim every k in 0..items.size { identical(items[k], (old items)[sources[k]]) }
+  claim identical(items, picked(old items, sources[..items.size]))
   claim terminates
 
   // Each swap puts one item in its place, and passes the cycle's first item along.
@@ -139,6 +160,8 @@ pub fn Order.apply<T>(edit self, edit items: [T]) {
       at = next
     }
   }
+
+  prove are_below(sources[..items.size], items.size, items.size)
 }
 
 // A piece of the indexes that's being sorted by insertion. `run` has those that are done, and
@@ -161,12 +184,14 @@ simd fn insert_pieces<T, E>(
   before: fn(T, T) -> Bool fails E,
 ) fails E {
   spec most = all.size.ceil_div(1 << all.depth)
+  spec goal = each_sorted(picked(items, (old indexes)[..all.size]), all.list(all.depth), before)
   proved require are_below(indexes, all.size, items.size), most <= longest_piece
   proved require every k in 0..1 << all.depth {
     all.at(all.depth, k + 1) - all.at(all.depth, k) <= most
   }
 
   claim if succeeds { are_reordered(indexes, old indexes, all.size) }
+  claim if succeeds and is_order(before) { stand_for(indexes, items, goal, 0, all.size) }
   claim terminates
 
   (depth, count) = (all.depth, 1 << all.depth)
@@ -175,6 +200,8 @@ simd fn insert_pieces<T, E>(
   proof bounds.each_level_covers(all, depth)
   while first < count {
     invariant 0 <= first <= count and are_reordered(indexes, old indexes, all.size)
+    invariant is_same(indexes, old indexes, all.at(depth, first), lanes.capacity)
+    invariant if is_order(before) { stand_for(indexes, items, goal, 0, all.at(depth, first)) }
 
     at_once = min(pieces_at_once, count - first)
     for k in 0..at_once {
@@ -190,6 +217,10 @@ simd fn insert_pieces<T, E>(
     proof still_below(indexes, old indexes, all.size, items.size)
     insert_all(items, indexes, edit pieces[..at_once], longest, before)
     write_back(pieces[..at_once], edit indexes, proof_only(all.size))
+    proof if is_order(before) {
+      batch_is_right(pieces[..at_once], first, all, (indexes, was, old indexes), items, before)
+    }
+
     first += at_once
   }
 }
@@ -210,10 +241,18 @@ inline fn insert_all<T, E>(
     every piece in pieces { piece.has_taken(indexes, piece.size) }
   }
 
+  claim if succeeds and is_order(before) {
+    every piece in pieces { piece.has_sorted(indexes, piece.size, items, before) }
+  }
+
   for done in 0..longest {
     invariant have_same_bounds(pieces, old pieces)
     invariant every piece in pieces {
       piece.place == 0 and piece.has_taken(indexes, min(done, piece.size))
+    }
+
+    invariant every piece in pieces {
+      piece.has_sorted(indexes, min(done, piece.size), items, before)
     }
 
     spec ready = pieces
@@ -238,8 +277,13 @@ inline fn insert_all<T, E>(
         pieces[j].place == 0 and pieces[j].has_taken(indexes, min(done + 1, pieces[j].size))
       }
 
+      invariant every j in 0..k {
+        pieces[j].has_sorted(indexes, min(done + 1, pieces[j].size), items, before)
+      }
+
       if done < piece.size {
         piece.insert()
+        proof one_more_sorted(piece, placed[k], indexes, done, items, before)
         proof one_more_taken(piece, ready[k], indexes, done, placed[k].place)
       }
     }
@@ -252,11 +296,20 @@ inline fn write_back(pieces: [Piece], edit indexes: Indexes, size: ProofOnly<Pla
   }
 
   proved require every k in 1..pieces.size { pieces[k - 1].end() == pieces[k].start }
+  proved require pieces.size >= 1
   claim are_reordered(indexes, old indexes, size)
+  claim every piece in pieces { is_copy(indexes, piece.start, piece.end(), piece.run, 0) }
+  claim keeping.differs_within(indexes, old indexes, pieces[0].start, pieces[pieces.size - 1].end())
 
   for k, piece in pieces {
+    spec end = if k == 0 { pieces[0].start } else { pieces[k - 1].end() }
+
     invariant are_reordered(indexes, old indexes, size)
-    invariant k == pieces.size or is_same(indexes, old indexes, pieces[k].start, lanes.capacity)
+    invariant keeping.differs_within(indexes, old indexes, pieces[0].start, end)
+    invariant every j in 0..k {
+      pieces[j].end() <= end
+        and is_copy(indexes, pieces[j].start, pieces[j].end(), pieces[j].run, 0)
+    }
 
     spec was = indexes
     indexes[piece.start..piece.start + piece.size].copy_from(piece.run[..piece.size])
@@ -284,6 +337,10 @@ inline fn find_places<T, E>(
     every piece in pieces { piece.place <= done }
   }
 
+  claim if succeeds {
+    every piece in pieces { piece.goes_within(1, done, items, before) }
+  }
+
   // All of the searches take the same steps to choose one of 2^steps groups of places. The first
   // `pairs` groups have two places, and the rest have one.
   steps = u64(done + 1).bit_width() - 1
@@ -292,11 +349,19 @@ inline fn find_places<T, E>(
   for step in reverse 0..steps {
     invariant only_places_differ(pieces, old pieces, done)
     invariant every piece in pieces { piece.place + (1 << step) <= 1 << steps }
+    invariant every piece in pieces { piece.is_in_groups(1 << step, pairs, done, items, before) }
 
     for k, edit piece in pieces {
       invariant only_places_differ(pieces, old pieces, done)
       invariant every j in 0..k { pieces[j].place + (1 << step) <= 1 << steps }
       invariant every j in k..pieces.size { pieces[j].place + (2 << step) <= 1 << steps }
+      invariant every j in 0..k {
+        pieces[j].is_in_groups(1 << step, pairs, done, items, before)
+      }
+
+      invariant every j in k..pieces.size {
+        pieces[j].is_in_groups(2 << step, pairs, done, items, before)
+      }
 
       if done >= piece.size { continue }
       group = piece.place + (1 << step)
@@ -310,6 +375,15 @@ inline fn find_places<T, E>(
     invariant only_places_differ(pieces, old pieces, done) and 0 <= count <= k
     invariant every j in 0..k { pieces[j].place <= done }
     invariant every j in k..pieces.size { pieces[j].place < 1 << steps }
+    invariant every j in k..pieces.size { pieces[j].is_in_groups(1, pairs, done, items, before) }
+    invariant every n in 0..count {
+      0 <= unsettled[n] < k and pieces[unsettled[n]].goes_within(2, done, items, before)
+    }
+
+    invariant every j in 0..k {
+      pieces[j].goes_within(1, done, items, before) or any n in 0..count { unsettled[n] == j }
+    }
+
     invariant every n in 0..count { 0 <= unsettled[n] < k and pieces[unsettled[n]].is_open(done) }
     invariant every n in 0..count {
       every m in 0..n { unsettled[m] < unsettled[n] }
@@ -318,12 +392,17 @@ inline fn find_places<T, E>(
     unsettled[count] = k
     count += Int((piece.place < pairs) & (done < piece.size))
     piece.place += min(piece.place, pairs)
+    prove piece.goes_within(1, done, items, before) or (count > 0 and unsettled[count - 1] == k)
   }
 
   for n, k in unsettled[..count] {
     invariant only_places_differ(pieces, old pieces, done)
     invariant every piece in pieces { piece.place <= done }
     invariant every m in n..count { pieces[unsettled[m]].is_open(done) }
+    invariant every m in n..count { pieces[unsettled[m]].goes_within(2, done, items, before) }
+    invariant every j in 0..pieces.size {
+      pieces[j].goes_within(1, done, items, before) or any m in n..count { unsettled[m] == j }
+    }
 
     edit piece = pieces[k]
     piece.place += Int(not before(items[piece.index], items[piece.run[piece.place]]))

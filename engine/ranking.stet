@@ -72,6 +72,37 @@ pub spec fn ends_in_run<T>(items: [T], count: Int, before: fn(T, T) -> Bool) -> 
   is_order(before) and is_run(items, items.size - count, items.size, before)
 }
 
+// Says that the bounds cut all of `size` items into parts.
+pub spec fn are_bounds(bounds: [Int], size: Int) -> Bool {
+  bounds.size >= 1
+    and bounds[0] == 0
+    and bounds[bounds.size - 1] == size
+    and every last in 0..bounds.size {
+      every k in 0..last { bounds[k] <= bounds[last] }
+    }
+}
+
+// Says that each part is a run, by a comparison that can be trusted.
+pub spec fn are_all_runs<T>(items: [T], bounds: [Int], before: fn(T, T) -> Bool) -> Bool {
+  is_order(before)
+    and every k in 0..bounds.size - 1 { is_run(items, bounds[k], bounds[k + 1], before) }
+}
+
+// The items, with each part sorted by itself.
+pub spec fn each_sorted<T>(items: [T], bounds: [Int], before: fn(T, T) -> Bool) -> List<T> {
+  opaque
+
+  claim result.size == items.size
+  decreases bounds.size
+
+  if bounds.size < 2 { return items }
+  (start, end) = (bounds[bounds.size - 2], bounds[bounds.size - 1])
+  if not (0 <= start <= end <= items.size) { return items }
+  each_sorted(items[..start], bounds[..bounds.size - 1], before)
+    + simply_sorted(items[start..end], before)
+    + items[end..]
+}
+
 // Says that between two cuts, `a` and `b` are runs, and `goal` has what merging them gives.
 pub spec fn yields<T>(
   goal: [T],

@@ -1,4 +1,4 @@
-// Why lanes that take turns still write each index once.
+// Why lanes that take turns still write each index once, and in the right place.
 
 part of lanes
 
@@ -164,6 +164,8 @@ proof fn lanes_end(lanes: [Lane], merges: [Lane], to: Indexes, blank: Indexes, f
   require every k in 0..merges.size { lanes[k].size() == 0 }
   claim is_done(to, from, merges[merges.size - 1].end())
   claim is_same(to, blank, merges[merges.size - 1].out_end(), capacity)
+  claim is_same(to, blank, 0, merges[0].out())
+  claim every k in 0..merges.size { lanes[k].out() == merges[k].out_end() }
 
   prove to[..merges[0].out()] == blank[..merges[0].out()]
   prove is_done(to, from, merges[0].start())
@@ -192,4 +194,215 @@ proof fn done_is_filled(lane: Lane, to: Indexes, from: Indexes) {
   prove from[..at.left] + from[at.middle..at.right]
     == a[..lane.left] + b[..lane.right - lane.middle]
   unfold fills(to, a, b, cut(0, 0), lane.cut())
+}
+
+spec fn are_idle(lanes: [Lane], count: Int) -> Bool {
+  count <= lanes.size and every k in 0..count { not lanes[k].is_busy() }
+}
+
+// Says that the last index that the lane has taken from each run beats the other run's next.
+spec fn Lane.has_won<T>(
+  self,
+  earlier: Lane,
+  items: [T],
+  from: Indexes,
+  before: fn(T, T) -> Bool,
+) -> Bool {
+  @continues(earlier)
+    and (@left == earlier.left
+      or @right == @right_end
+      or (are_below(from, @right_end, items.size)
+        and not before(items[from[@right]], items[from[@left - 1]])))
+    and (@right == earlier.right
+      or @left == @left_end
+      or (are_below(from, @right_end, items.size)
+        and before(items[from[@right - 1]], items[from[@left]])))
+}
+
+spec fn Lane.last_cut(self) -> Cut { cut(@left_end, @right_end - @middle) }
+
+// Says that merging what's left of the lane gives what `goal` has there. `seen` is the items that
+// the pass's indexes stand for.
+spec fn Lane.yields<T>(self, goal: [T], seen: [T], before: fn(T, T) -> Bool) -> Bool {
+  @right_end <= seen.size
+    and ranking.yields(goal, seen[..@middle], seen[@middle..], @cut(), @last_cut(), before)
+}
+
+spec fn all_yield<T>(lanes: [Lane], goal: [T], seen: [T], before: fn(T, T) -> Bool) -> Bool {
+  every k in 0..lanes.size { lanes[k].yields(goal, seen, before) }
+}
+
+// Says that `to` is right as far as these lanes, or else up to `next`, and that they'll go on so.
+spec fn will_yield<T>(
+  lanes: [Lane],
+  next: Int,
+  to: Indexes,
+  items: [T],
+  seen: [T],
+  goal: [T],
+  before: fn(T, T) -> Bool,
+) -> Bool {
+  stand_for(to, items, goal, 0, if lanes.size == 0 { next } else { lanes[0].out() })
+    and all_yield(lanes, goal, seen, before)
+}
+
+proof fn pair_yields<T>(
+  lane: Lane,
+  seen: [T],
+  runs: Bounds,
+  level: Depth,
+  pair: Int,
+  before: fn(T, T) -> Bool,
+) {
+  spec goal = each_sorted(seen, runs.list(level - 1), before)
+
+  require 1 <= level <= runs.depth, 0 <= pair < 1 << (level - 1), seen.size == runs.size
+  require lane.left == runs.at(level, 2 * pair), lane.middle == runs.at(level, 2 * pair + 1)
+  require lane.left_end == lane.middle,
+    lane.right == lane.middle,
+    lane.right_end == runs.at(level, 2 * pair + 2)
+
+  claim if are_all_runs(seen, runs.list(level), before) { lane.yields(goal, seen, before) }
+
+  if not are_all_runs(seen, runs.list(level), before) { return }
+  bounds.each_level_covers(runs, level - 1)
+  bounds.levels_agree(runs, level, pair)
+  bounds.levels_agree(runs, level, pair + 1)
+  ranking.part_is_sorted(seen, runs.list(level - 1), pair, before)
+  prove 2 * pair + 2 <= 1 << level
+  prove ranking.is_run(seen, runs.list(level)[2 * pair], runs.list(level)[2 * pair + 1], before)
+  prove ranking.is_run(seen, runs.list(level)[2 * pair + 1], runs.list(level)[2 * pair + 2], before)
+  ranking.neighbors_yield(goal, seen, lane.left, lane.middle, lane.right_end, before)
+}
+
+proof fn both_yield<T>(
+  first: Lane,
+  rest: Lane,
+  whole: Lane,
+  items: [T],
+  from: Indexes,
+  seen: [T],
+  goal: [T],
+  before: fn(T, T) -> Bool,
+) {
+  require first == Lane { ..whole, left_end: rest.left, right_end: rest.right }
+  require whole.yields(goal, seen, before), rest.has_won(whole, items, from, before)
+  require stand_for(from, items, seen, 0, seen.size)
+  claim first.yields(goal, seen, before) and rest.yields(goal, seen, before)
+
+  (a, b) = (seen[..whole.middle], seen[whole.middle..])
+  ranking.yields_each(goal, a, b, whole.cut(), rest.cut(), whole.last_cut(), before)
+}
+
+// Says that if the lanes began as they should, all that they've written is right.
+spec fn are_right<T>(
+  lanes: [Lane],
+  merges: [Lane],
+  to: Indexes,
+  items: [T],
+  seen: [T],
+  goal: [T],
+  before: fn(T, T) -> Bool,
+) -> Bool {
+  opaque
+
+  not all_yield(merges, goal, seen, before)
+    or (merges.size <= lanes.size and every k in 0..merges.size {
+      lanes[k].yields(goal, seen, before)
+        and stand_for(to, items, goal, merges[k].out(), lanes[k].out())
+    })
+}
+
+proof fn lanes_start_right<T>(
+  lanes: [Lane],
+  merges: [Lane],
+  to: Indexes,
+  items: [T],
+  seen: [T],
+  goal: [T],
+  before: fn(T, T) -> Bool,
+) {
+  require merges.size <= lanes.size, lanes[..merges.size] == merges
+  claim are_right(lanes, merges, to, items, seen, goal, before)
+
+  prove every k in 0..merges.size { lanes[k] == merges[k] }
+
+  unfold are_right(lanes, merges, to, items, seen, goal, before)
+}
+
+// The arrays are `to`, what it was before the step and before the first, and `from`.
+proof fn lane_won<T>(
+  lanes: [Lane],
+  k: Int,
+  lane: Lane,
+  merges: [Lane],
+  arrays: (Indexes, Indexes, Indexes, Indexes),
+  items: [T],
+  seen: [T],
+  goal: [T],
+  before: fn(T, T) -> Bool,
+) {
+  spec to = arrays.0
+  spec was = arrays.1
+  spec from = arrays.3
+  spec moved = lanes.with_item_at(k, lane)
+
+  require are_going(lanes, merges, was, arrays.2, from), 0 <= k < merges.size
+  require are_right(lanes, merges, was, items, seen, goal, before),
+    stand_for(from, items, seen, 0, seen.size)
+  require lane.has_moved(lanes[k], to, was, from), lane.has_won(lanes[k], items, from, before)
+
+  claim are_right(moved, merges, to, items, seen, goal, before)
+
+  unfold are_right(moved, merges, to, items, seen, goal, before)
+  if not all_yield(merges, goal, seen, before) { return }
+  unfold are_right(lanes, merges, was, items, seen, goal, before)
+  prove are_apart(merges) by { unfold are_going(lanes, merges, was, arrays.2, from) }
+  stretch_is_right(lane, lanes[k], to, from, items, seen, goal, before)
+  prove every j in 0..merges.size { stand_for(to, items, goal, merges[j].out(), moved[j].out()) }
+}
+
+proof fn stretch_is_right<T>(
+  lane: Lane,
+  earlier: Lane,
+  to: Indexes,
+  from: Indexes,
+  items: [T],
+  seen: [T],
+  goal: [T],
+  before: fn(T, T) -> Bool,
+) {
+  require earlier.yields(goal, seen, before), lane.has_won(earlier, items, from, before)
+  require stand_for(from, items, seen, 0, seen.size)
+  require is_stretch(to, from[..lane.middle], from[lane.middle..], earlier.cut(), lane.cut())
+  claim lane.yields(goal, seen, before) and stand_for(to, items, goal, earlier.out(), lane.out())
+
+  (a, b) = (seen[..lane.middle], seen[lane.middle..])
+  ranking.yields_each(goal, a, b, earlier.cut(), lane.cut(), lane.last_cut(), before)
+  ranking.yields_stretch(goal, a, b, earlier.cut(), lane.cut(), before)
+}
+
+proof fn lanes_end_right<T>(
+  lanes: [Lane],
+  merges: [Lane],
+  to: Indexes,
+  items: [T],
+  seen: [T],
+  goal: [T],
+  before: fn(T, T) -> Bool,
+) {
+  require 1 <= merges.size <= lanes.size,
+    are_right(lanes, merges, to, items, seen, goal, before),
+    is_chain(merges)
+  require every k in 0..merges.size { lanes[k].out() == merges[k].out_end() }
+  claim if all_yield(merges, goal, seen, before) {
+    stand_for(to, items, goal, merges[0].out(), merges[merges.size - 1].out_end())
+  }
+
+  if not all_yield(merges, goal, seen, before) { return }
+  unfold are_right(lanes, merges, to, items, seen, goal, before)
+  prove every k in 1..merges.size { merges[k - 1].out_end() == merges[k].out() }
+  prove every k in 0..merges.size {
+    stand_for(to, items, goal, merges[0].out(), merges[k].out_end())
+  }
 }

@@ -64,11 +64,8 @@ proof fn awaiting_yields<T>(pair: Pair, items: [T], goal: [T], before: fn(T, T) 
 
   claim pair.awaits(items, goal, before) == ranking.yields(goal, a, b, from, to, before)
 
-  prove identical(items[pair.start..pair.end], a[from.left..to.left] + b[from.right..to.right])
-  ranking.run_of_part(items, 0, pair.middle, pair.start, pair.middle, before)
-  ranking.run_of_part(items, pair.middle, items.size, pair.middle, pair.end, before)
+  ranking.neighbors_yield(goal, items, pair.start, pair.middle, pair.end, before)
   unfold pair.awaits(items, goal, before)
-  unfold ranking.yields(goal, a, b, from, to, before)
 }
 
 pub proof fn narrowed<T>(pair: Pair, inner: Pair, items: [T], goal: [T], before: fn(T, T) -> Bool) {

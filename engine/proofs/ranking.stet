@@ -414,3 +414,114 @@ pub proof fn yields_all<T>(a: [T], b: [T], before: fn(T, T) -> Bool) {
   run_of_part(a + b, a.size, goal.size, a.size, goal.size, before)
   unfold yields(goal, a, b, keeping.cut(0, 0), keeping.cut(a.size, b.size), before)
 }
+
+// Runs that lie side by side are a merge of the items on each side of their middle.
+pub proof fn neighbors_yield<T>(
+  goal: [T],
+  items: [T],
+  start: Int,
+  middle: Int,
+  end: Int,
+  before: fn(T, T) -> Bool,
+) {
+  spec a = items[..middle]
+  spec b = items[middle..]
+  spec from = keeping.cut(start, 0)
+  spec to = keeping.cut(middle, end - middle)
+
+  require 0 <= start <= middle <= end <= items.size, goal.size == items.size
+
+  claim yields(goal, a, b, from, to, before)
+    == (is_order(before)
+      and is_run(items, start, middle, before)
+      and is_run(items, middle, end, before)
+      and identical(goal[start..end], simply_sorted(items[start..end], before)))
+
+  prove identical(items[start..end], a[from.left..to.left] + b[from.right..to.right])
+  run_of_part(items, 0, middle, start, middle, before)
+  run_of_part(items, middle, items.size, middle, end, before)
+  unfold yields(goal, a, b, from, to, before)
+}
+
+pub proof fn part_is_sorted<T>(items: [T], bounds: [Int], k: Int, before: fn(T, T) -> Bool) {
+  spec goal = each_sorted(items, bounds, before)
+
+  require are_bounds(bounds, items.size), 0 <= k < bounds.size - 1
+
+  claim identical(
+    goal[bounds[k]..bounds[k + 1]],
+    simply_sorted(items[bounds[k]..bounds[k + 1]], before),
+  )
+
+  decreases bounds.size
+
+  unfold each_sorted(items, bounds, before)
+  if k == bounds.size - 2 { return }
+  (rest, earlier) = (items[..bounds[bounds.size - 2]], bounds[..bounds.size - 1])
+  part_is_sorted(rest, earlier, k, before)
+  prove identical(rest[bounds[k]..bounds[k + 1]], items[bounds[k]..bounds[k + 1]])
+  prove identical(
+    goal[bounds[k]..bounds[k + 1]],
+    each_sorted(rest, earlier, before)[bounds[k]..bounds[k + 1]],
+  )
+}
+
+proof fn parts_sort_as_a_whole<T>(items: [T], bounds: [Int], before: fn(T, T) -> Bool) {
+  require is_order(before), are_bounds(bounds, items.size)
+  claim sorts_alike(each_sorted(items, bounds, before), items, before)
+  decreases bounds.size
+
+  unfold each_sorted(items, bounds, before)
+  if bounds.size < 2 { return }
+  (start, earlier) = (bounds[bounds.size - 2], bounds[..bounds.size - 1])
+  (done, last) =
+    (each_sorted(items[..start], earlier, before), simply_sorted(items[start..], before))
+  parts_sort_as_a_whole(items[..start], earlier, before)
+  sorted_is_run(items[start..], before)
+  parts_sort_alike(done, last, items[..start], items[start..], before)
+  prove identical(items, items[..start] + items[start..])
+  prove identical(each_sorted(items, bounds, before), done + last)
+}
+
+pub proof fn parts_are_runs<T>(items: [T], bounds: [Int], before: fn(T, T) -> Bool) {
+  spec goal = each_sorted(items, bounds, before)
+
+  require are_bounds(bounds, items.size)
+
+  claim if is_order(before) {
+    are_all_runs(goal, bounds, before) and sorts_alike(goal, items, before)
+  }
+
+  if not is_order(before) { return }
+  parts_sort_as_a_whole(items, bounds, before)
+  prove every k in 0..bounds.size - 1 { is_run(goal, bounds[k], bounds[k + 1], before) } by {
+    part_is_sorted(items, bounds, k, before)
+    sorted_is_run(items[bounds[k]..bounds[k + 1]], before)
+    run_of_part(goal, bounds[k], bounds[k + 1], bounds[k], bounds[k + 1], before)
+  }
+}
+
+// An item that's added goes after its ties.
+pub proof fn added_at<T>(items: [T], item: T, place: Int, before: fn(T, T) -> Bool) {
+  spec run = simply_sorted(items, before)
+
+  require is_order(before), 0 <= place <= items.size
+  require place == 0 or not before(item, run[place - 1]),
+    place == run.size or before(item, run[place])
+
+  claim identical(simply_sorted(items + [item], before), run[..place] + [item] + run[place..])
+
+  sorted_is_run(items, before)
+  prove every k in place..run.size { before(item, run[k]) } by {
+    compare_three(item, run[k], run[place], before)
+  }
+
+  prove every end in place..run.size + 1 {
+    identical(moved_up(run[..end], item, before), run[..place] + [item] + run[place..end])
+  } by {
+    if end > place { prove identical(run[..end][..end - 1], run[..end - 1]) }
+  }
+
+  prove identical((items + [item])[..items.size], items) and identical(run[..run.size], run)
+  unfold simply_sorted(items + [item], before)
+}

@@ -7,6 +7,7 @@ must only panic explicitly
 
 import ./cache
 import ./lanes { Index, Indexes }
+import ./ranking { is_order }
 import ./tuning { Tuning }
 
 pub data Span { start: Index, end: Index }
@@ -21,6 +22,23 @@ pub spec fn are_within(spans: [Span], start: Int, end: Int) -> Bool {
 // Where the strays that follow span k end.
 pub spec fn next_start(spans: [Span], k: Int, end: Int) -> Int {
   if 1 <= k <= spans.size { spans[k - 1].start } else { end }
+}
+
+// Says that the spans' items are in order, and that each stray has to come before the last item of
+// the span on its left.
+pub spec fn are_in_order<T>(spans: [Span], block: [T], before: fn(T, T) -> Bool) -> Bool {
+  is_order(before) and are_within(spans, 0, block.size) and every k in 0..spans.size {
+    (every at in spans[k].start + 1..spans[k].end { not before(block[at], block[at - 1]) })
+      and can_follow(spans[..k], spans[k].end, block, before)
+  }
+}
+
+// Says that the spans and their strays can follow a span that ends at `end`.
+pub spec fn can_follow<T>(spans: [Span], end: Int, block: [T], before: fn(T, T) -> Bool) -> Bool {
+  next = next_start(spans, spans.size, block.size)
+  1 <= end <= next <= block.size
+    and (every at in end..next { before(block[at], block[end - 1]) })
+    and (spans.size == 0 or (next < block.size and not before(block[next], block[end - 1])))
 }
 
 // Where the strays are that follow the first `count` spans, from left to right.
@@ -47,6 +65,42 @@ pub proof fn strays_are_the_rest(spans: [Span], count: Int, end: Int) {
   claim covered(spans, count) >= count
 
   if count > 0 { strays_are_the_rest(spans, count - 1, end) }
+}
+
+proof fn one_more_in_order<T>(now: [Span], was: [Span], block: [T], before: fn(T, T) -> Bool) {
+  spec last = now[was.size]
+
+  require now.size == was.size + 1, every k in 0..was.size { now[k] == was[k] }
+  require are_within(now, 0, block.size),
+    are_in_order(was, block, before),
+    can_follow(was, last.end, block, before)
+  require every at in last.start + 1..last.end { not before(block[at], block[at - 1]) }
+
+  claim are_in_order(now, block, before)
+}
+
+proof fn fewer_are_in_order<T>(now: [Span], was: [Span], block: [T], before: fn(T, T) -> Bool) {
+  require now.size <= was.size, every k in 0..now.size - 1 { now[k] == was[k] }
+  require every k in 0..now.size {
+    was[k].start <= now[k].start < now[k].end and now[k].end == was[k].end
+  }
+
+  claim if are_in_order(was, block, before) { are_in_order(now, block, before) }
+}
+
+// If a span's last item has to come before `item`, so do the strays that follow it.
+proof fn strays_make_way<T>(spans: [Span], k: Int, block: [T], item: T, before: fn(T, T) -> Bool) {
+  require 0 <= k < spans.size, are_within(spans, 0, block.size)
+  claim if are_in_order(spans, block, before) and before(block[spans[k].end - 1], item) {
+    every at in spans[k].end..next_start(spans, k, block.size) { before(block[at], item) }
+  }
+
+  last = block[spans[k].end - 1]
+  if not (are_in_order(spans, block, before) and before(last, item)) { return }
+  prove can_follow(spans[..k], spans[k].end, block, before)
+  prove every at in spans[k].end..next_start(spans, k, block.size) { before(block[at], item) } by {
+    ranking.compare_three(block[at], item, last, before)
+  }
 }
 
 proof fn covers_the_same(now: [Span], was: [Span], count: Int) {
@@ -88,6 +142,7 @@ pub fn Spans.scan<T, E>(
     result.strays + covered(@list(), @count) == block.size - result.start
   }
 
+  claim if succeeds and is_order(before) { are_in_order(@list(), block, before) }
   claim terminates
 
   var start = block.size, strays = 0
@@ -96,12 +151,18 @@ pub fn Spans.scan<T, E>(
     invariant 1 <= start <= block.size and @count < most_spans and strays >= 0
     invariant are_within(@list(), start, block.size)
     invariant strays + covered(@list(), @count) == block.size - start
+    invariant if is_order(before) {
+      are_in_order(@list(), block, before) and can_follow(@list(), start, block, before)
+    }
+
     decreases start
 
     spec was = @list()
     end = start
     start -= 1
     while start > 0 and not before(block[start], block[start - 1]) {
+      invariant every at in start + 1..end { not before(block[at], block[at - 1]) }
+
       cache.look_ahead(block, start, 1024)
       start -= 1
     }
@@ -109,6 +170,7 @@ pub fn Spans.scan<T, E>(
     @spans[@count] = Span { start: Index(start), end: Index(end) }
     @count += 1
     proof covers_the_same(@list(), was, was.size)
+    proof if is_order(before) { one_more_in_order(@list(), was, block, before) }
     proof strays_are_the_rest(@list(), @count, block.size)
     if start == 0 or @count == most_spans { return Scan { start, strays } }
 
@@ -129,6 +191,11 @@ inline fn Spans.make_way<T, E>(
   before: fn(T, T) -> Bool fails E,
 ) -> Size? fails E {
   spec was = (old self).list()
+  spec first = was[was.size - 1].start
+  spec is_sound = are_in_order(was, block, before)
+    and first >= 1
+    and identical(item, block[first - 1])
+    and before(block[first], item)
   proved require @count >= 1, are_within(@list(), 0, block.size), block.size <= lanes.capacity
   claim if succeeds and result is none { self == old self }
   claim if succeeds and result is some(passed) {
@@ -139,15 +206,24 @@ inline fn Spans.make_way<T, E>(
     @count <= was.size and are_within(@list(), was[was.size - 1].start, block.size)
   }
 
+  claim if succeeds and result is not none and is_sound {
+    are_in_order(@list(), block, before) and can_follow(@list(), first, block, before)
+  }
+
   var passed = 1, count = @count, next = Int(@spans[count - 1].start) + 1
   loop {
     invariant self == old self and 1 <= count <= @count
     invariant was[count - 1].start < next <= was[count - 1].end and 1 <= passed <= next
     invariant passed + covered(was, count) - (next - was[count - 1].start) == covered(was, was.size)
+    invariant if is_sound {
+      every at in first..next { before(block[at], item) }
+    }
+
     decreases block.size - next
 
     if next == @spans[count - 1].end {
       count -= 1
+      proof strays_make_way(was, count, block, item, before)
       if count == 0 { break }
       next = @spans[count - 1].start
     }
@@ -163,6 +239,7 @@ inline fn Spans.make_way<T, E>(
 
   @count = count
   proof covers_the_same(@list(), was, max(count - 1, 0))
+  proof fewer_are_in_order(@list(), was, block, before)
   passed
 }
 

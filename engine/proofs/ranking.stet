@@ -525,3 +525,46 @@ pub proof fn added_at<T>(items: [T], item: T, place: Int, before: fn(T, T) -> Bo
   prove identical((items + [item])[..items.size], items) and identical(run[..run.size], run)
   unfold simply_sorted(items + [item], before)
 }
+
+proof fn moving_up_keeps_least<T>(
+  run: [T],
+  item: T,
+  count: Int,
+  limit: T,
+  before: fn(T, T) -> Bool,
+) {
+  spec moved = moved_up(run, item, before)
+
+  require is_order(before), is_run(run, 0, run.size, before), 0 <= count <= run.size
+  require count == 0 or before(run[count - 1], limit)
+
+  claim count == 0 or before(moved[count - 1], limit)
+  claim if before(item, limit) { before(moved[count], limit) }
+
+  if run.size == 0 { return }
+  last = run[run.size - 1]
+  if not before(item, last) {
+    compare_three(item, last, limit, before)
+    if count < run.size { compare_three(last, run[count], limit, before) }
+  } else if count < run.size {
+    moving_up_keeps_least(run[..run.size - 1], item, count, limit, before)
+  } else {
+    moving_up_sorts(run, item, before)
+    compare_three(moved[count], moved[count - 1], limit, before)
+  }
+}
+
+// If the first `count` items have to come before `limit`, they still do once all are sorted.
+pub proof fn sorting_keeps_least<T>(items: [T], count: Int, limit: T, before: fn(T, T) -> Bool) {
+  require is_order(before),
+    1 <= count <= items.size,
+    every k in 0..count { before(items[k], limit) }
+  claim before(simply_sorted(items, before)[count - 1], limit)
+  decreases items.size
+
+  unfold simply_sorted(items, before)
+  (rest, known) = (items[..items.size - 1], min(count, items.size - 1))
+  if known >= 1 { sorting_keeps_least(rest, known, limit, before) }
+  sorted_is_run(rest, before)
+  moving_up_keeps_least(simply_sorted(rest, before), items[items.size - 1], known, limit, before)
+}

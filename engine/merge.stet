@@ -99,6 +99,8 @@ fn Merger.merge_at_once<T: Copy, E>(
     identical(items, simply_sorted(old items, before))
   }
 
+  claim terminates
+
   if middle == 0 or middle == items.size {
     proof ranking.run_stays(items, before)
   } else if middle <= items.size - middle {

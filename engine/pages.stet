@@ -3,9 +3,13 @@
 
 must only panic explicitly
 
+part proofs/pages
+
+import ./keeping { differs_within, is_copy, is_same }
 import ./lanes
 import ./merge { Merger }
 import ./moves { Swapping }
+import ./ranking { is_order, is_ranked, is_run, sorts_alike }
 
 // How many levels of merges make one run of them all.
 pub const deepest = 6
@@ -67,35 +71,6 @@ pub fn Layout.even(size: Size, depth: Depth, block: Size) -> Layout {
   Layout { depth, block, page_size, odd: size % page_size, first_pages }
 }
 
-spec fn share_of(pages: Int, runs: Int, depth: Depth) -> Int {
-  opaque
-
-  (runs * pages).ceil_div(1 << depth)
-}
-
-proof fn shares_grow(pages: Size, fewer: Int, more: Int, depth: Depth) {
-  require 0 <= fewer <= more <= 1 << depth
-  claim 0 <= share_of(pages, fewer, depth) <= share_of(pages, more, depth) <= pages
-
-  prove 0 <= fewer * pages <= more * pages <= (1 << depth) * pages
-
-  cases depth
-}
-
-proof fn shares_cover(pages: Size, depth: Depth) {
-  claim share_of(pages, 0, depth) == 0 and share_of(pages, 1 << depth, depth) == pages
-
-  cases depth
-}
-
-proof fn shares_are_even(pages: Size, run: Int, depth: Depth) {
-  claim 2 * (share_of(pages, run + 1, depth) - share_of(pages, run, depth)) <= pages + 1
-
-  prove (run + 1) * pages == run * pages + pages
-
-  cases depth
-}
-
 // Covers two runs of these sizes, apart from the end of the second if it doesn't fill a page.
 pub fn Layout.of_two(left: Size, right: Size, block: Size) -> Layout {
   require 4 <= block <= lanes.capacity, left + right <= Size.largest()
@@ -134,6 +109,16 @@ pub fn Layout.page_start(self, page: Size) -> Size {
   @odd + page * @page_size
 }
 
+// Says that the layout's runs are runs, by a comparison that can be trusted.
+pub spec fn Layout.has_runs<T>(self, items: [T], before: fn(T, T) -> Bool) -> Bool {
+  is_order(before)
+    and items.size == @size()
+    and every run in 0..@runs() { is_run(items, @run_start(run), @run_start(run + 1), before) }
+}
+
+// Where a page starts, with no limit on its number.
+pub spec fn Layout.at(self, page: Int) -> Int { @odd + page * @page_size }
+
 pub fn Layout.run_of(self, page: Size) -> Size {
   claim result == @run_at(page)
 
@@ -160,9 +145,55 @@ pub type Queue {
 }
   claim @fetched <= @pages.size and are_pages(@pages, @layout)
   claim are_pages(@slot_of, @layout) and are_pages(@page_at, @layout)
+  claim are_distinct(@pages)
+  claim every turn in @fetched..@pages.size {
+    @slot_of[@pages[turn]] >= @fetched and @page_at[@slot_of[@pages[turn]]] == @pages[turn]
+  }
+  claim every slot in @fetched..@pages.size { @slot_of[@page_at[slot]] == slot }
 
-spec fn are_pages(numbers: [Size], layout: Layout) -> Bool {
+pub spec fn are_pages(numbers: [Size], layout: Layout) -> Bool {
   numbers.size == layout.pages() and every number in numbers { number < numbers.size }
+}
+
+pub spec fn are_distinct(numbers: [Size]) -> Bool {
+  every last in 0..numbers.size {
+    every k in 0..last { numbers[k] != numbers[last] }
+  }
+}
+
+// Says that one page goes before another, by their first items and then by their numbers.
+pub spec fn Layout.precedes<T>(
+  self,
+  one: Int,
+  other: Int,
+  items: [T],
+  before: fn(T, T) -> Bool,
+) -> Bool {
+  (a, b) = (@at(one), @at(other))
+  0 <= a < items.size
+    and 0 <= b < items.size
+    and not before(items[b], items[a])
+    and (one < other or before(items[a], items[b]))
+}
+
+// Says that each page is listed once, and before all that it precedes.
+pub spec fn Layout.ranks<T>(self, pages: [Size], items: [T], before: fn(T, T) -> Bool) -> Bool {
+  are_pages(pages, self) and are_distinct(pages) and every last in 0..pages.size {
+    every k in 0..last { @precedes(pages[k], pages[last], items, before) }
+  }
+}
+
+// Says that each page that hasn't been fetched still has what it had in `original`.
+pub spec fn Queue.keeps<T>(self, items: [T], original: [T]) -> Bool {
+  opaque
+
+  every turn in @fetched..@pages.size {
+    @layout.has_page(items, @slot_of[@pages[turn]], original, @pages[turn])
+  }
+}
+
+pub spec fn Layout.has_page<T>(self, items: [T], slot: Int, original: [T], page: Int) -> Bool {
+  is_copy(items, @at(slot), @at(slot) + @page_size, original, @at(page))
 }
 
 // A page and its first item.
@@ -173,67 +204,128 @@ pub fn Queue.new<T, E>(items: [T], layout: Layout, before: fn(T, T) -> Bool fail
     fails E {
   require items.size == layout.size()
   claim if succeeds { result.layout == layout and result.fetched == 0 }
+  claim if succeeds { result.keeps(items, items) }
+  claim if succeeds and layout.has_runs(items, before) { layout.ranks(result.pages, items, before) }
+  claim terminates
+
+  pages = in_order(items, layout, before)
+  slots = List<Size>.filled_by(layout.pages(), slot => slot)
+  queue = Queue { layout, pages, fetched: 0, slot_of: slots, page_at: slots }
+  proof none_has_moved(queue, items)
+  queue
+}
+
+// Lists the pages by their first items.
+fn in_order<T, E>(items: [T], layout: Layout, before: fn(T, T) -> Bool fails E) -> List<Size>
+    fails E {
+  require items.size == layout.size()
+  claim if succeeds { are_pages(result, layout) and are_distinct(result) }
+  claim if succeeds and layout.has_runs(items, before) { layout.ranks(result, items, before) }
   claim terminates
 
   var heads =
     List.filled_by(layout.pages(), page => Head { page, item: items[layout.page_start(page)] })
-  var merger = Merger<Head<T>>.new(layout.pages() / 2, 7)
   spec unsorted = heads
-  merge_heads(edit merger, edit heads, layout.first_pages[..=layout.runs()], before)
-  proof permutation_all(heads, unsorted, head => head.page < layout.pages())
-
-  slots = List<Size>.filled_by(layout.pages(), slot => slot)
-  Queue { layout, pages: heads.map(head => head.page), fetched: 0, slot_of: slots, page_at: slots }
+  proof heads_are_runs(heads, items, layout, before)
+  merge_heads(edit heads, layout.first_pages[..=layout.runs()], (a, b) => before(a.item, b.item))
+  proof heads_are_kept(heads, unsorted, items, layout)
+  heads.map(head => head.page)
 }
 
-// Merges the runs of heads that lie between the bounds, in pairs.
 fn merge_heads<T, E>(
-  edit merger: Merger<Head<T>>,
   edit heads: [Head<T>],
+  bounds: [Size],
+  before: fn(Head<T>, Head<T>) -> Bool fails E,
+) fails E {
+  require 2 <= bounds.size <= most_runs + 1
+  proved require ranking.are_bounds(bounds, heads.size),
+    every k in 0..heads.size { heads[k].page == k }
+  claim is_permutation(heads, old heads)
+  claim if succeeds and have_runs(old heads, bounds, before) {
+    is_ranked(heads, head => head.page, before)
+  }
+
+  claim terminates
+
+  var merger = Merger<Head<T>>.new(heads.size / 2, 7)
+  merge_in_pairs(edit merger, edit heads, bounds, before)
+  proof ranking.run_stays(heads, before)
+  proof if is_order(before) { ranking.sorting_ranks(old heads, head => head.page, before) }
+}
+
+// Merges the runs that lie between the bounds.
+fn merge_in_pairs<T: Copy, E>(
+  edit merger: Merger<T>,
+  edit items: [T],
   bounds: [Size],
   before: fn(T, T) -> Bool fails E,
 ) fails E {
-  require bounds.size <= most_runs + 1
+  require 2 <= bounds.size <= most_runs + 1
   proved require every last in 0..bounds.size {
-    bounds[last] <= heads.size and every k in 0..last { bounds[k] <= bounds[last] }
+    bounds[last] <= items.size and every k in 0..last { bounds[k] <= bounds[last] }
   }
 
-  claim is_permutation(heads, old heads)
+  claim is_permutation(items, old items)
+  claim if succeeds {
+    differs_within(items, old items, bounds[0], bounds[bounds.size - 1])
+  }
+
+  claim if succeeds and have_runs(old items, bounds, before) {
+    is_run(items, bounds[0], bounds[bounds.size - 1], before)
+      and sorts_alike(items, old items, before)
+  }
+
   claim terminates
   decreases bounds.size
 
-  if bounds.size <= 2 { return }
+  if bounds.size == 2 { return }
 
   half = bounds.size / 2
-  merge_heads(edit merger, edit heads, bounds[..=half], before)
-  merge_heads(edit merger, edit heads, bounds[half..], before)
   (start, middle, end) = (bounds[0], bounds[half], bounds[bounds.size - 1])
-  merger.merge(Swapping<Head<T>> {}, edit heads[start..end], middle - start, (a, b) => {
-    before(a.item, b.item)
-  })
+  merge_in_pairs(edit merger, edit items, bounds[..=half], before)
+  prove if have_runs(old items, bounds, before) { have_runs(items, bounds[half..], before) }
+  merge_in_pairs(edit merger, edit items, bounds[half..], before)
+  spec was = items
+  merger.merge(Swapping<T> {}, edit items[start..end], middle - start, before)
+  proof ranking.merged_within(items, was, start, middle, end, before)
 }
 
 // Where the first item of the next page to be fetched is now.
 pub fn Queue.next_start(self) -> Size? { @layout.page_start(@slot_of[try @pages.get(@fetched)]) }
 
 // Puts the next page just after the last one, by swapping it with the page that's there.
-pub fn Queue.fetch<T>(edit self, edit items: [T]) {
+pub fn Queue.fetch<T>(edit self, edit items: [T], original: ProofOnly<List<T>>) {
   require @fetched < @pages.size
-  proved require items.size == @layout.size()
+  proved require items.size == @layout.size(), @keeps(items, original)
   claim @fetched == old @fetched + 1 and @pages == old @pages and @layout == old @layout
-  claim is_permutation(items, old items)
+  claim is_permutation(items, old items) and @keeps(items, original)
+  claim is_same(items, old items, 0, @layout.at(old @fetched))
+  claim @layout.has_page(items, old @fetched, original, @pages[old @fetched])
+  claim terminates
 
   slot = @fetched
   (origin, displaced) = (@slot_of[@pages[slot]], @page_at[slot])
   @fetched += 1
-  if origin == slot { return }
+  if origin != slot {
+    (@slot_of[displaced], @page_at[origin]) = (origin, displaced)
+    (to, from) = (@layout.page_start(slot), @layout.page_start(origin))
+    prove to + @layout.page_size <= from <= items.size - @layout.page_size
+    swap_pages(edit items, to, from, @layout.page_size, @next_start() else from)
+  }
 
-  (@slot_of[displaced], @page_at[origin]) = (origin, displaced)
-  (to, from) = (@layout.page_start(slot), @layout.page_start(origin))
-  next = @next_start() else from
-  for k in 0..@layout.page_size {
+  proof fetching_keeps(self, old self, items, old items, original)
+}
+
+// The page at `next` is the one that will be wanted after these.
+fn swap_pages<T>(edit items: [T], to: Size, from: Size, size: Size, next: Size) {
+  require to + size <= from, from + size <= items.size
+  claim is_permutation(items, old items) and are_swapped(items, old items, to, from, size)
+
+  for k in 0..size {
+    invariant is_permutation(items, old items) and are_swapped(items, old items, to, from, k)
+
     items.prefetch(next + k)
-    items.prefetch(to + @layout.page_size + k)
+    items.prefetch(to + size + k)
     items.swap(to + k, from + k)
   }
 }

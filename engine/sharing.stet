@@ -252,6 +252,7 @@ fn divide_each<T: Owned, E>(
   proved require are_in_turn(pairs, items.size)
   claim is_permutation(items, old items)
   claim if succeeds { are_in_turn(result, items.size) }
+  claim terminates
 
   var shares = List<Pair>()
   for k, whole in pairs {

@@ -2,8 +2,10 @@
 
 must only panic explicitly
 
+import ./lanes
 import ./order as ordering { Order }
 import ./pages { Layout }
+import ./ranking { is_order, is_run, simply_sorted, sorts_alike }
 import ./sweep
 import ./tuning { Tuning }
 
@@ -42,6 +44,7 @@ pub fn sort<T, E>(
   before: fn(T, T) -> Bool fails E,
 ) fails E {
   claim is_permutation(items, old items)
+  claim if succeeds and is_order(before) { identical(items, simply_sorted(old items, before)) }
   claim terminates
   decreases depth_for(items.size)
 
@@ -53,9 +56,21 @@ pub fn sort<T, E>(
   layout = Layout.even(items.size, sweep_depth(items.size, tuning), tuning.block)
   for run in reverse 0..layout.runs() {
     invariant is_permutation(items, old items)
+    invariant if is_order(before) { sorts_alike(items, old items, before) }
+    invariant if is_order(before) {
+      every done in run..layout.runs() {
+        is_run(items, layout.run_start(done), layout.run_start(done + 1), before)
+      }
+    }
 
-    proof runs_are_shallower(layout.run_start(run + 1) - layout.run_start(run), items.size)
-    sort(edit order, edit items[layout.run_start(run)..layout.run_start(run + 1)], tuning, before)
+    (start, end) = (layout.run_start(run), layout.run_start(run + 1))
+    spec was = items
+    proof runs_are_shallower(end - start, items.size)
+    sort(edit order, edit items[start..end], tuning, before)
+    proof ranking.sorted_within(items, was, start, end, before)
+    prove every done in run + 1..layout.runs() { end <= layout.run_start(done) } by {
+      pages.pages_are_apart(layout, layout.first_pages[run + 1], layout.first_pages[done])
+    }
   }
 
   sweep.merge_runs(edit order, edit items, layout, before)
@@ -116,6 +131,8 @@ fn sort_block<T, E>(
 ) fails E {
   require items.size <= tuning.block
   claim is_permutation(items, old items)
+  claim if succeeds and is_order(before) { identical(items, simply_sorted(old items, before)) }
+  claim terminates
 
   for k in 0..items.size {
     items.prefetch(k)
@@ -123,6 +140,8 @@ fn sort_block<T, E>(
   }
 
   spec in_turn = order.indexes
+  prove lanes.are_below(in_turn[..items.size], items.size, items.size)
+  prove identical(lanes.picked(items, in_turn[..items.size]), items)
   order.sort(items, items.size, tuning.piece, before)
   proof ordering.still_name_each_once(order.indexes, in_turn, items.size)
   order.apply(edit items)

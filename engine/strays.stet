@@ -121,6 +121,8 @@ fn absorb<T: Copy, E>(
     is_sorted_from(window, old window, list[list.size - 1].start, before)
   }
 
+  claim terminates
+
   proof scanning.strays_are_the_rest(list, list.size, window.size)
   if strays + head == 0 {
     proof no_strays_is_sorted(window, list, before)
@@ -166,6 +168,8 @@ fn sort_strays<T, E>(
       simply_sorted(items_at(window, holes), before),
     )
   }
+
+  claim terminates
 
   lifted = strays + head
   spans.list_strays(Index(window.size), edit order.indexes)
@@ -216,6 +220,8 @@ fn place<T: Copy, E>(
     is_sorted_from(window, old window, spans[spans.size - 1].start, before)
   }
 
+  claim terminates
+
   spec staying = window[..spans[spans.size - 1].start] + kept(window, spans, spans.size)
   proof lifting_keeps_all(window, spans, lifted)
   merger.make_room(window[..lifted.size])
@@ -251,6 +257,8 @@ fn insert<T, E>(
   claim if succeeds and is_insertable(staying, old aside, spans, before) {
     identical(window, inserted(staying, old aside, spans, before))
   }
+
+  claim terminates
 
   // What's left is `aside[..left]` and the spans' items before `end`, and the gap is
   // `window[end..out]`. A stray never belongs after its own hole, but a comparison that contradicts

@@ -10,16 +10,17 @@
 
 must only panic explicitly
 
-part proofs/sweep
+part proofs/groups, proofs/sweep
 
 import ./bounds as pieces { Bounds, are_in_turn }
-import ./keeping { is_copy, is_same }
-import ./lanes { Index, Indexes, Place }
+import ./keeping { differs_within, is_copy, is_same }
+import ./lanes { Index, Indexes, Place, are_below, picked }
 import ./merge { Merger }
 import ./moves { Mover }
 import ./order as ordering { Order, name_each_once }
 import ./pages { Layout, Queue, most_runs }
-import ./pair { Pair }
+import ./pair as pairs { Pair }
+import ./ranking { are_runs, is_order, is_run, simply_sorted, sorts_alike }
 
 // A number for each run, and one more so that they can be the bounds between runs.
 type PerRun = [Place; most_runs + 1]
@@ -35,63 +36,221 @@ pub fn merge_two<T: Copy, E>(
   block: Size,
   before: fn(T, T) -> Bool fails E,
 ) fails E {
+  spec goal = simply_sorted(old items, before)
+  spec has_runs = are_runs(old items, middle, before)
   require middle <= items.size, 4 <= block <= lanes.capacity
   claim is_permutation(items, old items)
+  claim if succeeds and has_runs { identical(items, goal) }
   claim terminates
 
-  var pair = Pair { start: 0, middle, end: items.size }
-  if pair.shorter() >= block { pair = pair.overlap(items, before) }
-  if pair.shorter() >= block and pair.is_well_mixed(items, before) {
-    layout = Layout.of_two(pair.middle - pair.start, pair.end - pair.middle, block)
-    pair.middle = pair.start + layout.size()
-    merge_runs(edit order, edit items[pair.start..pair.middle], layout, before)
+  whole = Pair { start: 0, middle, end: items.size }
+  var pair = copy whole
+  proof pairs.all_awaits(whole, items, before)
+  if whole.shorter() >= block {
+    pair = whole.overlap(items, before)
+    proof pairs.narrowed(whole, pair, items, goal, before)
   }
 
+  if pair.shorter() >= block and pair.is_well_mixed(items, before) {
+    spec unswept = pair
+    layout = Layout.of_two(pair.middle - pair.start, pair.end - pair.middle, block)
+    pair.middle = pair.start + layout.size()
+    prove if are_runs(items[pair.start..pair.middle], unswept.middle - pair.start, before) {
+      layout.has_runs(items[pair.start..pair.middle], before)
+    }
+
+    merge_runs(edit order, edit items[pair.start..pair.middle], layout, before)
+    proof pairs.partly_merged(unswept, pair, items, old items, goal, before)
+  }
+
+  prove if has_runs { pair.is_all_that_awaits(items, goal, before) }
+  spec unmerged = items
   merger.merge(mover, edit items[pair.start..pair.end], pair.middle - pair.start, before)
+  proof pairs.merged(pair, items, unmerged, goal, before)
 }
 
+// Makes one run of the layout's runs.
 pub fn merge_runs<T, E>(
   edit order: Order,
   edit items: [T],
   layout: Layout,
   before: fn(T, T) -> Bool fails E,
 ) fails E {
+  spec has_runs = layout.has_runs(old items, before)
   require items.size == layout.size()
   claim is_permutation(items, old items)
+  claim if succeeds and has_runs { identical(items, simply_sorted(old items, before)) }
   claim terminates
 
   var queue = Queue.new(items, layout, before), held: PerRun = [0; most_runs + 1], start = 0
   held[0] = layout.page_start(0)
+  spec (turns, original) = (queue.pages, items)
   proof only_first_counts(held, layout.runs())
+  proof sweep_starts(items, layout, turns, held, before)
   while start < items.size {
-    invariant queue.layout == layout and is_permutation(items, old items)
-    invariant 0 <= start and start + total(held, layout.runs()) == layout.page_start(queue.fetched)
+    invariant queue.layout == layout and queue.pages == turns and queue.keeps(items, original)
+    invariant is_permutation(items, original)
+    invariant 0 <= start and start + total(held, layout.runs()) == layout.at(queue.fetched)
     invariant every run in 0..layout.runs() { held[run] <= layout.page_size }
+    invariant if has_runs {
+      is_sweeping(
+        items[..layout.at(queue.fetched)],
+        start,
+        held,
+        queue.fetched,
+        (original, layout, turns),
+        before,
+      )
+    }
+
     decreases layout.pages() - queue.fetched + Int(start < items.size)
 
     // The runs hold at most half of a window, so there's always room for more pages.
     proof total_is_at_most(held, layout.runs(), layout.page_size)
     first = queue.fetched
     count = pages_that_fit(layout, first, layout.page_start(first) - start)
-    for done in 0..count {
-      invariant queue.layout == layout and queue.fetched == first + done
-      invariant is_permutation(items, old items)
-
-      queue.fetch(edit items)
+    fetch(edit queue, edit items, count, proof_only(original))
+    prove layout.at(queue.fetched) - start <= lanes.capacity
+    prove if has_runs {
+      is_sweeping(
+        items[..layout.at(first)],
+        start,
+        held,
+        first,
+        (original, queue.layout, queue.pages),
+        before,
+      )
     }
 
-    end = layout.page_start(queue.fetched)
-    groups = group_by_run(edit order.spare, held, queue.pages[first..queue.fetched], layout)
-    held = [0; most_runs + 1]
-    proof only_first_counts(held, layout.runs())
-    if queue.next_start() is some(next) {
-      next_run = layout.run_of(queue.pages[queue.fetched])
-      held =
-        hold_back(items[start..end], order.spare, groups, items[next], next_run, layout, before)
-    }
-
-    start += merge_ready(edit order, edit items[start..end], groups, held, layout, before)
+    start =
+      advance(edit order, edit items, queue, first, start, edit held, proof_only(original), before)
   }
+
+  proof if has_runs {
+    sweep_ends(items, held, queue.fetched, (original, layout, turns), before)
+  }
+}
+
+fn fetch<T>(edit queue: Queue, edit items: [T], count: Size, original: ProofOnly<List<T>>) {
+  spec layout = old queue.layout
+  spec first = old queue.fetched
+  proved require count <= queue.pages.size - first,
+    items.size == layout.size(),
+    queue.keeps(items, original)
+  claim queue.layout == layout and queue.pages == old queue.pages and queue.fetched == first + count
+  claim is_permutation(items, old items) and queue.keeps(items, original)
+  claim identical(items[..layout.at(first)], (old items)[..layout.at(first)])
+  claim are_fetched(items, first, queue, original)
+  claim terminates
+
+  for done in 0..count {
+    invariant queue.layout == layout
+      and queue.pages == old queue.pages
+      and queue.fetched == first + done
+    invariant is_permutation(items, old items) and queue.keeps(items, original)
+    invariant is_same(items, old items, 0, layout.at(first))
+      and are_fetched(items, first, queue, original)
+
+    spec (was, earlier) = (items, queue)
+    queue.fetch(edit items, original)
+    proof one_more_is_fetched(items, was, first, queue, earlier, original)
+  }
+}
+
+// Deals with the window that starts at `start`, whose fresh pages are those from `first` on.
+// Returns where the next one starts.
+fn advance<T, E>(
+  edit order: Order,
+  edit items: [T],
+  queue: Queue,
+  first: Size,
+  start: Size,
+  edit held: PerRun,
+  original: ProofOnly<List<T>>,
+  before: fn(T, T) -> Bool fails E,
+) -> Size fails E {
+  spec runs = queue.layout.runs()
+  spec last = queue.layout.at(queue.fetched)
+  spec given = (original, queue.layout, queue.pages)
+  spec is_sound = queue.layout.has_runs(original, before)
+    and queue.layout.ranks(queue.pages, original, before)
+    and is_sweeping((old items)[..queue.layout.at(first)], start, old held, first, given, before)
+  proved require first <= queue.fetched,
+    items.size == queue.layout.size(),
+    last - start <= lanes.capacity
+  proved require start + total(held, runs) == queue.layout.at(first)
+  proved require queue.keeps(items, original), are_fetched(items, first, queue, original)
+  claim is_permutation(items, old items)
+  claim if succeeds {
+    queue.keeps(items, original) and result + total(held, runs) == last
+  }
+
+  claim if succeeds {
+    every run in 0..runs { held[run] <= queue.layout.page_size }
+  }
+
+  claim if succeeds and queue.fetched == queue.pages.size { result == last }
+  claim if succeeds and is_sound {
+    is_sweeping(items[..last], result, held, queue.fetched, given, before)
+  }
+
+  claim terminates
+
+  layout = queue.layout
+  end = layout.page_start(queue.fetched)
+  groups = group_by_run(edit order.spare, held, queue.pages[first..queue.fetched], layout)
+  spec starts = starts_of(layout, queue.pages, first, held)
+  proof if is_sound {
+    groups_are_stretches(order.spare, groups, items, start, held, first, queue, original, before)
+  }
+
+  held = [0; most_runs + 1]
+  proof only_first_counts(held, runs)
+  if queue.next_start() is some(next) {
+    next_run = layout.run_of(queue.pages[queue.fetched])
+    held = hold_back(items[start..end], order.spare, groups, items[next], next_run, layout, before)
+    proof pages.next_is_kept(queue, items, original)
+    proof if is_sound {
+      ready_come_first(
+        (items[start..end], order.spare, groups),
+        starts,
+        held,
+        queue.fetched,
+        given,
+        before,
+      )
+    }
+  } else {
+    proof if is_sound { all_are_ready(starts, held, given, before) }
+  }
+
+  prove if is_sound {
+    come_first(starts, starts_of(layout, queue.pages, queue.fetched, held), given, before)
+  }
+
+  ready = merge_ready(
+    edit order,
+    edit items[start..end],
+    groups,
+    held,
+    layout,
+    proof_only((original, queue, first, old held)),
+    before,
+  )
+  proof pages.still_keeps(queue, items, old items, original)
+  proof if is_sound {
+    sweep_goes_on(
+      items,
+      old items,
+      (start, start + ready),
+      (old held, held),
+      (first, queue.fetched),
+      given,
+      before,
+    )
+  }
+
+  start + ready
 }
 
 // How many pages from `first` on go in a window that holds `held` items already.
@@ -122,10 +281,22 @@ fn hold_back<T, E>(
     }
   }
 
+  claim if succeeds {
+    every run in 0..layout.runs() {
+      is_held_back(result[run], run, (window, indexes, groups), next, next_run, layout, before)
+    }
+  }
+
+  claim terminates
+
   var held: PerRun = [0; most_runs + 1]
   for run in 0..layout.runs() {
     invariant every done in 0..run {
       held[done] <= min(layout.page_size, groups[done + 1] - groups[done])
+    }
+
+    invariant every done in 0..run {
+      is_held_back(held[done], done, (window, indexes, groups), next, next_run, layout, before)
     }
 
     latest = indexes[max(groups[run], groups[run + 1] - layout.page_size)..groups[run + 1]]
@@ -142,6 +313,10 @@ fn hold_back<T, E>(
   held
 }
 
+// The slice as it first was, the queue, the window's first fresh turn, and what it began by
+// holding.
+type Progress<T> = (List<T>, Queue, Size, PerRun)
+
 // Puts the ready items at the start of the window, in order, and counts them. The others follow,
 // run by run.
 fn merge_ready<T, E>(
@@ -150,22 +325,74 @@ fn merge_ready<T, E>(
   groups: PerRun,
   held: PerRun,
   layout: Layout,
+  progress: ProofOnly<Progress<T>>,
   before: fn(T, T) -> Bool fails E,
 ) -> Size fails E {
+  spec original = progress.0
+  spec starts = starts_of(layout, progress.1.pages, progress.2, progress.3)
+  spec ends = starts_of(layout, progress.1.pages, progress.1.fetched, held)
+  spec stretches = (original, starts, ends)
+  spec runs = layout.runs()
+  spec is_sound = show_stretches((old window, old order.spare, groups), original, starts, runs)
+    and are_sorted(original, starts, ends, runs, before)
+    and every run in 0..runs {
+      ends[run] - starts[run] == groups[run + 1] - groups[run] - held[run]
+    }
+
   proved require are_in_turn(groups, layout.runs()), groups[layout.runs()] == window.size
   proved require name_each_once(order.spare, window.size)
   proved require every run in 0..layout.runs() { held[run] <= groups[run + 1] - groups[run] }
   claim is_permutation(window, old window)
   claim if succeeds { result + total(held, layout.runs()) == window.size }
+  claim if succeeds and is_sound {
+    identical(window[..result], simply_sorted(gathered(original, starts, ends, runs), before))
+      and hold_stretches(window, result, held, original, ends, runs)
+  }
+
+  claim terminates
 
   ready = list_ready_first(order.spare, edit order.indexes, groups, held, layout.runs())
   spec listed = order.indexes
   proof ready_first_has_all(listed, order.spare, ready, groups, held, layout.runs(), layout.runs())
   proof ordering.still_name_each_once(listed, order.spare, window.size)
-  order.merge_pieces(window, Bounds.of(ready, layout.depth), before)
+  parts = Bounds.of(ready, layout.depth)
+  proof if is_sound {
+    ready_are_gathered(
+      listed,
+      ready,
+      held,
+      (window, order.spare, groups),
+      stretches,
+      runs,
+      runs,
+      before,
+    )
+    prove ranking.are_all_runs(
+      picked(window, listed[..ready[runs]]),
+      parts.list(layout.depth),
+      before,
+    )
+  }
+
+  spec grouped = order.spare
+  order.merge_pieces(window, parts, before)
   proof ordering.more_are_reordered(order.indexes, listed, ready[layout.runs()], window.size)
   proof ordering.still_name_each_once(order.indexes, listed, window.size)
+  spec merged = order.indexes
   order.apply(edit window)
+  proof if is_sound {
+    window_is_applied(
+      window,
+      merged,
+      listed,
+      ready,
+      held,
+      (old window, grouped, groups),
+      stretches,
+      runs,
+    )
+  }
+
   ready[layout.runs()]
 }
 
@@ -178,6 +405,11 @@ fn group_by_run(edit indexes: Indexes, held: PerRun, fresh: [Size], layout: Layo
   proved require size <= lanes.capacity
   claim are_in_turn(result, runs) and result[runs] == size and name_each_once(indexes, size)
   claim are_grouped(indexes, result, result[1..], owners, size, runs)
+  claim every r in 0..runs {
+    result[r + 1] == result[r] + held[r] + share(fresh, fresh.size, layout, r)
+  }
+
+  claim terminates
 
   bounds = group_bounds(held, fresh, layout)
   var ends = copy bounds, next = 0

@@ -53,6 +53,37 @@ pub proof fn merged<T>(pair: Pair, now: [T], was: [T], goal: [T], before: fn(T, 
   }
 }
 
+// The left run can be merged with the start of the right one first.
+pub proof fn partly_merged<T>(
+  pair: Pair,
+  next: Pair,
+  now: [T],
+  was: [T],
+  goal: [T],
+  before: fn(T, T) -> Bool,
+) {
+  spec start = pair.start
+  spec end = pair.end
+
+  require next.start == start, pair.middle <= next.middle, next.end == end, end <= was.size
+  require keeping.differs_within(now, was, start, next.middle)
+  require if are_runs(was[start..next.middle], pair.middle - start, before) {
+    identical(now[start..next.middle], simply_sorted(was[start..next.middle], before))
+  }
+
+  claim if pair.awaits(was, goal, before) { next.awaits(now, goal, before) }
+
+  if not pair.awaits(was, goal, before) { return }
+  unfold pair.awaits(was, goal, before)
+  ranking.merged_within(now, was, start, pair.middle, next.middle, before)
+  ranking.run_of_part(was, start, next.middle, start, pair.middle, before)
+  ranking.run_of_part(was, start, next.middle, pair.middle, next.middle, before)
+  prove identical(now[start..end][..next.middle - start], now[start..next.middle])
+  prove identical(was[start..end][..next.middle - start], was[start..next.middle])
+  ranking.sorted_within(now[start..end], was[start..end], 0, next.middle - start, before)
+  unfold next.awaits(now, goal, before)
+}
+
 // A pair is a merge of the items on each side of its middle.
 proof fn awaiting_yields<T>(pair: Pair, items: [T], goal: [T], before: fn(T, T) -> Bool) {
   spec a = items[..pair.middle]

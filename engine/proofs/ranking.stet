@@ -236,6 +236,31 @@ pub proof fn sorted_within<T>(now: [T], was: [T], start: Int, end: Int, before: 
   run_of_part(now, start, end, start, end, before)
 }
 
+// `now` is the result of a call that merges a part of `was`, if that has two runs.
+pub proof fn merged_within<T>(
+  now: [T],
+  was: [T],
+  start: Int,
+  middle: Int,
+  end: Int,
+  before: fn(T, T) -> Bool,
+) {
+  require differs_within(now, was, start, end), start <= middle <= end
+  require if are_runs(was[start..end], middle - start, before) {
+    identical(now[start..end], simply_sorted(was[start..end], before))
+  }
+
+  claim if is_order(before)
+      and is_run(was, start, middle, before)
+      and is_run(was, middle, end, before) {
+    is_run(now, start, end, before) and sorts_alike(now, was, before)
+  }
+
+  run_of_part(was, start, end, start, middle, before)
+  run_of_part(was, start, end, middle, end, before)
+  sorted_within(now, was, start, end, before)
+}
+
 // A run is the same thing, whether it's seen in a list or in a part of it.
 pub proof fn run_of_part<T>(
   items: [T],
@@ -567,4 +592,42 @@ pub proof fn sorting_keeps_least<T>(items: [T], count: Int, limit: T, before: fn
   if known >= 1 { sorting_keeps_least(rest, known, limit, before) }
   sorted_is_run(rest, before)
   moving_up_keeps_least(simply_sorted(rest, before), items[items.size - 1], known, limit, before)
+}
+
+// Says that the items are in order, and that those which tie are in the order of their numbers.
+pub spec fn is_ranked<T>(items: [T], number: fn(T) -> Int, before: fn(T, T) -> Bool) -> Bool {
+  is_run(items, 0, items.size, before) and every last in 0..items.size {
+    every k in 0..last {
+      before(items[k], items[last]) or number(items[k]) < number(items[last])
+    }
+  }
+}
+
+proof fn moving_up_ranks<T>(run: [T], item: T, number: fn(T) -> Int, before: fn(T, T) -> Bool) {
+  require is_order(before),
+    is_ranked(run, number, before),
+    every other in run { number(other) < number(item) }
+  claim is_ranked(moved_up(run, item, before), number, before)
+
+  moving_up_sorts(run, item, before)
+  if run.size >= 1 and before(item, run[run.size - 1]) {
+    moving_up_sorts(run[..run.size - 1], item, before)
+    moving_up_ranks(run[..run.size - 1], item, number, before)
+  }
+}
+
+pub proof fn sorting_ranks<T>(items: [T], number: fn(T) -> Int, before: fn(T, T) -> Bool) {
+  require is_order(before),
+    every last in 0..items.size {
+      every k in 0..last { number(items[k]) < number(items[last]) }
+    }
+
+  claim is_ranked(simply_sorted(items, before), number, before)
+
+  unfold simply_sorted(items, before)
+  if items.size == 0 { return }
+  rest = items[..items.size - 1]
+  sorting_ranks(rest, number, before)
+  sorting_keeps_items(rest, before)
+  moving_up_ranks(simply_sorted(rest, before), items[items.size - 1], number, before)
 }

@@ -6,6 +6,7 @@ pub module
 must only panic explicitly
 
 import ./engine/moves { Copying, Swapping }
+import ./engine/ranking { is_order, simply_sorted }
 import ./engine/schedule
 import ./engine/sharing
 import ./engine/tuning { Tuning }
@@ -22,6 +23,7 @@ import ./engine/tuning { Tuning }
 // never sees them, and the slice ends with the originals.
 pub fn sort<T: Copy, E>(edit items: [T], before: fn(T, T) -> Bool fails E) fails E {
   claim is_permutation(items, old items)
+  claim if succeeds and is_order(before) { identical(items, simply_sorted(old items, before)) }
   claim terminates
 
   schedule.sort(Swapping<T> {}, edit items, Tuning.for_size(items.size), before)
@@ -31,6 +33,7 @@ pub fn sort<T: Copy, E>(edit items: [T], before: fn(T, T) -> Bool fails E) fails
 // own and borrow nothing, such as numbers and records of them.
 pub fn sort_plain<T: Plain, E>(edit items: [T], before: fn(T, T) -> Bool fails E) fails E {
   claim is_permutation(items, old items)
+  claim if succeeds and is_order(before) { identical(items, simply_sorted(old items, before)) }
   claim terminates
 
   schedule.sort(Copying<T> {}, edit items, Tuning.for_size(items.size), before)
@@ -44,6 +47,7 @@ pub fn sort_parallel<T: Copy + Owned, E>(
   threads: Size = usual_threads,
 ) fails E {
   claim is_permutation(items, old items)
+  claim if succeeds and is_order(before) { identical(items, simply_sorted(old items, before)) }
   claim terminates
 
   sharing.sort(Swapping<T> {}, edit items, threads, Tuning.for_size(items.size), before)
@@ -56,6 +60,7 @@ pub fn sort_plain_parallel<T: Plain, E>(
   threads: Size = usual_threads,
 ) fails E {
   claim is_permutation(items, old items)
+  claim if succeeds and is_order(before) { identical(items, simply_sorted(old items, before)) }
   claim terminates
 
   sharing.sort(Copying<T> {}, edit items, threads, Tuning.for_size(items.size), before)

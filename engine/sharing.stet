@@ -4,11 +4,16 @@
 
 must only panic explicitly
 
+part proofs/sharing
+
 import parallel
-import ./keeping { have_crossed }
+import ./keeping { differs_within, have_crossed, is_same }
 import ./moves { Mover }
 import ./order { Order }
-import ./pair { Pair }
+import ./pair as merges { Pair }
+import ./ranking {
+  are_all_runs, are_bounds, are_runs, each_sorted, is_order, is_run, simply_sorted, sorts_alike,
+}
 import ./schedule
 import ./sweep
 import ./tuning { Tuning }
@@ -21,6 +26,7 @@ pub fn sort<T: Copy + Owned, E>(
   before: pure fn(T, T) -> Bool fails E,
 ) fails E {
   claim is_permutation(items, old items)
+  claim if succeeds and is_order(before) { identical(items, simply_sorted(old items, before)) }
   claim terminates
 
   parts = min(threads, items.size / tuning.least_share)
@@ -31,31 +37,16 @@ pub fn sort<T: Copy + Owned, E>(
 
   bounds = equal_parts(items.size, parts)
   sort_each(mover, edit items, bounds, tuning, before)
+  proof ranking.parts_are_runs(old items, bounds, before)
 
   // In a table that has barely changed, the parts only overlap near the seams between them. Those
   // merges don't touch each other, so their order doesn't matter and they can all be done at once.
   seams = seams_between(items, bounds, before)
   if are_apart(seams) {
+    proof seams_are_enough(items, bounds, seams, before)
     merge_each(mover, edit items, seams, 1, tuning, before)
   } else {
     merge_parts(mover, edit items, bounds, tuning, before)
-  }
-}
-
-// Says that the bounds cut all of `size` items into parts.
-spec fn are_bounds(bounds: [Size], size: Int) -> Bool {
-  bounds.size >= 2
-    and bounds[0] == 0
-    and bounds[bounds.size - 1] == size
-    and every last in 0..bounds.size {
-      every k in 0..last { bounds[k] <= bounds[last] }
-    }
-}
-
-// Says that the pairs lie from left to right among `size` items, and don't overlap.
-spec fn are_in_turn(pairs: [Pair], size: Int) -> Bool {
-  every last in 0..pairs.size {
-    pairs[last].end <= size and every k in 0..last { pairs[k].end <= pairs[last].start }
   }
 }
 
@@ -78,12 +69,25 @@ fn sort_each<T: Copy + Owned, E>(
   tuning: Tuning,
   before: pure fn(T, T) -> Bool fails E,
 ) fails E {
+  spec goal = each_sorted(old items, bounds, before)
   proved require are_bounds(bounds, items.size)
   claim is_permutation(items, old items)
+  claim if is_order(before) { identical(items, goal) }
   claim terminates
 
-  failures = parallel.map_parts(edit items, bounds, (_, edit part) => {
+  prove every k in 0..bounds.size - 1 {
+    identical(
+      goal[bounds[k]..bounds[k + 1]],
+      simply_sorted(items[bounds[k]..bounds[k + 1]], before),
+    )
+  } by {
+    ranking.part_is_sorted(items, bounds, k, before)
+  }
+
+  failures = parallel.map_parts(edit items, bounds, (k, edit part) => {
     invariant is_permutation(items, old items)
+      and identical(items[bounds[k]..], (old items)[bounds[k]..])
+    invariant if is_order(before) { identical(items[..bounds[k]], goal[..bounds[k]]) }
 
     sort_part(mover, edit part, tuning, before)
   })
@@ -98,6 +102,7 @@ fn sort_part<T: Copy, E>(
   before: fn(T, T) -> Bool fails E,
 ) -> E? {
   claim is_permutation(items, old items)
+  claim if is_order(before) { identical(items, simply_sorted(old items, before)) }
   claim terminates
 
   schedule.sort(mover, edit items, tuning, before) catch failure { return failure }
@@ -106,10 +111,6 @@ fn sort_part<T: Copy, E>(
 
 // A thread returns its failure, since a proof can't follow a parallel loop that fails partway.
 fn pass_on_first<E>(take failures: List<E?>) fails E {
-  claim if succeeds {
-    every failure in failures { failure is none }
-  }
-
   for outcome in take failures {
     if take outcome is some(failure) { fail failure }
   }
@@ -123,9 +124,16 @@ fn seams_between<T, E>(items: [T], bounds: [Size], before: fn(T, T) -> Bool fail
     every seam in result { seam.end <= items.size }
   }
 
+  claim if succeeds {
+    result.size == max(bounds.size - 2, 0) and are_seams(result, items, bounds, before)
+  }
+
+  claim terminates
+
   var seams = List<Pair>()
   for k in 0..bounds.size - 2 {
     invariant seams.size == k and every seam in seams { seam.end <= items.size }
+    invariant are_seams(seams, items, bounds, before)
 
     parts = Pair { start: bounds[k], middle: bounds[k + 1], end: bounds[k + 2] }
     seams.push(parts.overlap(items, before))
@@ -161,24 +169,45 @@ fn merge_parts<T: Copy + Owned, E>(
   tuning: Tuning,
   before: pure fn(T, T) -> Bool fails E,
 ) fails E {
-  proved require are_bounds(bounds, items.size)
+  spec has_runs = are_all_runs(old items, bounds, before)
+  proved require bounds.size >= 2, are_bounds(bounds, items.size)
   claim is_permutation(items, old items)
+  claim if succeeds and has_runs { identical(items, simply_sorted(old items, before)) }
   claim terminates
 
   var runs = copy bounds, threads = 1
   while runs.size > 2 {
-    invariant are_bounds(runs, items.size) and is_permutation(items, old items)
+    invariant runs.size >= 2 and are_bounds(runs, items.size) and is_permutation(items, old items)
     invariant 1 <= threads and threads * (runs.size - 2) < bounds.size
+    invariant if has_runs {
+      are_all_runs(items, runs, before) and sorts_alike(items, old items, before)
+    }
+
     decreases runs.size
 
-    pairs = List.filled_by((runs.size - 1) / 2, k => {
-      Pair { start: runs[2 * k], middle: runs[2 * k + 1], end: runs[2 * k + 2] }
-    })
-
+    (pairs, longer) = paired(runs)
     threads *= 2
+    proof level_is_merged(items, runs, pairs, longer, before)
     merge_each(mover, edit items, pairs, threads, tuning, before)
-    runs = List.filled_by(runs.size / 2 + 1, k => runs[min(2 * k, runs.size - 1)])
+    runs = longer
   }
+
+  proof ranking.run_stays(items, before)
+}
+
+// Returns the runs between these bounds in pairs, and the bounds that merging those will leave.
+fn paired(bounds: [Size]) -> (List<Pair>, List<Size>) {
+  spec size = bounds[bounds.size - 1]
+  proved require bounds.size >= 2, are_bounds(bounds, size)
+  claim are_paired(bounds, result.0, result.1)
+    and are_in_turn(result.0, size)
+    and are_bounds(result.1, size)
+
+  pairs = List.filled_by((bounds.size - 1) / 2, k => {
+    Pair { start: bounds[2 * k], middle: bounds[2 * k + 1], end: bounds[2 * k + 2] }
+  })
+
+  (pairs, List.filled_by(bounds.size / 2 + 1, k => bounds[min(2 * k, bounds.size - 1)]))
 }
 
 // Merges each of the pairs, which are in order and don't overlap, on about `threads` for each.
@@ -190,21 +219,49 @@ fn merge_each<T: Copy + Owned, E>(
   tuning: Tuning,
   before: pure fn(T, T) -> Bool fails E,
 ) fails E {
+  spec goal = each_merged(old items, pairs, items.size, before)
+  spec has_runs = have_runs(old items, pairs, before)
   proved require are_in_turn(pairs, items.size)
   claim is_permutation(items, old items)
+  claim if succeeds and has_runs { identical(items, goal) }
   claim terminates
 
   var shares = copy pairs, each_has = 1
   while each_has < threads {
     invariant are_in_turn(shares, items.size) and is_permutation(items, old items)
+    invariant if has_runs {
+      have_runs(items, shares, before)
+        and identical(each_merged(items, shares, items.size, before), goal)
+    }
 
     shares = divide_each(shares, edit items, tuning, before)
     each_has *= 2
   }
 
+  merge_shares(mover, edit items, shares, tuning, before)
+}
+
+// Gives each merge a thread.
+fn merge_shares<T: Copy + Owned, E>(
+  mover: any Mover<T>,
+  edit items: [T],
+  shares: [Pair],
+  tuning: Tuning,
+  before: pure fn(T, T) -> Bool fails E,
+) fails E {
+  spec goal = each_merged(old items, shares, items.size, before)
+  spec has_runs = have_runs(old items, shares, before)
+  proved require are_in_turn(shares, items.size)
+  claim is_permutation(items, old items)
+  claim if has_runs { identical(items, goal) }
+  claim terminates
+
   bounds = shares.map(share => Int(share.start)) + [items.size]
+  proof if has_runs { parts_have_shares(items, shares, bounds, before) }
   failures = parallel.map_parts(edit items, bounds, (k, edit part) => {
     invariant is_permutation(items, old items)
+      and identical(items[bounds[k]..], (old items)[bounds[k]..])
+    invariant if has_runs { identical(items[..bounds[k]], goal[..bounds[k]]) }
 
     merge_share(mover, edit part, shares[k], tuning, before)
   })
@@ -222,6 +279,10 @@ fn merge_share<T: Copy, E>(
 ) -> E? {
   require share.size() <= part.size
   claim is_permutation(part, old part)
+  claim if starts_with_runs(old part, share, before) {
+    identical(part, with_share_merged(old part, share, before))
+  }
+
   claim terminates
 
   edit items = part[..share.size()]
@@ -249,25 +310,55 @@ fn divide_each<T: Owned, E>(
   tuning: Tuning,
   before: fn(T, T) -> Bool fails E,
 ) -> List<Pair> fails E {
+  spec goal = each_merged(old items, pairs, items.size, before)
+  spec has_runs = have_runs(old items, pairs, before)
   proved require are_in_turn(pairs, items.size)
   claim is_permutation(items, old items)
   claim if succeeds { are_in_turn(result, items.size) }
+  claim if succeeds and has_runs {
+    have_runs(items, result, before)
+      and identical(each_merged(items, result, items.size, before), goal)
+  }
+
   claim terminates
 
   var shares = List<Pair>()
+  proof leading_is_merging(items, pairs, goal, items.size, before)
   for k, whole in pairs {
-    invariant is_permutation(items, old items) and shares.size <= 2 * k
-    invariant are_in_turn(shares, if k == 0 { 0 } else { pairs[k - 1].end })
+    spec end = end_of(pairs, k)
 
+    invariant is_permutation(items, old items) and shares.size <= 2 * k
+    invariant are_in_turn(shares, end) and is_same(items, old items, end, items.size)
+    invariant if has_runs { lead_to(items, shares, goal, end, before) }
+
+    spec (was, earlier) = (items, shares)
     pair = whole.overlap(items, before)
     if pair.shorter() < tuning.least_share {
       shares.push(pair)
+      proof if has_runs {
+        whole_is_shared(items, old items, earlier, pair, pairs, k, goal, before)
+      }
     } else {
       (left, right) = pair.halves(items, before)
       cross(edit items, pair.middle, pair.middle - left.middle, tuning.least_share)
       shares.push(left)
       shares.push(right)
+      proof if has_runs {
+        halves_are_shared(
+          (items, was, old items),
+          earlier,
+          (pair, left, right),
+          pairs,
+          k,
+          goal,
+          before,
+        )
+      }
     }
+  }
+
+  proof if has_runs {
+    all_are_shared(items, old items, shares, pairs, goal, before)
   }
 
   shares

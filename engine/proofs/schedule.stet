@@ -1,4 +1,4 @@
-// Why the stack of waiting runs never overflows.
+// Why the stack of waiting runs never overflows, and why merging them all sorts the slice.
 
 part of schedule
 
@@ -10,6 +10,15 @@ spec fn are_stacked(stack: [Waiting], end: Int, size: Int) -> Bool {
         stack[top].end < stack[k].end and stack[k].power < stack[top].power
       }
     }
+}
+
+// It keeps the arithmetic of a midpoint out of the other proofs.
+spec fn middle_of(start: Size, end: Size, total: Size) -> u64 {
+  opaque
+
+  require start < end <= total
+
+  midpoint(start, end, total)
 }
 
 // A fraction's binary digit at a place from 1 to 64.
@@ -63,4 +72,111 @@ proof fn no_power_is_repeated(stack: [Waiting], lower: u64, upper: u64) {
   prove every waiting in stack { waiting.power < power and digit(lower, waiting.power) == 0 } by {
     first_difference(lower, upper, waiting.power)
   }
+}
+
+// Says that the waiting runs are runs, that so are the next and the current one, which lie between
+// the three `edges`, and that sorting the slice would still sort `original`.
+spec fn has_runs<T>(
+  items: [T],
+  original: [T],
+  stack: [Waiting],
+  edges: (Int, Int, Int),
+  before: fn(T, T) -> Bool,
+) -> Bool {
+  opaque
+
+  (next, start, end) = edges
+  is_order(before)
+    and sorts_alike(items, original, before)
+    and is_run(items, next, start, before)
+    and is_run(items, start, end, before)
+    and every k in 0..stack.size {
+      is_run(items, if k + 1 < stack.size { stack[k + 1].end } else { end }, stack[k].end, before)
+    }
+}
+
+proof fn first_is_found<T>(items: [T], original: [T], start: Int, before: fn(T, T) -> Bool) {
+  require ends_in_run(items, items.size - start, before), sorts_alike(items, original, before)
+  claim has_runs(items, original, [], (start, start, items.size), before)
+
+  unfold has_runs(items, original, [], (start, start, items.size), before)
+}
+
+proof fn next_is_found<T>(
+  now: [T],
+  was: [T],
+  original: [T],
+  stack: [Waiting],
+  edges: (Int, Int, Int),
+  before: fn(T, T) -> Bool,
+) {
+  spec start = edges.1
+
+  require has_runs(was, original, stack, (start, start, edges.2), before),
+    are_stacked(stack, edges.2, was.size)
+  require differs_within(now, was, 0, start)
+  require if is_order(before) {
+    is_run(now, edges.0, start, before) and sorts_alike(now, was, before)
+  }
+
+  claim has_runs(now, original, stack, edges, before)
+
+  unfold has_runs(was, original, stack, (start, start, edges.2), before)
+  unfold has_runs(now, original, stack, edges, before)
+}
+
+proof fn top_is_merged<T>(
+  now: [T],
+  was: [T],
+  original: [T],
+  stack: [Waiting],
+  rest: [Waiting],
+  edges: (Int, Int, Int),
+  before: fn(T, T) -> Bool,
+) {
+  spec start = edges.1
+  spec last = stack[rest.size].end
+
+  require stack.size == rest.size + 1, every k in 0..rest.size { rest[k] == stack[k] }
+  require has_runs(was, original, stack, edges, before), are_stacked(stack, edges.2, was.size)
+  require differs_within(now, was, start, last)
+  require if is_order(before)
+      and is_run(was, start, edges.2, before)
+      and is_run(was, edges.2, last, before) {
+    is_run(now, start, last, before) and sorts_alike(now, was, before)
+  }
+
+  claim has_runs(now, original, rest, (edges.0, start, last), before)
+
+  unfold has_runs(was, original, stack, edges, before)
+  prove is_run(was, edges.2, last, before)
+  prove every k in 0..rest.size { is_run(now, stack[k + 1].end, stack[k].end, before) } by {
+    prove is_run(was, stack[k + 1].end, stack[k].end, before)
+  }
+
+  unfold has_runs(now, original, rest, (edges.0, start, last), before)
+}
+
+proof fn run_is_pushed<T>(
+  items: [T],
+  original: [T],
+  stack: [Waiting],
+  below: [Waiting],
+  edges: (Int, Int, Int),
+  before: fn(T, T) -> Bool,
+) {
+  require stack.size == below.size + 1, every k in 0..below.size { stack[k] == below[k] }
+  require has_runs(items, original, below, edges, before), stack[below.size].end == edges.2
+  claim has_runs(items, original, stack, (edges.0, edges.0, edges.1), before)
+
+  unfold has_runs(items, original, below, edges, before)
+  unfold has_runs(items, original, stack, (edges.0, edges.0, edges.1), before)
+}
+
+proof fn one_run_is_left<T>(items: [T], original: [T], stack: [Waiting], before: fn(T, T) -> Bool) {
+  require has_runs(items, original, stack, (0, 0, items.size), before)
+  claim identical(items, simply_sorted(original, before))
+
+  unfold has_runs(items, original, stack, (0, 0, items.size), before)
+  ranking.run_stays(items, before)
 }

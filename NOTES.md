@@ -20,5 +20,6 @@
 - A merge starts to gallop after 7 wins in a row. That number falls while galloping pays, and rises when it doesn't. A merge of indexes gallops after 32.
 - The first merge or insertion that needs scratch space reserves all of it, but only as much of it is touched as is needed. A sweep over more than 16,384 items also allocates a few numbers for each page, which is 128 to 512 items.
 - `sort` fills its scratch space with copies of items, along with any text or lists that they own. They're dropped when it returns.
-- A parallel call gives each thread at least 16,384 items. If the comparison fails on one thread, the others may finish their parts first.
+- A parallel call gives each thread at least 16,384 items. If the comparison fails on one thread, the others finish their parts first, and the failure nearest the start is passed on.
+- `threads` is how many parts are sorted at once. Their merges are shared out in powers of two, and long swaps go to every core, so a call may briefly use more cores than that.
 - Items that can't be copied can't be sorted, since a slice can't be left with a hole.

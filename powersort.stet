@@ -3,10 +3,9 @@
 //     powersort.sort(edit standings, (a, b) => a.points > b.points)
 
 pub module
-must only panic explicitly
 
 import ./engine/moves { Copying, Swapping }
-import ./engine/ranking { is_order, simply_sorted }
+import ./engine/ranking { has_same_ties, is_order, is_run, simply_sorted }
 import ./engine/schedule
 import ./engine/sharing
 import ./engine/tuning { Tuning }
@@ -24,6 +23,12 @@ import ./engine/tuning { Tuning }
 pub fn sort<T: Copy, E>(edit items: [T], before: fn(T, T) -> Bool fails E) fails E {
   claim is_permutation(items, old items)
   claim if succeeds and is_order(before) { identical(items, simply_sorted(old items, before)) }
+  claim if succeeds and is_order(before) {
+    is_run(items, 0, items.size, before) and has_same_ties(items, old items, before)
+  } by {
+    ranking.sorting_is_stable(old items, before)
+  }
+
   claim terminates
 
   schedule.sort(Swapping<T> {}, edit items, Tuning.for_size(items.size), before)
@@ -34,13 +39,20 @@ pub fn sort<T: Copy, E>(edit items: [T], before: fn(T, T) -> Bool fails E) fails
 pub fn sort_plain<T: Plain, E>(edit items: [T], before: fn(T, T) -> Bool fails E) fails E {
   claim is_permutation(items, old items)
   claim if succeeds and is_order(before) { identical(items, simply_sorted(old items, before)) }
+  claim if succeeds and is_order(before) {
+    is_run(items, 0, items.size, before) and has_same_ties(items, old items, before)
+  } by {
+    ranking.sorting_is_stable(old items, before)
+  }
+
   claim terminates
 
   schedule.sort(Copying<T> {}, edit items, Tuning.for_size(items.size), before)
 }
 
-// Gives the same result as `sort`, on up to `threads` cores, so it's the faster one for a large
-// slice. `before` can't have effects or change what it captures, and the items can't hold borrows.
+// Gives the same result as `sort`, but sorts up to `threads` parts at once, so it's the faster one
+// for a large slice. `before` can't have effects or change what it captures, and the items can't
+// hold borrows.
 pub fn sort_parallel<T: Copy + Owned, E>(
   edit items: [T],
   before: pure fn(T, T) -> Bool fails E,
@@ -48,6 +60,12 @@ pub fn sort_parallel<T: Copy + Owned, E>(
 ) fails E {
   claim is_permutation(items, old items)
   claim if succeeds and is_order(before) { identical(items, simply_sorted(old items, before)) }
+  claim if succeeds and is_order(before) {
+    is_run(items, 0, items.size, before) and has_same_ties(items, old items, before)
+  } by {
+    ranking.sorting_is_stable(old items, before)
+  }
+
   claim terminates
 
   sharing.sort(Swapping<T> {}, edit items, threads, Tuning.for_size(items.size), before)
@@ -61,6 +79,12 @@ pub fn sort_plain_parallel<T: Plain, E>(
 ) fails E {
   claim is_permutation(items, old items)
   claim if succeeds and is_order(before) { identical(items, simply_sorted(old items, before)) }
+  claim if succeeds and is_order(before) {
+    is_run(items, 0, items.size, before) and has_same_ties(items, old items, before)
+  } by {
+    ranking.sorting_is_stable(old items, before)
+  }
+
   claim terminates
 
   sharing.sort(Copying<T> {}, edit items, threads, Tuning.for_size(items.size), before)

@@ -1,8 +1,6 @@
 // Cuts some indexes into a power of two of pieces, which are then merged in pairs. At the deepest
 // level each piece is a run, and each level above that has half as many.
 
-must only panic explicitly
-
 import ./lanes { Place }
 import ./ranking { are_bounds }
 

@@ -1,7 +1,5 @@
 // Hints that keep a long pass from waiting for memory. They never change a result.
 
-must only panic explicitly
-
 // Call it for each `at` of a pass toward the slice's start, and it asks for the item that's about
 // `distance` further on. It goes through each 1,024 items as four streams that take turns, since
 // the processor fetches those about a third faster than it does one.

@@ -4,8 +4,6 @@
 // `wins` is meant to hold for a stretch at that end and for nothing else. If it doesn't, the count
 // is still within the slice, which is all that a merge needs in order to keep every item.
 
-must only panic explicitly
-
 // Counts the items at the start of the slice that win.
 pub fn from_start<T, E>(items: [T], wins: fn(T) -> Bool fails E) -> Size fails E {
   claim if succeeds { result <= items.size }

@@ -1,8 +1,6 @@
 // Merges runs of indexes, by the items that they stand for. Eight merges take turns, each in a lane
 // of its own, so that the processor has others to work on while one waits for its comparison.
 
-must only panic explicitly
-
 part proofs/lanes
 
 import ./bounds { Bounds, Depth }

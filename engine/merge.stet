@@ -7,8 +7,6 @@
 //
 // If both runs are too long for the scratch space, the merge is first divided into smaller ones.
 
-must only panic explicitly
-
 part proofs/merge
 
 import ./gallop

@@ -2,8 +2,6 @@
 //
 // Each move is into a gap, whose contents no longer matter, and leaves a gap where the item was.
 
-must only panic explicitly
-
 import ./cache
 
 // The claims say where each item goes, and nothing about what's left in a gap.

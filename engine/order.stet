@@ -5,8 +5,6 @@
 // wait for it. So several searches or merges take turns, and use arithmetic in place of branches.
 // The processor then works on all of them at once.
 
-must only panic explicitly
-
 part proofs/order
 
 import ./bounds { Bounds, Depth }

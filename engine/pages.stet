@@ -1,8 +1,6 @@
 // Cuts a slice into runs of whole pages, and brings the pages to the front in the order of
 // their first items.
 
-must only panic explicitly
-
 part proofs/pages
 
 import ./keeping { differs_within, is_copy, is_same }

@@ -1,7 +1,5 @@
 // Narrows and divides a merge, without any scratch space.
 
-must only panic explicitly
-
 part proofs/pair
 
 import ./gallop

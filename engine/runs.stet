@@ -2,8 +2,6 @@
 //
 // A run is a stretch of items in which none comes before the one on its left.
 
-must only panic explicitly
-
 part proofs/runs
 
 import ./cache

@@ -4,8 +4,6 @@
 // power, and boundaries with higher powers are merged away first. That's close to the order that
 // moves the fewest items, and it can be followed as the runs are found.
 
-must only panic explicitly
-
 part proofs/schedule
 
 import ./keeping { differs_within }

@@ -2,8 +2,6 @@
 //
 // Each thread's scratch space is for at most half of its own items, so it's at most half in all.
 
-must only panic explicitly
-
 part proofs/sharing
 
 import parallel

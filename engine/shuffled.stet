@@ -1,7 +1,5 @@
 // Makes one run of a stretch that has no order to profit from.
 
-must only panic explicitly
-
 import ./lanes
 import ./order as ordering { Order }
 import ./pages { Layout }

@@ -3,8 +3,6 @@
 // A stray has to come strictly before some item on its left. So it belongs nearer the start, as a
 // player who has scored does, and after any item of the spans that it ties with.
 
-must only panic explicitly
-
 import ./cache
 import ./lanes { Index, Indexes }
 import ./ranking { is_order }

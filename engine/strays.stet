@@ -5,8 +5,6 @@
 // and inserted, and each other item moves once. Strays that belong before the block end up at the
 // head of the run, and are lifted again with the next block's, until they reach their places.
 
-must only panic explicitly
-
 part proofs/strays
 
 import ./bounds { Bounds }

@@ -8,8 +8,6 @@
 //
 // Items only ever change places, so none can be lost, whatever the comparison does.
 
-must only panic explicitly
-
 part proofs/groups, proofs/sweep
 
 import ./bounds as pieces { Bounds, are_in_turn }

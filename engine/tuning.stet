@@ -1,7 +1,5 @@
 // The sort's thresholds. They're data so that tests can reach every path with a few items.
 
-must only panic explicitly
-
 import ./lanes
 import ./merge { Merger, Streak }
 import ./order { PieceSize }

@@ -1,0 +1,33 @@
+// Proves that the package never panics. That can't be a claim of the calls themselves, since there
+// it would also be about each program's own comparison.
+
+import ./engine/ranking { is_order }
+import ./powersort
+
+pub data OutOfAnswers {}
+
+// The comparison says anything at all, and fails once its answers run out.
+pub fn sort_by_answers(edit items: [Int], take answers: List<Bool>) fails OutOfAnswers {
+  claim is_permutation(items, old items)
+  claim never panics except ["deep recursion"]
+  claim terminates
+
+  powersort.sort(edit items, (_, _) => answers.pop() else fail OutOfAnswers {})
+}
+
+// Makes each of the four calls, with any comparison that doesn't panic itself.
+pub fn sort_each_way<T: Plain, E>(
+  edit items: [T],
+  threads: Size,
+  before: pure fn(T, T) -> Bool fails E,
+) fails E {
+  claim never panics except ["deep recursion"]
+
+  powersort.sort(edit items, before)
+  powersort.sort_plain(edit items, before)
+  powersort.sort_parallel(edit items, before, threads)
+  powersort.sort_plain_parallel(edit items, before, threads)
+}
+
+// An ordinary comparison, which has ties, is one that the claims about order cover.
+pub proof fn most_points_first_is_an_order() { claim is_order<(Int, Text)>((a, b) => a.0 > b.0) }

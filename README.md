@@ -91,13 +91,30 @@ bench/shapes.stet times tiny tables and unusual ones.
 
 ## What's proved and what's tested
 
-The sort itself is tested, and not proved. Only a few bounds inside it are proved, for the comparisons that this package passes: a gallop or a run stays inside its slice, and the scratch space grows to the size that's asked for. Indexes that aren't proved are checked at run time.
+These are proved of all four calls, for slices of any size and any number of threads. The claims are in powersort.stet and proved.stet, and the words that they use are defined in engine/ranking.stet.
+
+| What's proved | For which comparisons |
+|-|-|
+| No record is lost or duplicated, whether the call returns or fails. | Any, even one that contradicts itself, fails, or changes what it captures. |
+| The result is exactly what a simple insertion sort gives. So it's in order, and tied records keep their earlier order. | One that can't fail, changes nothing, and never contradicts itself on any values of the type. `<` on floats doesn't count, because of NaN. |
+| The sort ends, and doesn't panic. | One that does the same and changes nothing, even if it contradicts itself or fails. For `sort`, also one that gives any series of answers and then fails. |
+| A merge's scratch space holds at most half of the records that it was made for, and no more than its threshold. | Any. |
+
+Where the proofs stop:
+- Stet proves generic code at the types that it's given. Here those are Int with an unknown comparison, and the records and comparisons of demo/, bench/ and test/. That the sort doesn't panic is proved for Int alone, though the code never looks inside an item. To have it proved for yours, put a claim on a function of your own that calls the sort, which takes a few minutes to prove.
+- They take Stet's word for the standard library, and that threads give the result of a plain loop. They assume that memory and the stack don't run out.
+- A build only searches briefly, so it keeps some of the proved checks, and makes them at run time. For the same reason `stet add` still lists guards, and loops that it can't see the end of.
+- They say nothing of time, of bytes allocated, or of which failure is passed on.
+
+The rest is only tested. The tests also try the proved rules, on the code as it's compiled.
 
 | Rule | How it's tested |
 |-|-|
-| The result is a simple stable sort's | Against an insertion sort, on every table of up to seven records with four scores, and on generated ones with drawn thresholds and numbers of threads. Against the standard library, on up to four million records. Only test/millions.stet has real threads. |
-| No record is lost or duplicated | With every series of up to 14 answers followed by a failure, on eight records. On larger tables, with comparisons that lie, go in a circle or fail. |
-| Scratch space is at most half | By counting the bytes that are allocated to sort plain records. |
+| The result is a simple stable sort's, even if the comparison counts its calls or could have failed | Against an insertion sort, on every table of up to seven records with four scores, and on generated ones with drawn thresholds and numbers of threads. Against the standard library, on up to four million records. |
+| It ends with every record, even if the comparison changes its mind as it goes | With every series of up to 14 answers followed by a failure, on eight records. On larger tables, with comparisons that lie at random. |
+| A failure is passed on | By failing at each comparison of small tables, and in each part of a large one. |
+| Real threads keep the rules | test/threads.stet gives them comparisons that lie, go in a circle or fail, in the parts and in the merges. test/millions.stet gives them an honest one. |
+| Scratch space is at most half, and at most 8,192 for each thread | By counting the bytes that are allocated, for plain records and those that own text. For threads, by counting each stage's bytes, and by a memory limit that shows each job frees its room. |
 | Sorted input costs one pass | By counting comparisons and allocations. |
 | Nearly sorted input is quick | test/millions.stet gives four million records a second. |
-| Shuffled input is close to a merge sort | Its comparisons have to be within 3% of one's. Its time is only measured, as above. |
+| Shuffled input is close to a merge sort | Its comparisons have to be within 3% of one's. Its time is only measured, as above. The stack's size isn't tested. |

@@ -64,6 +64,7 @@ pub fn sort<T, E>(
     (start, end) = (layout.run_start(run), layout.run_start(run + 1))
     spec was = items
     proof runs_are_shallower(end - start, items.size)
+
     // allow(deep-input): the `decreases` above is proved, and is at most 170.
     sort(edit order, edit items[start..end], tuning, before)
     proof ranking.sorted_within(items, was, start, end, before)

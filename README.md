@@ -101,10 +101,10 @@ These are proved of all four calls, for slices of any size and any number of thr
 | A merge's scratch space holds at most half of the records that it was made for, and no more than its threshold. | Any. |
 
 Where the proofs stop:
-- Stet proves generic code at the types that it's given. Here those are Int with an unknown comparison, and the records and comparisons of demo/, bench/ and test/. That the sort doesn't panic is proved for Int alone, though the code never looks inside an item. To have it proved for yours, put a claim on a function of your own that calls the sort, which takes a few minutes to prove.
+- Stet proves generic code at the types that it's given. Here those are Int with an unknown comparison, and the records and comparisons of demo/, bench/ and test/. That the sort doesn't panic is proved for Int alone, though the code never looks inside an item. To have it proved for yours, put a claim on a function of your own that calls the sort, which can take a minute or two to prove.
 - They take Stet's word for the standard library, and that threads give the result of a plain loop. They assume that memory and the stack don't run out.
 - A build only searches briefly, so it keeps some of the proved checks, and makes them at run time. For the same reason `stet add` still lists guards, and loops that it can't see the end of.
-- They say nothing of time, of bytes allocated, or of which failure is passed on.
+- They say nothing of time, or of which failure is passed on. Nor do they add up the scratch space of several threads, or say that its threshold is 8,192.
 
 The rest is only tested. The tests also try the proved rules, on the code as it's compiled.
 

@@ -84,6 +84,28 @@ test "a comparison that lies and then fails loses no record" (seed: Int) {
   expect has_same_records(table, original)
 }
 
+// Only one comparison fails, so a sort that dropped its failure would get no other to pass on.
+test "a single failure stops the sort, and is passed on" (seed: Int) {
+  original = any_table(seed)
+  var finished = copy original, total = 0, rng = random.stream(seed, 2)
+  sort(seed, edit finished, (a, b) => {
+    total += 1
+    is_ahead(a, b)
+  })
+
+  for _ in 0..min(total, 8) {
+    fatal = rng.between(1, total)
+    var table = copy original, asked = 0
+    expect sort(seed, edit table, (a, b) => {
+      asked += 1
+      if asked == fatal { fail GaveUp {} }
+      is_ahead(a, b)
+    }) fails GaveUp {}
+
+    expect asked == fatal and has_same_records(table, original)
+  }
+}
+
 test "a sort that's shared between threads gives the same result" (seed: Int) {
   var table = any_table(seed)
   expected = simply_sorted(table)
@@ -100,6 +122,22 @@ test "a shared sort loses no record to a comparison that lies or fails" (seed: I
     if draw % failure_odds == 0 { fail GaveUp {} }
     is_ahead(a, b) != (draw % lie_odds == 0)
   }) catch _ {}
+
+  expect has_same_records(table, original)
+}
+
+// With no ties, any sort has to compare each two records that end up side by side.
+test "a shared sort passes on a failure that only one pair of records causes" (seed: Int) {
+  original = any_table(seed)
+  if original.size < 2 { return }
+
+  var table = copy original, rng = random.stream(seed, 2)
+  at = rng.below(original.size - 1)
+  neighbors = simply_sorted(original)[at..at + 2].list()
+  expect sort_in_parts(seed, edit table, (a, b) => {
+    if neighbors.has(a) and neighbors.has(b) { fail GaveUp {} }
+    (-a.points, a.place) < (-b.points, b.place)
+  }) fails GaveUp {}
 
   expect has_same_records(table, original)
 }

@@ -19,6 +19,17 @@ fn Call.run<E>(self, edit table: [Standing], before: fn(Standing, Standing) -> B
   }
 }
 
+fn Call.run_parallel<E>(
+  self,
+  edit table: [Standing],
+  before: pure fn(Standing, Standing) -> Bool fails E,
+) fails E {
+  match self {
+    :sort => powersort.sort_parallel(edit table, before)
+    :sort_plain => powersort.sort_plain_parallel(edit table, before)
+  }
+}
+
 fn comparisons(call: Call, edit table: [Standing]) -> Int {
   var count = 0
   call.run(edit table, (a, b) => {
@@ -169,4 +180,20 @@ test "a failure on any thread is passed on, and loses no record" {
   }) fails GaveUp { after } and after == fatal
 
   expect has_same_records(table, original)
+}
+
+test "if several parts fail, the others are finished, and the first part's failure is passed on" {
+  (call, part_size) = (each(Call.all), 17_000)
+  (first, second) = each((0, 1), (0, 3), (2, 3))
+  var table = shuffled(4 * part_size)
+  expect call.run_parallel(edit table, (a, b) => {
+    part = a.place / part_size
+    if part == first or part == second { fail GaveUp { after: part } }
+    is_ahead(a, b)
+  }) fails GaveUp { after } and after == first
+
+  for part in 0..4 {
+    is_finished = table.chunk(part, part_size).is_sorted_by(record => -record.points)
+    expect is_finished == (part != first and part != second)
+  }
 }

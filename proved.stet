@@ -31,3 +31,15 @@ pub fn sort_each_way<T: Plain, E>(
 
 // An ordinary comparison, which has ties, is one that the claims about order cover.
 pub proof fn most_points_first_is_an_order() { claim is_order<(Int, Text)>((a, b) => a.0 > b.0) }
+
+pub data Standing { name: Text, points: Int }
+
+// README.md's example, whose records own text. Its order is claimed without the engine's terms.
+pub fn refresh(edit standings: [Standing]) {
+  claim is_permutation(standings, old standings)
+  claim every k in 1..standings.size { standings[k - 1].points >= standings[k].points }
+  claim never panics except ["deep recursion"]
+  claim terminates
+
+  powersort.sort(edit standings, (a, b) => a.points > b.points)
+}

@@ -40,7 +40,7 @@ For a large table, call `sort_parallel` in the same way. On four cores it runs t
 - All four give the same result.
 - `before(a, b)` says whether `a` has to come first. Write it with `<` or `>`, since `<=` and `>=` make tied items change places. For the parallel calls it has to be pure, so it can't count or log.
 - If `before` contradicts itself or fails, the slice still has each of its items, once, in no particular order. A failure stops the sort and is passed on.
-- Scratch space holds at most half of the items, and at most 8,192 for each thread. A sort also takes about 80 KB of each thread's stack.
+- Scratch space holds at most half of the items, and at most 8,192 for each thread. That's a count of items, which are copied along with any text or lists that they own, so a few huge ones can take more memory than the table does. The merges round `threads` up to a power of two. A sort also takes about 80 KB of each thread's stack.
 - On one thread, sorted input takes one comparison for each pair of neighbors, and allocates nothing.
 
 ## A season
@@ -105,7 +105,7 @@ Where the proofs stop:
 - To prove that your own records are all kept and come out in order, and that the sort ends, put claims on a function of yours that calls it, as `refresh` does in proved.stet. That takes a few minutes. Leave out `never panics`: in a program that imports the package, the prover couldn't show that nine of the indexes are in range.
 - They take Stet's word for the standard library, and that threads give the result of a plain loop. They assume that memory and the stack don't run out.
 - A build only searches briefly, so it keeps some of the proved checks, and makes them at run time. For the same reason `stet add` still lists guards, and loops that it can't see the end of.
-- They say nothing of time, or of which failure is passed on. Nor do they add up the scratch space of several threads, or say that its threshold is 8,192.
+- They say nothing of time, or of whether a failure is passed on, or which. Nor do they add up the scratch space of several threads, or say that its threshold is 8,192.
 
 The rest is only tested. The tests also try the proved rules, on the code as it's compiled.
 
@@ -113,7 +113,7 @@ The rest is only tested. The tests also try the proved rules, on the code as it'
 |-|-|
 | The result is a simple stable sort's, even if the comparison counts its calls or could have failed | Against an insertion sort, on every table of up to seven records with four scores, and on generated ones with drawn thresholds and numbers of threads. Against the standard library, on up to four million records. |
 | It ends with every record, even if the comparison changes its mind as it goes | With every series of up to 14 answers followed by a failure, on eight records. On larger tables, with comparisons that lie at random. |
-| A failure is passed on | By failing at each comparison of small tables, and in each part of a large one. |
+| A failure stops the sort, and is passed on | By failing at each comparison of small tables, at a single comparison or pair of records with drawn thresholds, and in one or two parts of a large table. |
 | Real threads keep the rules | test/threads.stet gives them comparisons that lie, go in a circle or fail, in the parts and in the merges. test/millions.stet gives them an honest one. |
 | Scratch space is at most half, and at most 8,192 for each thread | By counting the bytes that are allocated, for plain records and those that own text. For threads, by counting each stage's bytes, and by a memory limit that shows each job frees its room. |
 | Sorted input costs one pass | By counting comparisons and allocations. |

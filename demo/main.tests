@@ -24,6 +24,11 @@ test "a table that has barely changed costs little more than one pass" {
   expect measure(:powersort, table).comparisons <= table.size * 11 / 10
 }
 
+test "players who scored are inserted as the pass goes, with no merges to pay for" {
+  table = league.table_after(:quiet, 50_000)
+  expect measure(:powersort, table).comparisons <= table.size * 102 / 100
+}
+
 test "a shuffled table costs within 3% of an ordinary merge sort's comparisons" {
   table = league.table_after(:shuffled, each(1000, 1500, 4096, 4097, 9000, 20_000))
   expect measure(:powersort, table).comparisons * 100 <= measure(:ordinary, table).comparisons * 103

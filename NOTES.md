@@ -5,7 +5,7 @@
 - SPEC.md says that short runs are extended by insertion, and doesn't say how far. Here a run of any length is extended, for as long as the only items out of place belong nearer the start. So an ordinary round is often one run, and the powersort rule schedules the merges of whatever runs are left.
 - SPEC.md doesn't mention threads. `sort` and `sort_plain` use one, and the parallel calls are additions. Those sort equal parts by the method in SPEC.md, and then merge the parts in pairs.
 - Is "scratch space for at most half" a count of records, or of bytes too? Here it's a count. The placeholders of `sort` and `sort_parallel` are whole copies, and each longer merge can copy the same record again. In a table of 11,513 records in eight ever longer runs, one that owned 10 MB of text took 70 MB of scratch space. A limit in bytes would need merges that only swap such records, as a sweep does.
-- Does every run have to be found? Here a stretch is judged to be shuffled by samples, and the runs between them are missed. A sorted million with 73 pairs of neighbors swapped, just where the samples fall, takes 4 comparisons for each record in place of 1. Looking at every pair would cost shuffled tables about 5% more comparisons.
+- Does every run have to be found? Here a stretch is judged to be shuffled by samples, and the runs between them are missed. A sorted million with 73 pairs of neighbors swapped, just where the samples fall, takes 4 comparisons for each record in place of 1. Looking at every pair would cost a shuffled million about 5% more comparisons.
 - Should `threads` be a strict limit? Here it isn't: with 5, the last merge can have 8 jobs, each with its own scratch space. Rounding down would leave some cores idle.
 
 ## Rules that must always hold

@@ -48,7 +48,8 @@ pub inline fn split<T, E>(
   low
 }
 
-inline fn count_wins<E>(size: Size, wins: fn(Int) -> Bool fails E) -> Size fails E {
+// Counts the numbers from 0 up that win, of those below `size`.
+pub inline fn count_wins<E>(size: Size, wins: fn(Int) -> Bool fails E) -> Size fails E {
   // Everything below `low` wins, and nothing from `high` on does.
   var low = 0, probe = 0
   while probe < size and wins(probe) {

@@ -4,8 +4,11 @@
 
 pub module
 
+import ./engine/listing { Listing }
 import ./engine/moves { Copying, Swapping }
+import ./engine/plan
 import ./engine/ranking { has_same_ties, is_order, is_run, simply_sorted }
+import ./engine/refreshing
 import ./engine/schedule
 import ./engine/sharing
 import ./engine/tuning { Tuning }
@@ -92,3 +95,30 @@ pub fn sort_plain_parallel<T: Plain, E>(
 
 // A package can't ask how many cores there are, but a program can pass `cores.count()`.
 const usual_threads = 4
+
+pub type Report = refreshing.Report
+pub type Move = refreshing.Move
+pub type Stretch = plan.Stretch
+pub type OutsideTable = listing.OutsideTable
+
+// Puts a table back in order, given the positions of the rows that have `changed` and of those that
+// have `left`, and reports who moved. Add newcomers at the end, and list them as changed. The lists
+// may be in any order and have repeats, and a row that's in both has left.
+//
+// The rows that stay come first, as `sort` would order them. Those that left follow in their
+// earlier order, and `before` never sees them.
+//
+// Careful: the unlisted rows have to be in order among themselves, and that isn't checked. If they
+// aren't, or `before` contradicts itself, the rows that stay come in no particular order, but the
+// report is still true.
+//
+// It fails with the lowest listed position that's outside the table, or else passes on a failure of
+// `before`. Either way, the table is as it was.
+pub fn refresh<T: Copy, E>(
+  edit items: [T],
+  before: fn(T, T) -> Bool fails E,
+  changed: [Int],
+  left: [Int],
+) -> Report fails OutsideTable | E {
+  refreshing.refresh(edit items, Listing.new(items.size, changed, left), before)
+}

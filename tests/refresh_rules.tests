@@ -1,0 +1,164 @@
+// Checks a refresh against a slow model, and checks what it costs.
+
+import powersort { Move, Report, Stretch }
+import random
+import sim
+import ./model { Standing, has_same_records, is_ahead, shuffled, simply_sorted, table_of }
+
+data GaveUp { after: Int }
+
+// A table as it's handed over, with its two lists.
+data Round { table: List<Standing>, changed: List<Int>, left: List<Int> }
+
+fn Round.stays(self, row: Int) -> Bool { not @left.has(row) }
+
+fn Round.sorted(self) -> List<Standing> {
+  simply_sorted(@table.filter(record => @stays(record.place)))
+    + @table.filter(record => not @stays(record.place))
+}
+
+fn stretches_of(table: [Standing]) -> List<Stretch> {
+  moved = List.filled_by(table.size, at => at).filter(at => table[at].place != at)
+  (firsts, lasts) =
+    (moved.filter(at => not moved.has(at - 1)), moved.filter(at => not moved.has(at + 1)))
+  List.filled_by(firsts.size, k => Stretch { first: firsts[k], last: lasts[k] })
+}
+
+fn Round.expect_true_report(self, report: Report, table: [Standing]) {
+  var moves = List<Move>()
+  for to, record in table {
+    from = record.place
+    expect report.new_position(from) == to
+    expect @stays(from) == (to < report.staying)
+    if @changed.has(from) and @stays(from) { moves.push(Move { from, to }) }
+  }
+
+  expect report.staying == table.count(record => @stays(record.place))
+  expect report.new_position(-1) is none and report.new_position(table.size) is none
+  expect report.moves == moves and report.stretches == stretches_of(table)
+}
+
+// Returns the refreshed table, having checked all that has to hold whatever `before` answers.
+fn Round.refreshed(self, before: fn(Standing, Standing) -> Bool) -> List<Standing> {
+  var table = copy @table, comparisons = 0
+  report = powersort.refresh(edit table, (a, b) => {
+    expect @stays(a.place) and @stays(b.place)
+    comparisons += 1
+    before(a, b)
+  }, @changed, @left)
+
+  expect has_same_records(table, @table)
+  expect table[report.staying..] == @table.filter(record => not @stays(record.place))
+  @expect_true_report(report, table)
+  expect comparisons <= 3 * u64(table.size).bit_width() * report.moves.size
+  table
+}
+
+// A sorted table in which the listed rows have then been given any score.
+fn drawn_round(seed: Int, limit: Size) -> Round {
+  var rng = random.new(seed)
+  (size, ties) = (rng.between(1, limit), [1, 3, 30][rng.below(3)])
+  changed =
+    List.filled_by(rng.below([3, size / 4 + 1, 4 * size][rng.below(3)]), _ => rng.below(size))
+  left = List.filled_by(rng.below([1, 3, size][rng.below(3)]), _ => rng.below(size))
+  var points = List.filled_by(size, place => (size - place) / ties)
+  reach = [2, size / ties + 1][rng.below(2)]
+  for row in changed + left { points[row] += rng.between(-reach, reach) }
+  Round { table: table_of(points), changed, left }
+}
+
+test "the rows that stay come out as a simple stable sort leaves them" (seed: Int) {
+  round = drawn_round(seed, 150)
+  expect round.refreshed(is_ahead) == round.sorted()
+}
+
+test "every table of up to five rows with three scores, with each row unlisted, changed or gone" {
+  size = each(0..=5)
+  rows = List.filled_by(size, row => row)
+  for digits in 0..Int(9).pow(size) {
+    kinds = rows.map(row => digits / Int(9).pow(row) % 9)
+    round = Round {
+      table: table_of(kinds.map(kind => kind % 3)),
+      changed: rows.filter(row => kinds[row] / 3 == 1),
+      left: rows.filter(row => kinds[row] / 3 == 2),
+    }
+
+    refreshed = round.refreshed(is_ahead)
+    is_promise_kept = kinds.filter(kind => kind < 3).is_sorted_by(points => -points)
+    if is_promise_kept { expect refreshed == round.sorted() }
+  }
+}
+
+test "the report is true when the promise is false" (seed: Int) {
+  round = drawn_round(seed, 150)
+  _ = Round { ..round, table: shuffled(round.table.size) }.refreshed(is_ahead)
+}
+
+test "the report is true when the comparison lies or goes in a circle" (seed: Int) {
+  var rng = random.new(seed)
+  (round, lies) = (drawn_round(seed, 150), [0.01, 0.1, 0.5, 0.95][rng.below(4)])
+  _ = round.refreshed((a, b) => is_ahead(a, b) != rng.chance(lies))
+  _ = round.refreshed((a, b) => (a.points - b.points).floor_mod(3) == 1)
+  for answer in [true, false] { _ = round.refreshed((_, _) => answer) }
+}
+
+test "one row is within its comparisons, however far it goes" {
+  for size in [1, 2, 3, 4, 7, 8, 15, 16, 31, 32] {
+    for row in 0..size {
+      for points in -size..=1 {
+        table = table_of(List.filled_by(size, place => if place == row { points } else { -place }))
+        round = Round { table, changed: [row], left: [] }
+        expect round.refreshed(is_ahead) == round.sorted()
+      }
+    }
+  }
+}
+
+test "a failure at any one comparison is passed on, and leaves the table as it was" {
+  round = drawn_round(each(0..20), 40)
+  var total = 0
+  _ = round.refreshed((a, b) => {
+    total += 1
+    is_ahead(a, b)
+  })
+
+  for fatal in 1..=total {
+    var table = copy round.table, asked = 0
+    expect powersort.refresh(edit table, (a, b) => {
+      asked += 1
+      if asked == fatal { fail GaveUp { after: asked } }
+      is_ahead(a, b)
+    }, round.changed, round.left) fails GaveUp { after } and after == fatal
+
+    expect table == round.table and asked == fatal
+  }
+}
+
+test "part of a list of borrowed text can be refreshed" {
+  line = "z c a b a"
+  var words = line.words().list()
+  report = powersort.refresh(edit words[1..4], (a, b) => a < b, changed: [0], left: [])
+  expect words.join(" ") == "z a b c a" and report.moves == [Move { from: 0, to: 2 }]
+}
+
+// The last row goes to the top, and the first two leave.
+fn bytes_for_three_rows(size: Size) -> Int {
+  var table = table_of(List.filled_by(size, place => if place == size - 1 { 1 } else { -place }))
+  sim.bytes_allocated(() => _ = powersort.refresh(edit table, is_ahead, [size - 1], [0, 1]))
+}
+
+test "memory doesn't grow with the table, though every row shifts" {
+  expect bytes_for_three_rows(50_000) == bytes_for_three_rows(50)
+}
+
+test "scratch space holds at most half of the records, however many are listed" {
+  // One name outweighs all of the refresh's numbers.
+  (size, name_bytes) = (each(100, 101), 100_000)
+  changed = List.filled_by(each(1, 50, 51, size), row => row)
+  var table = shuffled(size).map(standing => (standing, "n".repeat(name_bytes)))
+  allocated = sim.bytes_allocated(() => {
+    _ = powersort.refresh(edit table, (a, b) => is_ahead(a.0, b.0), changed, [])
+  })
+
+  expect allocated / name_bytes <= min(changed.size, size / 2)
+}

@@ -1,0 +1,113 @@
+// Refreshes four million standings from their changed rows, and checks the answers and the cost.
+
+import powersort { Move, Report, Stretch }
+import random
+
+const players = 4_000_000
+
+// `player` is also the position that the row had before the refresh.
+data Standing { player: Int, points: Int, name: Text }
+
+fn is_ahead(a: Standing, b: Standing) -> Bool { a.points > b.points }
+
+fn sorted_table() -> List<Standing> {
+  List.filled_by(players, row => Standing {
+    player: row,
+    points: players - row,
+    name: "player {row}",
+  })
+}
+
+fn check(holds: Bool, rule: Str) {
+  if not holds { panic("it isn't true that {rule}") }
+}
+
+fn one_gain() {
+  var table = sorted_table(), comparisons = 0
+  table[3_000_000].points += 10
+  report = powersort.refresh(edit table, (a, b) => {
+    comparisons += 1
+    is_ahead(a, b)
+  }, changed: [3_000_000], left: [])
+
+  check(table[2_999_991].player == 3_000_000, "the row goes after its tie")
+  check(report.moves == [Move { from: 3_000_000, to: 2_999_991 }], "there's one move")
+  check(report.stretches == [Stretch { first: 2_999_991, last: 3_000_000 }], "there's one stretch")
+  check(comparisons <= 66, "there are at most 66 comparisons")
+}
+
+// `play` changes some rows and lists them. The median leaves out the machine's own pauses.
+fn check_microseconds(title: Str, play: fn(edit [Standing], Int) -> List<Int>) {
+  var table = sorted_table(), times = List<Duration>()
+  for turn in 1..=101 {
+    changed = play(edit table, turn)
+    start = Clock.monotonic()
+    report = powersort.refresh(edit table, is_ahead, changed, [])
+    check(report.new_position(changed[0]) != changed[0], "the row moves")
+    times.push(Clock.monotonic() - start)
+  }
+
+  time = times.sorted()[50]
+  Console.print("{title} took {time}")
+  check(time < 100us, "it takes microseconds")
+}
+
+fn check_report(report: Report, table: [Standing]) {
+  var is_redrawn = List.filled(table.size, false)
+  for stretch in report.stretches { is_redrawn[stretch.first..stretch.last + 1].fill(true) }
+  for at, standing in table {
+    check(report.new_position(standing.player) == at, "each row is where the report says")
+    check(is_redrawn[at] == (standing.player != at), "the stretches have just the rows that moved")
+  }
+
+  check(report.moves.all(move => table[move.to].player == move.from), "each move was made")
+}
+
+// Lists one row in `one_in`, in no order. Some of those leave, and the rest gain `least` to `most`.
+fn time_round(one_in: Int, least: Int, most: Int, leavers: Size) -> Duration {
+  var table = sorted_table(), rng = random.new(2027), rows = List.filled_by(players, row => row)
+  rng.shuffle(edit rows)
+  (left, changed) = (rows[..leavers], rows[leavers..players / one_in])
+  for row in changed { table[row].points += rng.between(least, most) }
+  gone = Set.of(left)
+  expected =
+    table.sorted_by(row => if gone.has(row.player) { Int.max_value() } else { -row.points })
+
+  var comparisons = 0
+  start = Clock.monotonic()
+  report = powersort.refresh(edit table, (a, b) => {
+    comparisons += 1
+    is_ahead(a, b)
+  }, changed, left)
+
+  time = Clock.monotonic() - start
+  Console.print(
+    "1 in {one_in} listed, gaining {least} to {most}, and {leavers} leaving took {time}"
+  )
+  check(table == expected and report.staying == players - leavers, "the table is in order")
+  check(report.moves.size == changed.size, "each changed row has a move")
+  check(comparisons <= 66 * changed.size, "there are at most 66 comparisons for each")
+  check_report(report, table)
+  time
+}
+
+fn main() {
+  one_gain()
+  check_microseconds("Moving ten places", (edit table, turn) => {
+    table[39_000 * turn].points += 11
+    [39_000 * turn]
+  })
+
+  // The rows between these two don't shift, so they have to cost nothing.
+  check_microseconds("Exchanging the first and the last", (edit table, _) => {
+    table.swap(0, players - 1)
+    [0, players - 1]
+  })
+
+  for (least, most) in [(1, 5000), (-5000, -1), (-players, players)] {
+    check(time_round(20, least, most, leavers: 0) < 1s, "1 in 20 takes under a second")
+  }
+
+  check(time_round(20, -5000, 5000, leavers: 100_000) < 1s, "1 in 20 takes under a second")
+  _ = time_round(1, -players, players, leavers: 100_000)
+}

@@ -4,7 +4,6 @@
 // and finding its place at most two, whatever the answers are.
 
 import ./gallop
-import ./listing { count_below }
 
 // Says whether one row ends up ahead of another. Of two that tie, the earlier one does.
 fn goes_first<T, E>(items: [T], row: Int, other: Int, before: fn(T, T) -> Bool fails E) -> Bool
@@ -60,17 +59,21 @@ pub fn find_places<T, E>(
 ) -> List<Int> fails E {
   unlisted = items.size - listed.size
   old_places = List.filled_by(listed.size, k => listed[k] - k)
-  var places = List.filled(rows.size, 0), place = 0
+  var places = List.filled(rows.size, 0), place = 0, passed = 0
   for k, row in rows {
     place += gallop.count_wins(unlisted - place, steps => {
-      goes_first(items, unlisted_row(old_places, place + steps), row, before)
+      rank = place + steps
+      goes_first(items, rank + listed_ahead(old_places, rank, passed), row, before)
     })
 
     places[k] = place
+    passed = listed_ahead(old_places, place, passed)
   }
 
   places
 }
 
-// The position of the unlisted row that has `rank` others ahead of it.
-fn unlisted_row(old_places: [Int], rank: Int) -> Int { rank + count_below(old_places, rank + 1) }
+// Counts the listed rows that were ahead of the unlisted one of this rank, given that `known` were.
+fn listed_ahead(old_places: [Int], rank: Int, known: Int) -> Int {
+  known + gallop.from_start(old_places[known..], place => place <= rank)
+}

@@ -3,17 +3,71 @@
 // For each changed row, sorting takes at most one comparison per binary digit of the table's size,
 // and finding its place at most two, whatever the answers are.
 
+part proofs/placing
+
 import ./gallop
+import ./listing { are_below, below, is_rising, never_falls }
+import ./ranking { is_order }
+
+// Says that a stable sort puts one row ahead of another.
+pub spec fn precedes<T>(items: [T], row: Int, other: Int, before: fn(T, T) -> Bool) -> Bool {
+  0 <= row < items.size
+    and 0 <= other < items.size
+    and (before(items[row], items[other]) or (row < other and not before(items[other], items[row])))
+}
+
+// Says that none of the first `count` rows precedes the one on its left.
+pub spec fn are_in_order<T>(items: [T], rows: [Int], count: Int, before: fn(T, T) -> Bool) -> Bool {
+  count <= rows.size and every k in 1..count { not precedes(items, rows[k], rows[k - 1], before) }
+}
+
+// How many unlisted rows are ahead of each listed one.
+pub spec fn places_of(listed: [Int]) -> List<Int> {
+  opaque
+
+  claim result.size == listed.size and every k in 0..listed.size { result[k] == listed[k] - k }
+
+  last = listed.last() else return []
+  places_of(listed[..listed.size - 1]) + [last - (listed.size - 1)]
+}
+
+// The position of the unlisted row that has `rank` others ahead of it, given the listed rows'
+// places.
+pub spec fn unlisted_row(places: [Int], rank: Int) -> Int { rank + below(places, rank + 1) }
+
+// Says that the row goes after `place` unlisted rows, judging by the one on each side.
+pub spec fn is_place<T>(
+  items: [T],
+  listed: [Int],
+  row: Int,
+  place: Int,
+  before: fn(T, T) -> Bool,
+) -> Bool {
+  (place == 0 or precedes(items, unlisted_row(places_of(listed), place - 1), row, before))
+    and (place == items.size - listed.size
+      or not precedes(items, unlisted_row(places_of(listed), place), row, before))
+}
 
 // Says whether one row ends up ahead of another. Of two that tie, the earlier one does.
 fn goes_first<T, E>(items: [T], row: Int, other: Int, before: fn(T, T) -> Bool fails E) -> Bool
     fails E {
+  require 0 <= row < items.size, 0 <= other < items.size
+  claim if succeeds and is_order(before) { result == precedes(items, row, other, before) }
+
+  proof ranking.compare_three(items[row], items[other], items[row], before)
   if row < other { not before(items[other], items[row]) } else { before(items[row], items[other]) }
 }
 
 // Returns the rows in the order that they end up in.
 pub fn in_order<T, E>(items: [T], rows: [Int], before: fn(T, T) -> Bool fails E) -> List<Int>
     fails E {
+  proved require are_below(rows, items.size)
+  claim if succeeds {
+    is_permutation(result, rows) and are_below(result, items.size)
+  }
+
+  claim if succeeds and is_order(before) { are_in_order(items, result, result.size, before) }
+
   var sorted = copy rows, spare = copy rows
   sort(items, edit sorted, edit spare, before)
   sorted
@@ -23,22 +77,47 @@ pub fn in_order<T, E>(items: [T], rows: [Int], before: fn(T, T) -> Bool fails E)
 fn sort<T, E>(items: [T], edit rows: [Int], edit spare: [Int], before: fn(T, T) -> Bool fails E)
     fails E {
   require rows.size <= spare.size
+  proved require are_below(rows, items.size)
+  claim if succeeds {
+    is_permutation(rows, old rows) and are_below(rows, items.size)
+  }
+
+  claim if succeeds and is_order(before) { are_in_order(items, rows, rows.size, before) }
   decreases rows.size
 
   if rows.size < 2 { return }
   middle = rows.size / 2
   sort(items, edit rows[..middle], edit spare, before)
+  spec front = rows[..middle]
   sort(items, edit rows[middle..], edit spare, before)
+  prove rows[..middle] == front
+  proof halves_are_kept(rows[..middle], rows[middle..], old rows)
   merge(items, rows[..middle], rows[middle..], edit spare[..rows.size], before)
   rows.copy_from(spare[..rows.size])
 }
 
 fn merge<T, E>(items: [T], a: [Int], b: [Int], edit out: [Int], before: fn(T, T) -> Bool fails E)
     fails E {
+  spec are_runs = is_order(before)
+    and are_in_order(items, a, a.size, before)
+    and are_in_order(items, b, b.size, before)
   require out.size == a.size + b.size
+  proved require are_below(a, items.size), are_below(b, items.size)
+  claim if succeeds { is_permutation(out, a + b) and are_below(out, items.size) }
+  claim if succeeds and are_runs { are_in_order(items, out, out.size, before) }
 
   var i = 0, j = 0
   while i + j < out.size {
+    invariant 0 <= i <= a.size and 0 <= j <= b.size
+    invariant is_permutation(out[..i + j], a[..i] + b[..j])
+    invariant every k in 0..i + j { 0 <= out[k] < items.size }
+    invariant if are_runs { are_in_order(items, out, i + j, before) }
+    invariant if are_runs and i + j > 0 {
+      (i == a.size or not precedes(items, a[i], out[i + j - 1], before))
+        and (j == b.size or not precedes(items, b[j], out[i + j - 1], before))
+    }
+
+    proof if i < a.size and j < b.size { compare_three(items, a[i], b[j], a[i], before) }
     if j == b.size or (i < a.size and goes_first(items, a[i], b[j], before)) {
       out[i + j] = a[i]
       i += 1
@@ -57,14 +136,34 @@ pub fn find_places<T, E>(
   rows: [Int],
   before: fn(T, T) -> Bool fails E,
 ) -> List<Int> fails E {
-  unlisted = items.size - listed.size
+  proved require is_rising(listed), are_below(listed, items.size), are_below(rows, items.size)
+  claim if succeeds { result.size == rows.size and never_falls(result) }
+  claim if succeeds { are_below(result, items.size - listed.size + 1) }
+  claim if succeeds and is_order(before) and are_in_order(items, rows, rows.size, before) {
+    every k in 0..rows.size { is_place(items, listed, rows[k], result[k], before) }
+  }
+
+  proof listing.rising_rows_spread(listed, items.size)
   old_places = List.filled_by(listed.size, k => listed[k] - k)
   var places = List.filled(rows.size, 0), place = 0, passed = 0
+  prove old_places == places_of(listed)
   for k, row in rows {
-    place += gallop.count_wins(unlisted - place, steps => {
-      rank = place + steps
-      goes_first(items, rank + listed_ahead(old_places, rank, passed), row, before)
-    })
+    invariant 0 <= place <= items.size - listed.size and 0 <= passed <= below(old_places, place + 1)
+    invariant places.size == rows.size and never_falls(places[..k])
+    invariant (k == 0 and place == 0) or (k > 0 and place == places[k - 1])
+    invariant every j in 0..k { 0 <= places[j] <= place }
+    invariant if is_order(before) and are_in_order(items, rows, rows.size, before) {
+      every j in 0..k { is_place(items, listed, rows[j], places[j], before) }
+    }
+
+    proof if k > 0 {
+      compare_three(items, unlisted_row(places_of(listed), place - 1), row, rows[k - 1], before)
+    }
+
+    place = next_place(items, old_places, row, place, passed, before)
+    prove if is_order(before) and are_in_order(items, rows, rows.size, before) {
+      is_place(items, listed, row, place, before)
+    }
 
     places[k] = place
     passed = listed_ahead(old_places, place, passed)
@@ -73,7 +172,40 @@ pub fn find_places<T, E>(
   places
 }
 
+// Finds a place from `start` on. `passed` listed rows are known to have been ahead of that one.
+fn next_place<T, E>(
+  items: [T],
+  old_places: [Int],
+  row: Int,
+  start: Int,
+  passed: Int,
+  before: fn(T, T) -> Bool fails E,
+) -> Int fails E {
+  spec last = items.size - old_places.size
+  proved require never_falls(old_places), 0 <= row < items.size, 0 <= start <= last
+  proved require 0 <= passed <= below(old_places, start + 1)
+  claim if succeeds { start <= result <= last }
+  claim if succeeds and is_order(before) and result > start {
+    precedes(items, unlisted_row(old_places, result - 1), row, before)
+  }
+
+  claim if succeeds and is_order(before) and result < last {
+    not precedes(items, unlisted_row(old_places, result), row, before)
+  }
+
+  start + gallop.count_wins(items.size - old_places.size - start, steps => {
+    rank = start + steps
+    goes_first(items, rank + listed_ahead(old_places, rank, passed), row, before)
+  })
+}
+
 // Counts the listed rows that were ahead of the unlisted one of this rank, given that `known` were.
 fn listed_ahead(old_places: [Int], rank: Int, known: Int) -> Int {
+  require 0 <= known <= old_places.size
+  claim known <= result <= old_places.size
+  claim if never_falls(old_places) and known <= below(old_places, rank + 1) {
+    result == below(old_places, rank + 1)
+  }
+
   known + gallop.from_start(old_places[known..], place => place <= rank)
 }

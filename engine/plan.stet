@@ -2,20 +2,76 @@
 //
 // The unlisted rows keep their order, and fill the positions that the listed ones don't take.
 
-import ./listing { count_below }
+part proofs/plan
+
+import ./listing { are_below, below, count_below, is_rising, never_falls }
 
 // `landings` has the new position of each of the `listed` rows. `places` has how many unlisted rows
 // end up ahead of each, in their new order.
 pub data Plan { size: Size, listed: List<Int>, landings: List<Int>, places: List<Int> }
 
-// `rows` has the listed rows in their new order.
+pub spec fn Plan.is_tidy(self) -> Bool {
+  @landings.size == @listed.size
+    and @places.size == @listed.size
+    and is_rising(@listed)
+    and are_below(@listed, @size)
+    and never_falls(@places)
+    and are_below(@places, @size - @listed.size + 1)
+}
+
+// A row's new position.
+pub spec fn Plan.goal(self, row: Int) -> Int {
+  opaque
+
+  ahead = below(@listed, row)
+  if @listed.has(row) and ahead < @landings.size { return @landings[ahead] }
+  row - ahead + below(@places, row - ahead + 1)
+}
+
+// Says that each row has a position of its own, and that the unlisted ones keep their order.
+pub spec fn Plan.is_sound(self) -> Bool {
+  (every row in 0..@size { 0 <= @goal(row) < @size }) and every last in 0..@size {
+    every row in 0..last {
+      @goal(row) != @goal(last)
+        and (@listed.has(row) or @listed.has(last) or @goal(row) < @goal(last))
+    }
+  }
+}
+
+// Says that `rows` has the listed rows in their new order.
+pub spec fn Plan.follows(self, rows: [Int]) -> Bool {
+  @is_tidy()
+    and rows.size == @listed.size
+    and is_permutation(rows, @listed)
+    and every k in 0..rows.size { @goal(rows[k]) == @places[k] + k }
+}
+
 pub fn Plan.new(size: Size, take listed: List<Int>, rows: [Int], take places: List<Int>) -> Plan {
+  proved require is_rising(listed), are_below(listed, size), is_permutation(rows, listed)
+  proved require places.size == rows.size,
+    never_falls(places),
+    are_below(places, size - listed.size + 1)
+  claim result.size == size and result.listed == old listed and result.places == old places
+  claim result.follows(rows) and result.is_sound()
+
+  proof each_is_listed_once(rows, listed)
   var landings = List.filled(listed.size, 0)
-  for k, row in rows { landings[count_below(listed, row)] = places[k] + k }
-  Plan { size, listed, landings, places }
+  for k, row in rows {
+    invariant landings.size == listed.size
+    invariant every j in 0..k { landings[below(listed, rows[j])] == places[j] + j }
+
+    landings[count_below(listed, row)] = places[k] + k
+  }
+
+  plan = Plan { size, listed, landings, places }
+  proof landings_are_goals(plan)
+  proof no_goal_is_shared(plan, rows)
+  plan
 }
 
 pub fn Plan.new_position(self, row: Int) -> Int {
+  claim if @is_tidy() { result == @goal(row) }
+
   ahead = count_below(@listed, row)
   if ahead < @listed.size and @listed[ahead] == row { return @landings[ahead] }
   rank = row - ahead
@@ -25,14 +81,40 @@ pub fn Plan.new_position(self, row: Int) -> Int {
 // The rows of `start..end` move together, and the first goes to `to`. A listed row moves alone.
 pub data Block { start: Int, end: Int, to: Int, is_listed: Bool }
 
+pub spec fn Plan.has_block(self, block: Block) -> Bool {
+  0 <= block.start < block.end <= @size and every row in block.start..block.end {
+    @goal(row) == block.to + row - block.start and @listed.has(row) == block.is_listed
+  }
+}
+
+// Where the first `count` blocks end.
+pub spec fn end_of(blocks: [Block], count: Int) -> Int {
+  if 1 <= count <= blocks.size { blocks[count - 1].end } else { 0 }
+}
+
+// Says that the blocks cover the rows up to `end`, in order.
+pub spec fn Plan.has_blocks(self, blocks: [Block], end: Int) -> Bool {
+  end_of(blocks, blocks.size) == end and every k in 0..blocks.size {
+    @has_block(blocks[k]) and blocks[k].start == end_of(blocks, k)
+  }
+}
+
 // Cuts the whole table into blocks. Each listed row adds at most three.
 pub fn Plan.blocks(self) -> List<Block> {
+  proved require @is_tidy()
+  claim @has_blocks(result, @size)
+
   // These count the listed rows that are ahead of `start`, before the refresh and after it.
   var ahead = 0, landed = 0
   var blocks = List<Block>(), start = 0
   while start < @size {
+    invariant 0 <= start <= @size and @has_blocks(blocks, start)
+    invariant ahead == below(@listed, start) and 0 <= landed <= below(@places, start - ahead + 1)
+    decreases @size - start + @places.size - landed
+
     next_listed = if ahead < @listed.size { @listed[ahead] } else { @size }
     if start == next_listed {
+      proof landings_are_goals(self)
       blocks.push(Block { start, end: start + 1, to: @landings[ahead], is_listed: true })
       (start, ahead) = (start + 1, ahead + 1)
     } else if landed < @places.size and @places[landed] <= start - ahead {
@@ -40,6 +122,7 @@ pub fn Plan.blocks(self) -> List<Block> {
     } else {
       next_landing = if landed < @places.size { @places[landed] + ahead } else { @size }
       end = min(next_listed, next_landing)
+      proof move_together(self, start, end, ahead, landed)
       blocks.push(Block { start, end, to: start - ahead + landed, is_listed: false })
       start = end
     }
@@ -51,16 +134,36 @@ pub fn Plan.blocks(self) -> List<Block> {
 // The positions from `first` to `last`, including both.
 pub data Stretch { first: Int, last: Int }
 
+pub spec fn covers(stretches: [Stretch], position: Int) -> Bool {
+  any stretch in stretches { stretch.first <= position <= stretch.last }
+}
+
+// Says that the stretches are in order below `end`, that none is empty, and that no two touch.
+pub spec fn are_apart(stretches: [Stretch], end: Int) -> Bool {
+  (every stretch in stretches { 0 <= stretch.first <= stretch.last < end })
+    and every k in 1..stretches.size { stretches[k - 1].last + 1 < stretches[k].first }
+}
+
 // Joins the blocks that move. Wherever a row has gone, another has come.
-pub fn stretches(blocks: [Block]) -> List<Stretch> {
+pub fn Plan.stretches(self, blocks: [Block]) -> List<Stretch> {
+  proved require @has_blocks(blocks, @size)
+  claim are_apart(result, @size)
+  claim every row in 0..@size { covers(result, row) == (@goal(row) != row) }
+
   var joined = List<Stretch>()
-  for block in blocks {
+  for k, block in blocks {
+    invariant are_apart(joined, end_of(blocks, k))
+    invariant every row in 0..end_of(blocks, k) { covers(joined, row) == (@goal(row) != row) }
+
+    spec was = joined
     if block.to == block.start { continue }
     if edit joined.last() is some(stretch) and stretch.last + 1 == block.start {
       stretch.last = block.end - 1
     } else {
       joined.push(Stretch { first: block.start, last: block.end - 1 })
     }
+
+    proof block_is_covered(joined, was, block)
   }
 
   joined

@@ -1,7 +1,7 @@
 // Refreshes a table from its listed rows, and reports who moved. Every comparison is made before
 // the first record moves, so a failure has nothing to undo.
 
-import ./listing { Listing }
+import ./listing { Listing, rising_rows_spread }
 import ./placing
 import ./plan { Plan, Stretch }
 import ./shifting
@@ -27,7 +27,10 @@ pub fn Report.new_position(self, old_position: Int) -> Int? {
 
 pub fn refresh<T: Copy, E>(edit items: [T], take listing: Listing, before: fn(T, T) -> Bool fails E)
     -> Report fails E {
+  proved require listing.is_tidy(items.size)
+
   Listing { listed, changed, left } = take listing
+  proof rising_rows_spread(listed, items.size)
   var rows = placing.in_order(items, changed, before)
   var places = placing.find_places(items, listed, rows, before)
   moves = List.filled_by(rows.size, k => Move { from: rows[k], to: places[k] + k })
@@ -38,5 +41,5 @@ pub fn refresh<T: Copy, E>(edit items: [T], take listing: Listing, before: fn(T,
   planned = Plan.new(items.size, listed, rows, places)
   blocks = planned.blocks()
   shifting.carry_out(edit items, planned, blocks)
-  Report { staying: items.size - left.size, moves, stretches: plan.stretches(blocks), plan: planned }
+  Report { staying: items.size - left.size, moves, stretches: planned.stretches(blocks), plan: planned }
 }

@@ -4,7 +4,7 @@
 
 pub module
 
-import ./engine/listing { Listing }
+import ./engine/listing { Listing, are_below, is_lowest_outside }
 import ./engine/moves { Copying, Swapping }
 import ./engine/plan
 import ./engine/ranking { has_same_ties, is_order, is_run, simply_sorted }
@@ -120,5 +120,17 @@ pub fn refresh<T: Copy, E>(
   changed: [Int],
   left: [Int],
 ) -> Report fails OutsideTable | E {
+  spec listed = changed + left
+
+  claim is_permutation(items, old items)
+  claim if fails { identical(items, old items) }
+  claim if not are_below(listed, items.size) {
+    fails OutsideTable { position } and is_lowest_outside(position, listed, items.size)
+  }
+
+  claim if succeeds { result.tracks(items, old items) and result.puts_last(left) }
+  claim if succeeds { result.has_true_moves(changed, left) and result.has_true_stretches() }
+  claim terminates
+
   refreshing.refresh(edit items, Listing.new(items.size, changed, left), before)
 }

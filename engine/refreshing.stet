@@ -1,10 +1,12 @@
 // Refreshes a table from its listed rows, and reports who moved. Every comparison is made before
 // the first record moves, so a failure has nothing to undo.
 
-import ./listing { Listing, rising_rows_spread }
+part proofs/refreshing
+
+import ./listing { Listing, are_below, is_rising, never_falls, rising_rows_spread }
 import ./placing
-import ./plan { Plan, Stretch }
-import ./shifting
+import ./plan { Block, Plan, Stretch, are_apart, covers, each_is_listed_once, unlisted_goal }
+import ./shifting { is_carried_out }
 
 pub data Move { from: Int, to: Int }
 
@@ -19,27 +21,113 @@ pub type Report {
   pub readonly stretches: List<Stretch>,
   plan: Plan,
 }
+  claim @plan.is_tidy()
 
 // Where the row from any old position is now, or none if the table had no such position.
 pub fn Report.new_position(self, old_position: Int) -> Int? {
+  claim (result is not none) == (0 <= old_position < @size())
+  claim if result is some(position) { position == @goal(old_position) }
+
   if 0 <= old_position < @plan.size { @plan.new_position(old_position) } else { none }
 }
 
-pub fn refresh<T: Copy, E>(edit items: [T], take listing: Listing, before: fn(T, T) -> Bool fails E)
-    -> Report fails E {
+// How many rows the table has.
+pub spec fn Report.size(self) -> Int { @plan.size }
+
+// What `new_position` gives for a row of the table.
+pub spec fn Report.goal(self, row: Int) -> Int { @plan.goal(row) }
+
+// Says that each row of `was` has a new position of its own, and is now there.
+pub spec fn Report.tracks<T>(self, now: [T], was: [T]) -> Bool {
+  is_carried_out(@plan, now, was) and @plan.is_sound()
+}
+
+// Says that just the rows that left are past those that stay, in their earlier order.
+pub spec fn Report.puts_last(self, left: [Int]) -> Bool { are_last(@plan, left, @staying) }
+
+spec fn are_last(plan: Plan, left: [Int], staying: Int) -> Bool {
+  0 <= staying <= plan.size
+    and (every row in 0..plan.size { left.has(row) == (plan.goal(row) >= staying) })
+    and every last in 0..plan.size {
+      every row in 0..last {
+        if left.has(row) and left.has(last) { plan.goal(row) < plan.goal(last) }
+      }
+    }
+}
+
+// Says that the moves are those of the changed rows that stay, in order of new position.
+pub spec fn Report.has_true_moves(self, changed: [Int], left: [Int]) -> Bool {
+  (every move in @moves { 0 <= move.from < @size() and move.to == @goal(move.from) })
+    and (every k in 1..@moves.size { @moves[k - 1].to < @moves[k].to })
+    and every row in 0..@size() {
+      (changed.has(row) and not left.has(row)) == any move in @moves { move.from == row }
+    }
+}
+
+// Says that the stretches have just the positions whose row didn't stay put.
+pub spec fn Report.has_true_stretches(self) -> Bool {
+  are_apart(@stretches, @size())
+    and every row in 0..@size() { covers(@stretches, row) == (@goal(row) != row) }
+}
+
+pub fn refresh<T: Copy, E>(
+  edit items: [T],
+  listing: Listing,
+  before: fn(T, T) -> Bool fails E,
+) -> Report fails E {
   proved require listing.is_tidy(items.size)
+  claim is_permutation(items, old items)
+  claim if fails { identical(items, old items) }
+  claim if succeeds {
+    result.tracks(items, old items) and result.puts_last(listing.left)
+  }
 
-  Listing { listed, changed, left } = take listing
-  proof rising_rows_spread(listed, items.size)
-  var rows = placing.in_order(items, changed, before)
-  var places = placing.find_places(items, listed, rows, before)
-  moves = List.filled_by(rows.size, k => Move { from: rows[k], to: places[k] + k })
+  claim if succeeds {
+    result.has_true_moves(listing.changed, listing.left) and result.has_true_stretches()
+  }
 
-  // The rows that left go after all the others.
-  rows.extend(left)
-  places.grow_by(left.size, items.size - listed.size)
-  planned = Plan.new(items.size, listed, rows, places)
-  blocks = planned.blocks()
-  shifting.carry_out(edit items, planned, blocks)
-  Report { staying: items.size - left.size, moves, stretches: planned.stretches(blocks), plan: planned }
+  claim terminates
+
+  rows = placing.in_order(items, listing.changed, before)
+  places = placing.find_places(items, listing.listed, rows, before)
+  plan = plan_with_leavers(items.size, listing, rows, places)
+  blocks = plan.blocks()
+  shifting.carry_out(edit items, plan, blocks)
+  report_of(plan, blocks, listing, rows)
+}
+
+// Says that the plan has the changed rows in the order of `rows`, and then those that left.
+spec fn is_plan_for(plan: Plan, listing: Listing, rows: [Int]) -> Bool {
+  listing.is_tidy(plan.size)
+    and plan.listed == listing.listed
+    and is_permutation(rows, listing.changed)
+    and plan.follows(rows + listing.left)
+    and (every k in 0..rows.size { plan.goal(rows[k]) == plan.places[k] + k })
+    and are_last(plan, listing.left, plan.size - listing.left.size)
+}
+
+// The rows that left go after all the others.
+fn plan_with_leavers(size: Size, listing: Listing, rows: [Int], places: [Int]) -> Plan {
+  proved require listing.is_tidy(size), is_permutation(rows, listing.changed)
+  proved require places.size == rows.size, never_falls(places)
+  proved require are_below(places, size - listing.listed.size + 1)
+  claim result.size == size and result.is_sound() and is_plan_for(result, listing, rows)
+  claim every k in 0..rows.size { result.places[k] == places[k] }
+
+  proof rising_rows_spread(listing.listed, size)
+  last_places = List.filled(listing.left.size, size - listing.listed.size)
+  plan = Plan.new(size, listing.listed, rows + listing.left, places + last_places)
+  proof leavers_are_last(plan, rows, listing.left)
+  plan
+}
+
+fn report_of(take plan: Plan, blocks: [Block], listing: Listing, rows: [Int]) -> Report {
+  proved require is_plan_for(plan, listing, rows), plan.has_blocks(blocks, plan.size)
+  claim identical(result.plan, old plan) and result.staying == result.size() - listing.left.size
+  claim result.has_true_moves(listing.changed, listing.left) and result.has_true_stretches()
+
+  moves = List.filled_by(rows.size, k => Move { from: rows[k], to: plan.places[k] + k })
+  proof permutation_has_same_items(rows, listing.changed)
+  prove every k in 0..rows.size { moves[k].from == rows[k] and not listing.left.has(rows[k]) }
+  Report { staying: plan.size - listing.left.size, moves, stretches: plan.stretches(blocks), plan }
 }

@@ -8,7 +8,7 @@ import ./engine/listing { Listing, are_below, is_lowest_outside }
 import ./engine/moves { Copying, Swapping }
 import ./engine/plan
 import ./engine/ranking { has_same_ties, is_order, is_run, simply_sorted }
-import ./engine/refreshing
+import ./engine/refreshing { is_promise_kept, those_staying }
 import ./engine/schedule
 import ./engine/sharing
 import ./engine/tuning { Tuning }
@@ -130,7 +130,13 @@ pub fn refresh<T: Copy, E>(
 
   claim if succeeds { result.tracks(items, old items) and result.puts_last(left) }
   claim if succeeds { result.has_true_moves(changed, left) and result.has_true_stretches() }
+  claim if succeeds and is_order(before) and is_promise_kept(old items, listed, before) {
+    identical(items[..result.staying], simply_sorted(those_staying(old items, left), before))
+  }
+
   claim terminates
 
-  refreshing.refresh(edit items, Listing.new(items.size, changed, left), before)
+  tidy = Listing.new(items.size, changed, left)
+  proof refreshing.same_rows_stay(items, tidy.left, left)
+  refreshing.refresh(edit items, tidy, before)
 }

@@ -3,10 +3,13 @@
 
 part proofs/refreshing
 
-import ./listing { Listing, are_below, is_rising, never_falls, rising_rows_spread }
-import ./placing
+import ./listing {
+  Listing, are_below, below, is_rising, neighbors_settle_count, never_falls, rising_rows_spread,
+}
+import ./placing { are_in_order, is_place, places_of, precedes, unlisted_row }
 import ./plan { Block, Plan, Stretch, are_apart, covers, each_is_listed_once, unlisted_goal }
-import ./shifting { is_carried_out }
+import ./ranking { is_order, simply_sorted }
+import ./shifting { goals_of, is_carried_out }
 
 pub data Move { from: Int, to: Int }
 
@@ -70,6 +73,25 @@ pub spec fn Report.has_true_stretches(self) -> Bool {
     and every row in 0..@size() { covers(@stretches, row) == (@goal(row) != row) }
 }
 
+// The caller's promise, which is that no unlisted row has to come before one on its left.
+pub spec fn is_promise_kept<T>(items: [T], listed: [Int], before: fn(T, T) -> Bool) -> Bool {
+  every last in 0..items.size {
+    every row in 0..last {
+      listed.has(row) or listed.has(last) or not before(items[last], items[row])
+    }
+  }
+}
+
+// The table without the rows that left.
+pub spec fn those_staying<T>(items: [T], left: [Int]) -> List<T> {
+  opaque
+
+  if items.size == 0 { return [] }
+  last = items.size - 1
+  rest = those_staying(items[..last], left)
+  if left.has(last) { rest } else { rest + [items[last]] }
+}
+
 pub fn refresh<T: Copy, E>(
   edit items: [T],
   listing: Listing,
@@ -86,6 +108,13 @@ pub fn refresh<T: Copy, E>(
     result.has_true_moves(listing.changed, listing.left) and result.has_true_stretches()
   }
 
+  claim if succeeds and is_order(before) and is_promise_kept(old items, listing.listed, before) {
+    identical(
+      items[..result.staying],
+      simply_sorted(those_staying(old items, listing.left), before),
+    )
+  }
+
   claim terminates
 
   rows = placing.in_order(items, listing.changed, before)
@@ -93,6 +122,10 @@ pub fn refresh<T: Copy, E>(
   plan = plan_with_leavers(items.size, listing, rows, places)
   blocks = plan.blocks()
   shifting.carry_out(edit items, plan, blocks)
+  proof if is_order(before) and is_promise_kept(old items, listing.listed, before) {
+    stayers_are_sorted(plan, listing, rows, items, old items, before)
+  }
+
   report_of(plan, blocks, listing, rows)
 }
 

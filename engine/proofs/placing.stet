@@ -1,4 +1,4 @@
-// Why rows that each precede the next are in the simple sort's order.
+// What the sort of the changed rows and the search for their places rely on.
 
 part of placing
 

@@ -1,4 +1,4 @@
-// Why a refresh puts the rows that left last.
+// Why a refresh puts the rows that left last, and the others in the simple sort's order.
 
 part of refreshing
 
@@ -25,4 +25,196 @@ proof fn leavers_are_last(plan: Plan, rows: [Int], left: [Int]) {
       unlisted_goal(plan, row)
     }
   }
+}
+
+pub proof fn same_rows_stay<T>(items: [T], left: [Int], others: [Int]) {
+  require every row in 0..items.size { left.has(row) == others.has(row) }
+  claim identical(those_staying(items, left), those_staying(items, others))
+
+  unfold those_staying(items, left)
+  unfold those_staying(items, others)
+  if items.size > 0 { same_rows_stay(items[..items.size - 1], left, others) }
+}
+
+proof fn rank_finds_row(plan: Plan, row: Int) {
+  require plan.is_tidy(), not plan.listed.has(row)
+  claim unlisted_row(places_of(plan.listed), plan.rank(row)) == row
+
+  ahead = below(plan.listed, row)
+  rising_rows_spread(plan.listed, plan.size)
+  prove ahead == 0 or plan.listed[ahead - 1] < row
+  prove ahead == plan.listed.size or row < plan.listed[ahead]
+  neighbors_settle_count(places_of(plan.listed), plan.rank(row) + 1, ahead)
+}
+
+// Says that the comparison and the promise can be trusted, and have decided the plan.
+spec fn is_decided<T>(plan: Plan, rows: [Int], items: [T], before: fn(T, T) -> Bool) -> Bool {
+  is_order(before)
+    and is_promise_kept(items, plan.listed, before)
+    and are_in_order(items, rows, rows.size, before)
+    and rows.size <= plan.places.size
+    and every k in 0..rows.size {
+      is_place(items, plan.listed, rows[k], plan.places[k], before)
+    }
+}
+
+// Two rows that end up side by side were either promised to be in order, or found to be.
+proof fn neighbors_are_in_order<T>(
+  plan: Plan,
+  rows: [Int],
+  row: Int,
+  next: Int,
+  items: [T],
+  before: fn(T, T) -> Bool,
+) {
+  require plan.is_tidy(),
+    plan.is_sound(),
+    plan.size == items.size,
+    is_decided(plan, rows, items, before)
+  require every k in 0..rows.size { plan.goal(rows[k]) == plan.places[k] + k }
+  require 0 <= row < items.size, 0 <= next < items.size, plan.goal(next) == plan.goal(row) + 1
+  require rows.has(row) or not plan.listed.has(row), rows.has(next) or not plan.listed.has(next)
+  claim precedes(items, row, next, before)
+
+  placing.compare_three(items, row, next, row, before)
+  if rows.find(row) is some(j) and rows.find(next) is some(k) {
+    prove j < k
+    prove k == j + 1
+  } else if rows.find(row) is some(j) {
+    unlisted_goal(plan, next)
+    rank_finds_row(plan, next)
+    prove plan.places[j] == plan.rank(next)
+  } else if rows.find(next) is some(k) {
+    unlisted_goal(plan, row)
+    rank_finds_row(plan, row)
+    prove plan.places[k] == plan.rank(row) + 1
+  } else {
+    prove row < next
+  }
+}
+
+// The row that each position gets.
+spec fn sources_of(plan: Plan) -> List<Int> {
+  opaque
+
+  claim result.size == plan.size
+
+  range_list(0, plan.size).map(at => goals_of(plan).find(at) else -1)
+}
+
+proof fn every_position_is_filled(plan: Plan) {
+  spec sources = sources_of(plan)
+
+  require plan.is_sound()
+
+  claim every at in 0..plan.size {
+    0 <= sources[at] < plan.size and plan.goal(sources[at]) == at
+  }
+
+  pigeonhole_in_range(goals_of(plan), goal => goal, 0, plan.size)
+  unfold sources_of(plan)
+}
+
+spec fn all_precede<T>(items: [T], rows: [Int], count: Int, before: fn(T, T) -> Bool) -> Bool {
+  count <= rows.size and every last in 0..count {
+    every k in 0..last { precedes(items, rows[k], rows[last], before) }
+  }
+}
+
+proof fn neighbors_settle_order<T>(items: [T], rows: [Int], count: Int, before: fn(T, T) -> Bool) {
+  require is_order(before), count <= rows.size
+  require every k in 1..count { precedes(items, rows[k - 1], rows[k], before) }
+  claim all_precede(items, rows, count, before)
+
+  if count < 2 { return }
+  neighbors_settle_order(items, rows, count - 1, before)
+  prove every k in 0..count - 1 { precedes(items, rows[k], rows[count - 1], before) } by {
+    placing.compare_three(items, rows[count - 2], rows[k], rows[count - 1], before)
+  }
+}
+
+// Says that `sources` names just the rows that stay, and that `out` has their records.
+spec fn has_stayers<T>(out: [T], sources: [Int], items: [T], left: [Int]) -> Bool {
+  out.size == sources.size
+    and (every k in 0..out.size {
+      0 <= sources[k] < items.size
+        and not left.has(sources[k])
+        and identical(out[k], items[sources[k]])
+    })
+    and every row in 0..items.size { left.has(row) or sources.has(row) }
+}
+
+proof fn last_is_taken_out<T>(out: [T], sources: [Int], items: [T], left: [Int], at: Int) {
+  require has_stayers(out, sources, items, left), 0 <= at < sources.size
+  require every k in 0..sources.size { (sources[k] == items.size - 1) == (k == at) }
+  claim has_stayers(out.without(at), sources.without(at), items[..items.size - 1], left)
+
+  prove every k in 0..sources.size {
+    k == at or sources.without(at)[if k < at { k } else { k - 1 }] == sources[k]
+  }
+}
+
+// Without the table's last row they're sorted, and it's just where the simple sort would add it.
+proof fn order_is_the_simple_one<T>(
+  out: [T],
+  sources: [Int],
+  items: [T],
+  left: [Int],
+  before: fn(T, T) -> Bool,
+) {
+  require is_order(before), has_stayers(out, sources, items, left)
+  require all_precede(items, sources, sources.size, before)
+  claim identical(out, simply_sorted(those_staying(items, left), before))
+  decreases items.size
+
+  unfold those_staying(items, left)
+  if items.size == 0 {
+    prove out.size == 0 or sources[0] < 0
+    return
+  }
+
+  last = items.size - 1
+  if sources.find(last) is some(at) {
+    ranking.compare_three(items[last], items[last], items[last], before)
+    last_is_taken_out(out, sources, items, left, at)
+    order_is_the_simple_one(out.without(at), sources.without(at), items[..last], left, before)
+    if at > 0 {
+      ranking.compare_three(out[at - 1], items[last], items[last], before)
+    }
+
+    ranking.added_at(those_staying(items[..last], left), items[last], at, before)
+    prove identical(out, out.without(at)[..at] + [items[last]] + out.without(at)[at..])
+  } else {
+    order_is_the_simple_one(out, sources, items[..last], left, before)
+  }
+}
+
+proof fn stayers_are_sorted<T>(
+  plan: Plan,
+  listing: Listing,
+  rows: [Int],
+  now: [T],
+  was: [T],
+  before: fn(T, T) -> Bool,
+) {
+  spec staying = plan.size - listing.left.size
+
+  require is_plan_for(plan, listing, rows), plan.is_sound(), is_carried_out(plan, now, was)
+  require is_decided(plan, rows, was, before)
+
+  claim identical(now[..staying], simply_sorted(those_staying(was, listing.left), before))
+
+  sources = sources_of(plan)[..staying]
+  every_position_is_filled(plan)
+  prove every row in 0..plan.size { listing.left.has(row) or sources[plan.goal(row)] == row }
+  prove every row in plan.listed { rows.has(row) or listing.left.has(row) } by {
+    each_is_listed_once(rows + listing.left, plan.listed)
+  }
+
+  prove every k in 1..staying { precedes(was, sources[k - 1], sources[k], before) } by {
+    neighbors_are_in_order(plan, rows, sources[k - 1], sources[k], was, before)
+  }
+
+  neighbors_settle_order(was, sources, staying, before)
+  order_is_the_simple_one(now[..staying], sources, was, listing.left, before)
 }

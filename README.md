@@ -102,7 +102,7 @@ These are proved of all four calls, for slices of any size and any number of thr
 
 Where the proofs stop:
 - Stet proves generic code at the types that it's given. Here those are Int with an unknown comparison, and the records and comparisons of demo/, bench/ and test/. That the sort doesn't panic is proved only for Int, and for `sort` on the standings of the example above, though the code never looks inside an item.
-- To prove that your own records are all kept and come out in order, and that the sort ends, put claims on a function of yours that calls it, as `refresh` does in proved.stet. That takes a few minutes. Leave out `never panics`: in a program that imports the package, the prover couldn't show that nine of the indexes are in range.
+- To prove that your own records are all kept and come out in order, and that the sort ends, put claims on a function of yours that calls it, as `sort_standings` does in proved.stet. That takes a few minutes. Leave out `never panics`: in a program that imports the package, the prover couldn't show that nine of the indexes are in range.
 - They take Stet's word for the standard library, and that threads give the result of a plain loop. They assume that memory and the stack don't run out.
 - A build only searches briefly, so it keeps some of the proved checks, and makes them at run time. For the same reason `stet add` still lists guards, and loops that it can't see the end of.
 - They say nothing of time, or of whether a failure is passed on, or which. Nor do they add up the scratch space of several threads, or say that its threshold is 8,192.

@@ -2,7 +2,7 @@
 // it would also be about each program's own comparison.
 
 import ./engine/ranking { is_order }
-import ./powersort
+import ./powersort { OutsideTable, Report }
 
 pub data OutOfAnswers {}
 
@@ -35,11 +35,42 @@ pub proof fn most_points_first_is_an_order() { claim is_order<(Int, Text)>((a, b
 pub data Standing { name: Text, points: Int }
 
 // README.md's example, whose records own text. Its order is claimed without the engine's terms.
-pub fn refresh(edit standings: [Standing]) {
+pub fn sort_standings(edit standings: [Standing]) {
   claim is_permutation(standings, old standings)
   claim every k in 1..standings.size { standings[k - 1].points >= standings[k].points }
   claim never panics except ["deep recursion"]
   claim terminates
 
   powersort.sort(edit standings, (a, b) => a.points > b.points)
+}
+
+// A refresh whose comparison says anything at all, and fails once its answers run out.
+pub fn refresh_by_answers(edit items: [Int], take answers: List<Bool>, changed: [Int], left: [Int])
+    -> Report fails OutsideTable | OutOfAnswers {
+  claim is_permutation(items, old items)
+  claim if fails { items == old items }
+  claim if succeeds {
+    every row in 0..items.size { result.new_position(row) is some(at) and items.get(at) == (old items)[row] }
+  }
+
+  claim never panics except ["deep recursion"]
+  claim terminates
+
+  powersort.refresh(edit items, (_, _) => answers.pop() else fail OutOfAnswers {}, changed, left)
+}
+
+// README.md's round. It's refused just when a position is outside the table.
+pub fn refresh_standings(edit standings: [Standing], changed: [Int], left: [Int])
+    -> Report fails OutsideTable {
+  claim succeeds == every position in changed + left { 0 <= position < standings.size }
+  claim never panics except ["deep recursion"]
+
+  powersort.refresh(edit standings, (a, b) => a.points > b.points, changed, left)
+}
+
+pub fn look_up(report: Report, position: Int) -> Int? {
+  claim never panics
+  claim terminates
+
+  report.new_position(position)
 }

@@ -59,6 +59,13 @@ pub fn refresh_by_answers(edit items: [Int], take answers: List<Bool>, changed: 
   powersort.refresh(edit items, (_, _) => answers.pop() else fail OutOfAnswers {}, changed, left)
 }
 
+// This also has the refresh's own claims proved for an unknown comparison.
+pub fn refresh_by_any<T: Copy, E>(edit items: [T], before: pure fn(T, T) -> Bool fails E, changed: [Int], left: [Int]) -> Report fails OutsideTable | E {
+  claim never panics except ["deep recursion"]
+
+  powersort.refresh(edit items, before, changed, left)
+}
+
 // README.md's round. It's refused just when a position is outside the table.
 pub fn refresh_standings(edit standings: [Standing], changed: [Int], left: [Int])
     -> Report fails OutsideTable {

@@ -29,3 +29,5 @@ None.
 - `threads` is how many parts are sorted at once, and isn't a strict limit. With 5, the last merge can have 8 jobs, each with its own scratch space, and long swaps go to every core.
 - Items that can't be copied can't be sorted, since a slice can't be left with a hole.
 - A refresh's limit on comparisons is on their total, so one row may take more than its share. The table's size is the one that's handed over, with its newcomers and leavers.
+- When at most half of the rows are listed, a refresh leaves an exact copy of each listed record in the table, and drops the original.
+- A comparison that itself fails with `OutsideTable` can't be told from a refusal.

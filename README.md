@@ -4,6 +4,8 @@ A stable sort for Stet that profits from the order already in a slice, such as a
 
 Insertion also carries a run on past the players who have scored, so a round usually costs one pass over the table. A shuffled stretch is sorted by its indexes, a few thousand at a time, so that its records seldom move.
 
+If you know which rows have changed, `refresh` puts them in their places without a pass over the table, and reports who moved.
+
 ## Using it
 
 Add it to your program with `stet add PATH/TO/THIS/FOLDER quiz/powersort`.
@@ -42,6 +44,87 @@ For a large table, call `sort_parallel` in the same way. On four cores it runs t
 - If `before` contradicts itself or fails, the slice still has each of its items, once, in no particular order. A failure stops the sort and is passed on.
 - Scratch space holds at most half of the items, and at most 8,192 for each thread. That's a count of items, which are copied along with any text or lists that they own, so a few huge ones can take more memory than the table does. The merges round `threads` up to a power of two. A sort also takes about 80 KB of each thread's stack.
 - On one thread, sorted input takes one comparison for each pair of neighbors, and allocates nothing.
+
+## Refreshing from the changed rows
+
+`refresh(edit items, before, changed, left)` takes the positions, counted from 0, of the rows that changed and of the players who have left. Add newcomers at the end, and list them as changed. It runs on one core, on any items that `sort` takes.
+
+```stet
+import quiz/powersort
+
+data Standing { name: Text, points: Int }
+
+fn is_ahead(a: Standing, b: Standing) -> Bool { a.points > b.points }
+
+fn main() {
+  var standings: List<Standing> = [
+    Standing { name: "Ada", points: 90 },
+    Standing { name: "Bo", points: 80 },
+    Standing { name: "Cy", points: 70 },
+    Standing { name: "Di", points: 60 },
+  ]
+
+  // Di gains 30, Eve joins, and Bo leaves.
+  standings[3].points += 30
+  standings.push(Standing { name: "Eve", points: 75 })
+  report = powersort.refresh(edit standings, is_ahead, changed: [3, 4], left: [1]) catch e {
+    Log.line("the table has no row {e.position}")
+    return
+  }
+
+  // Cuts off Bo, and prints Ada, Di, Eve, Cy.
+  standings.truncate(report.staying)
+  Console.print(standings.map(standing => standing.name).join(", "))
+
+  // Prints 3 to 1, and then 4 to 2.
+  for move in report.moves { Console.print("{move.from} to {move.to}") }
+
+  // Prints that Cy is now at 3, and that 1 to 4 need redrawing.
+  if report.new_position(2) is some(at) { Console.print("Cy is now at {at}") }
+  for stretch in report.stretches { Console.print("Redraw {stretch.first} to {stretch.last}") }
+}
+```
+
+| In the report | What it gives |
+|-|-|
+| `staying` | How many rows stay. They come first, as `sort` would order them, so ties go by position before the call. The rows that left follow in their earlier order, and are never compared. |
+| `moves` | Each changed row that stays, with its old and new positions, even if they're equal, in order of new position. |
+| `new_position(old)` | Where the row from any old position is now, or none for a position outside the table. It only searches the listed rows' positions. |
+| `stretches` | The positions whose row came from another, in order, including those that you'll cut off. A stretch includes both of its ends, and those that touch are joined. |
+
+- **You promise that the unlisted rows are in order among themselves, and the refresh doesn't check.** Nor does it notice a comparison that contradicts itself. In either case the rows that stay come in no particular order, but those that left still follow them, and the report is still true.
+- A list may be empty, or in any order. A repeated position counts once, and a row in both lists has left.
+- If a listed position is outside the table, it fails with `powersort.OutsideTable`, which has the lowest such `position`, before anything is compared. If `before` fails, its own failure is passed on. Either way the table is as it was.
+- For each changed row that stays, it makes at most three comparisons per binary digit of the table's size, which is 66 among 4 million.
+- Its time depends on the rows that are listed and those that shift. Moving one player ten places among 4 million takes about 2 microseconds, but a leaver shifts every row below.
+- Scratch space holds a copy of each listed row, with any text or lists that it owns, or none at all if over half of the rows are listed. The rest of its memory, and the report, grow only with the lists.
+
+### When to sort instead
+
+`stet build bench/refresh.stet -o tmp/refresh && tmp/refresh` times both, in milliseconds, after some players have each gained or lost up to 500 points. That moves each about 13,000 places.
+
+```
+4,000,000 players              plain             with a name
+                             refresh  sort_plain     refresh        sort
+Gains for 1                     0.02       10.66        0.03       10.10
+Gains for 40                    1.80        8.72        1.96       11.69
+Gains for 400                   8.96        9.44       11.61       20.23
+Gains for 4,000                10.02        6.65       19.75       23.48
+Gains for 40,000               38.43       18.20       54.22       30.71
+Gains for 200,000             112.61       45.64      157.75       42.04
+Gains for 1,000,000           315.83       87.59      416.29       97.69
+Gains for 4,000,000          1462.49      231.56     1580.83      258.62
+Penalties for 1                 0.02        6.53        0.03        7.12
+Penalties for 40                1.42        5.61        2.00        9.31
+Penalties for 400               7.81        6.97       11.90       23.13
+Penalties for 4,000            11.40       10.94       19.59       29.74
+Penalties for 40,000           25.25       20.45       42.36       54.86
+Penalties for 200,000          67.45       56.42      118.90      107.47
+Penalties for 1,000,000       355.93      262.00      506.46      287.07
+Penalties for 4,000,000      1717.02      343.54     1912.16      326.07
+```
+
+For plain records, sorting the whole table draws level once 1 row in 10,000 has changed, since by then most rows shift, and it's quicker from about 1 gain in 1,000 or 1 penalty in 100. With text, it's quicker beyond about 1 gain in 1,000 or 1 penalty in 20. A sort doesn't say who went where, though. If finding that out costs you another 60 ms, the refresh is ahead until nearly 1 in 20 have changed.
 
 ## A season
 
@@ -91,7 +174,9 @@ bench/shapes.stet times tiny tables and unusual ones.
 
 ## What's proved and what's tested
 
-These are proved of all four calls, for slices of any size and any number of threads. The claims are in powersort.stet and proved.stet, and the words that they use are defined in engine/ranking.stet.
+### The sorts
+
+These are proved of all four sorts, for slices of any size and any number of threads. The claims are in powersort.stet and proved.stet, and the words that they use are defined in engine/ranking.stet.
 
 | What's proved | For which comparisons |
 |-|-|
@@ -119,3 +204,26 @@ The rest is only tested. The tests also try the proved rules, on the code as it'
 | Sorted input costs one pass | By counting comparisons and allocations. |
 | Nearly sorted input is quick | test/millions.stet gives four million records a second. |
 | Shuffled input is close to a merge sort | Its comparisons have to be within 3% of one's. Its time is only measured, as above. The stack's size isn't tested. |
+
+### The refresh
+
+These are proved for tables and lists of any size. The claims are in powersort.stet and proved.stet, and their words are defined in engine/refreshing.stet.
+
+| What's proved | For which comparisons |
+|-|-|
+| No record is lost or duplicated, and a refresh that's refused or fails leaves the table as it was. | Any, even one that contradicts itself, fails, or changes what it captures. |
+| The report is true, even if the promise is false. Each row is at the new position that's given for it, the moves are just those of the changed rows that stay, and the stretches cover just the positions whose row came from another. Both are in order, and no two stretches touch. | Any. |
+| Just the rows that left come from `staying` on, in their earlier order. | Any. |
+| A listed position outside the table is refused, with the lowest such position. | Any. That nothing else is refused is proved for the example's records and comparison. |
+| With the promise kept, the rows that stay are exactly what a simple insertion sort of them gives. | One that can't fail, changes nothing, and never contradicts itself. |
+| The refresh and `new_position` end, and don't panic. | One that does the same and changes nothing, or one that gives any series of answers and then fails. |
+
+Like the sorts' proofs, these are made at the types that are given: Int with an unknown comparison, the example's standings, and the records of bench/ and test/. That it doesn't panic is proved for the first two. They take Stet's word for the standard library, and assume that memory and the stack don't run out. The rest is only tested.
+
+| Rule | How it's tested |
+|-|-|
+| The order is a simple stable sort's, even if the comparison counts its calls | Against an insertion sort, on every table of up to five rows with three scores and each row unlisted, changed or gone, and on generated rounds. test/live.stet checks four million rows against the standard library. |
+| The limit on comparisons, and that none sees a row that left | On those small and generated rounds, also with false promises and comparisons that lie. test/live.stet counts them too. |
+| A refusal compares nothing, and a failure is passed on | By the owner's cases, and by failing at each comparison of small rounds. |
+| Scratch space is at most half, and other memory doesn't grow with the table | By counting the bytes that are allocated. |
+| Its time doesn't depend on the rows that stay put | test/live.stet allows 100 microseconds to move a player ten places, or to exchange the first and the last, and a second for 1 in 20. |

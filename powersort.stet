@@ -129,7 +129,10 @@ pub fn refresh<T: Copy, E>(
   }
 
   claim if succeeds { result.tracks(items, old items) and result.puts_last(left) }
-  claim if succeeds { result.has_true_moves(changed, left) and result.has_true_stretches() }
+  claim if succeeds {
+    result.has_true_moves(changed, left) and result.has_true_stretches()
+  }
+
   claim if succeeds and is_order(before) and is_promise_kept(old items, listed, before) {
     identical(items[..result.staying], simply_sorted(those_staying(old items, left), before))
   }

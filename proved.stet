@@ -45,12 +45,18 @@ pub fn sort_standings(edit standings: [Standing]) {
 }
 
 // A refresh whose comparison says anything at all, and fails once its answers run out.
-pub fn refresh_by_answers(edit items: [Int], take answers: List<Bool>, changed: [Int], left: [Int])
-    -> Report fails OutsideTable | OutOfAnswers {
+pub fn refresh_by_answers(
+  edit items: [Int],
+  take answers: List<Bool>,
+  changed: [Int],
+  left: [Int],
+) -> Report fails OutsideTable | OutOfAnswers {
   claim is_permutation(items, old items)
   claim if fails { items == old items }
   claim if succeeds {
-    every row in 0..items.size { result.new_position(row) is some(at) and items.get(at) == (old items)[row] }
+    every row in 0..items.size {
+      result.new_position(row) is some(at) and items.get(at) == (old items)[row]
+    }
   }
 
   claim never panics except ["deep recursion"]
@@ -60,15 +66,20 @@ pub fn refresh_by_answers(edit items: [Int], take answers: List<Bool>, changed: 
 }
 
 // This also has the refresh's own claims proved for an unknown comparison.
-pub fn refresh_by_any<T: Copy, E>(edit items: [T], before: pure fn(T, T) -> Bool fails E, changed: [Int], left: [Int]) -> Report fails OutsideTable | E {
+pub fn refresh_by_any<T: Copy, E>(
+  edit items: [T],
+  before: pure fn(T, T) -> Bool fails E,
+  changed: [Int],
+  left: [Int],
+) -> Report fails OutsideTable | E {
   claim never panics except ["deep recursion"]
 
   powersort.refresh(edit items, before, changed, left)
 }
 
 // README.md's round. It's refused just when a position is outside the table.
-pub fn refresh_standings(edit standings: [Standing], changed: [Int], left: [Int])
-    -> Report fails OutsideTable {
+pub fn refresh_standings(edit standings: [Standing], changed: [Int], left: [Int]) -> Report
+    fails OutsideTable {
   claim succeeds == every position in changed + left { 0 <= position < standings.size }
   claim never panics except ["deep recursion"]
 

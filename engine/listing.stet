@@ -79,12 +79,7 @@ fn all_but(rows: [Int], unwanted: [Int]) -> List<Int> {
 
   var kept = List<Int>(), dropped = 0
   for k, row in rows {
-    invariant 0 <= dropped <= unwanted.size and is_rising(kept)
     invariant is_permutation(kept + unwanted[..dropped], rows[..k])
-    invariant every j in 0..unwanted.size {
-      (j < dropped) == (k > 0 and unwanted[j] <= rows[k - 1])
-    }
-
     invariant every other in kept {
       k > 0 and other <= rows[k - 1] and rows.has(other) and not unwanted.has(other)
     }
@@ -110,7 +105,5 @@ pub spec fn below(sorted: [Int], limit: Int) -> Int {
 pub fn count_below(sorted: [Int], limit: Int) -> Size {
   claim if never_falls(sorted) { result == below(sorted, limit) }
 
-  count = sorted.partition_point(number => number < limit)
-  proof neighbors_settle_count(sorted, limit, count)
-  count
+  sorted.partition_point(number => number < limit)
 }

@@ -54,17 +54,14 @@ pub fn Plan.new(size: Size, take listed: List<Int>, rows: [Int], take places: Li
   claim result.size == size and result.listed == old listed and result.places == old places
   claim result.follows(rows) and result.is_sound()
 
-  proof each_is_listed_once(rows, listed)
   var landings = List.filled(listed.size, 0)
   for k, row in rows {
-    invariant landings.size == listed.size
     invariant every j in 0..k { landings[below(listed, rows[j])] == places[j] + j }
 
     landings[count_below(listed, row)] = places[k] + k
   }
 
   plan = Plan { size, listed, landings, places }
-  proof landings_are_goals(plan)
   proof no_goal_is_shared(plan, rows)
   plan
 }
@@ -122,7 +119,6 @@ pub fn Plan.blocks(self) -> List<Block> {
     } else {
       next_landing = if landed < @places.size { @places[landed] + ahead } else { @size }
       end = min(next_listed, next_landing)
-      proof move_together(self, start, end, ahead, landed)
       blocks.push(Block { start, end, to: start - ahead + landed, is_listed: false })
       start = end
     }
@@ -155,15 +151,12 @@ pub fn Plan.stretches(self, blocks: [Block]) -> List<Stretch> {
     invariant are_apart(joined, end_of(blocks, k))
     invariant every row in 0..end_of(blocks, k) { covers(joined, row) == (@goal(row) != row) }
 
-    spec was = joined
     if block.to == block.start { continue }
     if edit joined.last() is some(stretch) and stretch.last + 1 == block.start {
       stretch.last = block.end - 1
     } else {
       joined.push(Stretch { first: block.start, last: block.end - 1 })
     }
-
-    proof block_is_covered(joined, was, block)
   }
 
   joined

@@ -3,11 +3,9 @@
 
 part proofs/refreshing
 
-import ./listing {
-  Listing, are_below, below, is_rising, neighbors_settle_count, never_falls, rising_rows_spread,
-}
+import ./listing { Listing, are_below, is_rising, never_falls, rising_rows_spread }
 import ./placing { are_in_order, is_place, places_of, precedes, unlisted_row }
-import ./plan { Block, Plan, Stretch, are_apart, covers, each_is_listed_once, unlisted_goal }
+import ./plan { Block, Plan, Stretch, are_apart, covers, unlisted_goal }
 import ./ranking { is_order, simply_sorted }
 import ./shifting { goals_of, is_carried_out }
 
@@ -160,7 +158,5 @@ fn report_of(take plan: Plan, blocks: [Block], listing: Listing, rows: [Int]) ->
   claim result.has_true_moves(listing.changed, listing.left) and result.has_true_stretches()
 
   moves = List.filled_by(rows.size, k => Move { from: rows[k], to: plan.places[k] + k })
-  proof permutation_has_same_items(rows, listing.changed)
-  prove every k in 0..rows.size { moves[k].from == rows[k] and not listing.left.has(rows[k]) }
   Report { staying: plan.size - listing.left.size, moves, stretches: plan.stretches(blocks), plan }
 }

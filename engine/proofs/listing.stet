@@ -2,12 +2,6 @@
 
 part of listing
 
-pub proof fn neighbors_settle_count(sorted: [Int], limit: Int, count: Int) {
-  require 0 <= count <= sorted.size
-  require count == 0 or sorted[count - 1] < limit, count == sorted.size or limit <= sorted[count]
-  claim if never_falls(sorted) { below(sorted, limit) == count }
-}
-
 // `rows[k] - k` counts the unlisted rows that are ahead of a listed one.
 pub proof fn rising_rows_spread(rows: [Int], size: Int) {
   require is_rising(rows), are_below(rows, size), size >= 0

@@ -26,6 +26,4 @@ proof fn halves_are_kept(front: [Int], back: [Int], was: [Int]) {
   require front.size <= was.size
   require is_permutation(front, was[..front.size]), is_permutation(back, was[front.size..])
   claim is_permutation(front + back, was)
-
-  prove was == was[..front.size] + was[front.size..]
 }

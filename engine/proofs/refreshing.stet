@@ -14,25 +14,15 @@ proof fn leavers_are_last(plan: Plan, rows: [Int], left: [Int]) {
 
   rising_rows_spread(plan.listed, plan.size)
   prove every k in 0..rows.size { all[k] == rows[k] and plan.goal(rows[k]) < staying }
-  prove every k in 0..left.size { plan.goal(left[k]) == staying + k } by {
-    prove all[rows.size + k] == left[k]
-  }
+  prove every k in 0..left.size { plan.goal(left[k]) == staying + k }
 
-  prove every row in 0..plan.size { left.has(row) or plan.goal(row) < staying } by {
-    if plan.listed.has(row) {
-      each_is_listed_once(all, plan.listed)
-    } else {
-      unlisted_goal(plan, row)
-    }
-  }
+  prove every row in 0..plan.size { left.has(row) or plan.goal(row) < staying }
 }
 
 pub proof fn same_rows_stay<T>(items: [T], left: [Int], others: [Int]) {
   require every row in 0..items.size { left.has(row) == others.has(row) }
   claim identical(those_staying(items, left), those_staying(items, others))
 
-  unfold those_staying(items, left)
-  unfold those_staying(items, others)
   if items.size > 0 { same_rows_stay(items[..items.size - 1], left, others) }
 }
 
@@ -40,11 +30,7 @@ proof fn rank_finds_row(plan: Plan, row: Int) {
   require plan.is_tidy(), not plan.listed.has(row)
   claim unlisted_row(places_of(plan.listed), plan.rank(row)) == row
 
-  ahead = below(plan.listed, row)
   rising_rows_spread(plan.listed, plan.size)
-  prove ahead == 0 or plan.listed[ahead - 1] < row
-  prove ahead == plan.listed.size or row < plan.listed[ahead]
-  neighbors_settle_count(places_of(plan.listed), plan.rank(row) + 1, ahead)
 }
 
 // Says that the comparison and the promise can be trusted, and have decided the plan.
@@ -78,18 +64,18 @@ proof fn neighbors_are_in_order<T>(
 
   placing.compare_three(items, row, next, row, before)
   if rows.find(row) is some(j) and rows.find(next) is some(k) {
-    prove j < k
+    // Both changed, so they were neighbors in the sort of the changed rows too.
     prove k == j + 1
   } else if rows.find(row) is some(j) {
-    unlisted_goal(plan, next)
     rank_finds_row(plan, next)
+
+    // The search for the row's place stopped at `next`.
     prove plan.places[j] == plan.rank(next)
   } else if rows.find(next) is some(k) {
     unlisted_goal(plan, row)
-    rank_finds_row(plan, row)
+
+    // The row was the last that the search for the place of `next` passed.
     prove plan.places[k] == plan.rank(row) + 1
-  } else {
-    prove row < next
   }
 }
 
@@ -112,7 +98,6 @@ proof fn every_position_is_filled(plan: Plan) {
   }
 
   pigeonhole_in_range(goals_of(plan), goal => goal, 0, plan.size)
-  unfold sources_of(plan)
 }
 
 spec fn all_precede<T>(items: [T], rows: [Int], count: Int, before: fn(T, T) -> Bool) -> Bool {
@@ -128,9 +113,6 @@ proof fn neighbors_settle_order<T>(items: [T], rows: [Int], count: Int, before: 
 
   if count < 2 { return }
   neighbors_settle_order(items, rows, count - 1, before)
-  prove every k in 0..count - 1 { precedes(items, rows[k], rows[count - 1], before) } by {
-    placing.compare_three(items, rows[count - 2], rows[k], rows[count - 1], before)
-  }
 }
 
 // Says that `sources` names just the rows that stay, and that `out` has their records.
@@ -142,16 +124,6 @@ spec fn has_stayers<T>(out: [T], sources: [Int], items: [T], left: [Int]) -> Boo
         and identical(out[k], items[sources[k]])
     })
     and every row in 0..items.size { left.has(row) or sources.has(row) }
-}
-
-proof fn last_is_taken_out<T>(out: [T], sources: [Int], items: [T], left: [Int], at: Int) {
-  require has_stayers(out, sources, items, left), 0 <= at < sources.size
-  require every k in 0..sources.size { (sources[k] == items.size - 1) == (k == at) }
-  claim has_stayers(out.without(at), sources.without(at), items[..items.size - 1], left)
-
-  prove every k in 0..sources.size {
-    k == at or sources.without(at)[if k < at { k } else { k - 1 }] == sources[k]
-  }
 }
 
 // Without the table's last row they're sorted, and it's just where the simple sort would add it.
@@ -167,23 +139,13 @@ proof fn order_is_the_simple_one<T>(
   claim identical(out, simply_sorted(those_staying(items, left), before))
   decreases items.size
 
-  unfold those_staying(items, left)
-  if items.size == 0 {
-    prove out.size == 0 or sources[0] < 0
-    return
-  }
+  if items.size == 0 { return }
 
   last = items.size - 1
   if sources.find(last) is some(at) {
-    ranking.compare_three(items[last], items[last], items[last], before)
-    last_is_taken_out(out, sources, items, left, at)
     order_is_the_simple_one(out.without(at), sources.without(at), items[..last], left, before)
-    if at > 0 {
-      ranking.compare_three(out[at - 1], items[last], items[last], before)
-    }
 
     ranking.added_at(those_staying(items[..last], left), items[last], at, before)
-    prove identical(out, out.without(at)[..at] + [items[last]] + out.without(at)[at..])
   } else {
     order_is_the_simple_one(out, sources, items[..last], left, before)
   }
@@ -206,10 +168,6 @@ proof fn stayers_are_sorted<T>(
 
   sources = sources_of(plan)[..staying]
   every_position_is_filled(plan)
-  prove every row in 0..plan.size { listing.left.has(row) or sources[plan.goal(row)] == row }
-  prove every row in plan.listed { rows.has(row) or listing.left.has(row) } by {
-    each_is_listed_once(rows + listing.left, plan.listed)
-  }
 
   prove every k in 1..staying { precedes(was, sources[k - 1], sources[k], before) } by {
     neighbors_are_in_order(plan, rows, sources[k - 1], sources[k], was, before)

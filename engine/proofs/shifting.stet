@@ -25,9 +25,6 @@ proof fn sending_reorders<T: Exact>(now: [T], was: [T], goals: [Int]) {
   undone = now.swapped(goals[last], last)
   others = goals[..last].map(goal => if goal == last { goals[last] } else { goal })
   sending_reorders(undone[..last], was[..last], others)
-  permutation_swapped(now, goals[last], last)
-  prove identical(undone, undone[..last] + [was[last]])
-    and identical(was, was[..last] + [was[last]])
 }
 
 // Says that the unlisted rows before `done` have slid down, if they had to, and the rest haven't.
@@ -56,12 +53,6 @@ proof fn one_more_slides_down<T>(plan: Plan, block: Block, now: [T], was: [T], f
   require identical(now[block.to..block.to + count], was[block.start..block.end])
 
   claim have_slid_down(plan, now, first, block.end)
-
-  prove block.to == plan.goal(block.start)
-  prove every row in 0..block.start { plan.listed.has(row) or plan.goal(row) < block.to }
-  prove every row in block.start..block.end { identical(now[plan.goal(row)], was[row]) } by {
-    prove identical(now[block.to..block.to + count][row - block.start], was[row])
-  }
 }
 
 proof fn one_more_slides_up<T>(plan: Plan, block: Block, now: [T], was: [T], first: [T]) {
@@ -73,12 +64,6 @@ proof fn one_more_slides_up<T>(plan: Plan, block: Block, now: [T], was: [T], fir
   require identical(now[block.to..end], was[block.start..block.end])
 
   claim have_slid_up(plan, now, first, block.start)
-
-  prove end - 1 == plan.goal(block.end - 1)
-  prove every row in block.end..plan.size { plan.listed.has(row) or plan.goal(row) >= end }
-  prove every row in block.start..block.end { identical(now[plan.goal(row)], was[row]) } by {
-    prove identical(now[block.to..end][row - block.start], was[row])
-  }
 }
 
 // Says that each item still has the goal that it began with, and that the first `done` are there.

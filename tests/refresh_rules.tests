@@ -151,14 +151,30 @@ test "memory doesn't grow with the table, though every row shifts" {
   expect bytes_for_three_rows(50_000) == bytes_for_three_rows(50)
 }
 
-test "scratch space holds at most half of the records, however many are listed" {
+// The first rows leave, and the next ones drop to the bottom.
+fn bytes_for_lists(size: Size, changes: Size, leavers: Size) -> Int {
+  changed = List.filled_by(changes, k => leavers + k)
+  left = List.filled_by(leavers, row => row)
+  var table = table_of(List.filled_by(size, place => -place))
+  for row in changed { table[row].points = -size }
+  sim.bytes_allocated(() => _ = powersort.refresh(edit table, is_ahead, changed, left))
+}
+
+test "memory doesn't grow with the table, whether the lists are empty or long" {
+  (changes, leavers) = (each(0, 1, 200), each(0, 1, 200))
+  expect bytes_for_lists(20_000, changes, leavers) == bytes_for_lists(1000, changes, leavers)
+}
+
+test "scratch space holds at most half of the records, however many have changed or left" {
   // One name outweighs all of the refresh's numbers.
   (size, name_bytes) = (each(100, 101), 100_000)
-  changed = List.filled_by(each(1, 50, 51, size), row => row)
+  listed = List.filled_by(each(1, 50, 51, size), row => row)
+  leavers = each(0, listed.size / 2, listed.size)
+  (changed, left) = (listed[leavers..], listed[..leavers])
   var table = shuffled(size).map(standing => (standing, "n".repeat(name_bytes)))
   allocated = sim.bytes_allocated(() => {
-    _ = powersort.refresh(edit table, (a, b) => is_ahead(a.0, b.0), changed, [])
+    _ = powersort.refresh(edit table, (a, b) => is_ahead(a.0, b.0), changed, left)
   })
 
-  expect allocated / name_bytes <= min(changed.size, size / 2)
+  expect allocated / name_bytes <= min(listed.size, size / 2)
 }

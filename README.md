@@ -226,4 +226,4 @@ Like the sorts' proofs, these are made at the types that are given: Int with an 
 | The limit on comparisons, and that none sees a row that left | On those small and generated rounds, also with false promises and comparisons that lie. test/live.stet counts them too. |
 | A refusal compares nothing, and a failure is passed on | By the owner's cases, and by failing at each comparison of small rounds. |
 | Scratch space is at most half, and other memory doesn't grow with the table | By counting the bytes that are allocated, for changed rows, leavers, both and neither. |
-| Its time doesn't depend on the rows that stay put | test/live.stet allows 100 microseconds to move a player ten places, or to exchange the first and the last, and a second for 1 in 20. |
+| Its time doesn't depend on the rows that stay put | test/live.stet allows 100 microseconds for rounds that shift up to 11 of its four million rows, with and without a leaver. It allows a millisecond to move ten players ten places each, and a second for 1 in 20. |

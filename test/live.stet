@@ -36,20 +36,60 @@ fn one_gain() {
   check(comparisons <= 66, "there are at most 66 comparisons")
 }
 
-// `play` changes some rows and lists them. The median leaves out the machine's own pauses.
-fn check_microseconds(title: Str, play: fn(edit [Standing], Int) -> List<Int>) {
+data Lists { changed: List<Int> = [], left: List<Int> = [] }
+
+// `play` changes some rows and lists them, so that `shifted` rows have to move. The median leaves
+// out the machine's own pauses.
+fn check_quick(title: Str, shifted: Int, limit: Duration, play: fn(edit [Standing], Int) -> Lists) {
   var table = sorted_table(), times = List<Duration>()
   for turn in 1..=101 {
-    changed = play(edit table, turn)
+    lists = play(edit table, turn)
     start = Clock.monotonic()
-    report = powersort.refresh(edit table, is_ahead, changed, [])
-    check(report.new_position(changed[0]) != changed[0], "the row moves")
+    report = powersort.refresh(edit table, is_ahead, lists.changed, lists.left)
+    for row in lists.changed + lists.left {
+      check(report.new_position(row) != row, "the row moves")
+    }
+
     times.push(Clock.monotonic() - start)
+    redrawn = report.stretches.sum(stretch => stretch.last + 1 - stretch.first)
+    check(redrawn == shifted, "the other rows stay put")
   }
 
   time = times.sorted()[50]
   Console.print("{title} took {time}")
-  check(time < 100us, "it takes microseconds")
+  check(time < limit, "it takes microseconds")
+}
+
+// The rows that don't shift have to cost nothing. A pass over them would take several milliseconds.
+fn quiet_rounds() {
+  last = players - 1
+  check_quick("Listing nobody", shifted: 0, limit: 100us, (edit _table, _) => Lists {})
+  check_quick("Moving ten places", shifted: 11, limit: 100us, (edit table, turn) => {
+    table[39_000 * turn].points += 11
+    Lists { changed: [39_000 * turn] }
+  })
+
+  check_quick("Moving ten players ten places", shifted: 110, limit: 1ms, (edit table, turn) => {
+    changed = List.filled_by(10, k => 400_000 * k + 3000 * turn)
+    for row in changed { table[row].points += 11 }
+    Lists { changed }
+  })
+
+  check_quick("Exchanging the first and the last", shifted: 2, limit: 100us, (edit table, _) => {
+    table.swap(0, last)
+    Lists { changed: [0, last] }
+  })
+
+  // The leaver isn't cut off, so it's given the lowest score, to keep the table in order.
+  check_quick("Leaving ten places from the end", shifted: 11, limit: 100us, (edit table, turn) => {
+    table[last - 10].points = -turn
+    Lists { left: [last - 10] }
+  })
+
+  check_quick("Joining in a leaver's place", shifted: 2, limit: 100us, (edit table, turn) => {
+    table[last].points = table[turn].points
+    Lists { changed: [last], left: [turn] }
+  })
 }
 
 fn check_report(report: Report, table: [Standing]) {
@@ -93,17 +133,7 @@ fn time_round(one_in: Int, least: Int, most: Int, leavers: Size) -> Duration {
 
 fn main() {
   one_gain()
-  check_microseconds("Moving ten places", (edit table, turn) => {
-    table[39_000 * turn].points += 11
-    [39_000 * turn]
-  })
-
-  // The rows between these two don't shift, so they have to cost nothing.
-  check_microseconds("Exchanging the first and the last", (edit table, _) => {
-    table.swap(0, players - 1)
-    [0, players - 1]
-  })
-
+  quiet_rounds()
   for (least, most) in [(1, 5000), (-5000, -1), (-players, players)] {
     check(time_round(20, least, most, leavers: 0) < 1s, "1 in 20 takes under a second")
   }

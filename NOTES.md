@@ -13,8 +13,10 @@ None.
 7. A refresh's report says truly where every row went, whatever the comparison answers, and even if the unlisted rows weren't in order.
 8. If they were, and the comparison is consistent, the rows that stay come out exactly as a simple stable sort of them would. The rows that left always follow, in their earlier order, and are never compared.
 9. A refresh loses or duplicates no record, and one that's refused or fails leaves the table as it was.
-10. For each changed row that stays, a refresh makes at most three comparisons per binary digit of the table's size.
+10. For each changed row that stays, a refresh makes at most three comparisons per binary digit of the table's size. That includes those that find its rank.
 11. A refresh's time depends on the rows listed and the rows that shift. Beyond scratch space, its memory and its report grow only with the lists.
+12. With the promise kept and a consistent comparison, each move's rank is one more than the number of staying rows that have to come before its row.
+13. A rank is never below 1, or above its move's new position plus 1, whatever the comparison answers.
 
 ## Other rules
 - A run of any length is extended by insertion, for as long as the only items out of place belong nearer the start. The powersort rule schedules the merges of the runs that are left.

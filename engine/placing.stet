@@ -31,9 +31,9 @@ pub spec fn places_of(listed: [Int]) -> List<Int> {
   places_of(listed[..listed.size - 1]) + [last - (listed.size - 1)]
 }
 
-// The position of the unlisted row that has `rank` others ahead of it, given the listed rows'
+// The position of the unlisted row that has `index` others ahead of it, given the listed rows'
 // places.
-pub spec fn unlisted_row(places: [Int], rank: Int) -> Int { rank + below(places, rank + 1) }
+pub spec fn unlisted_row(places: [Int], index: Int) -> Int { index + below(places, index + 1) }
 
 // Says that the row goes after `place` unlisted rows, judging by the one on each side.
 pub spec fn is_place<T>(
@@ -194,18 +194,18 @@ fn next_place<T, E>(
   }
 
   start + gallop.count_wins(items.size - old_places.size - start, steps => {
-    rank = start + steps
-    goes_first(items, rank + listed_ahead(old_places, rank, passed), row, before)
+    index = start + steps
+    goes_first(items, index + listed_ahead(old_places, index, passed), row, before)
   })
 }
 
-// Counts the listed rows that were ahead of the unlisted one of this rank, given that `known` were.
-fn listed_ahead(old_places: [Int], rank: Int, known: Int) -> Int {
+// Counts the listed rows that were ahead of the unlisted one at `index`, given that `known` were.
+fn listed_ahead(old_places: [Int], index: Int, known: Int) -> Int {
   require 0 <= known <= old_places.size
   claim known <= result <= old_places.size
-  claim if never_falls(old_places) and known <= below(old_places, rank + 1) {
-    result == below(old_places, rank + 1)
+  claim if never_falls(old_places) and known <= below(old_places, index + 1) {
+    result == below(old_places, index + 1)
   }
 
-  known + gallop.from_start(old_places[known..], place => place <= rank)
+  known + gallop.from_start(old_places[known..], place => place <= index)
 }

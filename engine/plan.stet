@@ -71,8 +71,8 @@ pub fn Plan.new_position(self, row: Int) -> Int {
 
   ahead = count_below(@listed, row)
   if ahead < @listed.size and @listed[ahead] == row { return @landings[ahead] }
-  rank = row - ahead
-  rank + count_below(@places, rank + 1)
+  index = row - ahead
+  index + count_below(@places, index + 1)
 }
 
 // The rows of `start..end` move together, and the first goes to `to`. A listed row moves alone.

@@ -8,18 +8,18 @@ pub proof fn landings_are_goals(plan: Plan) {
 }
 
 // How many unlisted rows are ahead of this one.
-pub spec fn Plan.rank(self, row: Int) -> Int { row - below(@listed, row) }
+pub spec fn Plan.index(self, row: Int) -> Int { row - below(@listed, row) }
 
-// An unlisted row ends up after just those listed ones whose place is at most its rank.
+// An unlisted row ends up after just those listed ones whose place is at most its index.
 pub proof fn unlisted_goal(plan: Plan, row: Int) {
-  spec rank = plan.rank(row)
+  spec index = plan.index(row)
 
   require plan.is_tidy(), 0 <= row < plan.size, not plan.listed.has(row)
 
-  claim 0 <= rank < plan.size - plan.listed.size
-  claim plan.goal(row) == rank + below(plan.places, rank + 1)
+  claim 0 <= index < plan.size - plan.listed.size
+  claim plan.goal(row) == index + below(plan.places, index + 1)
   claim every k in 0..plan.places.size {
-    if plan.places[k] <= rank {
+    if plan.places[k] <= index {
       plan.places[k] + k < plan.goal(row)
     } else {
       plan.goal(row) < plan.places[k] + k
@@ -36,7 +36,7 @@ proof fn unlisted_keep_order(plan: Plan, row: Int, last: Int) {
     not plan.listed.has(last)
   claim plan.goal(row) < plan.goal(last)
 
-  prove plan.rank(row) < plan.rank(last) by { listing.rising_rows_spread(plan.listed, plan.size) }
+  prove plan.index(row) < plan.index(last) by { listing.rising_rows_spread(plan.listed, plan.size) }
 }
 
 proof fn goals_differ(plan: Plan, rows: [Int], row: Int, last: Int) {

@@ -26,9 +26,9 @@ pub proof fn same_rows_stay<T>(items: [T], left: [Int], others: [Int]) {
   if items.size > 0 { same_rows_stay(items[..items.size - 1], left, others) }
 }
 
-proof fn rank_finds_row(plan: Plan, row: Int) {
+proof fn index_finds_row(plan: Plan, row: Int) {
   require plan.is_tidy(), not plan.listed.has(row)
-  claim unlisted_row(places_of(plan.listed), plan.rank(row)) == row
+  claim unlisted_row(places_of(plan.listed), plan.index(row)) == row
 
   rising_rows_spread(plan.listed, plan.size)
 }
@@ -67,15 +67,15 @@ proof fn neighbors_are_in_order<T>(
     // Both changed, so they were neighbors in the sort of the changed rows too.
     prove k == j + 1
   } else if rows.find(row) is some(j) {
-    rank_finds_row(plan, next)
+    index_finds_row(plan, next)
 
     // The search for the row's place stopped at `next`.
-    prove plan.places[j] == plan.rank(next)
+    prove plan.places[j] == plan.index(next)
   } else if rows.find(next) is some(k) {
     unlisted_goal(plan, row)
 
     // The row was the last that the search for the place of `next` passed.
-    prove plan.places[k] == plan.rank(row) + 1
+    prove plan.places[k] == plan.index(row) + 1
   }
 }
 

@@ -1,7 +1,9 @@
 // Makes all of a refresh's comparisons, and moves no record. A row is named by its position.
 //
-// For each changed row, sorting takes at most one comparison per binary digit of the table's size,
-// and finding its place at most two, whatever the answers are.
+// Whatever the answers are, a changed row's place takes about two comparisons per binary digit of
+// the gap since the last place, and its rank about one. The gaps add up to less than the table, so
+// more rows have shorter gaps, which saves more than it costs to sort them. That keeps the total
+// within three per binary digit of the table's size for each row, but a lone row can need them all.
 
 part proofs/placing
 
@@ -128,24 +130,30 @@ fn merge<T, E>(items: [T], a: [Int], b: [Int], edit out: [Int], before: fn(T, T)
   }
 }
 
-// Returns each row's place, which is how many unlisted rows end up ahead of it. Each search gallops
-// on from the last, so the places never fall, even if the comparison contradicts itself.
+// A row's place is how many unlisted rows end up ahead of it.
+pub data Placing { places: List<Int>, ranks: List<Int> }
+
+// Finds each row's place and its rank. Each search gallops on from the last, so the places never
+// fall, even if the comparison contradicts itself.
 pub fn find_places<T, E>(
   items: [T],
   listed: [Int],
   rows: [Int],
   before: fn(T, T) -> Bool fails E,
-) -> List<Int> fails E {
+) -> Placing fails E {
   proved require is_rising(listed), are_below(listed, items.size), are_below(rows, items.size)
-  claim if succeeds { result.size == rows.size and never_falls(result) }
-  claim if succeeds { are_below(result, items.size - listed.size + 1) }
+  claim if succeeds {
+    result.places.size == rows.size and never_falls(result.places)
+  }
+
+  claim if succeeds { are_below(result.places, items.size - listed.size + 1) }
   claim if succeeds and is_order(before) and are_in_order(items, rows, rows.size, before) {
-    every k in 0..rows.size { is_place(items, listed, rows[k], result[k], before) }
+    every k in 0..rows.size { is_place(items, listed, rows[k], result.places[k], before) }
   }
 
   proof listing.rising_rows_spread(listed, items.size)
   old_places = List.filled_by(listed.size, k => listed[k] - k)
-  var places = List.filled(rows.size, 0), place = 0, passed = 0
+  var places = List.filled(rows.size, 0), ranks = List.filled(rows.size, 0), place = 0, passed = 0
   prove old_places == places_of(listed)
   for k, row in rows {
     invariant 0 <= place <= items.size - listed.size and 0 <= passed <= below(old_places, place + 1)
@@ -160,16 +168,21 @@ pub fn find_places<T, E>(
       compare_three(items, unlisted_row(places_of(listed), place - 1), row, rows[k - 1], before)
     }
 
-    place = next_place(items, old_places, row, place, passed, before)
+    start = place
+    place = next_place(items, old_places, row, start, passed, before)
     prove if is_order(before) and are_in_order(items, rows, rows.size, before) {
       is_place(items, listed, row, place, before)
     }
 
+    // A tie that reaches back through the whole gap may include the last changed row.
+    tie = tie_start(items, old_places, row, start, place, passed, before)
+    shares_rank = k > 0 and tie == start and not before(items[rows[k - 1]], items[row])
+    ranks[k] = if shares_rank { ranks[k - 1] } else { tie + k + 1 }
     places[k] = place
     passed = listed_ahead(old_places, place, passed)
   }
 
-  places
+  Placing { places, ranks }
 }
 
 // Finds a place from `start` on. `passed` listed rows are known to have been ahead of that one.
@@ -197,6 +210,27 @@ fn next_place<T, E>(
     index = start + steps
     goes_first(items, index + listed_ahead(old_places, index, passed), row, before)
   })
+}
+
+// Returns the index of the first unlisted row in `start..place` that ties with this row, or `place`
+// if none does. It tries the nearest first, and then halves, since a gallop could take too many.
+fn tie_start<T, E>(
+  items: [T],
+  old_places: [Int],
+  row: Int,
+  start: Int,
+  place: Int,
+  passed: Int,
+  before: fn(T, T) -> Bool fails E,
+) -> Int fails E {
+  var low = start, high = place, index = place - 1
+  while low < high {
+    other = index + listed_ahead(old_places, index, passed)
+    if before(items[other], items[row]) { low = index + 1 } else { high = index }
+    index = low + (high - low) / 2
+  }
+
+  low
 }
 
 // Counts the listed rows that were ahead of the unlisted one at `index`, given that `known` were.

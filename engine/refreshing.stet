@@ -4,12 +4,14 @@
 part proofs/refreshing
 
 import ./listing { Listing, are_below, is_rising, never_falls, rising_rows_spread }
-import ./placing { are_in_order, is_place, places_of, precedes, unlisted_row }
+import ./placing { Placing, are_in_order, is_place, places_of, precedes, unlisted_row }
 import ./plan { Block, Plan, Stretch, are_apart, covers, unlisted_goal }
 import ./ranking { is_order, simply_sorted }
 import ./shifting { goals_of, is_carried_out }
 
-pub data Move { from: Int, to: Int }
+// `rank` is one more than the number of staying rows that have to come before this one, so rows
+// that tie share it. The best rank is 1, though positions count from 0.
+pub data Move { from: Int, to: Int, rank: Int }
 
 pub type Report {
   // How many rows stay. The rows that left start at this position.
@@ -116,7 +118,7 @@ pub fn refresh<T: Copy, E>(
   claim terminates
 
   rows = placing.in_order(items, listing.changed, before)
-  places = placing.find_places(items, listing.listed, rows, before)
+  Placing { places, ranks } = placing.find_places(items, listing.listed, rows, before)
   plan = plan_with_leavers(items.size, listing, rows, places)
   blocks = plan.blocks()
   shifting.carry_out(edit items, plan, blocks)
@@ -124,7 +126,7 @@ pub fn refresh<T: Copy, E>(
     stayers_are_sorted(plan, listing, rows, items, old items, before)
   }
 
-  report_of(plan, blocks, listing, rows)
+  report_of(plan, blocks, listing, rows, ranks)
 }
 
 // Says that the plan has the changed rows in the order of `rows`, and then those that left.
@@ -152,11 +154,18 @@ fn plan_with_leavers(size: Size, listing: Listing, rows: [Int], places: [Int]) -
   plan
 }
 
-fn report_of(take plan: Plan, blocks: [Block], listing: Listing, rows: [Int]) -> Report {
+fn report_of(
+  take plan: Plan,
+  blocks: [Block],
+  listing: Listing,
+  rows: [Int],
+  ranks: [Int],
+) -> Report {
   proved require is_plan_for(plan, listing, rows), plan.has_blocks(blocks, plan.size)
   claim identical(result.plan, old plan) and result.staying == result.size() - listing.left.size
   claim result.has_true_moves(listing.changed, listing.left) and result.has_true_stretches()
 
-  moves = List.filled_by(rows.size, k => Move { from: rows[k], to: plan.places[k] + k })
+  moves =
+    List.filled_by(rows.size, k => Move { from: rows[k], to: plan.places[k] + k, rank: ranks[k] })
   Report { staying: plan.size - listing.left.size, moves, stretches: plan.stretches(blocks), plan }
 }

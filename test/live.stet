@@ -31,7 +31,8 @@ fn one_gain() {
   }, changed: [3_000_000], left: [])
 
   check(table[2_999_991].player == 3_000_000, "the row goes after its tie")
-  check(report.moves == [Move { from: 3_000_000, to: 2_999_991 }], "there's one move")
+  move = Move { from: 3_000_000, to: 2_999_991, rank: 2_999_991 }
+  check(report.moves == [move], "there's one move")
   check(report.stretches == [Stretch { first: 2_999_991, last: 3_000_000 }], "there's one stretch")
   check(comparisons <= 66, "there are at most 66 comparisons")
 }

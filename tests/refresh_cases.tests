@@ -18,6 +18,8 @@ fn names(table: [Player]) -> Text { table.map(player => player.name).join("") }
 
 fn moves(report: Report) -> List<(Int, Int)> { report.moves.map(move => (move.from, move.to)) }
 
+fn ranks(report: Report) -> List<Int> { report.moves.map(move => move.rank) }
+
 fn stretches(report: Report) -> List<(Int, Int)> {
   report.stretches.map(stretch => (stretch.first, stretch.last))
 }
@@ -30,17 +32,51 @@ test "a gain into a tie" {
   var table = players([90, 80, 70, 60, 80, 40])
   report = powersort.refresh(edit table, is_ahead, changed: [4], left: [])
   expect names(table) == "ABECDF" and report.staying == 6
-  expect report.moves == [Move { from: 4, to: 2 }]
+  expect report.moves == [Move { from: 4, to: 2, rank: 2 }]
   expect new_positions(report) == [0, 1, 3, 4, 2, 5]
   expect report.new_position(each(6, -1, Int.max_value(), Int.min_value())) is none
   expect report.stretches == [Stretch { first: 2, last: 4 }]
+}
+
+test "just below a tie" {
+  var table = players([90, 80, 80, 60, 75])
+  report = powersort.refresh(edit table, is_ahead, changed: [4], left: [])
+  expect names(table) == "ABCED" and report.moves == [Move { from: 4, to: 3, rank: 4 }]
+}
+
+test "joint leaders" {
+  var table = players([90, 80, 90, 70, 90])
+  report = powersort.refresh(edit table, is_ahead, changed: [2, 4], left: [])
+  expect names(table) == "ACEBD"
+  expect moves(report) == [(2, 1), (4, 2)] and ranks(report) == [1, 1]
+}
+
+test "two changed rows that tie only with each other" {
+  var table = players([90, 60, 75, 50, 75])
+  report = powersort.refresh(edit table, is_ahead, changed: [2, 4], left: [])
+  expect names(table) == "ACEBD"
+  expect moves(report) == [(2, 1), (4, 2)] and ranks(report) == [2, 2]
+}
+
+test "rows that a tie-break separates don't share a rank" {
+  // Each row has a name, points and seconds.
+  var table = [('A', 80, 30), ('B', 80, 45), ('C', 70, 20), ('D', 80, 45), ('E', 80, 50)]
+  report = powersort.refresh(edit table, (a, b) => (-a.1, a.2) < (-b.1, b.2), [3, 4], left: [])
+  expect table.map(row => "{row.0}").join("") == "ABDEC"
+  expect moves(report) == [(3, 2), (4, 3)] and ranks(report) == [2, 4]
+}
+
+test "a league of one" {
+  var table = players([10])
+  report = powersort.refresh(edit table, must_not_compare, changed: [0], left: [])
+  expect report.moves == [Move { from: 0, to: 0, rank: 1 }]
 }
 
 test "a penalty into a tie, a repeat, and a changed row that keeps its place" {
   var table = players([70, 80, 70, 60, 50, 55])
   report = powersort.refresh(edit table, is_ahead, changed: [5, 0, 5, 3], left: [])
   expect names(table) == "BACDFE"
-  expect moves(report) == [(0, 1), (3, 3), (5, 4)]
+  expect moves(report) == [(0, 1), (3, 3), (5, 4)] and ranks(report) == [2, 4, 5]
   expect stretches(report) == [(0, 1), (4, 5)]
 }
 
@@ -57,7 +93,7 @@ test "a newcomer and two leavers" {
   )
 
   expect names(table) == "ACFEBD" and report.staying == 4
-  expect moves(report) == [(5, 2)]
+  expect moves(report) == [(5, 2)] and ranks(report) == [2]
   expect new_positions(report) == [0, 4, 1, 5, 3, 2]
   expect stretches(report) == [(1, 5)]
   expect not seen.has('B') and not seen.has('D')

@@ -17,6 +17,10 @@ fn Round.sorted(self) -> List<Standing> {
     + @table.filter(record => not @stays(record.place))
 }
 
+fn Round.rank(self, row: Int) -> Int {
+  1 + @table.count(other => @stays(other.place) and is_ahead(other, @table[row]))
+}
+
 fn stretches_of(table: [Standing]) -> List<Stretch> {
   moved = List.filled_by(table.size, at => at).filter(at => table[at].place != at)
   (firsts, lasts) =
@@ -25,21 +29,25 @@ fn stretches_of(table: [Standing]) -> List<Stretch> {
 }
 
 fn Round.expect_true_report(self, report: Report, table: [Standing]) {
-  var moves = List<Move>()
+  var moves = List<(Int, Int)>()
   for to, record in table {
     from = record.place
     expect report.new_position(from) == to
     expect @stays(from) == (to < report.staying)
-    if @changed.has(from) and @stays(from) { moves.push(Move { from, to }) }
+    if @changed.has(from) and @stays(from) { moves.push((from, to)) }
   }
 
   expect report.staying == table.count(record => @stays(record.place))
   expect report.new_position(-1) is none and report.new_position(table.size) is none
-  expect report.moves == moves and report.stretches == stretches_of(table)
+  expect report.moves.map(move => (move.from, move.to)) == moves
+  expect report.moves.all(move => 1 <= move.rank <= move.to + 1)
+  expect report.stretches == stretches_of(table)
 }
 
-// Returns the refreshed table, having checked all that has to hold whatever `before` answers.
-fn Round.refreshed(self, before: fn(Standing, Standing) -> Bool) -> List<Standing> {
+data Refreshed { table: List<Standing>, moves: List<Move> }
+
+// Checks all that has to hold whatever `before` answers.
+fn Round.refreshed(self, before: fn(Standing, Standing) -> Bool) -> Refreshed {
   var table = copy @table, comparisons = 0
   report = powersort.refresh(edit table, (a, b) => {
     expect @stays(a.place) and @stays(b.place)
@@ -51,7 +59,14 @@ fn Round.refreshed(self, before: fn(Standing, Standing) -> Bool) -> List<Standin
   expect table[report.staying..] == @table.filter(record => not @stays(record.place))
   @expect_true_report(report, table)
   expect comparisons <= 3 * u64(table.size).bit_width() * report.moves.size
-  table
+  Refreshed { table, moves: report.moves }
+}
+
+// Also checks what has to hold when the promise is kept.
+fn Round.expect_order_and_ranks(self) {
+  refreshed = @refreshed(is_ahead)
+  expect refreshed.table == @sorted()
+  for move in refreshed.moves { expect move.rank == @rank(move.from) }
 }
 
 // A sorted table in which the listed rows have then been given any score.
@@ -67,9 +82,10 @@ fn drawn_round(seed: Int, limit: Size) -> Round {
   Round { table: table_of(points), changed, left }
 }
 
-test "the rows that stay come out as a simple stable sort leaves them" (seed: Int) {
-  round = drawn_round(seed, 150)
-  expect round.refreshed(is_ahead) == round.sorted()
+test "the rows that stay come out as a simple stable sort leaves them, with true ranks" (
+  seed: Int,
+) {
+  drawn_round(seed, 150).expect_order_and_ranks()
 }
 
 test "every table of up to five rows with three scores, with each row unlisted, changed or gone" {
@@ -83,9 +99,8 @@ test "every table of up to five rows with three scores, with each row unlisted, 
       left: rows.filter(row => kinds[row] / 3 == 2),
     }
 
-    refreshed = round.refreshed(is_ahead)
     is_promise_kept = kinds.filter(kind => kind < 3).is_sorted_by(points => -points)
-    if is_promise_kept { expect refreshed == round.sorted() }
+    if is_promise_kept { round.expect_order_and_ranks() } else { _ = round.refreshed(is_ahead) }
   }
 }
 
@@ -107,8 +122,7 @@ test "one row is within its comparisons, however far it goes" {
     for row in 0..size {
       for points in -size..=1 {
         table = table_of(List.filled_by(size, place => if place == row { points } else { -place }))
-        round = Round { table, changed: [row], left: [] }
-        expect round.refreshed(is_ahead) == round.sorted()
+        Round { table, changed: [row], left: [] }.expect_order_and_ranks()
       }
     }
   }
@@ -138,7 +152,7 @@ test "part of a list of borrowed text can be refreshed" {
   line = "z c a b a"
   var words = line.words().list()
   report = powersort.refresh(edit words[1..4], (a, b) => a < b, changed: [0], left: [])
-  expect words.join(" ") == "z a b c a" and report.moves == [Move { from: 0, to: 2 }]
+  expect words.join(" ") == "z a b c a" and report.moves == [Move { from: 0, to: 2, rank: 3 }]
 }
 
 // The last row goes to the top, and the first two leave.

@@ -37,6 +37,31 @@ fn one_gain() {
   check(comparisons <= 66, "there are at most 66 comparisons")
 }
 
+// Everyone but the first few is level, and a newcomer joins them. Walking up that tie would take
+// milliseconds, and galloping up it would take too many comparisons.
+fn huge_tie(leaders: Size) {
+  var table = sorted_table()
+  for edit standing in table[leaders..] { standing.points = 0 }
+  times = List.filled_by(101, _ => {
+    var comparisons = 0
+    start = Clock.monotonic()
+    report = powersort.refresh(edit table, (a, b) => {
+      comparisons += 1
+      is_ahead(a, b)
+    }, changed: [players - 1], left: [])
+
+    time = Clock.monotonic() - start
+    move = Move { from: players - 1, to: players - 1, rank: leaders + 1 }
+    check(report.moves == [move], "the newcomer shares the tie's rank")
+    check(comparisons <= 66, "there are at most 66 comparisons")
+    time
+  })
+
+  time = times.sorted()[50]
+  Console.print("Joining a tie of {players - leaders} took {time}")
+  check(time < 100us, "it takes microseconds")
+}
+
 data Lists { changed: List<Int> = [], left: List<Int> = [] }
 
 // `play` changes some rows and lists them, so that `shifted` rows have to move. The median leaves
@@ -104,6 +129,13 @@ fn check_report(report: Report, table: [Standing]) {
   check(report.moves.all(move => table[move.to].player == move.from), "each move was made")
 }
 
+fn check_ranks(moves: [Move], staying: [Standing]) {
+  for move in moves {
+    ahead = staying.partition_point(other => is_ahead(other, staying[move.to]))
+    check(move.rank == ahead + 1, "each rank counts the rows that are ahead")
+  }
+}
+
 // Lists one row in `one_in`, in no order. Some of those leave, and the rest gain `least` to `most`.
 fn time_round(one_in: Int, least: Int, most: Int, leavers: Size) -> Duration {
   var table = sorted_table(), rng = random.new(2027), rows = List.filled_by(players, row => row)
@@ -129,11 +161,13 @@ fn time_round(one_in: Int, least: Int, most: Int, leavers: Size) -> Duration {
   check(report.moves.size == changed.size, "each changed row has a move")
   check(comparisons <= 66 * changed.size, "there are at most 66 comparisons for each")
   check_report(report, table)
+  check_ranks(report.moves, table[..report.staying])
   time
 }
 
 fn main() {
   one_gain()
+  for leaders in [0, 1000] { huge_tie(leaders) }
   quiet_rounds()
   for (least, most) in [(1, 5000), (-5000, -1), (-players, players)] {
     check(time_round(20, least, most, leavers: 0) < 1s, "1 in 20 takes under a second")

@@ -128,6 +128,26 @@ test "one row is within its comparisons, however far it goes" {
   }
 }
 
+// The limit is tightest for a few rows, in a table that's one short of a power of two.
+test "every series of answers is within the comparisons, and keeps the ranks in bounds" {
+  (size, changes) = each((7, 1), (63, 1), (7, 2), (15, 2), (7, 3))
+  changed = List.filled_by(changes, k => size / 2 + k)
+  round = Round { table: shuffled(size), changed, left: [] }
+  var answers = List<Bool>()
+  loop {
+    var asked = 0
+    _ = round.refreshed((_, _) => {
+      if asked == answers.size { answers.push(false) }
+      asked += 1
+      answers[asked - 1]
+    })
+
+    // The next series parts from this one at its last false.
+    answers.truncate(answers.find_last_where(answer => not answer) else break)
+    answers.push(true)
+  }
+}
+
 test "a failure at any one comparison is passed on, and leaves the table as it was" {
   round = drawn_round(each(0..20), 40)
   var total = 0

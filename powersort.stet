@@ -133,6 +133,7 @@ pub fn refresh<T: Copy, E>(
     result.has_true_moves(changed, left) and result.has_true_stretches()
   }
 
+  claim if succeeds { result.has_possible_ranks() }
   claim if succeeds and is_order(before) and is_promise_kept(old items, listed, before) {
     identical(items[..result.staying], simply_sorted(those_staying(old items, left), before))
   }

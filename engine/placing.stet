@@ -50,6 +50,13 @@ pub spec fn is_place<T>(
       or not precedes(items, unlisted_row(places_of(listed), place), row, before))
 }
 
+// Says that none of the first `count` ranks is below 1, or above its row's new position plus 1.
+pub spec fn are_possible(ranks: [Int], places: [Int], count: Int) -> Bool {
+  count <= ranks.size
+    and count <= places.size
+    and every k in 0..count { 1 <= ranks[k] <= places[k] + k + 1 }
+}
+
 // Says whether one row ends up ahead of another. Of two that tie, the earlier one does.
 fn goes_first<T, E>(items: [T], row: Int, other: Int, before: fn(T, T) -> Bool fails E) -> Bool
     fails E {
@@ -147,6 +154,7 @@ pub fn find_places<T, E>(
   }
 
   claim if succeeds { are_below(result.places, items.size - listed.size + 1) }
+  claim if succeeds { are_possible(result.ranks, result.places, rows.size) }
   claim if succeeds and is_order(before) and are_in_order(items, rows, rows.size, before) {
     every k in 0..rows.size { is_place(items, listed, rows[k], result.places[k], before) }
   }
@@ -160,6 +168,7 @@ pub fn find_places<T, E>(
     invariant places.size == rows.size and never_falls(places[..k])
     invariant (k == 0 and place == 0) or (k > 0 and place == places[k - 1])
     invariant every j in 0..k { 0 <= places[j] <= place }
+    invariant ranks.size == rows.size and are_possible(ranks, places, k)
     invariant if is_order(before) and are_in_order(items, rows, rows.size, before) {
       every j in 0..k { is_place(items, listed, rows[j], places[j], before) }
     }
@@ -223,8 +232,16 @@ fn tie_start<T, E>(
   passed: Int,
   before: fn(T, T) -> Bool fails E,
 ) -> Int fails E {
+  proved require never_falls(old_places), 0 <= row < items.size
+  proved require 0 <= start <= place <= items.size - old_places.size
+  proved require 0 <= passed <= below(old_places, start + 1)
+  claim if succeeds { start <= result <= place }
+
   var low = start, high = place, index = place - 1
   while low < high {
+    invariant start <= low <= high <= place and (low == high or low <= index < high)
+    decreases high - low
+
     other = index + listed_ahead(old_places, index, passed)
     if before(items[other], items[row]) { low = index + 1 } else { high = index }
     index = low + (high - low) / 2

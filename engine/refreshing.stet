@@ -4,7 +4,9 @@
 part proofs/refreshing
 
 import ./listing { Listing, are_below, is_rising, never_falls, rising_rows_spread }
-import ./placing { Placing, are_in_order, is_place, places_of, precedes, unlisted_row }
+import ./placing {
+  Placing, are_in_order, are_possible, is_place, places_of, precedes, unlisted_row,
+}
 import ./plan { Block, Plan, Stretch, are_apart, covers, unlisted_goal }
 import ./ranking { is_order, simply_sorted }
 import ./shifting { goals_of, is_carried_out }
@@ -73,6 +75,11 @@ pub spec fn Report.has_true_stretches(self) -> Bool {
     and every row in 0..@size() { covers(@stretches, row) == (@goal(row) != row) }
 }
 
+// Says that no rank is below 1, or above its move's new position plus 1.
+pub spec fn Report.has_possible_ranks(self) -> Bool {
+  every move in @moves { 1 <= move.rank <= move.to + 1 }
+}
+
 // The caller's promise, which is that no unlisted row has to come before one on its left.
 pub spec fn is_promise_kept<T>(items: [T], listed: [Int], before: fn(T, T) -> Bool) -> Bool {
   every last in 0..items.size {
@@ -108,6 +115,7 @@ pub fn refresh<T: Copy, E>(
     result.has_true_moves(listing.changed, listing.left) and result.has_true_stretches()
   }
 
+  claim if succeeds { result.has_possible_ranks() }
   claim if succeeds and is_order(before) and is_promise_kept(old items, listing.listed, before) {
     identical(
       items[..result.staying],
@@ -162,8 +170,10 @@ fn report_of(
   ranks: [Int],
 ) -> Report {
   proved require is_plan_for(plan, listing, rows), plan.has_blocks(blocks, plan.size)
+  proved require are_possible(ranks, plan.places, rows.size)
   claim identical(result.plan, old plan) and result.staying == result.size() - listing.left.size
   claim result.has_true_moves(listing.changed, listing.left) and result.has_true_stretches()
+  claim result.has_possible_ranks()
 
   moves =
     List.filled_by(rows.size, k => Move { from: rows[k], to: plan.places[k] + k, rank: ranks[k] })

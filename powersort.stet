@@ -138,6 +138,10 @@ pub fn refresh<T: Copy, E>(
     identical(items[..result.staying], simply_sorted(those_staying(old items, left), before))
   }
 
+  claim if succeeds and is_order(before) and is_promise_kept(old items, listed, before) {
+    result.has_true_ranks(old items, left, before)
+  }
+
   claim terminates
 
   tidy = Listing.new(items.size, changed, left)

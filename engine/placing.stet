@@ -50,6 +50,46 @@ pub spec fn is_place<T>(
       or not precedes(items, unlisted_row(places_of(listed), place), row, before))
 }
 
+// Says that one row has to come before another, so they don't tie.
+pub spec fn beats<T>(items: [T], row: Int, other: Int, before: fn(T, T) -> Bool) -> Bool {
+  0 <= row < items.size and 0 <= other < items.size and before(items[row], items[other])
+}
+
+// Says that the unlisted rows of `start..place` beat the row up to `tie`, judging by the one on
+// each side.
+pub spec fn is_tie_start<T>(
+  items: [T],
+  old_places: [Int],
+  row: Int,
+  start: Int,
+  tie: Int,
+  place: Int,
+  before: fn(T, T) -> Bool,
+) -> Bool {
+  start <= tie <= place
+    and (tie == start or beats(items, unlisted_row(old_places, tie - 1), row, before))
+    and (tie == place or not beats(items, unlisted_row(old_places, tie), row, before))
+}
+
+// Says that `rows[k]` shares the rank of the changed row ahead of it, or that its tie starts after
+// that one, where its rank says.
+pub spec fn is_rank<T>(
+  items: [T],
+  old_places: [Int],
+  rows: [Int],
+  places: [Int],
+  ranks: [Int],
+  k: Int,
+  before: fn(T, T) -> Bool,
+) -> Bool {
+  if not (0 <= k < min(rows.size, min(places.size, ranks.size))) { return false }
+  (start, tie) = (if k == 0 { 0 } else { places[k - 1] }, ranks[k] - k - 1)
+  is_level = k > 0 and not beats(items, rows[k - 1], rows[k], before)
+  (is_level and ranks[k] == ranks[k - 1])
+    or (is_tie_start(items, old_places, rows[k], start, tie, places[k], before)
+      and not (is_level and tie == start))
+}
+
 // Says that none of the first `count` ranks is below 1, or above its row's new position plus 1.
 pub spec fn are_possible(ranks: [Int], places: [Int], count: Int) -> Bool {
   count <= ranks.size
@@ -159,6 +199,12 @@ pub fn find_places<T, E>(
     every k in 0..rows.size { is_place(items, listed, rows[k], result.places[k], before) }
   }
 
+  claim if succeeds and is_order(before) {
+    every k in 0..rows.size {
+      is_rank(items, places_of(listed), rows, result.places, result.ranks, k, before)
+    }
+  }
+
   proof listing.rising_rows_spread(listed, items.size)
   old_places = List.filled_by(listed.size, k => listed[k] - k)
   var places = List.filled(rows.size, 0), ranks = List.filled(rows.size, 0), place = 0, passed = 0
@@ -171,6 +217,10 @@ pub fn find_places<T, E>(
     invariant ranks.size == rows.size and are_possible(ranks, places, k)
     invariant if is_order(before) and are_in_order(items, rows, rows.size, before) {
       every j in 0..k { is_place(items, listed, rows[j], places[j], before) }
+    }
+
+    invariant if is_order(before) {
+      every j in 0..k { is_rank(items, old_places, rows, places, ranks, j, before) }
     }
 
     proof if k > 0 {
@@ -236,10 +286,18 @@ fn tie_start<T, E>(
   proved require 0 <= start <= place <= items.size - old_places.size
   proved require 0 <= passed <= below(old_places, start + 1)
   claim if succeeds { start <= result <= place }
+  claim if succeeds and is_order(before) {
+    is_tie_start(items, old_places, row, start, result, place, before)
+  }
 
   var low = start, high = place, index = place - 1
   while low < high {
     invariant start <= low <= high <= place and (low == high or low <= index < high)
+    invariant if is_order(before) {
+      (low == start or beats(items, unlisted_row(old_places, low - 1), row, before))
+        and (high == place or not beats(items, unlisted_row(old_places, high), row, before))
+    }
+
     decreases high - low
 
     other = index + listed_ahead(old_places, index, passed)

@@ -5,7 +5,7 @@ part proofs/refreshing
 
 import ./listing { Listing, are_below, is_rising, never_falls, rising_rows_spread }
 import ./placing {
-  Placing, are_in_order, are_possible, is_place, places_of, precedes, unlisted_row,
+  Placing, are_in_order, are_possible, beats, is_place, is_rank, places_of, precedes, unlisted_row,
 }
 import ./plan { Block, Plan, Stretch, are_apart, covers, unlisted_goal }
 import ./ranking { is_order, simply_sorted }
@@ -80,6 +80,26 @@ pub spec fn Report.has_possible_ranks(self) -> Bool {
   every move in @moves { 1 <= move.rank <= move.to + 1 }
 }
 
+// Says that each move has the rank of its row among those of `was` that stay.
+pub spec fn Report.has_true_ranks<T>(
+  self,
+  was: [T],
+  left: [Int],
+  before: fn(T, T) -> Bool,
+) -> Bool {
+  every move in @moves {
+    0 <= move.from < was.size
+      and move.rank == rank_among(those_staying(was, left), was[move.from], before)
+  }
+}
+
+// One more than the number of items that have to come before this one.
+pub spec fn rank_among<T>(items: [T], item: T, before: fn(T, T) -> Bool) -> Int {
+  opaque
+
+  1 + items.count(other => before(other, item))
+}
+
 // The caller's promise, which is that no unlisted row has to come before one on its left.
 pub spec fn is_promise_kept<T>(items: [T], listed: [Int], before: fn(T, T) -> Bool) -> Bool {
   every last in 0..items.size {
@@ -123,6 +143,10 @@ pub fn refresh<T: Copy, E>(
     )
   }
 
+  claim if succeeds and is_order(before) and is_promise_kept(old items, listing.listed, before) {
+    result.has_true_ranks(old items, listing.left, before)
+  }
+
   claim terminates
 
   rows = placing.in_order(items, listing.changed, before)
@@ -132,6 +156,7 @@ pub fn refresh<T: Copy, E>(
   shifting.carry_out(edit items, plan, blocks)
   proof if is_order(before) and is_promise_kept(old items, listing.listed, before) {
     stayers_are_sorted(plan, listing, rows, items, old items, before)
+    ranks_are_true(plan, listing, rows, ranks, items, old items, rows.size, before)
   }
 
   report_of(plan, blocks, listing, rows, ranks)
@@ -173,7 +198,10 @@ fn report_of(
   proved require are_possible(ranks, plan.places, rows.size)
   claim identical(result.plan, old plan) and result.staying == result.size() - listing.left.size
   claim result.has_true_moves(listing.changed, listing.left) and result.has_true_stretches()
-  claim result.has_possible_ranks()
+  claim result.has_possible_ranks() and result.moves.size == rows.size
+  claim every k in 0..rows.size {
+    result.moves[k].from == rows[k] and result.moves[k].rank == ranks[k]
+  }
 
   moves =
     List.filled_by(rows.size, k => Move { from: rows[k], to: plan.places[k] + k, rank: ranks[k] })

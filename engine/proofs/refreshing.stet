@@ -1,4 +1,5 @@
-// Why a refresh puts the rows that left last, and the others in the simple sort's order.
+// Why a refresh puts the rows that left last, and the others in the simple sort's order, and why
+// its ranks are true.
 
 part of refreshing
 
@@ -137,6 +138,7 @@ proof fn order_is_the_simple_one<T>(
   require is_order(before), has_stayers(out, sources, items, left)
   require all_precede(items, sources, sources.size, before)
   claim identical(out, simply_sorted(those_staying(items, left), before))
+  claim is_permutation(out, those_staying(items, left))
   decreases items.size
 
   if items.size == 0 { return }
@@ -165,6 +167,7 @@ proof fn stayers_are_sorted<T>(
   require is_decided(plan, rows, was, before)
 
   claim identical(now[..staying], simply_sorted(those_staying(was, listing.left), before))
+  claim is_permutation(now[..staying], those_staying(was, listing.left))
 
   sources = sources_of(plan)[..staying]
   every_position_is_filled(plan)
@@ -175,4 +178,103 @@ proof fn stayers_are_sorted<T>(
 
   neighbors_settle_order(was, sources, staying, before)
   order_is_the_simple_one(now[..staying], sources, was, listing.left, before)
+}
+
+// An unlisted row whose index is between two places ends up between those two changed rows.
+proof fn index_has_goal(plan: Plan, index: Int, k: Int) {
+  spec row = unlisted_row(places_of(plan.listed), index)
+
+  require plan.is_tidy(), 0 <= k < plan.places.size
+  require 0 <= index < plan.places[k], k == 0 or plan.places[k - 1] <= index
+
+  claim 0 <= row < plan.size and plan.goal(row) == index + k
+
+  rising_rows_spread(plan.listed, plan.size)
+  prove not plan.listed.has(row) and plan.index(row) == index
+  unlisted_goal(plan, row)
+}
+
+// In a sorted table, the items that come before this one are all at the start.
+proof fn neighbors_settle_rank<T>(run: [T], item: T, at: Int, before: fn(T, T) -> Bool) {
+  require is_order(before), ranking.is_run(run, 0, run.size, before), 0 <= at < run.size
+  require at == 0 or before(run[at - 1], item), not before(run[at], item)
+  claim rank_among(run, item, before) == at + 1
+
+  unfold rank_among(run, item, before)
+  prove every k in 0..at { before(run[k], item) } by {
+    ranking.compare_three(run[at - 1], run[k], item, before)
+  }
+
+  prove every k in at..run.size { not before(run[k], item) } by {
+    ranking.compare_three(run[k], run[at], item, before)
+  }
+
+  count_join(run[..at], run[at..], other => before(other, item))
+}
+
+proof fn ties_share_rank<T>(items: [T], a: T, b: T, before: fn(T, T) -> Bool) {
+  require is_order(before), not before(a, b), not before(b, a)
+  claim rank_among(items, a, before) == rank_among(items, b, before)
+
+  unfold rank_among(items, a, before)
+  unfold rank_among(items, b, before)
+  prove every other in items { before(other, a) == before(other, b) } by {
+    ranking.compare_three(other, a, b, before)
+    ranking.compare_three(other, b, a, before)
+  }
+
+  count_same(items, other => before(other, a), other => before(other, b))
+}
+
+proof fn rank_ignores_order<T>(items: [T], others: [T], item: T, before: fn(T, T) -> Bool) {
+  require is_permutation(items, others)
+  claim rank_among(items, item, before) == rank_among(others, item, before)
+
+  unfold rank_among(items, item, before)
+  unfold rank_among(others, item, before)
+}
+
+// Covers the first `count` changed rows, since one may take its rank from the last.
+proof fn ranks_are_true<T>(
+  plan: Plan,
+  listing: Listing,
+  rows: [Int],
+  ranks: [Int],
+  now: [T],
+  was: [T],
+  count: Int,
+  before: fn(T, T) -> Bool,
+) {
+  spec staying = plan.size - listing.left.size
+  spec stayers = those_staying(was, listing.left)
+
+  require is_plan_for(plan, listing, rows), is_carried_out(plan, now, was)
+  require is_order(before), are_in_order(was, rows, rows.size, before), are_below(rows, was.size)
+  require identical(now[..staying], simply_sorted(stayers, before)),
+    is_permutation(now[..staying], stayers)
+  require 0 <= count <= rows.size, count <= ranks.size
+  require every k in 0..count {
+    is_rank(was, places_of(plan.listed), rows, plan.places, ranks, k, before)
+  }
+
+  claim every k in 0..count { ranks[k] == rank_among(stayers, was[rows[k]], before) }
+
+  decreases count
+
+  if count == 0 { return }
+  k = count - 1
+  ranks_are_true(plan, listing, rows, ranks, now, was, k, before)
+  item = was[rows[k]]
+  if k > 0 and not beats(was, rows[k - 1], rows[k], before) and ranks[k] == ranks[k - 1] {
+    ties_share_rank(stayers, was[rows[k - 1]], item, before)
+    return
+  }
+
+  (start, tie) = (if k == 0 { 0 } else { plan.places[k - 1] }, ranks[k] - k - 1)
+  if tie > start { index_has_goal(plan, tie - 1, k) }
+  if tie < plan.places[k] { index_has_goal(plan, tie, k) }
+  ranking.sorting_is_stable(stayers, before)
+  ranking.compare_three(item, item, item, before)
+  neighbors_settle_rank(now[..staying], item, tie + k, before)
+  rank_ignores_order(now[..staying], stayers, item, before)
 }

@@ -2,6 +2,7 @@
 // it would also be about each program's own comparison.
 
 import ./engine/ranking { is_order }
+import ./engine/refreshing { is_promise_kept, ranks_are_fair }
 import ./powersort { OutsideTable, Report }
 
 pub data OutOfAnswers {}
@@ -77,13 +78,27 @@ pub fn refresh_by_any<T: Copy, E>(
   powersort.refresh(edit items, before, changed, left)
 }
 
+fn has_more_points(a: Standing, b: Standing) -> Bool { a.points > b.points }
+
 // README.md's round. It's refused just when a position is outside the table.
 pub fn refresh_standings(edit standings: [Standing], changed: [Int], left: [Int]) -> Report
     fails OutsideTable {
   claim succeeds == every position in changed + left { 0 <= position < standings.size }
+
+  // Level players are never told different ranks, and more points always get a better one.
+  claim if succeeds and is_promise_kept(old standings, changed + left, has_more_points) {
+    every a in result.moves {
+      every b in result.moves {
+        (a.rank < b.rank) == (standings[a.to].points > standings[b.to].points)
+      }
+    }
+  } by {
+    ranks_are_fair(result, standings, old standings, changed, left, has_more_points)
+  }
+
   claim never panics except ["deep recursion"]
 
-  powersort.refresh(edit standings, (a, b) => a.points > b.points, changed, left)
+  powersort.refresh(edit standings, has_more_points, changed, left)
 }
 
 pub fn look_up(report: Report, position: Int) -> Int? {

@@ -278,3 +278,63 @@ proof fn ranks_are_true<T>(
   neighbors_settle_rank(now[..staying], item, tie + k, before)
   rank_ignores_order(now[..staying], stayers, item, before)
 }
+
+// Whoever comes before `a` comes before `b`, and so does `a` itself if it stays.
+proof fn better_rows_rank_higher<T>(
+  items: [T],
+  left: [Int],
+  row: Int,
+  a: T,
+  b: T,
+  before: fn(T, T) -> Bool,
+) {
+  spec stayers = those_staying(items, left)
+
+  require is_order(before), not before(b, a)
+
+  claim rank_among(stayers, a, before) <= rank_among(stayers, b, before)
+  claim if 0 <= row < items.size
+      and not left.has(row)
+      and identical(items[row], a)
+      and before(a, b) {
+    rank_among(stayers, a, before) < rank_among(stayers, b, before)
+  }
+
+  decreases items.size
+
+  unfold those_staying(items, left)
+  unfold rank_among(stayers, a, before)
+  unfold rank_among(stayers, b, before)
+  if items.size == 0 { return }
+  last = items.size - 1
+  better_rows_rank_higher(items[..last], left, row, a, b, before)
+  unfold rank_among(those_staying(items[..last], left), a, before)
+  unfold rank_among(those_staying(items[..last], left), b, before)
+  ranking.compare_three(items[last], b, a, before)
+  ranking.compare_three(a, a, a, before)
+}
+
+// Of two moves, one has the better rank just when its row has to come before the other's.
+pub proof fn ranks_are_fair<T>(
+  report: Report,
+  now: [T],
+  was: [T],
+  changed: [Int],
+  left: [Int],
+  before: fn(T, T) -> Bool,
+) {
+  require is_order(before),
+    report.tracks(now, was),
+    report.has_true_moves(changed, left),
+    report.has_true_ranks(was, left, before)
+  claim every a in report.moves {
+    every b in report.moves { (a.rank < b.rank) == before(now[a.to], now[b.to]) }
+  } by {
+    ranking.compare_three(was[a.from], was[b.from], was[a.from], before)
+    if before(was[a.from], was[b.from]) {
+      better_rows_rank_higher(was, left, a.from, was[a.from], was[b.from], before)
+    } else {
+      better_rows_rank_higher(was, left, b.from, was[b.from], was[a.from], before)
+    }
+  }
+}

@@ -4,7 +4,7 @@ A stable sort for Stet that profits from the order already in a slice, such as a
 
 Insertion also carries a run on past the players who have scored, so a round usually costs one pass over the table. A shuffled stretch is sorted by its indexes, a few thousand at a time, so that its records seldom move.
 
-If you know which rows have changed, `refresh` puts them in their places without a pass over the table, and reports who moved.
+If you know which rows have changed, `refresh` puts them in their places without a pass over the table, and reports who moved, and the rank that each changed row now has.
 
 ## Using it
 
@@ -76,8 +76,8 @@ fn main() {
   standings.truncate(report.staying)
   Console.print(standings.map(standing => standing.name).join(", "))
 
-  // Prints 3 to 1, and then 4 to 2.
-  for move in report.moves { Console.print("{move.from} to {move.to}") }
+  // Prints 3 to 1 with rank 1, since Di is level with Ada, and then 4 to 2 with rank 3.
+  for move in report.moves { Console.print("{move.from} to {move.to} with rank {move.rank}") }
 
   // Prints that Cy is now at 3, and that 1 to 4 need redrawing.
   if report.new_position(2) is some(at) { Console.print("Cy is now at {at}") }
@@ -88,14 +88,15 @@ fn main() {
 | In the report | What it gives |
 |-|-|
 | `staying` | How many rows stay. They come first, as `sort` would order them, so ties go by position before the call. The rows that left follow in their earlier order, and are never compared. |
-| `moves` | Each changed row that stays, with its old and new positions, even if they're equal, in order of new position. |
+| `moves` | Each changed row that stays, with its old and new positions, even if they're equal, and its `rank`. They're in order of new position. |
 | `new_position(old)` | Where the row from any old position is now, or none for a position outside the table. It only searches the listed rows' positions. |
 | `stretches` | The positions whose row came from another, in order, including those that you'll cut off. A stretch includes both of its ends, and those that touch are joined. |
 
-- **You promise that the unlisted rows are in order among themselves, and the refresh doesn't check.** Nor does it notice a comparison that contradicts itself. In either case the rows that stay come in no particular order, but those that left still follow them, and the report is still true.
+- **You promise that the unlisted rows are in order among themselves, and the refresh doesn't check.** Nor does it notice a comparison that contradicts itself. In either case the rows that stay come in no particular order, but those that left still follow them, and the report is still true, apart from its ranks. A rank may then be wrong, but it's at least 1, and at most the move's new position plus 1.
+- A rank is one more than the number of staying rows that have to come before the row, so 90, 80, 80 and 70 points are ranked 1, 2, 2 and 4. Rows that tie share a rank, whether or not they changed, and rows that `before` separates by a tie-break don't.
 - A list may be empty, or in any order. A repeated position counts once, and a row in both lists has left.
 - If a listed position is outside the table, it fails with `powersort.OutsideTable`, which has the lowest such `position`, before anything is compared. If `before` fails, its own failure is passed on. Either way the table is as it was.
-- For each changed row that stays, it makes at most three comparisons per binary digit of the table's size, which is 66 among 4 million.
+- For each changed row that stays, it makes at most three comparisons per binary digit of the table's size, which is 66 among 4 million. That includes finding its rank.
 - Its time depends on the rows that are listed and those that shift. Moving one player ten places among 4 million takes about 2 microseconds, but a leaver shifts every row below.
 - Scratch space holds a copy of each listed row, with any text or lists that it owns, or none at all if over half of the rows are listed. The rest of its memory, and the report, grow only with the lists.
 
@@ -106,25 +107,25 @@ fn main() {
 ```
 4,000,000 players              plain             with a name
                              refresh  sort_plain     refresh        sort
-Gains for 1                     0.02       10.66        0.03       10.10
-Gains for 40                    1.80        8.72        1.96       11.69
-Gains for 400                   8.96        9.44       11.61       20.23
-Gains for 4,000                10.02        6.65       19.75       23.48
-Gains for 40,000               38.43       18.20       54.22       30.71
-Gains for 200,000             112.61       45.64      157.75       42.04
-Gains for 1,000,000           315.83       87.59      416.29       97.69
-Gains for 4,000,000          1462.49      231.56     1580.83      258.62
-Penalties for 1                 0.02        6.53        0.03        7.12
-Penalties for 40                1.42        5.61        2.00        9.31
-Penalties for 400               7.81        6.97       11.90       23.13
-Penalties for 4,000            11.40       10.94       19.59       29.74
-Penalties for 40,000           25.25       20.45       42.36       54.86
-Penalties for 200,000          67.45       56.42      118.90      107.47
-Penalties for 1,000,000       355.93      262.00      506.46      287.07
-Penalties for 4,000,000      1717.02      343.54     1912.16      326.07
+Gains for 1                     0.02        4.53        0.02        8.52
+Gains for 40                    1.20        4.22        1.64        8.34
+Gains for 400                   5.72        5.00        8.51       12.50
+Gains for 4,000                 7.63        5.74       15.44       13.23
+Gains for 40,000               23.69       11.02       43.40       16.97
+Gains for 200,000              74.32       22.52      109.45       27.69
+Gains for 1,000,000           273.87       76.18      374.49       83.64
+Gains for 4,000,000          1217.50      201.25     1417.03      219.41
+Penalties for 1                 0.01        4.50        0.02        7.65
+Penalties for 40                1.22        4.52        1.74        9.16
+Penalties for 400               5.63        5.77       11.33       19.56
+Penalties for 4,000             7.02        8.78       17.82       28.94
+Penalties for 40,000           19.70       18.88       39.49       44.47
+Penalties for 200,000          67.15       52.76      105.14       90.56
+Penalties for 1,000,000       258.19      183.85      360.62      200.89
+Penalties for 4,000,000      1267.03      202.13     1399.48      214.78
 ```
 
-For plain records, sorting the whole table draws level once 1 row in 10,000 has changed, since by then most rows shift, and it's quicker from about 1 gain in 1,000 or 1 penalty in 100. With text, it's quicker beyond about 1 gain in 1,000 or 1 penalty in 20. A sort doesn't say who went where, though. If finding that out costs you another 60 ms, the refresh is ahead until nearly 1 in 20 have changed.
+For plain records, sorting the whole table draws level once 1 row in 10,000 has changed, since by then most rows shift, and it's quicker from about 1 gain in 1,000 or 1 penalty in 100. With text, it's quicker from about 1 gain in 1,000 or 1 penalty in 20. A sort doesn't say who went where, though, or give any ranks. If finding that out costs you another 60 ms, the refresh is ahead until nearly 1 in 20 have changed.
 
 ## A season
 
@@ -212,18 +213,21 @@ These are proved for tables and lists of any size. The claims are in powersort.s
 | What's proved | For which comparisons |
 |-|-|
 | No record is lost or duplicated, and a refresh that's refused or fails leaves the table as it was. | Any, even one that contradicts itself, fails, or changes what it captures. |
-| The report is true, even if the promise is false. Each row is at the new position that's given for it, the moves are just those of the changed rows that stay, and the stretches cover just the positions whose row came from another. Both are in order, and no two stretches touch. | Any. |
+| The report's positions are true, even if the promise is false. Each row is at the new position that's given for it, the moves are just those of the changed rows that stay, and the stretches cover just the positions whose row came from another. Both are in order, and no two stretches touch. | Any. |
 | Just the rows that left come from `staying` on, in their earlier order. | Any. |
 | A listed position outside the table is refused, with the lowest such position. | Any. That nothing else is refused is proved for the example's records and comparison. |
 | With the promise kept, the rows that stay are exactly what a simple insertion sort of them gives. | One that can't fail, changes nothing, and never contradicts itself. |
+| With the promise kept, each move's rank is one more than the number of staying rows that have to come before its row. | One that can't fail, changes nothing, and never contradicts itself. |
+| With the promise kept, two moves have the same rank if their players are level, and otherwise the one with more points has the better rank. | The example's, on its records. |
+| A rank is at least 1, and at most its move's new position plus 1, even if the promise is false. | Any. |
 | The refresh and `new_position` end, and don't panic. | One that does the same and changes nothing, or one that gives any series of answers and then fails. |
 
 Like the sorts' proofs, these are made at the types that are given: Int with an unknown comparison, the example's standings, and the records of bench/ and test/. That it doesn't panic is proved for the first two. They take Stet's word for the standard library, and assume that memory and the stack don't run out. The rest is only tested.
 
 | Rule | How it's tested |
 |-|-|
-| The order is a simple stable sort's, even if the comparison counts its calls | Against an insertion sort, on every table of up to five rows with three scores and each row unlisted, changed or gone, and on generated rounds. test/live.stet checks four million rows against the standard library. |
-| The limit on comparisons, and that none sees a row that left | On those small and generated rounds, also with false promises and comparisons that lie. test/live.stet counts them too. |
+| The order is a simple stable sort's, and the ranks are true, even if the comparison counts its calls | Against an insertion sort and a count of the rows ahead, on every table of up to five rows with three scores and each row unlisted, changed or gone, and on generated rounds. test/live.stet checks four million rows against the standard library. |
+| The limit on comparisons, and that none sees a row that left | On those small and generated rounds, also with false promises and comparisons that lie. With every series of answers for one row among 63, two among 15 and three among 7. test/live.stet counts them too, also in a tie of four million. |
 | A refusal compares nothing, and a failure is passed on | By the owner's cases, and by failing at each comparison of small rounds. |
 | Scratch space is at most half, and other memory doesn't grow with the table | By counting the bytes that are allocated, for changed rows, leavers, both and neither. |
-| Its time doesn't depend on the rows that stay put | test/live.stet allows 100 microseconds for rounds that shift up to 11 of its four million rows, with and without a leaver. It allows a millisecond to move ten players ten places each, and a second for 1 in 20. |
+| Its time doesn't depend on the rows that stay put | test/live.stet allows 100 microseconds for rounds that shift up to 11 of its four million rows, with and without a leaver, and for a row that joins a tie of four million. It allows a millisecond to move ten players ten places each, and a second for 1 in 20. |

@@ -102,15 +102,16 @@ pub type Stretch = plan.Stretch
 pub type OutsideTable = listing.OutsideTable
 
 // Puts a table back in order, given the positions of the rows that have `changed` and of those that
-// have `left`, and reports who moved. Add newcomers at the end, and list them as changed. The lists
-// may be in any order and have repeats, and a row that's in both has left.
+// have `left`, and reports who moved, with each changed row's rank. Add newcomers at the end, and
+// list them as changed. The lists may be in any order and have repeats, and a row that's in both
+// has left.
 //
 // The rows that stay come first, as `sort` would order them. Those that left follow in their
 // earlier order, and `before` never sees them.
 //
 // Careful: the unlisted rows have to be in order among themselves, and that isn't checked. If they
 // aren't, or `before` contradicts itself, the rows that stay come in no particular order, but the
-// report is still true.
+// report is still true, apart from its ranks. Each is still from 1 to its new position plus 1.
 //
 // It fails with the lowest listed position that's outside the table, or else passes on a failure of
 // `before`. Either way, the table is as it was.

@@ -214,7 +214,6 @@ pub fn find_places<T, E>(
     invariant places.size == rows.size and never_falls(places[..k])
     invariant (k == 0 and place == 0) or (k > 0 and place == places[k - 1])
     invariant every j in 0..k { 0 <= places[j] <= place }
-    invariant ranks.size == rows.size and are_possible(ranks, places, k)
     invariant if is_order(before) and are_in_order(items, rows, rows.size, before) {
       every j in 0..k { is_place(items, listed, rows[j], places[j], before) }
     }

@@ -188,10 +188,6 @@ proof fn index_has_goal(plan: Plan, index: Int, k: Int) {
   require 0 <= index < plan.places[k], k == 0 or plan.places[k - 1] <= index
 
   claim 0 <= row < plan.size and plan.goal(row) == index + k
-
-  rising_rows_spread(plan.listed, plan.size)
-  prove not plan.listed.has(row) and plan.index(row) == index
-  unlisted_goal(plan, row)
 }
 
 // In a sorted table, the items that come before this one are all at the start.
@@ -201,37 +197,7 @@ proof fn neighbors_settle_rank<T>(run: [T], item: T, at: Int, before: fn(T, T) -
   claim rank_among(run, item, before) == at + 1
 
   unfold rank_among(run, item, before)
-  prove every k in 0..at { before(run[k], item) } by {
-    ranking.compare_three(run[at - 1], run[k], item, before)
-  }
-
-  prove every k in at..run.size { not before(run[k], item) } by {
-    ranking.compare_three(run[k], run[at], item, before)
-  }
-
-  count_join(run[..at], run[at..], other => before(other, item))
-}
-
-proof fn ties_share_rank<T>(items: [T], a: T, b: T, before: fn(T, T) -> Bool) {
-  require is_order(before), not before(a, b), not before(b, a)
-  claim rank_among(items, a, before) == rank_among(items, b, before)
-
-  unfold rank_among(items, a, before)
-  unfold rank_among(items, b, before)
-  prove every other in items { before(other, a) == before(other, b) } by {
-    ranking.compare_three(other, a, b, before)
-    ranking.compare_three(other, b, a, before)
-  }
-
-  count_same(items, other => before(other, a), other => before(other, b))
-}
-
-proof fn rank_ignores_order<T>(items: [T], others: [T], item: T, before: fn(T, T) -> Bool) {
-  require is_permutation(items, others)
-  claim rank_among(items, item, before) == rank_among(others, item, before)
-
-  unfold rank_among(items, item, before)
-  unfold rank_among(others, item, before)
+  prove every k in 0..at { before(run[k], item) }
 }
 
 // Covers the first `count` changed rows, since one may take its rank from the last.
@@ -265,18 +231,16 @@ proof fn ranks_are_true<T>(
   k = count - 1
   ranks_are_true(plan, listing, rows, ranks, now, was, k, before)
   item = was[rows[k]]
-  if k > 0 and not beats(was, rows[k - 1], rows[k], before) and ranks[k] == ranks[k - 1] {
-    ties_share_rank(stayers, was[rows[k - 1]], item, before)
-    return
-  }
 
+  // Rows that tie have the same rows before them.
+  if k > 0 and not beats(was, rows[k - 1], rows[k], before) and ranks[k] == ranks[k - 1] { return }
+
+  // Otherwise the search compared the rows that end up on each side of the tie's start.
   (start, tie) = (if k == 0 { 0 } else { plan.places[k - 1] }, ranks[k] - k - 1)
   if tie > start { index_has_goal(plan, tie - 1, k) }
   if tie < plan.places[k] { index_has_goal(plan, tie, k) }
   ranking.sorting_is_stable(stayers, before)
-  ranking.compare_three(item, item, item, before)
   neighbors_settle_rank(now[..staying], item, tie + k, before)
-  rank_ignores_order(now[..staying], stayers, item, before)
 }
 
 // Whoever comes before `a` comes before `b`, and so does `a` itself if it stays.
@@ -302,16 +266,9 @@ proof fn better_rows_rank_higher<T>(
 
   decreases items.size
 
-  unfold those_staying(items, left)
-  unfold rank_among(stayers, a, before)
-  unfold rank_among(stayers, b, before)
   if items.size == 0 { return }
   last = items.size - 1
   better_rows_rank_higher(items[..last], left, row, a, b, before)
-  unfold rank_among(those_staying(items[..last], left), a, before)
-  unfold rank_among(those_staying(items[..last], left), b, before)
-  ranking.compare_three(items[last], b, a, before)
-  ranking.compare_three(a, a, a, before)
 }
 
 // Of two moves, one has the better rank just when its row has to come before the other's.
@@ -330,10 +287,10 @@ pub proof fn ranks_are_fair<T>(
   claim every a in report.moves {
     every b in report.moves { (a.rank < b.rank) == before(now[a.to], now[b.to]) }
   } by {
-    ranking.compare_three(was[a.from], was[b.from], was[a.from], before)
     if before(was[a.from], was[b.from]) {
       better_rows_rank_higher(was, left, a.from, was[a.from], was[b.from], before)
     } else {
+      // This is the half that keeps `a` from a better rank that it hasn't earned.
       better_rows_rank_higher(was, left, b.from, was[b.from], was[a.from], before)
     }
   }

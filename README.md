@@ -175,30 +175,39 @@ bench/shapes.stet times tiny tables and unusual ones.
 
 ## What's proved and what's tested
 
+The claims are in powersort.stet and proved.stet, and their words are defined in engine/ranking.stet and engine/refreshing.stet. They hold for tables and lists of any size, but each covers only some comparisons:
+- A **pure** comparison changes nothing, so it doesn't count its calls or log. It may contradict itself, or fail.
+- A **consistent** one is pure, can't fail, and never contradicts itself on any values of the type. `>` on whole numbers is consistent, but on floats it isn't, because of NaN.
+- A **fickle** one gives any series of answers, even two different ones for the same pair, and then fails.
+
+Where all of the proofs stop:
+- **They aren't made for your own record type.** Stet proves generic code at the types that it's given. Here that's Int with an unknown comparison, and the records of the examples above, demo/, bench/ and test/, each with its own comparisons. The code never looks inside an item.
+- That a call doesn't panic is proved only for Int, and for `sort` and `refresh` on the examples' standings.
+- They say nothing of time, the number of comparisons, or whether a comparison's failure is passed on.
+- They take Stet's word for the standard library, and that threads give the result of a plain loop. They assume that your comparison itself ends without a panic, and that memory and the stack don't run out.
+
+To prove that your own records are all kept and come out in order, and that the sort ends, put claims on a function of yours that calls it, as `sort_standings` does in proved.stet. That can take a few minutes. Leave out `never panics`, which the prover couldn't show in a program that imports the package.
+
+A build keeps some of the proved checks and makes them at run time, since it only searches briefly for proofs. For the same reason `stet add` still lists guards, and loops that it can't see the end of.
+
 ### The sorts
 
-These are proved of all four sorts, for slices of any size and any number of threads. The claims are in powersort.stet and proved.stet, and the words that they use are defined in engine/ranking.stet.
+These are proved of all four sorts, with any number of threads.
 
 | What's proved | For which comparisons |
 |-|-|
-| No record is lost or duplicated, whether the call returns or fails. | Any, even one that contradicts itself, fails, or changes what it captures. |
-| The result is exactly what a simple insertion sort gives. So it's in order, and tied records keep their earlier order. | One that can't fail, changes nothing, and never contradicts itself on any values of the type. `<` on floats doesn't count, because of NaN. |
-| The sort ends, and doesn't panic. | One that does the same and changes nothing, even if it contradicts itself or fails. For `sort`, also one that gives any series of answers and then fails. |
-| A merge's scratch space holds at most half of the records that it was made for, and no more than its threshold. | Any. |
+| No record is lost or duplicated, whether the call returns or fails. | Pure ones. For `sort`, fickle ones too. For `sort_plain`, those are only tested. |
+| The result is exactly what a simple insertion sort gives. So it's in order, and tied records keep their earlier order. | Consistent ones. |
+| The sort ends, and doesn't panic. | Pure ones. For `sort`, fickle ones too. |
 
-Where the proofs stop:
-- Stet proves generic code at the types that it's given. Here those are Int with an unknown comparison, and the records and comparisons of demo/, bench/ and test/. That the sort doesn't panic is proved only for Int, and for `sort` on the standings of the example above, though the code never looks inside an item.
-- To prove that your own records are all kept and come out in order, and that the sort ends, put claims on a function of yours that calls it, as `sort_standings` does in proved.stet. That takes a few minutes. Leave out `never panics`: in a program that imports the package, the prover couldn't show that nine of the indexes are in range.
-- They take Stet's word for the standard library, and that threads give the result of a plain loop. They assume that memory and the stack don't run out.
-- A build only searches briefly, so it keeps some of the proved checks, and makes them at run time. For the same reason `stet add` still lists guards, and loops that it can't see the end of.
-- They say nothing of time, or of whether a failure is passed on, or which. Nor do they add up the scratch space of several threads, or say that its threshold is 8,192.
+The limits on scratch space are only partly proved. A claim in engine/tuning.stet says that the room for merging some number of records holds at most half of that number. That a sort asks for the right number, allocates no other room and keeps to 8,192 for each thread is only tested.
 
 The rest is only tested. The tests also try the proved rules, on the code as it's compiled.
 
 | Rule | How it's tested |
 |-|-|
 | The result is a simple stable sort's, even if the comparison counts its calls or could have failed | Against an insertion sort, on every table of up to seven records with four scores, and on generated ones with drawn thresholds and numbers of threads. Against the standard library, on up to four million records. |
-| It ends with every record, even if the comparison changes its mind as it goes | With every series of up to 14 answers followed by a failure, on eight records. On larger tables, with comparisons that lie at random. |
+| It ends with every record, even if the comparison is fickle | With every series of up to 14 answers followed by a failure, on eight records. On larger tables, with comparisons that lie at random. |
 | A failure stops the sort, and is passed on | By failing at each comparison of small tables, at a single comparison or pair of records with drawn thresholds, and in one or two parts of a large table. |
 | Real threads keep the rules | test/threads.stet gives them comparisons that lie, go in a circle or fail, in the parts and in the merges. test/millions.stet gives them an honest one. |
 | Scratch space is at most half, and at most 8,192 for each thread | By counting the bytes that are allocated, for plain records and those that own text. For threads, by counting each stage's bytes, and by a memory limit that shows each job frees its room. |
@@ -208,21 +217,24 @@ The rest is only tested. The tests also try the proved rules, on the code as it'
 
 ### The refresh
 
-These are proved for tables and lists of any size. The claims are in powersort.stet and proved.stet, and their words are defined in engine/refreshing.stet.
+The promise here is yours, that the unlisted rows are in order among themselves. A rule that doesn't mention it holds even if it's false.
 
 | What's proved | For which comparisons |
 |-|-|
-| No record is lost or duplicated, and a refresh that's refused or fails leaves the table as it was. | Any, even one that contradicts itself, fails, or changes what it captures. |
-| The report's positions are true, even if the promise is false. Each row is at the new position that's given for it, the moves are just those of the changed rows that stay, and the stretches cover just the positions whose row came from another. Both are in order, and no two stretches touch. | Any. |
-| Just the rows that left come from `staying` on, in their earlier order. | Any. |
-| A listed position outside the table is refused, with the lowest such position. | Any. That nothing else is refused is proved for the example's records and comparison. |
-| With the promise kept, the rows that stay are exactly what a simple insertion sort of them gives. | One that can't fail, changes nothing, and never contradicts itself. |
-| With the promise kept, each move's rank is one more than the number of staying rows that have to come before its row. | One that can't fail, changes nothing, and never contradicts itself. |
+| No record is lost or duplicated, and a refresh that's refused or fails leaves the table as it was. | Pure or fickle ones. |
+| Each row is at the new position that the report gives for it. | Pure or fickle ones. |
+| The moves are just those of the changed rows that stay, in order of new position. | Pure or fickle ones. |
+| The stretches cover just the positions whose row came from another. They're in order, and no two touch. | Pure or fickle ones. |
+| The rows from `staying` on are just those that left, in their earlier order. | Pure or fickle ones. |
+| A listed position outside the table is refused, and the failure names the lowest such position. | Pure or fickle ones. |
+| Nothing else is refused. | The example's, on its records. |
+| With the promise kept, the rows that stay are exactly what a simple insertion sort of them gives. | Consistent ones. |
+| With the promise kept, each move's rank is one more than the number of staying rows that have to come before its row. | Consistent ones. |
 | With the promise kept, two moves have the same rank if their players are level, and otherwise the one with more points has the better rank. | The example's, on its records. |
-| A rank is at least 1, and at most its move's new position plus 1, even if the promise is false. | Any. |
-| The refresh and `new_position` end, and don't panic. | One that does the same and changes nothing, or one that gives any series of answers and then fails. |
+| A rank is at least 1, and at most its move's new position plus 1. | Pure or fickle ones. |
+| The refresh and `new_position` end, and don't panic. | Pure or fickle ones. |
 
-Like the sorts' proofs, these are made at the types that are given: Int with an unknown comparison, the example's standings, and the records of bench/ and test/. That it doesn't panic is proved for the first two. They take Stet's word for the standard library, and assume that memory and the stack don't run out. The rest is only tested.
+The rest is only tested.
 
 | Rule | How it's tested |
 |-|-|

@@ -23,3 +23,24 @@ README.md warns of each of these, so they aren't counted as bugs. The first thre
 Two slips, each planted in a copy, passed `stet prove`. Neither is in the program, and README.md is corrected for both.
 - `sort_plain` was made to lose a record when the comparison gives two answers for the same pair. README.md called that rule proved of all four sorts for any comparison. The same slip in `sort` or `refresh` fails the proof.
 - A sort was allowed scratch space for all of its records. The claim is only about the size that the scratch space is asked for, so the limit of half is only tested.
+
+## 2027-01-07, at 13148d8
+
+**No bug found.** This review looked where the one above didn't, and its four questions are still open. It didn't check what README.md calls proved.
+
+### What was tried
+Apart from the demo and the model, all of it was from separate programs that added the package.
+- **A search for costly tables.** About 860,000 tables of 2,000 to 4 million rows were built by stacking gains, penalties, reversals, ties and shuffles. `sort_plain` and `sort_parallel` got every order right, and the slowest call took 0.33 s. At worst `sort_plain` made 18% more comparisons than an ordinary merge sort, on about 3,000 rows, and 1.4% more on millions.
+- **Far larger tables.** 70 million shuffled rows, which is enough for a third level of sweeps, took 5 s. Two sorts and a refresh were right on over 2^32 nearly sorted items, ranks included. 3 million nearly sorted records of 512 bytes took 0.1 to 1.1 s, and records of 1 MB came out right.
+- **Other targets.** In JavaScript and Wasm builds, the four sorts and the refresh matched JavaScript's own sort on up to 3 million rows. The sorts also ran from a Python thread with a 256 KB stack.
+- **The stack,** which no test covers. The calling thread used up to 81 KB for a sort and 91 KB for a parallel one, which is close to README.md's "about 80 KB".
+- **Odd callers:** comparisons that wait, panic or run a sort themselves, and a sort at each level of a deep recursion. Also Bools, optionals, variants, signed zeros, infinities, a refresh of part of a list, and one in which everyone leaves.
+- **The refresh's limit on comparisons,** by working out the worst case in a model of its searches, for 1 to 40 changed rows among up to 1,100. It's never passed, and only a lone row reaches it.
+- **The demo,** with 0, 1 and 2 players, other small sizes, and bad arguments.
+
+### For the owner to decide
+Neither gives a wrong answer, and README.md gives part of each.
+1. **Copying records into scratch space costs time, as well as the memory in question 4 above.** Is that acceptable for records that own a lot?
+   - 1,000 teams each own 10,000 answers, and none has to move. A refresh that lists 500 of them takes 66 ms or more, and one that lists 501 takes 0.04 ms.
+   - Sorting the 41 children at each level of a tree can take time that grows with the square of its depth. At 30,000 levels it took 9 s, where `sort_with` took 0.05 s, and at 100,000 it took 144 s. It isn't counted as a bug, since no league is shaped like that.
+2. **A program that says `must terminate` or `must not panic` can't be released with this package.** For one that sorts and refreshes three standings, `stet release` fails under either line, and passes under `must only panic explicitly`. README.md says that `stet add` lists guards and loops, but not that they can stop a release. Should such programs be able to use it?

@@ -1,0 +1,60 @@
+// Checks that the calls copy nothing that a record owns. If they did, a table whose records all own
+// something would take more memory than the same table whose records own nothing.
+
+import powersort
+import random
+import sim
+import ./model { Standing, after_a_round, is_ahead, patchwork, shuffled }
+
+// This is README.md's limit, and isn't taken from the code.
+const most_without_copies = 16_384
+
+data Team { standing: Standing, answers: List<Int> }
+data GaveUp {}
+
+fn teams(table: [Standing], answers: Size) -> List<Team> {
+  table.map(standing => Team { standing, answers: List.filled(answers, standing.place) })
+}
+
+fn expect_no_copies(table: [Standing], call: fn(edit [Team]) fails GaveUp) {
+  var bare = teams(table, 0), owning = teams(table, 3)
+  for_bare = sim.bytes_allocated(() => call(edit bare) catch _ {})
+  for_owning = sim.bytes_allocated(() => call(edit owning) catch _ {})
+  expect for_owning == for_bare
+  expect owning.sorted_by(team => team.standing.place) == teams(table, 3)
+}
+
+// A comparison that lies about one pair in `lie_odds`, and fails on one in `failure_odds`.
+data Judge { lie_odds: Int, failure_odds: Int }
+
+fn any_judge() -> Judge {
+  no_chance = Int.max_value()
+  Judge { lie_odds: each(no_chance, 100, 2), failure_odds: each(no_chance, 1009) }
+}
+
+fn Judge.compare(self, a: Team, b: Team) -> Bool fails GaveUp {
+  draw = a.standing.place * 7919 + b.standing.place * 104_729 + 1
+  if draw % @failure_odds == 0 { fail GaveUp {} }
+  is_ahead(a.standing, b.standing) != (draw % @lie_odds == 0)
+}
+
+fn expect_sorts_without_copies(table: [Standing], threads: Size) {
+  judge = any_judge()
+  expect_no_copies(table, (edit rows) => powersort.sort(edit rows, (a, b) => judge.compare(a, b)))
+  expect_no_copies(table, (edit rows) => {
+    powersort.sort_parallel(edit rows, (a, b) => judge.compare(a, b), threads)
+  })
+}
+
+test "a sort copies nothing that a record owns, whatever it's told" (seed: Int) {
+  var rng = random.new(seed)
+  limit = [50, 500, 3000][rng.below(3)]
+  table = if rng.chance(0.5) { patchwork(seed, limit) } else { after_a_round(seed, limit) }
+  expect_sorts_without_copies(table, rng.below(9))
+}
+
+test "a sort copies nothing that a record owns, up to the limit" {
+  size = each(33, 1023, 1024, most_without_copies - 1, most_without_copies)
+  table = each(shuffled(size), after_a_round(1, 200_000)[..size].list())
+  expect_sorts_without_copies(table, 4)
+}

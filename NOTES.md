@@ -17,6 +17,7 @@ None.
 11. A refresh's time depends on the rows listed and the rows that shift. Beyond scratch space, its memory and its report grow only with the lists.
 12. With the promise kept and a consistent comparison, each move's rank is one more than the number of staying rows that have to come before its row.
 13. A rank is never below 1, or above its move's new position plus 1, whatever the comparison answers.
+14. A sort of up to 16,384 rows never copies anything that a record owns, even if the comparison contradicts itself or fails.
 
 ## Other rules
 - A run of any length is extended by insertion, for as long as the only items out of place belong nearer the start. The powersort rule schedules the merges of the runs that are left.
@@ -25,7 +26,7 @@ None.
 - A stretch of at least 256 items counts as shuffled if no sample of 8 neighbors in it is in order. It's cut into equal runs of up to 16, whatever order lies between the samples, so not every run is found.
 - A merge starts to gallop after 7 wins in a row. That number falls while galloping pays, and rises when it doesn't. A merge of indexes gallops after 32.
 - The first merge or insertion that needs scratch space reserves all of it, but only as much of it is touched as is needed. A sweep over more than 16,384 items also allocates a few numbers for each page, which is 128 to 512 items.
-- `sort` fills its scratch space with copies of items, along with any text or lists that they own. They're dropped when it returns.
+- `sort` and `sort_parallel` sort from 33 to 16,384 items by their indexes, with the comparisons that `sort_plain` would make, and move the items afterwards.
 - `sort` and `sort_plain` use one thread. A parallel call sorts equal parts as they do, and then merges the parts in pairs.
 - A parallel call gives each thread at least 16,384 items. If the comparison fails on one thread, the others finish their parts first, and the failure from the part nearest the start is passed on.
 - `threads` is how many parts are sorted at once, and isn't a strict limit. With 5, the last merge can have 8 jobs, each with its own scratch space, and long swaps go to every core.

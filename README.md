@@ -42,7 +42,9 @@ For a large table, call `sort_parallel` in the same way. On four cores it runs t
 - All four give the same result.
 - `before(a, b)` says whether `a` has to come first. Write it with `<` or `>`, since `<=` and `>=` make tied items change places. For the parallel calls it has to be pure, so it can't count or log.
 - If `before` contradicts itself or fails, the slice still has each of its items, once, in no particular order. A failure stops the sort and is passed on.
-- Scratch space holds at most half of the items, and at most 8,192 for each thread. That's a count of items, which are copied along with any text or lists that they own, so a few huge ones can take more memory than the table does. The merges round `threads` up to a power of two. A sort also takes about 80 KB of each thread's stack.
+- **A sort of up to 16,384 items copies nothing that they own,** on one core or several, so its time and memory don't depend on how much that is. `sort` and `sort_parallel` then allocate only indexes, which take up to 3 bytes for each item.
+- **A larger sort may copy up to 8,192 items for each thread,** as scratch space, and that's never over half of them. It's a count of items, which are copied along with any text or lists that they own. The copies cost time as well as memory, and a few huge ones can take more memory than the table does. The merges round `threads` up to a power of two, and each round of them makes its own copies.
+- The two sorts for plain items also have scratch space for at most half of them, and at most 8,192 for each thread. Any sort takes about 80 KB of each thread's stack.
 - On one thread, sorted input takes one comparison for each pair of neighbors, and allocates nothing.
 
 ## Refreshing from the changed rows

@@ -4,6 +4,7 @@
 
 pub module
 
+import ./engine/indexed
 import ./engine/listing { Listing, are_below, is_lowest_outside }
 import ./engine/moves { Copying, Swapping }
 import ./engine/plan
@@ -21,8 +22,9 @@ import ./engine/tuning { Tuning }
 // If `before` contradicts itself or fails, the slice still has each of its items, once, but in no
 // particular order. A failure stops the sort, and is passed on.
 //
-// The scratch space is copies of at most half of the items. They're only placeholders, so `before`
-// never sees them, and the slice ends with the originals.
+// A sort of up to 16,384 items copies none of them. A larger one copies up to 8,192 as scratch
+// space, along with all that they own. They're only placeholders, so `before` never sees them, and
+// the slice ends with the originals.
 pub fn sort<T: Copy, E>(edit items: [T], before: fn(T, T) -> Bool fails E) fails E {
   claim is_permutation(items, old items)
   claim if succeeds and is_order(before) { identical(items, simply_sorted(old items, before)) }
@@ -34,7 +36,12 @@ pub fn sort<T: Copy, E>(edit items: [T], before: fn(T, T) -> Bool fails E) fails
 
   claim terminates
 
-  schedule.sort(Swapping<T> {}, edit items, Tuning.for_size(items.size), before)
+  tuning = Tuning.for_size(items.size)
+  if items.size <= indexed.most_items {
+    indexed.sort(edit items, tuning, before)
+  } else {
+    schedule.sort(Swapping<T> {}, edit items, tuning, before)
+  }
 }
 
 // Does the same as `sort`, with the same comparisons, and is a little faster. It's for items that
@@ -71,7 +78,12 @@ pub fn sort_parallel<T: Copy + Owned, E>(
 
   claim terminates
 
-  sharing.sort(Swapping<T> {}, edit items, threads, Tuning.for_size(items.size), before)
+  tuning = Tuning.for_size(items.size)
+  if items.size <= indexed.most_items {
+    indexed.sort(edit items, tuning, before)
+  } else {
+    sharing.sort(Swapping<T> {}, edit items, threads, tuning, before)
+  }
 }
 
 // Does the same as `sort_parallel`, for items that own and borrow nothing, and is a little faster.

@@ -74,10 +74,10 @@ pub Copying<T: Plain> is Mover<T> {
 }
 
 // A slice can't have holes, so this keeps placeholders in the gap, and exchanges an item for one.
-// They're copies, which are made once and never compared.
+// They're never compared.
 pub data Swapping<T> {}
 
-pub Swapping<T: Copy> is Mover<T> {
+pub Swapping<T> is Mover<T> {
   fn move(self, edit to: T, edit from: T) { swap(edit to, edit from) }
 
   fn move_all(self, edit to: [T], edit from: [T]) { swap_all(edit to, edit from) }

@@ -45,7 +45,7 @@ pub fn sort<T: Copy, E>(
 data Waiting { end: Size, power: Int }
 
 // The last `found` items are a run already.
-fn merge_runs<T: Copy, E>(
+pub fn merge_runs<T: Copy, E>(
   mover: any Mover<T>,
   edit items: [T],
   found: Size,

@@ -2,6 +2,7 @@
 // blocks, as a few million would be.
 
 import random { Rng }
+import /engine/indexed
 import /engine/moves { Copying, Swapping }
 import /engine/schedule
 import /engine/sharing
@@ -9,6 +10,7 @@ import /engine/tuning { Tuning }
 import ./model { Standing, after_a_round, has_same_records, is_ahead, patchwork, simply_sorted }
 
 data GaveUp {}
+type Way = copying | swapping | by_index
 
 fn any_tuning(edit rng: Rng) -> Tuning {
   Tuning {
@@ -31,10 +33,10 @@ fn sort<E>(seed: Int, edit table: [Standing], before: fn(Standing, Standing) -> 
     fails E {
   var rng = random.stream(seed, 1)
   tuning = any_tuning(edit rng)
-  if rng.chance(0.5) {
-    schedule.sort(Copying<Standing> {}, edit table, tuning, before)
-  } else {
-    schedule.sort(Swapping<Standing> {}, edit table, tuning, before)
+  match Way.all[rng.below(Way.all.size)] {
+    :copying => schedule.sort(Copying<Standing> {}, edit table, tuning, before)
+    :swapping => schedule.sort(Swapping<Standing> {}, edit table, tuning, before)
+    :by_index => indexed.sort(edit table, tuning, before)
   }
 }
 

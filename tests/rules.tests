@@ -156,7 +156,7 @@ test "both calls make the same comparisons" (seed: Int) {
 }
 
 test "both calls make the same comparisons in a large table" {
-  table = large_table()
+  table = large_table()[..each(16_384, 40_000)].list()
   expect pairs_asked(:sort, table) == pairs_asked(:sort_plain, table)
 }
 

@@ -49,7 +49,7 @@ data Named { standing: Standing, name: Text }
 const name_bytes = 200
 
 test "scratch space copies the text of at most half of the records, and at most 8,192" {
-  size = each(33, 100, 1023, 1024, 5001, 16_383, 40_000)
+  size = each(33, 100, 1023, 1024, 5001, 16_383, 16_385, 40_000)
   var table = any_shape(size).map(standing => Named { standing, name: "n".repeat(name_bytes) })
 
   var copies = List<Named>()

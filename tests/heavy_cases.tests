@@ -1,6 +1,6 @@
 // The owner's cases for records that own a lot. The deep tree is in test/tree.stet.
 
-import powersort
+import powersort { Move, Report }
 import sim
 
 data Row { number: Int, points: Int, text: Text = "", answers: List<Int> = [] }
@@ -51,4 +51,32 @@ test "at the limit" {
 
   expect bytes_to_sort(edit table) < megabyte
   expect table[..4].map(row => row.number) == [8192, 0, 8193, 1] and table[16_383].number == 8191
+}
+
+test "a refresh in which nobody moves" {
+  var table = teams(k => 5000 - k), report: Report? = none
+  changed = List.filled_by(500, k => k)
+  allocated =
+    sim.bytes_allocated(() => report = powersort.refresh(edit table, is_ahead, changed, []))
+  expect allocated < megabyte
+  expect report?.moves == changed.map(k => Move { from: k, to: k, rank: k + 1 })
+  expect report?.stretches.size == 0
+}
+
+test "a refresh of a larger table" {
+  var table = List.filled_by(100_000, k => Row { number: k, points: 100_000 - k })
+  for row in [10, 50_000, 99_999] { table[row].text = "x".repeat(megabyte) }
+  (table[10].points, table[99_999].points) = (0, 200_000)
+
+  var report: Report? = none
+  allocated = sim.bytes_allocated(() => {
+    report = powersort.refresh(edit table, is_ahead, changed: [10, 99_999], left: [50_000])
+  })
+
+  expect allocated < 100 * kilobyte
+  expect report?.staying == 99_999 and table[99_999].number == 50_000
+  expect report is some(done)
+    and done.moves
+      == [Move { from: 99_999, to: 0, rank: 1 }, Move { from: 10, to: 99_998, rank: 99_999 }]
+  expect [0, 99_998, 99_999].all(at => table[at].text.size == megabyte)
 }

@@ -127,7 +127,7 @@ pub type OutsideTable = listing.OutsideTable
 //
 // It fails with the lowest listed position that's outside the table, or else passes on a failure of
 // `before`. Either way, the table is as it was.
-pub fn refresh<T: Copy, E>(
+pub fn refresh<T, E>(
   edit items: [T],
   before: fn(T, T) -> Bool fails E,
   changed: [Int],

@@ -67,7 +67,7 @@ pub fn refresh_by_answers(
 }
 
 // This also has the refresh's own claims proved for an unknown comparison.
-pub fn refresh_by_any<T: Copy, E>(
+pub fn refresh_by_any<T, E>(
   edit items: [T],
   before: pure fn(T, T) -> Bool fails E,
   changed: [Int],

@@ -119,7 +119,7 @@ pub spec fn those_staying<T>(items: [T], left: [Int]) -> List<T> {
   if left.has(last) { rest } else { rest + [items[last]] }
 }
 
-pub fn refresh<T: Copy, E>(
+pub fn refresh<T, E>(
   edit items: [T],
   listing: Listing,
   before: fn(T, T) -> Bool fails E,

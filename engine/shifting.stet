@@ -18,7 +18,7 @@ spec fn is_ready(plan: Plan, blocks: [Block], size: Int) -> Bool {
   plan.size == size and plan.is_sound() and plan.has_blocks(blocks, size)
 }
 
-pub fn carry_out<T: Copy>(edit items: [T], plan: Plan, blocks: [Block]) {
+pub fn carry_out<T>(edit items: [T], plan: Plan, blocks: [Block]) {
   proved require plan.is_tidy(), is_ready(plan, blocks, items.size)
   claim is_carried_out(plan, items, old items)
   claim is_permutation(items, old items) by { sending_reorders(items, old items, goals_of(plan)) }
@@ -35,7 +35,7 @@ pub fn carry_out<T: Copy>(edit items: [T], plan: Plan, blocks: [Block]) {
 }
 
 // The listed rows wait in scratch space, while the others slide into the gaps that they leave.
-fn slide_around_listed<T: Copy>(edit items: [T], plan: Plan, blocks: [Block]) {
+fn slide_around_listed<T>(edit items: [T], plan: Plan, blocks: [Block]) {
   proved require plan.is_tidy(), is_ready(plan, blocks, items.size)
   claim is_carried_out(plan, items, old items)
 
@@ -60,7 +60,7 @@ fn slide_around_listed<T: Copy>(edit items: [T], plan: Plan, blocks: [Block]) {
 }
 
 // Going from the start, a block's way is clear by the time that it's reached.
-fn slide_down<T: Copy>(edit items: [T], blocks: [Block], plan: ProofOnly<Plan>) {
+fn slide_down<T>(edit items: [T], blocks: [Block], plan: ProofOnly<Plan>) {
   proved require is_ready(plan, blocks, items.size)
   claim have_slid_down(plan, items, old items, items.size)
 
@@ -75,7 +75,7 @@ fn slide_down<T: Copy>(edit items: [T], blocks: [Block], plan: ProofOnly<Plan>) 
   }
 }
 
-fn slide_up<T: Copy>(edit items: [T], blocks: [Block], plan: ProofOnly<Plan>) {
+fn slide_up<T>(edit items: [T], blocks: [Block], plan: ProofOnly<Plan>) {
   proved require is_ready(plan, blocks, items.size)
   claim have_slid_up(plan, items, old items, 0)
 

@@ -16,7 +16,7 @@ fn teams(table: [Standing], answers: Size) -> List<Team> {
   table.map(standing => Team { standing, answers: List.filled(answers, standing.place) })
 }
 
-fn expect_no_copies(table: [Standing], call: fn(edit [Team]) fails GaveUp) {
+fn expect_no_copies<E>(table: [Standing], call: fn(edit [Team]) fails E) {
   var bare = teams(table, 0), owning = teams(table, 3)
   for_bare = sim.bytes_allocated(() => call(edit bare) catch _ {})
   for_owning = sim.bytes_allocated(() => call(edit owning) catch _ {})
@@ -57,4 +57,17 @@ test "a sort copies nothing that a record owns, up to the limit" {
   size = each(33, 1023, 1024, most_without_copies - 1, most_without_copies)
   table = each(shuffled(size), after_a_round(1, 200_000)[..size].list())
   expect_sorts_without_copies(table, 4)
+}
+
+test "a refresh copies nothing that a row owns, whatever it's told" (seed: Int) {
+  var rng = random.new(seed)
+  table = after_a_round(seed, [20, 200, 2000][rng.below(3)])
+  shares = [0.0, 0.02, 0.3, 1.0]
+  (changes, leavers) = (shares[rng.below(4)], shares[rng.below(4)])
+  all = table.map(standing => standing.place)
+  (changed, left) = (all.filter(_ => rng.chance(changes)), all.filter(_ => rng.chance(leavers)))
+  judge = any_judge()
+  expect_no_copies(table, (edit rows) => {
+    _ = powersort.refresh(edit rows, (a, b) => judge.compare(a, b), changed, left)
+  })
 }

@@ -14,10 +14,10 @@ None.
 8. If they were, and the comparison is consistent, the rows that stay come out exactly as a simple stable sort of them would. The rows that left always follow, in their earlier order, and are never compared.
 9. A refresh loses or duplicates no record, and one that's refused or fails leaves the table as it was.
 10. For each changed row that stays, a refresh makes at most three comparisons per binary digit of the table's size. That includes those that find its rank.
-11. A refresh's time depends on the rows listed and the rows that shift. Beyond scratch space, its memory and its report grow only with the lists.
+11. A refresh's time depends on the rows listed and the rows that shift. Its memory and its report grow only with the lists.
 12. With the promise kept and a consistent comparison, each move's rank is one more than the number of staying rows that have to come before its row.
 13. A rank is never below 1, or above its move's new position plus 1, whatever the comparison answers.
-14. A sort of up to 16,384 rows never copies anything that a record owns, even if the comparison contradicts itself or fails.
+14. A refresh, or a sort of up to 16,384 rows, never copies anything that a record owns, even if the comparison contradicts itself or fails.
 
 ## Other rules
 - A run of any length is extended by insertion, for as long as the only items out of place belong nearer the start. The powersort rule schedules the merges of the runs that are left.
@@ -30,7 +30,6 @@ None.
 - `sort` and `sort_plain` use one thread. A parallel call sorts equal parts as they do, and then merges the parts in pairs.
 - A parallel call gives each thread at least 16,384 items. If the comparison fails on one thread, the others finish their parts first, and the failure from the part nearest the start is passed on.
 - `threads` is how many parts are sorted at once, and isn't a strict limit. With 5, the last merge can have 8 jobs, each with its own scratch space, and long swaps go to every core.
-- Items that can't be copied can't be sorted, since a slice can't be left with a hole.
+- Items that can't be copied can't be sorted, since a large sort needs copies. They can be refreshed.
 - A refresh's limit on comparisons is on their total, so one row may take more than its share. The table's size is the one that's handed over, with its newcomers and leavers.
-- When at most half of the rows are listed, a refresh leaves an exact copy of each listed record in the table, and drops the original.
 - A comparison that itself fails with `OutsideTable` can't be told from a refusal.

@@ -49,7 +49,7 @@ For a large table, call `sort_parallel` in the same way. On four cores it runs t
 
 ## Refreshing from the changed rows
 
-`refresh(edit items, before, changed, left)` takes the positions, counted from 0, of the rows that changed and of the players who have left. Add newcomers at the end, and list them as changed. It runs on one core, on any items that `sort` takes.
+`refresh(edit items, before, changed, left)` takes the positions, counted from 0, of the rows that changed and of the players who have left. Add newcomers at the end, and list them as changed. It runs on one core, on items of any type.
 
 ```stet
 import quiz/powersort
@@ -100,7 +100,7 @@ fn main() {
 - If a listed position is outside the table, it fails with `powersort.OutsideTable`, which has the lowest such `position`, before anything is compared. If `before` fails, its own failure is passed on. Either way the table is as it was.
 - For each changed row that stays, it makes at most three comparisons per binary digit of the table's size, which is 66 among 4 million. That includes finding its rank.
 - Its time depends on the rows that are listed and those that shift. Moving one player ten places among 4 million takes about 2 microseconds, but a leaver shifts every row below.
-- Scratch space holds a copy of each listed row, with any text or lists that it owns, or none at all if over half of the rows are listed. The rest of its memory, and the report, grow only with the lists.
+- It copies nothing that a row owns, whatever the table's size and however many rows are listed. Its memory, and the report, grow only with the lists.
 
 ### When to sort instead
 

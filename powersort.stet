@@ -119,7 +119,7 @@ pub type OutsideTable = listing.OutsideTable
 // has left.
 //
 // The rows that stay come first, as `sort` would order them. Those that left follow in their
-// earlier order, and `before` never sees them.
+// earlier order, and `before` never sees them. No row is copied.
 //
 // Careful: the unlisted rows have to be in order among themselves, and that isn't checked. If they
 // aren't, or `before` contradicts itself, the rows that stay come in no particular order, but the

@@ -3,6 +3,7 @@
 // Each move is into a gap, whose contents no longer matter, and leaves a gap where the item was.
 
 import ./cache
+import ./keeping { differs_within }
 
 // The claims say where each item goes, and nothing about what's left in a gap.
 pub trait Mover<T> {
@@ -88,27 +89,9 @@ pub Swapping<T> is Mover<T> {
     if is_from_items { items.swap(to, from) } else { swap(edit items[to], edit other) }
   }
 
-  fn slide_down(self, edit items: [T], count: Size) {
-    gap = items.size - count
-    for i in 0..count {
-      invariant every k in 0..i { identical(items[k], (old items)[k + gap]) }
-      invariant every k in i + gap..items.size { identical(items[k], (old items)[k]) }
+  fn slide_down(self, edit items: [T], count: Size) { swap_down(edit items, count) }
 
-      items.swap(i, i + gap)
-    }
-  }
-
-  fn slide_up(self, edit items: [T], count: Size) {
-    gap = items.size - count
-    for i in reverse 0..count {
-      invariant every k in i + gap..items.size { identical(items[k], (old items)[k - gap]) }
-      invariant every k in 0..i { identical(items[k], (old items)[k]) }
-
-      // Swaps take long enough for the next block to be fetched meanwhile.
-      cache.look_ahead(items, i, 8192)
-      items.swap(i, i + gap)
-    }
-  }
+  fn slide_up(self, edit items: [T], count: Size) { swap_up(edit items, count) }
 
   fn first_to_back(self, edit items: [T]) {
     for i in 1..items.size {
@@ -126,4 +109,65 @@ pub fn swap_all<T>(edit one: [T], edit other: [T]) {
   claim identical(one, old other) and identical(other, old one)
 
   for i in 0..one.size { swap(edit one[i], edit other[i]) }
+}
+
+// Where the item at k of a stretch of `size` came from, once the first `count` have gone to its
+// end.
+pub spec fn rotated_from(k: Int, count: Int, size: Int) -> Int {
+  if k + count < size { k + count } else { k + count - size }
+}
+
+// Says that the first `count` items of `start..end` have gone to its end, and nothing else has
+// moved.
+pub spec fn is_rotated<T: Exact>(now: [T], was: [T], start: Int, end: Int, count: Int) -> Bool {
+  differs_within(now, was, start, end) and 0 <= count < end - start and every k in start..end {
+    identical(now[k], was[start + rotated_from(k - start, count, end - start)])
+  }
+}
+
+// Moves the last `count` items down to the start. Each sends the gap's first item to its end.
+pub fn swap_down<T>(edit items: [T], count: Size) {
+  require count <= items.size
+  claim identical(items[..count], (old items)[items.size - count..])
+  claim every k in count..items.size {
+    size = items.size - count
+    identical(items[k], (old items)[rotated_from(k - count, count % size, size)])
+  }
+
+  gap = items.size - count
+  for i in 0..count {
+    invariant every k in 0..i { identical(items[k], (old items)[k + gap]) }
+    invariant every k in i..i + gap {
+      identical(items[k], (old items)[rotated_from(k - i, i % gap, gap)])
+    }
+
+    invariant every k in i + gap..items.size { identical(items[k], (old items)[k]) }
+
+    items.prefetch(i + gap + 256)
+    items.swap(i, i + gap)
+  }
+}
+
+// Moves the first `count` items up to the end. Each sends the gap's last item to its start.
+pub fn swap_up<T>(edit items: [T], count: Size) {
+  require count <= items.size
+  claim identical(items[items.size - count..], (old items)[..count])
+  claim every k in count..items.size {
+    size = items.size - count
+    identical((old items)[k], items[rotated_from(k - count, count % size, size)])
+  }
+
+  gap = items.size - count
+  for i in reverse 0..count {
+    invariant every k in i + gap..items.size { identical(items[k], (old items)[k - gap]) }
+    invariant every k in count..items.size {
+      identical((old items)[k], items[i + rotated_from(k - count, (count - i) % gap, gap)])
+    }
+
+    invariant every k in 0..i { identical(items[k], (old items)[k]) }
+
+    // Swaps take long enough for the next block to be fetched meanwhile.
+    cache.look_ahead(items, i, 8192)
+    items.swap(i, i + gap)
+  }
 }

@@ -6,12 +6,13 @@ part proofs/plan
 
 import ./listing { are_below, below, count_below, is_rising, never_falls }
 
-// `landings` has the new position of each of the `listed` rows. `places` has how many unlisted rows
-// end up ahead of each, in their new order.
-pub data Plan { size: Size, listed: List<Int>, landings: List<Int>, places: List<Int> }
+// `turns` has how many listed rows end up ahead of each of the `listed` rows. `places` has how many
+// unlisted rows end up ahead of each, in their new order.
+pub data Plan { size: Size, listed: List<Int>, turns: List<Int>, places: List<Int> }
 
 pub spec fn Plan.is_tidy(self) -> Bool {
-  @landings.size == @listed.size
+  @turns.size == @listed.size
+    and are_below(@turns, @listed.size)
     and @places.size == @listed.size
     and is_rising(@listed)
     and are_below(@listed, @size)
@@ -24,7 +25,10 @@ pub spec fn Plan.goal(self, row: Int) -> Int {
   opaque
 
   ahead = below(@listed, row)
-  if @listed.has(row) and ahead < @landings.size { return @landings[ahead] }
+  if @listed.has(row) and @turns.get(ahead) is some(turn) and @places.get(turn) is some(place) {
+    return place + turn
+  }
+
   row - ahead + below(@places, row - ahead + 1)
 }
 
@@ -54,23 +58,49 @@ pub fn Plan.new(size: Size, take listed: List<Int>, rows: [Int], take places: Li
   claim result.size == size and result.listed == old listed and result.places == old places
   claim result.follows(rows) and result.is_sound()
 
-  var landings = List.filled(listed.size, 0)
-  for k, row in rows {
-    invariant every j in 0..k { landings[below(listed, rows[j])] == places[j] + j }
-
-    landings[count_below(listed, row)] = places[k] + k
-  }
-
-  plan = Plan { size, listed, landings, places }
+  plan = Plan { size, turns: turns_of(listed, rows), listed, places }
   proof no_goal_is_shared(plan, rows)
   plan
 }
+
+// Returns where each of the `listed` rows is in `rows`.
+fn turns_of(listed: [Int], rows: [Int]) -> List<Int> {
+  proved require is_rising(listed), is_permutation(rows, listed)
+  claim result.size == rows.size and are_below(result, rows.size)
+  claim every k in 0..rows.size { result[below(listed, rows[k])] == k }
+
+  // The last rows need no search for as long as they're in order, as those that left are.
+  var turns = List.filled(listed.size, 0), unmatched = rows.size
+  for ahead, row in reverse listed {
+    invariant 0 <= unmatched <= rows.size and are_below(turns, rows.size)
+    invariant every k in unmatched..rows.size {
+      below(listed, rows[k]) >= ahead and turns[below(listed, rows[k])] == k
+    }
+
+    if unmatched > 0 and rows[unmatched - 1] == row {
+      unmatched -= 1
+      turns[ahead] = unmatched
+    }
+  }
+
+  for k, row in rows[..unmatched] {
+    invariant are_below(turns, rows.size)
+    invariant every j in 0..rows.size { k <= j < unmatched or turns[below(listed, rows[j])] == j }
+
+    turns[count_below(listed, row)] = k
+  }
+
+  turns
+}
+
+// The new position of the listed row that has this turn.
+pub fn Plan.landing(self, turn: Int) -> Int { @places[turn] + turn }
 
 pub fn Plan.new_position(self, row: Int) -> Int {
   claim if @is_tidy() { result == @goal(row) }
 
   ahead = count_below(@listed, row)
-  if ahead < @listed.size and @listed[ahead] == row { return @landings[ahead] }
+  if ahead < @listed.size and @listed[ahead] == row { return @landing(@turns[ahead]) }
   index = row - ahead
   index + count_below(@places, index + 1)
 }
@@ -112,7 +142,7 @@ pub fn Plan.blocks(self) -> List<Block> {
     next_listed = if ahead < @listed.size { @listed[ahead] } else { @size }
     if start == next_listed {
       proof landings_are_goals(self)
-      blocks.push(Block { start, end: start + 1, to: @landings[ahead], is_listed: true })
+      blocks.push(Block { start, end: start + 1, to: @landing(@turns[ahead]), is_listed: true })
       (start, ahead) = (start + 1, ahead + 1)
     } else if landed < @places.size and @places[landed] <= start - ahead {
       landed += 1

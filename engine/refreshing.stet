@@ -119,11 +119,8 @@ pub spec fn those_staying<T>(items: [T], left: [Int]) -> List<T> {
   if left.has(last) { rest } else { rest + [items[last]] }
 }
 
-pub fn refresh<T, E>(
-  edit items: [T],
-  listing: Listing,
-  before: fn(T, T) -> Bool fails E,
-) -> Report fails E {
+pub fn refresh<T, E>(edit items: [T], listing: Listing, before: fn(T, T) -> Bool fails E) -> Report
+    fails E {
   proved require listing.is_tidy(items.size)
   claim is_permutation(items, old items)
   claim if fails { identical(items, old items) }

@@ -71,3 +71,11 @@ test "a refresh copies nothing that a row owns, whatever it's told" (seed: Int) 
     _ = powersort.refresh(edit rows, (a, b) => judge.compare(a, b), changed, left)
   })
 }
+
+unique type Trophy { points: Int }
+
+test "rows that can't be copied can be refreshed" {
+  var table = List.filled_by(4, k => Trophy { points: [9, 1, 7, 8][k] })
+  _ = powersort.refresh(edit table, (a, b) => a.points > b.points, changed: [1, 3], left: [0])
+  expect table.map(trophy => trophy.points) == [8, 7, 1, 9]
+}

@@ -4,7 +4,9 @@ part of plan
 
 pub proof fn landings_are_goals(plan: Plan) {
   require plan.is_tidy()
-  claim every k in 0..plan.listed.size { plan.goal(plan.listed[k]) == plan.landings[k] }
+  claim every k in 0..plan.listed.size {
+    plan.goal(plan.listed[k]) == plan.places[plan.turns[k]] + plan.turns[k]
+  }
 }
 
 // How many unlisted rows are ahead of this one.

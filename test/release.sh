@@ -1,0 +1,48 @@
+#!/bin/sh
+# Releases a separate program that says `must terminate` and makes each of the five calls.
+set -eu
+
+package=$PWD
+program=$(mktemp -d)
+trap 'rm -rf "$program"' EXIT
+cd "$program"
+
+stet new . tool empty > /dev/null
+cat > src/main.stet <<'END'
+must terminate
+
+import quiz/powersort
+
+data Standing { name: Text, points: Int }
+
+fn is_ahead(a: Standing, b: Standing) -> Bool { a.points > b.points }
+
+fn standings() -> List<Standing> {
+  [
+    Standing { name: "Ada", points: 90 },
+    Standing { name: "Bo", points: 75 },
+    Standing { name: "Cy", points: 95 },
+  ]
+}
+
+fn points_of(table: [Standing]) -> List<Int> { table.map(standing => standing.points) }
+
+fn main() {
+  var sorted = standings(), shared = standings(), refreshed = standings()
+  powersort.sort(edit sorted, is_ahead)
+  powersort.sort_parallel(edit shared, is_ahead)
+  _ = powersort.refresh(edit refreshed, is_ahead, changed: [2], left: [])
+
+  var plain = points_of(standings()), plain_shared = points_of(standings())
+  powersort.sort_plain(edit plain, (a, b) => a > b)
+  powersort.sort_plain_parallel(edit plain_shared, (a, b) => a > b)
+
+  for table in [sorted, shared, refreshed] { Console.print("{points_of(table)}") }
+  for points in [plain, plain_shared] { Console.print("{points}") }
+}
+END
+
+stet add "$package" quiz/powersort
+stet release
+printf '[95, 90, 75]\n%.0s' 1 2 3 4 5 > expected
+out/main | diff expected -

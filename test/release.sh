@@ -42,7 +42,13 @@ fn main() {
 }
 END
 
-stet add "$package" quiz/powersort
+# A release first tries to see for itself that each loop ends. One that it leaves to the claims is
+# proved again for each program's own types and comparisons, which is slow and can fail. So none may
+# be left, whether in the package as a whole or as this program uses it.
+stet add "$package" quiz/powersort > found
+stet check -v >> found
+if grep -E 'terminate|this ends' found; then exit 1; fi
+
 stet release
 printf '[95, 90, 75]\n%.0s' 1 2 3 4 5 > expected
 out/main | diff expected -

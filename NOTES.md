@@ -18,6 +18,7 @@ None.
 12. With the promise kept and a consistent comparison, each move's rank is one more than the number of staying rows that have to come before its row.
 13. A rank is never below 1, or above its move's new position plus 1, whatever the comparison answers.
 14. A refresh, or a sort of up to 16,384 rows, never copies anything that a record owns, even if the comparison contradicts itself or fails.
+15. A program that says `must terminate` can be released with any of the five calls.
 
 ## Other rules
 - A run of any length is extended by insertion, for as long as the only items out of place belong nearer the start. The powersort rule schedules the merges of the runs that are left.

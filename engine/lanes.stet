@@ -208,12 +208,16 @@ fn run<T, E>(
   lanes[..merges.size].copy_from(merges)
   proof lanes_start(lanes, merges, to, from)
   proof lanes_start_right(lanes, merges, to, items, seen, goal, before)
-  while is_busy {
+
+  // Each round but the last takes at least one index.
+  indexes = lanes.sum(lane => lane.size())
+  for round in 0..indexes + 1 {
     invariant are_going(lanes, merges, to, old to, from)
     invariant are_right(lanes, merges, to, items, seen, goal, before)
     invariant is_busy or are_idle(lanes, lane_count)
-    decreases work_in(lanes) + Int(is_busy)
+    invariant if is_busy { work_in(lanes) + round <= indexes }
 
+    if not is_busy { break }
     spec work = work_in(lanes)
     for k, lane in lanes { marks[k] = lane.left }
     for turn in 0..turns {

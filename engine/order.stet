@@ -146,10 +146,10 @@ pub fn Order.apply<T>(edit self, edit items: [T]) {
     invariant is_in_cycle(items, old items, @indexes, sources, start, start)
 
     var at = start
-    loop {
+    for swaps in 0..items.size + 1 {
       invariant is_permutation(items, old items) and start <= at < items.size
       invariant is_in_cycle(items, old items, @indexes, sources, start, at)
-      decreases misplaced(@indexes, items.size)
+      invariant misplaced(@indexes, items.size) + swaps <= items.size
 
       proof if @indexes[at] != at { one_fewer_misplaced(@indexes, items.size, at) }
       next = Int(replace(edit @indexes[at], Index(at)))

@@ -140,7 +140,7 @@ pub fn Plan.blocks(self) -> List<Block> {
     decreases @size - start + @places.size - landed
 
     next_listed = if ahead < @listed.size { @listed[ahead] } else { @size }
-    if start == next_listed {
+    if start >= next_listed {
       proof landings_are_goals(self)
       blocks.push(Block { start, end: start + 1, to: @landing(@turns[ahead]), is_listed: true })
       (start, ahead) = (start + 1, ahead + 1)

@@ -200,6 +200,7 @@ fn paired(bounds: [Size]) -> (List<Pair>, List<Size>) {
   claim are_paired(bounds, result.0, result.1)
     and are_in_turn(result.0, size)
     and are_bounds(result.1, size)
+  claim result.1.size == bounds.size / 2 + 1
 
   pairs = List.filled_by((bounds.size - 1) / 2, k => {
     Pair { start: bounds[2 * k], middle: bounds[2 * k + 1], end: bounds[2 * k + 2] }

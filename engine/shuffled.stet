@@ -34,17 +34,23 @@ fn ends_in_order<T, E>(items: [T], count: Size, before: fn(T, T) -> Bool fails E
   items.size > count
 }
 
-// Sorts a stretch of any size, as equal runs that are then merged in one sweep.
+// This is enough for any slice, as `depth_for` shows.
+const most_levels = 170
+
+// Sorts a stretch of any size, as equal runs that are then merged in one sweep. It never
+// recurses through more than `levels`.
 pub fn sort<T, E>(
   edit order: Order,
   edit items: [T],
   tuning: Tuning,
   before: fn(T, T) -> Bool fails E,
+  levels: Size = most_levels,
 ) fails E {
+  proved require depth_for(items.size) <= levels
   claim is_permutation(items, old items)
   claim if succeeds and is_order(before) { identical(items, simply_sorted(old items, before)) }
   claim terminates
-  decreases depth_for(items.size)
+  decreases levels
 
   if items.size <= tuning.block {
     sort_block(edit order, edit items, tuning, before)
@@ -64,9 +70,7 @@ pub fn sort<T, E>(
     (start, end) = (layout.run_start(run), layout.run_start(run + 1))
     spec was = items
     proof runs_are_shallower(end - start, items.size)
-
-    // allow(deep-input): the `decreases` above is proved, and is at most 170.
-    sort(edit order, edit items[start..end], tuning, before)
+    sort(edit order, edit items[start..end], tuning, before, levels - 1)
     proof ranking.sorted_within(items, was, start, end, before)
     prove every done in run + 1..layout.runs() { end <= layout.run_start(done) } by {
       pages.pages_are_apart(layout, layout.first_pages[run + 1], layout.first_pages[done])
@@ -81,9 +85,9 @@ pub fn sort<T, E>(
 spec fn depth_for(size: Size) -> Int {
   opaque
 
-  claim 0 <= result <= 170
+  claim 0 <= result <= most_levels
 
-  bits_in(size * size * size, 170)
+  bits_in(size * size * size, most_levels)
 }
 
 spec fn bits_in(number: Int, most: Int) -> Int {
@@ -107,7 +111,7 @@ proof fn runs_are_shallower(run: Size, size: Size) {
   prove 64 * run * run * run <= 27 * size * size * size
   prove 1 <= size * size <= 1 << 112 and 1 <= size * size * size <= 1 << 168
 
-  half_is_shorter(run * run * run, size * size * size, 170)
+  half_is_shorter(run * run * run, size * size * size, most_levels)
 }
 
 // If it takes several sweeps to get down to blocks, they share the levels evenly.

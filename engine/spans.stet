@@ -217,7 +217,7 @@ inline fn Spans.make_way<T, E>(
       every at in first..next { before(block[at], item) }
     }
 
-    decreases block.size - next
+    decreases most - passed
 
     if next == @spans[count - 1].end {
       count -= 1

@@ -44,14 +44,14 @@ pub fn extend<T: Copy, E>(
   far = start + tuning.most_passed
   if start > 0 and far < items.size and before(items[far], items[start - 1]) { return found }
 
-  while start > 0 {
+  // Each block adds at least one item to the run.
+  for _ in 0..items.size - found {
     invariant 0 <= start <= items.size - found and is_permutation(items, old items)
     invariant if has_run {
       is_run(items, start, items.size, before) and sorts_alike(items, old items, before)
     }
 
-    decreases start
-
+    if start == 0 { break }
     first = max(start - tuning.stray_block, 0)
     scan = spans.scan(items[first..start], tuning, before)
     proof scanning.strays_are_the_rest(spans.list(), spans.list().size, start - first)

@@ -85,7 +85,9 @@ pub fn merge_runs<T, E>(
   spec (turns, original) = (queue.pages, items)
   proof only_first_counts(held, layout.runs())
   proof sweep_starts(items, layout, turns, held, before)
-  while start < items.size {
+
+  // Each window but the last takes at least one fresh page.
+  for windows in 0..layout.pages() + 1 {
     invariant queue.layout == layout and queue.pages == turns and queue.keeps(items, original)
     invariant is_permutation(items, original)
     invariant 0 <= start and start + total(held, layout.runs()) == layout.at(queue.fetched)
@@ -101,7 +103,9 @@ pub fn merge_runs<T, E>(
       )
     }
 
-    decreases layout.pages() - queue.fetched + Int(start < items.size)
+    invariant start >= items.size or windows <= queue.fetched
+
+    if start >= items.size { break }
 
     // The runs hold at most half of a window, so there's always room for more pages.
     proof total_is_at_most(held, layout.runs(), layout.page_size)

@@ -38,7 +38,7 @@ spec fn is_in_cycle<T: Exact>(
 spec fn misplaced(indexes: [Index], size: Int) -> Int {
   opaque
 
-  claim result >= 0
+  claim 0 <= result <= max(size, 0)
 
   range_list(0, size).count(k => indexes.get(k) is some(index) and index != k)
 }

@@ -1,11 +1,12 @@
 #!/bin/sh
-# Releases a separate program that says `must terminate` and makes each of the five calls.
+# Checks a separate program that says `must terminate` and makes each of the five calls. It's left
+# in the folder that's given, if any, for slow/release.sh.
 set -eu
 
 package=$PWD
-program=$(mktemp -d)
-trap 'rm -rf "$program"' EXIT
-cd "$program"
+temporary=$(mktemp -d)
+trap 'rm -rf "$temporary"' EXIT
+cd "${1:-$temporary}"
 
 stet new . tool empty > /dev/null
 cat > src/main.stet <<'END'
@@ -48,7 +49,3 @@ END
 stet add "$package" quiz/powersort > found
 stet check -v >> found
 if grep -E 'terminate|this ends' found; then exit 1; fi
-
-stet release
-printf '[95, 90, 75]\n%.0s' 1 2 3 4 5 > expected
-out/main | diff expected -

@@ -41,6 +41,9 @@ pub inline fn split<T, E>(
 
   var low = max(count - right.size, 0), high = min(count, left.size)
   while low < high {
+    invariant max(count - right.size, 0) <= low <= high <= min(count, left.size)
+    invariant high == min(count, left.size) or before(right[count - high - 1], left[high])
+
     middle = (low + high) / 2
     if before(right[count - middle - 1], left[middle]) { high = middle } else { low = middle + 1 }
   }

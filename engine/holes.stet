@@ -4,7 +4,8 @@
 // across a long gap only moves a few holes, from one end of the gap to the other, and keeping track
 // of that has to cost no more than the slide did.
 
-import ./moves { is_rotated }
+import ./keeping { differs_within }
+import ./moves { rotated_from }
 
 // The latest stretch is `start..end`. The numbers before it are at the start of `slots`, those
 // after it are at the end, and its own are `shift` further on, with free slots on both sides.
@@ -22,6 +23,14 @@ pub spec fn Holes.list(self) -> List<Int> {
 
 spec fn Holes.slot_of(self, k: Int) -> Int {
   if k < @start { k } else if k < @end { k + @shift } else { k + @size }
+}
+
+// Says that the first `count` numbers of `start..end` have gone to its end, and no others have
+// moved.
+pub spec fn is_rotated(now: [Int], was: [Int], start: Int, end: Int, count: Int) -> Bool {
+  differs_within(now, was, start, end) and 0 <= count <= end - start and every k in start..end {
+    now[k] == was[start + rotated_from(k - start, count, end - start)]
+  }
 }
 
 pub fn Holes.new(numbers: [Int]) -> Holes {
@@ -46,7 +55,8 @@ pub fn Holes.rotate_left(edit self, start: Size, end: Size, count: Size) {
 // Moves the last `count` numbers of `start..end` to its start.
 pub fn Holes.rotate_right(edit self, start: Size, end: Size, count: Size) {
   require start + count < end <= @size
-  claim @size == old @size and is_rotated((old self).list(), @list(), start, end, count)
+  claim @size == old @size
+  claim is_rotated(@list(), (old self).list(), start, end, end - start - count)
 
   if count == 0 { return }
   @open(start, end)

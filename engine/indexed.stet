@@ -4,18 +4,18 @@
 // sorted, with just the same comparisons, and then each item is swapped into its place. T isn't
 // Copy here, which has the compiler refuse any copy.
 
+part proofs/indexed
+
 import ./lanes { Index, are_below, picked }
 import ./moves { Copying, Swapping }
 import ./order { name_each_once }
-import ./ranking { ends_in_run, is_order, simply_sorted }
+import ./ranking { ends_in_run, is_order, is_ranked, simply_sorted }
 import ./runs
 import ./schedule
 import ./tuning { Tuning }
 
 // The items of a larger slice would be too far from the cache to be reached by their indexes.
 pub const most_items = 16_384
-
-const in_turn: List<Index> = List.filled_by(most_items, k => Index(k))
 
 pub fn sort<T, E>(edit items: [T], tuning: Tuning, before: fn(T, T) -> Bool fails E) fails E {
   require items.size <= most_items
@@ -30,33 +30,48 @@ pub fn sort<T, E>(edit items: [T], tuning: Tuning, before: fn(T, T) -> Bool fail
   if items.size <= tuning.min_run {
     runs.extend(Swapping<T> {}, edit items, found, before)
   } else {
-    gather(edit items, sorted_indexes(items, found, tuning, before))
+    sort_by_index(edit items, found, tuning, before)
   }
 }
 
 // The last `found` items are a run already.
-fn sorted_indexes<T, E>(
-  items: [T],
+fn sort_by_index<T, E>(
+  edit items: [T],
   found: Size,
   tuning: Tuning,
   before: fn(T, T) -> Bool fails E,
-) -> List<Index> fails E {
+) fails E {
+  spec has_run = ends_in_run(old items, found, before)
   require found < items.size <= most_items
-  claim if succeeds {
-    result.size == items.size and name_each_once(result, items.size)
-  }
+  claim is_permutation(items, old items)
+  claim if succeeds and has_run { identical(items, simply_sorted(old items, before)) }
+  claim terminates
 
-  claim if succeeds and ends_in_run(items, found, before) {
-    identical(picked(items, result), simply_sorted(items, before))
+  proof if has_run { unfold is_order(before) }
+  sources = sorted_indexes(items.size, found, tuning, (a, b) => comes_first(items, a, b, before))
+  proof if has_run { ranked_is_sorted(sources, items, before) }
+  gather(edit items, sources)
+}
+
+fn sorted_indexes<E>(
+  size: Size,
+  found: Size,
+  tuning: Tuning,
+  before: fn(Index, Index) -> Bool fails E,
+) -> List<Index> fails E {
+  require found < size <= most_items
+  claim if succeeds { result.size == size and name_each_once(result, size) }
+  claim if succeeds and ends_in_run(in_turn(size), found, before) {
+    is_ranked(result, index => index, before)
   }
 
   claim terminates
 
-  var indexes = copy in_turn[..items.size]
-  schedule.merge_runs(Copying<Index> {}, edit indexes, found, tuning, (a, b) => {
-    comes_first(items, a, b, before)
-  })
-
+  var indexes = List.filled_by(size, k => Index(k))
+  prove indexes == in_turn(size)
+  proof if is_order(before) { ranking.sorting_ranks(indexes, index => index, before) }
+  schedule.merge_runs(Copying<Index> {}, edit indexes, found, tuning, before)
+  proof each_is_named_once(indexes, size)
   indexes
 }
 
@@ -74,22 +89,36 @@ inline fn comes_first<T, E>(
 // Puts `items[sources[k]]` at k, for each k. Unlike `Order.apply`, it goes through the slice in
 // order, which is quicker when most items only shift a little.
 fn gather<T>(edit items: [T], take sources: List<Index>) {
-  proved require sources.size == items.size, name_each_once(sources, items.size)
+  spec are_sound = name_each_once(old sources, items.size)
+  require sources.size == items.size <= most_items
   claim is_permutation(items, old items)
-  claim identical(items, picked(old items, old sources))
+  claim if are_sound { identical(items, picked(old items, old sources)) }
   claim terminates
 
   // Once a place is filled, its number in `sources` says where the item that was there has gone.
   // That's always further on, and each is followed once.
   for at in 0..items.size {
+    invariant is_permutation(items, old items) and sources.size == items.size
+    invariant if are_sound { is_gathering(items, sources, old items, old sources, at) }
+
+    spec was = (items, sources)
     var source = sources[at]
-    if source == at { continue }
-    for _ in 0..at {
-      if source >= at { break }
-      source = sources[source]
+    if source != at {
+      for steps in 0..at {
+        invariant if are_sound {
+          source >= steps and led_to(sources, source, at) == led_to(sources, sources[at], at)
+        }
+
+        if source >= at { break }
+        source = sources[source]
+      }
+
+      sources[at] = source
+      items.swap(at, source)
     }
 
-    sources[at] = source
-    items.swap(at, source)
+    proof if are_sound {
+      one_more_is_gathered((items, sources), was, old items, old sources, at)
+    }
   }
 }

@@ -3,7 +3,6 @@
 // Each move is into a gap, whose contents no longer matter, and leaves a gap where the item was.
 
 import ./cache
-import ./keeping { differs_within }
 
 // The claims say where each item goes, and nothing about what's left in a gap.
 pub trait Mover<T> {
@@ -111,27 +110,18 @@ pub fn swap_all<T>(edit one: [T], edit other: [T]) {
   for i in 0..one.size { swap(edit one[i], edit other[i]) }
 }
 
-// Where the item at k of a stretch of `size` came from, once the first `count` have gone to its
-// end.
+// Which of `size` items is at k, once the first `count` have gone to the end.
 pub spec fn rotated_from(k: Int, count: Int, size: Int) -> Int {
   if k + count < size { k + count } else { k + count - size }
 }
 
-// Says that the first `count` items of `start..end` have gone to its end, and nothing else has
-// moved.
-pub spec fn is_rotated<T: Exact>(now: [T], was: [T], start: Int, end: Int, count: Int) -> Bool {
-  differs_within(now, was, start, end) and 0 <= count < end - start and every k in start..end {
-    identical(now[k], was[start + rotated_from(k - start, count, end - start)])
-  }
-}
-
 // Moves the last `count` items down to the start. Each sends the gap's first item to its end.
 pub fn swap_down<T>(edit items: [T], count: Size) {
+  spec holes = items.size - count
   require count <= items.size
   claim identical(items[..count], (old items)[items.size - count..])
   claim every k in count..items.size {
-    size = items.size - count
-    identical(items[k], (old items)[rotated_from(k - count, count % size, size)])
+    identical(items[k], (old items)[rotated_from(k - count, count % holes, holes)])
   }
 
   gap = items.size - count
@@ -150,18 +140,18 @@ pub fn swap_down<T>(edit items: [T], count: Size) {
 
 // Moves the first `count` items up to the end. Each sends the gap's last item to its start.
 pub fn swap_up<T>(edit items: [T], count: Size) {
+  spec holes = items.size - count
   require count <= items.size
   claim identical(items[items.size - count..], (old items)[..count])
-  claim every k in count..items.size {
-    size = items.size - count
-    identical((old items)[k], items[rotated_from(k - count, count % size, size)])
+  claim every k in 0..holes {
+    identical(items[k], (old items)[count + rotated_from(k, holes - count % holes, holes)])
   }
 
   gap = items.size - count
   for i in reverse 0..count {
     invariant every k in i + gap..items.size { identical(items[k], (old items)[k - gap]) }
-    invariant every k in count..items.size {
-      identical((old items)[k], items[i + rotated_from(k - count, (count - i) % gap, gap)])
+    invariant every k in i..i + gap {
+      identical(items[k], (old items)[count + rotated_from(k - i, gap - (count - i) % gap, gap)])
     }
 
     invariant every k in 0..i { identical(items[k], (old items)[k]) }

@@ -109,9 +109,11 @@ pub fn Plan.new_position(self, row: Int) -> Int {
 pub data Block { start: Int, end: Int, to: Int, is_listed: Bool }
 
 pub spec fn Plan.has_block(self, block: Block) -> Bool {
-  0 <= block.start < block.end <= @size and every row in block.start..block.end {
-    @goal(row) == block.to + row - block.start and @listed.has(row) == block.is_listed
-  }
+  0 <= block.start < block.end <= @size
+    and (not block.is_listed or block.end == block.start + 1)
+    and every row in block.start..block.end {
+      @goal(row) == block.to + row - block.start and @listed.has(row) == block.is_listed
+    }
 }
 
 // Where the first `count` blocks end.

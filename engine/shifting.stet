@@ -6,11 +6,11 @@
 
 part proofs/shifting
 
-import ./holes { Holes }
+import ./holes as rotating { Holes, is_rotated }
 import ./keeping { differs_within }
-import ./listing { are_below }
-import ./moves
-import ./plan { Block, Plan, end_of, landings_are_goals }
+import ./listing { are_below, below, rising_rows_spread }
+import ./moves { rotated_from }
+import ./plan { Block, Plan, end_of, landings_are_goals, unlisted_goal }
 
 // Says that each row of `was` is now where the plan sends it.
 pub spec fn is_carried_out<T>(plan: Plan, now: [T], was: [T]) -> Bool {
@@ -20,73 +20,122 @@ pub spec fn is_carried_out<T>(plan: Plan, now: [T], was: [T]) -> Bool {
 }
 
 spec fn is_ready(plan: Plan, blocks: [Block], size: Int) -> Bool {
-  plan.size == size and plan.is_sound() and plan.has_blocks(blocks, size)
+  plan.size == size and plan.is_tidy() and plan.is_sound() and plan.has_blocks(blocks, size)
 }
 
 pub fn carry_out<T>(edit items: [T], plan: Plan, blocks: [Block]) {
-  proved require plan.is_tidy(), is_ready(plan, blocks, items.size)
+  proved require is_ready(plan, blocks, items.size)
   claim is_carried_out(plan, items, old items)
   claim is_permutation(items, old items) by { sending_reorders(items, old items, goals_of(plan)) }
   claim terminates
 
+  spec listed = by_turn(plan, items)
+  proof turns_name_rows(plan, items)
   var holes = Holes.new(plan.turns)
-  slide_down(edit items, edit holes, blocks, proof_only(plan))
-  slide_up(edit items, edit holes, blocks, proof_only(plan))
-  land(edit items, holes.into_list(), plan)
+  slide_down(edit items, edit holes, blocks, proof_only(plan), proof_only(listed))
+  slide_up(edit items, edit holes, blocks, proof_only(plan), proof_only(listed))
+  land(edit items, holes.into_list(), plan, proof_only(listed))
+  proof landings_are_goals(plan)
 }
 
 // Going from the start, a block's way is clear by the time that it's reached.
-fn slide_down<T>(edit items: [T], edit holes: Holes, blocks: [Block], plan: ProofOnly<Plan>) {
+fn slide_down<T>(
+  edit items: [T],
+  edit holes: Holes,
+  blocks: [Block],
+  plan: ProofOnly<Plan>,
+  listed: ProofOnly<List<T>>,
+) {
   proved require is_ready(plan, blocks, items.size)
+  proved require are_in_holes(items, holes.list(), listed, holes_going_down(plan, 0))
   claim have_slid_down(plan, items, old items, items.size)
+  claim are_in_holes(items, holes.list(), listed, holes_going_up(plan, plan.size))
 
   var ahead = 0
   for k, block in blocks {
     invariant have_slid_down(plan, items, old items, end_of(blocks, k))
+    invariant ahead == below(plan.listed, end_of(blocks, k))
+    invariant are_in_holes(items, holes.list(), listed, holes_going_down(plan, end_of(blocks, k)))
 
+    proof block_passes_holes(plan, block)
     if block.is_listed { ahead += 1 }
     if block.is_listed or block.to >= block.start { continue }
-    spec was = items
+    spec was = (items, holes.list())
     (count, gap) = (block.end - block.start, block.start - block.to)
     prove block.to == plan.goal(block.start)
     moves.swap_down(edit items[block.to..block.end], count)
     holes.rotate_left(ahead - gap, ahead, count % gap)
-    proof one_more_slides_down(plan, block, items, was, old items)
+    proof one_more_slides_down(plan, block, items, was.0, old items)
+    proof holes_move_up(plan, block, count % gap, (items, holes.list()), was, listed)
   }
+
+  proof holes_meet(plan)
 }
 
-fn slide_up<T>(edit items: [T], edit holes: Holes, blocks: [Block], plan: ProofOnly<Plan>) {
+fn slide_up<T>(
+  edit items: [T],
+  edit holes: Holes,
+  blocks: [Block],
+  plan: ProofOnly<Plan>,
+  listed: ProofOnly<List<T>>,
+) {
   proved require is_ready(plan, blocks, items.size)
+  proved require are_in_holes(items, holes.list(), listed, holes_going_up(plan, plan.size))
   claim have_slid_up(plan, items, old items, 0)
+  claim are_in_holes(items, holes.list(), listed, holes_going_up(plan, 0))
 
   var ahead = holes.size
   for k, block in reverse blocks {
     invariant have_slid_up(plan, items, old items, end_of(blocks, k))
+    invariant ahead == below(plan.listed, end_of(blocks, k))
+    invariant are_in_holes(items, holes.list(), listed, holes_going_up(plan, end_of(blocks, k)))
 
+    proof block_passes_holes(plan, block)
     if block.is_listed { ahead -= 1 }
     if block.is_listed or block.to <= block.start { continue }
-    spec was = items
+    spec was = (items, holes.list())
     (count, gap) = (block.end - block.start, block.to - block.start)
     prove block.to + count - 1 == plan.goal(block.end - 1)
     moves.swap_up(edit items[block.start..block.to + count], count)
     holes.rotate_right(ahead, ahead + gap, count % gap)
-    proof one_more_slides_up(plan, block, items, was, old items)
+    proof one_more_slides_up(plan, block, items, was.0, old items)
+    proof holes_move_down(plan, block, gap - count % gap, (items, holes.list()), was, listed)
   }
 }
 
-// The listed rows now fill their landings, and `turns` says whose row is at each.
+// The holes are now at the listed rows' landings, and `turns` says whose row is in each.
 //
 // Each swap lands one row, so each pass lands at least half of those that are left. Following one
 // cycle at a time would wait for memory at every swap.
-fn land<T>(edit items: [T], take turns: List<Int>, plan: Plan) {
-  for _ in 0..=turns.size {
+fn land<T>(edit items: [T], take turns: List<Int>, plan: Plan, listed: ProofOnly<List<T>>) {
+  spec landings = holes_going_up(plan, 0)
+  proved require plan.is_tidy(), plan.size == items.size
+  proved require are_in_holes(items, turns, listed, landings)
+  claim every turn in 0..listed.size { identical(items[plan.places[turn] + turn], listed[turn]) }
+  claim are_unlisted_same(plan, items, old items)
+
+  proof landings_are_free(plan)
+  for passes in 0..turns.size + 1 {
+    invariant are_in_holes(items, turns, listed, landings)
+    invariant are_unlisted_same(plan, items, old items)
+    invariant misplaced(turns, turns.size) + passes <= turns.size
+
     var is_done = true
     for at in 0..turns.size {
+      invariant are_in_holes(items, turns, listed, landings)
+      invariant are_unlisted_same(plan, items, old items)
+      invariant misplaced(turns, turns.size) + passes + Int(not is_done) <= turns.size
+      invariant if is_done {
+        every k in 0..at { turns[k] == k }
+      }
+
       turn = turns[at]
       if turn == at { continue }
+      spec was = turns
       items.swap(plan.landing(at), plan.landing(turn))
       turns.swap(at, turn)
       is_done = false
+      proof fewer_are_misplaced(turns, was, turn, turns.size)
     }
 
     if is_done { return }

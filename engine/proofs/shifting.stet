@@ -1,4 +1,4 @@
-// Why sliding blocks and following cycles each send every row to its goal.
+// Why sliding blocks and then swapping the listed rows sends every row to its goal.
 
 part of shifting
 
@@ -66,30 +66,210 @@ proof fn one_more_slides_up<T>(plan: Plan, block: Block, now: [T], was: [T], fir
   claim have_slid_up(plan, now, first, block.start)
 }
 
-// Says that each item still has the goal that it began with, and that the first `done` are there.
-spec fn are_on_their_way<T>(
-  items: [T],
-  goals: [Int],
-  first: [T],
-  first_goals: [Int],
-  done: Int,
-) -> Bool {
-  size = items.size
-  first.size == size
-    and first_goals.size == size
-    and done <= size
-    and names_each_once(goals, size)
-    and (every at in 0..done { goals[at] == at })
-    and every at in 0..size {
-      every row in 0..size {
-        goals[at] != first_goals[row] or identical(items[at], first[row])
-      }
+// The listed rows, in their new order.
+spec fn by_turn<T>(plan: Plan, items: [T]) -> List<T> {
+  require plan.is_tidy(), plan.size == items.size
+
+  range_list(0, plan.turns.size).map(turn => items[plan.listed[plan.turns.find(turn) else 0]])
+}
+
+// Says that the holes are at `spots`, and that `turns` names the listed row in each.
+spec fn are_in_holes<T>(items: [T], turns: [Int], listed: [T], spots: [Int]) -> Bool {
+  listed.size == spots.size
+    and names_each_once(turns, spots.size)
+    and are_below(spots, items.size)
+    and every k in 0..spots.size { identical(items[spots[k]], listed[turns[k]]) }
+}
+
+// Where the holes are once the rows before `done` have slid down, if they had to. A hole's position
+// is its own number, plus how many unlisted rows are ahead of it.
+spec fn holes_going_down(plan: Plan, done: Int) -> List<Int> {
+  opaque
+
+  require plan.is_tidy()
+  claim result.size == plan.listed.size and every k in 0..result.size {
+    result[k] == max(plan.listed[k], k + min(plan.places[k], plan.index(done)))
+  }
+
+  range_list(0, plan.listed.size).map(k => {
+    max(plan.listed[k], k + min(plan.places[k], plan.index(done)))
+  })
+}
+
+// Where they are once the rows from `done` on have slid up too.
+spec fn holes_going_up(plan: Plan, done: Int) -> List<Int> {
+  opaque
+
+  require plan.is_tidy()
+  claim result.size == plan.listed.size and every k in 0..result.size {
+    result[k] == max(k + plan.places[k], min(plan.listed[k], k + plan.index(done)))
+  }
+
+  range_list(0, plan.listed.size).map(k => {
+    max(k + plan.places[k], min(plan.listed[k], k + plan.index(done)))
+  })
+}
+
+proof fn turns_name_rows<T>(plan: Plan, items: [T]) {
+  require plan.is_tidy(), plan.is_sound(), plan.size == items.size
+  claim are_in_holes(items, plan.turns, by_turn(plan, items), holes_going_down(plan, 0))
+  claim every k in 0..plan.turns.size {
+    identical(by_turn(plan, items)[plan.turns[k]], items[plan.listed[k]])
+  }
+
+  landings_are_goals(plan)
+  rising_rows_spread(plan.listed, plan.size)
+  prove names_each_once(plan.turns, plan.listed.size)
+  prove holes_going_down(plan, 0) == plan.listed
+}
+
+proof fn holes_meet(plan: Plan) {
+  require plan.is_tidy()
+  claim holes_going_down(plan, plan.size) == holes_going_up(plan, plan.size)
+
+  rising_rows_spread(plan.listed, plan.size)
+  prove below(plan.listed, plan.size) == plan.listed.size
+}
+
+// Says that each hole is wholly on one side of an unlisted block, before the refresh and after it.
+spec fn lies_between_holes(plan: Plan, block: Block) -> Bool {
+  (ahead, first) = (below(plan.listed, block.start), plan.index(block.start))
+  (landed, last) = (block.to - first, first + block.end - block.start)
+  plan.is_tidy()
+    and below(plan.listed, block.end) == ahead
+    and 0 <= landed <= plan.listed.size
+    and 0 <= first < last <= plan.size - plan.listed.size
+    and every k in 0..plan.listed.size {
+      (if k < ahead { plan.listed[k] - k <= first } else { plan.listed[k] - k >= last })
+        and if k < landed { plan.places[k] <= first } else { plan.places[k] >= last }
     }
+}
+
+proof fn block_passes_holes(plan: Plan, block: Block) {
+  require plan.is_tidy(), plan.has_block(block)
+  claim below(plan.listed, block.end) == below(plan.listed, block.start) + Int(block.is_listed)
+  claim block.is_listed or lies_between_holes(plan, block)
+  claim if block.is_listed or block.to >= block.start {
+    holes_going_down(plan, block.end) == holes_going_down(plan, block.start)
+  }
+
+  claim if block.is_listed or block.to <= block.start {
+    holes_going_up(plan, block.end) == holes_going_up(plan, block.start)
+  }
+
+  rising_rows_spread(plan.listed, plan.size)
+  if block.is_listed { return }
+  unlisted_goal(plan, block.start)
+  unlisted_goal(plan, block.end - 1)
+  ahead = below(plan.listed, block.start)
+  prove ahead == plan.listed.size or plan.listed[ahead] >= block.end
+  prove below(plan.listed, block.end - 1) == ahead and below(plan.listed, block.end) == ahead
+  prove block.to == plan.goal(block.start)
+  prove block.to + block.end - 1 - block.start == plan.goal(block.end - 1)
+  prove lies_between_holes(plan, block)
+}
+
+// Says that the holes from `start` to `end` are side by side from `first` on.
+spec fn are_a_gap(spots: [Int], start: Int, end: Int, first: Int) -> Bool {
+  0 <= start <= end <= spots.size and every k in start..end { spots[k] == first + k - start }
+}
+
+proof fn rotating_keeps_names(now: [Int], was: [Int], start: Int, end: Int, count: Int) {
+  require is_rotated(now, was, start, end, count), names_each_once(was, was.size)
+  claim names_each_once(now, was.size)
+}
+
+proof fn holes_move_up<T>(
+  plan: Plan,
+  block: Block,
+  by_count: Int,
+  now: ([T], [Int]),
+  was: ([T], [Int]),
+  listed: [T],
+) {
+  spec gap = block.start - block.to
+  spec ahead = below(plan.listed, block.start)
+
+  require lies_between_holes(plan, block), gap > 0, was.0.size == plan.size
+  require are_in_holes(was.0, was.1, listed, holes_going_down(plan, block.start))
+  require is_rotated(now.1, was.1, ahead - gap, ahead, by_count)
+  require differs_within(now.0, was.0, block.to, block.end)
+  require every at in block.end - gap..block.end {
+    identical(now.0[at], was.0[block.to + rotated_from(at - block.end + gap, by_count, gap)])
+  }
+
+  claim are_in_holes(now.0, now.1, listed, holes_going_down(plan, block.end))
+
+  (earlier, later) = (holes_going_down(plan, block.start), holes_going_down(plan, block.end))
+  rotating_keeps_names(now.1, was.1, ahead - gap, ahead, by_count)
+  prove are_a_gap(earlier, ahead - gap, ahead, block.to)
+  prove are_a_gap(later, ahead - gap, ahead, block.end - gap)
+  prove every k in 0..ahead - gap { later[k] == earlier[k] < block.to }
+  prove every k in ahead..later.size { later[k] == earlier[k] >= block.end }
+  prove every k in ahead - gap..ahead { identical(now.0[later[k]], listed[now.1[k]]) } by {
+    from = ahead - gap + rotated_from(k - ahead + gap, by_count, gap)
+    prove now.1[k] == was.1[from] and identical(now.0[later[k]], was.0[earlier[from]])
+  }
+}
+
+proof fn holes_move_down<T>(
+  plan: Plan,
+  block: Block,
+  by_count: Int,
+  now: ([T], [Int]),
+  was: ([T], [Int]),
+  listed: [T],
+) {
+  spec gap = block.to - block.start
+  spec ahead = below(plan.listed, block.start)
+
+  require lies_between_holes(plan, block), gap > 0, was.0.size == plan.size
+  require are_in_holes(was.0, was.1, listed, holes_going_up(plan, block.end))
+  require is_rotated(now.1, was.1, ahead, ahead + gap, by_count)
+  require differs_within(now.0, was.0, block.start, block.end + gap)
+  require every at in block.start..block.to {
+    identical(now.0[at], was.0[block.end + rotated_from(at - block.start, by_count, gap)])
+  }
+
+  claim are_in_holes(now.0, now.1, listed, holes_going_up(plan, block.start))
+
+  (earlier, later) = (holes_going_up(plan, block.end), holes_going_up(plan, block.start))
+  rotating_keeps_names(now.1, was.1, ahead, ahead + gap, by_count)
+  prove are_a_gap(earlier, ahead, ahead + gap, block.end)
+  prove are_a_gap(later, ahead, ahead + gap, block.start)
+  prove every k in 0..ahead { later[k] == earlier[k] < block.start }
+  prove every k in ahead + gap..later.size { later[k] == earlier[k] >= block.end + gap }
+  prove every k in ahead..ahead + gap { identical(now.0[later[k]], listed[now.1[k]]) } by {
+    from = ahead + rotated_from(k - ahead, by_count, gap)
+    prove now.1[k] == was.1[from] and identical(now.0[later[k]], was.0[earlier[from]])
+  }
+}
+
+spec fn are_unlisted_same<T>(plan: Plan, now: [T], was: [T]) -> Bool {
+  now.size == was.size and every row in 0..plan.size {
+    at = plan.goal(row)
+    plan.listed.has(row) or (0 <= at < now.size and identical(now[at], was[at]))
+  }
+}
+
+proof fn landings_are_free(plan: Plan) {
+  spec landings = holes_going_up(plan, 0)
+
+  require plan.is_tidy()
+
+  claim every k in 0..landings.size { landings[k] == plan.places[k] + k }
+  claim every row in 0..plan.size {
+    plan.listed.has(row) or (0 <= plan.goal(row) < plan.size and not landings.has(plan.goal(row)))
+  } by {
+    if not plan.listed.has(row) { unlisted_goal(plan, row) }
+  }
+
+  prove below(plan.listed, 0) == 0
 }
 
 // How many of the first `count` items aren't at their goals.
 spec fn misplaced(goals: [Int], count: Int) -> Int {
-  claim result >= 0
+  claim 0 <= result <= max(count, 0)
 
   if not (1 <= count <= goals.size) { return 0 }
   misplaced(goals, count - 1) + Int(goals[count - 1] != count - 1)

@@ -36,6 +36,7 @@ fn ends_in_order<T, E>(items: [T], count: Size, before: fn(T, T) -> Bool fails E
 
 // This is enough for any slice, as `depth_for` shows.
 const most_levels = 170
+type Levels = Int where 0 <= it <= most_levels
 
 // Sorts a stretch of any size, as equal runs that are then merged in one sweep. It never
 // recurses through more than `levels`.
@@ -44,7 +45,7 @@ pub fn sort<T, E>(
   edit items: [T],
   tuning: Tuning,
   before: fn(T, T) -> Bool fails E,
-  levels: Size = most_levels,
+  levels: Levels = most_levels,
 ) fails E {
   proved require depth_for(items.size) <= levels
   claim is_permutation(items, old items)

@@ -67,14 +67,14 @@ proof fn one_more_slides_up<T>(plan: Plan, block: Block, now: [T], was: [T], fir
 }
 
 // The listed rows, in their new order.
-spec fn by_turn<T>(plan: Plan, items: [T]) -> List<T> {
+spec fn by_turn<T: Exact>(plan: Plan, items: [T]) -> List<T> {
   require plan.is_tidy(), plan.size == items.size
 
   range_list(0, plan.turns.size).map(turn => items[plan.listed[plan.turns.find(turn) else 0]])
 }
 
 // Says that the holes are at `spots`, and that `turns` names the listed row in each.
-spec fn are_in_holes<T>(items: [T], turns: [Int], listed: [T], spots: [Int]) -> Bool {
+spec fn are_in_holes<T: Exact>(items: [T], turns: [Int], listed: [T], spots: [Int]) -> Bool {
   listed.size == spots.size
     and names_each_once(turns, spots.size)
     and are_below(spots, items.size)
@@ -110,7 +110,7 @@ spec fn holes_going_up(plan: Plan, done: Int) -> List<Int> {
   })
 }
 
-proof fn turns_name_rows<T>(plan: Plan, items: [T]) {
+proof fn turns_name_rows<T: Exact>(plan: Plan, items: [T]) {
   require plan.is_tidy(), plan.is_sound(), plan.size == items.size
   claim are_in_holes(items, plan.turns, by_turn(plan, items), holes_going_down(plan, 0))
   claim every k in 0..plan.turns.size {
@@ -179,7 +179,7 @@ proof fn rotating_keeps_names(now: [Int], was: [Int], start: Int, end: Int, coun
   claim names_each_once(now, was.size)
 }
 
-proof fn holes_move_up<T>(
+proof fn holes_move_up<T: Exact>(
   plan: Plan,
   block: Block,
   by_count: Int,
@@ -212,7 +212,7 @@ proof fn holes_move_up<T>(
   }
 }
 
-proof fn holes_move_down<T>(
+proof fn holes_move_down<T: Exact>(
   plan: Plan,
   block: Block,
   by_count: Int,

@@ -9,5 +9,5 @@ test/ends.sh "$program"
 cd "$program"
 
 stet release
-printf '[95, 90, 75]\n%.0s' 1 2 3 4 5 > expected
+printf '[95, 90, 75]\n%.0s' 1 2 3 4 5 6 > expected
 out/main | diff expected -

@@ -40,6 +40,11 @@ fn main() {
 
   for table in [sorted, shared, refreshed] { Console.print("{points_of(table)}") }
   for points in [plain, plain_shared] { Console.print("{points}") }
+
+  var scores: List<Text> = ["90", "75", "95"]
+  powersort.sort(edit scores, (a, b) => a > b)
+  _ = powersort.refresh(edit scores, (a, b) => a > b, changed: [2], left: [])
+  Console.print("[{scores.join(", ")}]")
 }
 END
 

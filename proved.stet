@@ -45,6 +45,16 @@ pub fn sort_standings(edit standings: [Standing]) {
   powersort.sort(edit standings, (a, b) => a.points > b.points)
 }
 
+// A program's release proves some of the claims again for its own items. This has all of them
+// proved for items that are bare lists, which a proof treats differently from records that hold
+// one.
+pub fn sort_and_refresh_names(edit names: [Text], changed: [Int]) fails OutsideTable {
+  claim is_permutation(names, old names)
+
+  powersort.sort_parallel(edit names, (a, b) => a < b)
+  _ = powersort.refresh(edit names, (a, b) => a < b, changed, left: [])
+}
+
 // A refresh whose comparison says anything at all, and fails once its answers run out.
 pub fn refresh_by_answers(
   edit items: [Int],

@@ -1,6 +1,10 @@
 // Lemmas for proving that no item is lost or duplicated. None of them mentions a comparison, so
 // they hold whatever one says.
 
+// Items that a proof remembers. In a bare proof-only list, a text or a list may be of any size. A
+// program that sorts those couldn't be released, since they couldn't be passed to a comparison.
+pub data Snapshot<T> { items: List<T> }
+
 // Says that `now[start..end]` is just as it was.
 pub spec fn is_same<T: Exact>(now: [T], was: [T], start: Int, end: Int) -> Bool {
   0 <= start

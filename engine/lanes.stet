@@ -5,7 +5,7 @@ part proofs/lanes
 
 import ./bounds { Bounds, Depth }
 import ./gallop
-import ./keeping { Cut, cut, fills, is_same, is_stretch }
+import ./keeping { Cut, Snapshot, cut, fills, is_same, is_stretch }
 import ./ranking { are_all_runs, each_sorted }
 
 pub const capacity = 16_384
@@ -112,7 +112,7 @@ pub fn merge_pairs<T, E>(
           from,
           edit to,
           lanes[..filled],
-          proof_only(seen),
+          proof_only(Snapshot { items: seen }),
           proof_only(runs.list(level - 1)),
           before,
         )
@@ -183,10 +183,11 @@ fn run<T, E>(
   from: Indexes,
   edit to: Indexes,
   merges: [Lane],
-  seen: ProofOnly<List<T>>,
+  snapshot: ProofOnly<Snapshot<T>>,
   pairs: ProofOnly<List<Int>>,
   before: fn(T, T) -> Bool fails E,
 ) fails E {
+  spec seen = snapshot.items
   spec last = merges[merges.size - 1]
   spec goal = each_sorted(seen, pairs, before)
   require 1 <= merges.size <= lane_count

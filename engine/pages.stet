@@ -3,7 +3,7 @@
 
 part proofs/pages
 
-import ./keeping { differs_within, is_copy, is_same }
+import ./keeping { Snapshot, differs_within, is_copy, is_same }
 import ./lanes
 import ./merge { Merger }
 import ./moves { Swapping }
@@ -292,7 +292,8 @@ fn merge_in_pairs<T: Copy, E>(
 pub fn Queue.next_start(self) -> Size? { @layout.page_start(@slot_of[try @pages.get(@fetched)]) }
 
 // Puts the next page just after the last one, by swapping it with the page that's there.
-pub fn Queue.fetch<T>(edit self, edit items: [T], original: ProofOnly<List<T>>) {
+pub fn Queue.fetch<T>(edit self, edit items: [T], snapshot: ProofOnly<Snapshot<T>>) {
+  spec original = snapshot.items
   require @fetched < @pages.size
   proved require items.size == @layout.size(), @keeps(items, original)
   claim @fetched == old @fetched + 1 and @pages == old @pages and @layout == old @layout

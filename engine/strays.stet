@@ -9,7 +9,7 @@ part proofs/strays
 
 import ./bounds { Bounds }
 import ./gallop
-import ./keeping { Cut, cut, differs_within, fills, is_copy, is_same }
+import ./keeping { Cut, Snapshot, cut, differs_within, fills, is_copy, is_same }
 import ./lanes { Index, Indexes, Place, are_below, picked }
 import ./merge { Merger }
 import ./moves { Mover }
@@ -235,7 +235,15 @@ fn place<T: Copy, E>(
   prove identical(aside, items_at(old window, as_numbers(lifted)))
   prove are_below(lifted, lifted.size, window.size) and identical(aside, picked(old window, lifted))
   proof strays_are_insertable(old window, spans, aside, before)
-  insert(mover, edit window, spans, edit aside, proof_only(staying), tuning, before)
+  insert(
+    mover,
+    edit window,
+    spans,
+    edit aside,
+    proof_only(Snapshot { items: staying }),
+    tuning,
+    before,
+  )
 }
 
 // Merges the spans with the items in `aside`, which have left holes between and after them.
@@ -244,10 +252,11 @@ fn insert<T, E>(
   edit window: [T],
   spans: [Span],
   edit aside: [T],
-  staying: ProofOnly<List<T>>,
+  snapshot: ProofOnly<Snapshot<T>>,
   tuning: Tuning,
   before: fn(T, T) -> Bool fails E,
 ) fails E {
+  spec staying = snapshot.items
   spec given = (old window, staying, old aside, spans)
   proved require are_within(spans, 0, window.size), lie_in(staying, window, spans)
   proved require staying.size + aside.size == window.size

@@ -11,7 +11,7 @@
 part proofs/groups, proofs/sweep
 
 import ./bounds as pieces { Bounds, are_in_turn }
-import ./keeping { differs_within, is_copy, is_same }
+import ./keeping { Snapshot, differs_within, is_copy, is_same }
 import ./lanes { Index, Indexes, Place, are_below, picked }
 import ./merge { Merger }
 import ./moves { Mover }
@@ -82,7 +82,7 @@ pub fn merge_runs<T, E>(
 
   var queue = Queue.new(items, layout, before), held: PerRun = [0; most_runs + 1], start = 0
   held[0] = layout.page_start(0)
-  spec (turns, original) = (queue.pages, items)
+  spec (turns, original, snapshot) = (queue.pages, items, Snapshot { items })
   proof only_first_counts(held, layout.runs())
   proof sweep_starts(items, layout, turns, held, before)
 
@@ -111,7 +111,7 @@ pub fn merge_runs<T, E>(
     proof total_is_at_most(held, layout.runs(), layout.page_size)
     first = queue.fetched
     count = pages_that_fit(layout, first, layout.page_start(first) - start)
-    fetch(edit queue, edit items, count, proof_only(original))
+    fetch(edit queue, edit items, count, proof_only(snapshot))
     prove layout.at(queue.fetched) - start <= lanes.capacity
     prove if has_runs {
       is_sweeping(
@@ -125,7 +125,7 @@ pub fn merge_runs<T, E>(
     }
 
     start =
-      advance(edit order, edit items, queue, first, start, edit held, proof_only(original), before)
+      advance(edit order, edit items, queue, first, start, edit held, proof_only(snapshot), before)
   }
 
   proof if has_runs {
@@ -133,7 +133,8 @@ pub fn merge_runs<T, E>(
   }
 }
 
-fn fetch<T>(edit queue: Queue, edit items: [T], count: Size, original: ProofOnly<List<T>>) {
+fn fetch<T>(edit queue: Queue, edit items: [T], count: Size, snapshot: ProofOnly<Snapshot<T>>) {
+  spec original = snapshot.items
   spec layout = old queue.layout
   spec first = old queue.fetched
   proved require count <= queue.pages.size - first,
@@ -154,7 +155,7 @@ fn fetch<T>(edit queue: Queue, edit items: [T], count: Size, original: ProofOnly
       and are_fetched(items, first, queue, original)
 
     spec (was, earlier) = (items, queue)
-    queue.fetch(edit items, original)
+    queue.fetch(edit items, snapshot)
     proof one_more_is_fetched(items, was, first, queue, earlier, original)
   }
 }
@@ -168,9 +169,10 @@ fn advance<T, E>(
   first: Size,
   start: Size,
   edit held: PerRun,
-  original: ProofOnly<List<T>>,
+  snapshot: ProofOnly<Snapshot<T>>,
   before: fn(T, T) -> Bool fails E,
 ) -> Size fails E {
+  spec original = snapshot.items
   spec runs = queue.layout.runs()
   spec last = queue.layout.at(queue.fetched)
   spec given = (original, queue.layout, queue.pages)
@@ -236,7 +238,7 @@ fn advance<T, E>(
     groups,
     held,
     layout,
-    proof_only((original, queue, first, old held)),
+    proof_only((snapshot, queue, first, old held)),
     before,
   )
   proof pages.still_keeps(queue, items, old items, original)
@@ -317,7 +319,7 @@ fn hold_back<T, E>(
 
 // The slice as it first was, the queue, the window's first fresh turn, and what it began by
 // holding.
-type Progress<T> = (List<T>, Queue, Size, PerRun)
+type Progress<T> = (Snapshot<T>, Queue, Size, PerRun)
 
 // Puts the ready items at the start of the window, in order, and counts them. The others follow,
 // run by run.
@@ -330,7 +332,7 @@ fn merge_ready<T, E>(
   progress: ProofOnly<Progress<T>>,
   before: fn(T, T) -> Bool fails E,
 ) -> Size fails E {
-  spec original = progress.0
+  spec original = progress.0.items
   spec starts = starts_of(layout, progress.1.pages, progress.2, progress.3)
   spec ends = starts_of(layout, progress.1.pages, progress.1.fetched, held)
   spec stretches = (original, starts, ends)

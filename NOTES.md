@@ -1,7 +1,7 @@
 # Notes
 
 ## Open questions
-None.
+- A small sort of records that own little may take twice as long as it did before it went through indexes. Does that cover items that own nothing, when they're passed to `sort` in place of `sort_plain`? Records with a name took up to 1.6 times as long. On a few very orderly tables, which still take under 12 ns a row, records of two numbers took up to 2.5 times as long, and bare numbers up to 3.8. Generic code can't tell that an item owns nothing, so they go through indexes too.
 
 ## Rules that must always hold
 1. The table comes out exactly as a simple stable sort would leave it, so tied players keep their earlier order.

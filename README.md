@@ -40,12 +40,24 @@ For a large table, call `sort_parallel` in the same way. On four cores it runs t
 | `sort_plain_parallel(edit items, before, threads: 4)` | What `sort_plain` does, on several cores. |
 
 - All four give the same result.
-- `before(a, b)` says whether `a` has to come first. Write it with `<` or `>`, since `<=` and `>=` make tied items change places. For the parallel calls it has to be pure, so it can't count or log.
+- `before(a, b)` says whether `a` has to come first. For the parallel calls it has to be pure, so it can't count or log.
+- **Write it with `<` or `>`.** Comparing with `>=` or `<=` makes level players change places, and in a refresh it also gives them different ranks.
+- **One NaN score can put other players out of order.** So a player with no games, whose average would be 0 / 0, needs a real score, or a rule in the comparison.
 - If `before` contradicts itself or fails, the slice still has each of its items, once, in no particular order. A failure stops the sort and is passed on.
 - **A sort of up to 16,384 items copies nothing that they own,** on one core or several, so its time and memory don't depend on how much that is. `sort` and `sort_parallel` then allocate only indexes, which take up to 3 bytes for each item.
 - **A larger sort may copy up to 8,192 items for each thread,** as scratch space, and that's never over half of them. It's a count of items, which are copied along with any text or lists that they own. The copies cost time as well as memory, and a few huge ones can take more memory than the table does. The merges round `threads` up to a power of two, and each round of them makes its own copies.
 - The two sorts for plain items also have scratch space for at most half of them, and at most 8,192 for each thread. Any sort takes about 80 KB of each thread's stack.
 - On one thread, sorted input takes one comparison for each pair of neighbors, and allocates nothing.
+
+### In a program with a `must` line
+
+| The program says | Can it be released? |
+|-|-|
+| `must terminate` | Yes, with any of the four sorts and the refresh. |
+| `must not panic` | **No, not if it makes any of the five calls.** The package keeps checks at run time, such as on indexes, and a release can't prove them all for your program. |
+| `must only panic explicitly` | Yes, so demand this instead. It has the checks in your own code proved, and leaves the package's to be made at run time. It can go beside `must terminate`. |
+
+With or without such a line, the first release of a program that sorts can take a few minutes, since it proves part of the package for your own types.
 
 ## Refreshing from the changed rows
 
@@ -95,7 +107,7 @@ fn main() {
 | `stretches` | The positions whose row came from another, in order, including those that you'll cut off. A stretch includes both of its ends, and those that touch are joined. |
 
 - **You promise that the unlisted rows are in order among themselves, and the refresh doesn't check.** Nor does it notice a comparison that contradicts itself. In either case the rows that stay come in no particular order, but those that left still follow them, and the report is still true, apart from its ranks. A rank may then be wrong, but it's at least 1, and at most the move's new position plus 1.
-- A rank is one more than the number of staying rows that have to come before the row, so 90, 80, 80 and 70 points are ranked 1, 2, 2 and 4. Rows that tie share a rank, whether or not they changed, and rows that `before` separates by a tie-break don't.
+- A rank is one more than the number of staying rows that have to come before the row, so 90, 80, 80 and 70 points are ranked 1, 2, 2 and 4. Rows that tie share a rank, whether or not they changed, and rows that `before` separates by a tie-break don't. The warnings above about `>=` and NaN apply here too.
 - A list may be empty, or in any order. A repeated position counts once, and a row in both lists has left.
 - If a listed position is outside the table, it fails with `powersort.OutsideTable`, which has the lowest such `position`, before anything is compared. If `before` fails, its own failure is passed on. Either way the table is as it was.
 - For each changed row that stays, it makes at most three comparisons per binary digit of the table's size, which is 66 among 4 million. That includes finding its rank.
@@ -109,25 +121,25 @@ fn main() {
 ```
 4,000,000 players              plain             with a name
                              refresh  sort_plain     refresh        sort
-Gains for 1                     0.02        4.53        0.02        8.52
-Gains for 40                    1.20        4.22        1.64        8.34
-Gains for 400                   5.72        5.00        8.51       12.50
-Gains for 4,000                 7.63        5.74       15.44       13.23
-Gains for 40,000               23.69       11.02       43.40       16.97
-Gains for 200,000              74.32       22.52      109.45       27.69
-Gains for 1,000,000           273.87       76.18      374.49       83.64
-Gains for 4,000,000          1217.50      201.25     1417.03      219.41
-Penalties for 1                 0.01        4.50        0.02        7.65
-Penalties for 40                1.22        4.52        1.74        9.16
-Penalties for 400               5.63        5.77       11.33       19.56
-Penalties for 4,000             7.02        8.78       17.82       28.94
-Penalties for 40,000           19.70       18.88       39.49       44.47
-Penalties for 200,000          67.15       52.76      105.14       90.56
-Penalties for 1,000,000       258.19      183.85      360.62      200.89
-Penalties for 4,000,000      1267.03      202.13     1399.48      214.78
+Gains for 1                     0.01        3.34        0.02        4.86
+Gains for 40                    1.39        3.44        1.52        5.65
+Gains for 400                   6.48        3.73        7.69       10.06
+Gains for 4,000                 8.60        4.20       13.33        9.10
+Gains for 40,000               32.31        8.88       42.31       13.04
+Gains for 200,000              83.79       19.56       96.63       22.35
+Gains for 1,000,000           306.97       67.83      350.35       73.60
+Gains for 4,000,000           986.09      189.89      977.63      198.90
+Penalties for 1                 0.02        3.35        0.02        4.80
+Penalties for 40                1.27        3.84        1.33        5.76
+Penalties for 400               5.90        4.91        6.67       14.28
+Penalties for 4,000             6.51        7.25        9.82       23.88
+Penalties for 40,000           26.41       17.26       32.47       39.28
+Penalties for 200,000          69.91       47.75       86.35       80.37
+Penalties for 1,000,000       274.77      176.92      360.49      187.09
+Penalties for 4,000,000      1030.45      191.39      998.96      198.77
 ```
 
-For plain records, sorting the whole table draws level once 1 row in 10,000 has changed, since by then most rows shift, and it's quicker from about 1 gain in 1,000 or 1 penalty in 100. With text, it's quicker from about 1 gain in 1,000 or 1 penalty in 20. A sort doesn't say who went where, though, or give any ranks. If finding that out costs you another 60 ms, the refresh is ahead until nearly 1 in 20 have changed.
+For plain records, sorting the whole table is as quick or quicker once 1 row in 10,000 has changed, since by then most rows shift. With text, it's quicker from about 1 gain in 1,000 or 1 penalty in 20. A sort doesn't say who went where, though, or give any ranks. If finding that out costs you another 60 ms, the refresh is ahead until nearly 1 in 20 have changed.
 
 ## A season
 
@@ -173,7 +185,7 @@ Listed from the bottom           119         189         314         261        
 Shuffled                         502         524         834         273         601         822
 ```
 
-bench/shapes.stet times tiny tables and unusual ones.
+bench/shapes.stet times tiny tables and unusual ones. Going through indexes costs a small table most when it's nearly in order, so for plain records `sort_plain` can then be several times as fast as `sort`.
 
 ## What's proved and what's tested
 
@@ -183,14 +195,14 @@ The claims are in powersort.stet and proved.stet, and their words are defined in
 - A **fickle** one gives any series of answers, even two different ones for the same pair, and then fails.
 
 Where all of the proofs stop:
-- **They aren't made for your own record type.** Stet proves generic code at the types that it's given. Here that's Int with an unknown comparison, and the records of the examples above, demo/, bench/ and test/, each with its own comparisons. The code never looks inside an item.
+- **They aren't made for your own record type.** Stet proves generic code at the types that it's given. Here that's Int with an unknown comparison, Text in alphabetical order, and the records of the examples above, demo/, bench/ and test/, each with its own comparisons. The code never looks inside an item.
 - That a call doesn't panic is proved only for Int, and for `sort` and `refresh` on the examples' standings.
 - They say nothing of time, the number of comparisons, or whether a comparison's failure is passed on.
 - They take Stet's word for the standard library, and that threads give the result of a plain loop. They assume that your comparison itself ends without a panic, and that memory and the stack don't run out.
 
 To prove that your own records are all kept and come out in order, and that the sort ends, put claims on a function of yours that calls it, as `sort_standings` does in proved.stet. That can take a few minutes. Leave out `never panics`, which the prover couldn't show in a program that imports the package.
 
-A build keeps some of the proved checks and makes them at run time, since it only searches briefly for proofs. For the same reason `stet add` still lists guards, and loops that it can't see the end of.
+A build keeps some of the proved checks and makes them at run time, since it only searches briefly for proofs. For the same reason `stet add` still lists guards.
 
 ### The sorts
 
@@ -202,7 +214,7 @@ These are proved of all four sorts, with any number of threads.
 | The result is exactly what a simple insertion sort gives. So it's in order, and tied records keep their earlier order. | Consistent ones. |
 | The sort ends, and doesn't panic. | Pure ones. For `sort`, fickle ones too. |
 
-The limits on scratch space are only partly proved. A claim in engine/tuning.stet says that the room for merging some number of records holds at most half of that number. That a sort asks for the right number, allocates no other room and keeps to 8,192 for each thread is only tested.
+The limits on scratch space are only partly proved. A claim in engine/tuning.stet says that the room for merging some number of records holds at most half of that number. That a sort asks for the right number, allocates no other room and keeps to 8,192 for each thread is only tested. The code that sorts up to 16,384 records isn't allowed to copy one, which the compiler checks. That every sort of that size goes to that code is only tested.
 
 The rest is only tested. The tests also try the proved rules, on the code as it's compiled.
 
@@ -213,6 +225,8 @@ The rest is only tested. The tests also try the proved rules, on the code as it'
 | A failure stops the sort, and is passed on | By failing at each comparison of small tables, at a single comparison or pair of records with drawn thresholds, and in one or two parts of a large table. |
 | Real threads keep the rules | test/threads.stet gives them comparisons that lie, go in a circle or fail, in the parts and in the merges. test/millions.stet gives them an honest one. |
 | Scratch space is at most half, and at most 8,192 for each thread | By counting the bytes that are allocated, for plain records and those that own text. For threads, by counting each stage's bytes, and by a memory limit that shows each job frees its room. |
+| A sort of up to 16,384 records copies nothing that they own | By counting the bytes that are allocated, which have to be the same whether or not the records own anything, also with comparisons that lie or fail. test/tree.stet gives a tree 10,000 deep a second. |
+| A program that says `must terminate` can be released | test/ends.sh checks that a separate program, which makes all five calls, needs no claim to show that a loop ends. slow/release.sh releases and runs it, and is run by hand. |
 | Sorted input costs one pass | By counting comparisons and allocations. |
 | Nearly sorted input is quick | test/millions.stet gives four million records a second. |
 | Shuffled input is close to a merge sort | Its comparisons have to be within 3% of one's. Its time is only measured, as above. The stack's size isn't tested. |
@@ -236,12 +250,12 @@ The promise here is yours, that the unlisted rows are in order among themselves.
 | A rank is at least 1, and at most its move's new position plus 1. | Pure or fickle ones. |
 | The refresh and `new_position` end, and don't panic. | Pure or fickle ones. |
 
-The rest is only tested.
+A refresh isn't allowed to copy a row, which the compiler checks for every type and comparison. The rest is only tested.
 
 | Rule | How it's tested |
 |-|-|
 | The order is a simple stable sort's, and the ranks are true, even if the comparison counts its calls | Against an insertion sort and a count of the rows ahead, on every table of up to five rows with three scores and each row unlisted, changed or gone, and on generated rounds. test/live.stet checks four million rows against the standard library. |
 | The limit on comparisons, and that none sees a row that left | On those small and generated rounds, also with false promises and comparisons that lie. With every series of answers for one row among 63, two among 15 and three among 7. test/live.stet counts them too, also in a tie of four million. |
 | A refusal compares nothing, and a failure is passed on | By the owner's cases, and by failing at each comparison of small rounds. |
-| Scratch space is at most half, and other memory doesn't grow with the table | By counting the bytes that are allocated, for changed rows, leavers, both and neither. |
+| Its memory doesn't grow with the table, or with what the rows own | By counting the bytes that are allocated, for changed rows, leavers, both and neither. |
 | Its time doesn't depend on the rows that stay put | test/live.stet allows 100 microseconds for rounds that shift up to 11 of its four million rows, with and without a leaver, and for a row that joins a tie of four million. It allows a millisecond to move ten players ten places each, and a second for 1 in 20. |

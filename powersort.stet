@@ -17,7 +17,8 @@ import ./engine/tuning { Tuning }
 // Sorts the items in place. `before(a, b)` says whether `a` has to come before `b`, and items that
 // tie keep their order.
 //
-// Careful: compare with `<` or `>`. With `<=` or `>=`, tied items change places.
+// Careful: compare with `<` or `>`. With `<=` or `>=`, tied items change places. One NaN can put
+// other items out of order.
 //
 // If `before` contradicts itself or fails, the slice still has each of its items, once, but in no
 // particular order. A failure stops the sort, and is passed on.

@@ -36,6 +36,11 @@ test "all that's allocated has room for at most half of the records" {
   expect bytes_to_sort(edit table) <= table.size / 2 * standing_bytes
 }
 
+test "a small sort allocates at most 3 bytes for each record" {
+  var table = any_shape(each(33, 100, 1023, 1024, 5001, 16_384))
+  expect sim.bytes_allocated(() => powersort.sort(edit table, is_ahead)) <= 3 * table.size
+}
+
 // A sweep has four numbers for each page, which has at least 128 records.
 fn page_bytes(size: Size) -> Int { size / 128 * 4 * 8 }
 

@@ -14,7 +14,7 @@ import ./runs
 import ./schedule
 import ./tuning { Tuning }
 
-// The items of a larger slice would be too far from the cache to be reached by their indexes.
+// A larger slice is worth the copies, since reaching its items by their indexes would be slower.
 pub const most_items = 16_384
 
 pub fn sort<T, E>(edit items: [T], tuning: Tuning, before: fn(T, T) -> Bool fails E) fails E {

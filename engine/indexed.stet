@@ -47,7 +47,6 @@ fn sort_by_index<T, E>(
   claim if succeeds and has_run { identical(items, simply_sorted(old items, before)) }
   claim terminates
 
-  proof if has_run { unfold is_order(before) }
   sources = sorted_indexes(items.size, found, tuning, (a, b) => comes_first(items, a, b, before))
   proof if has_run { ranked_is_sorted(sources, items, before) }
   gather(edit items, sources)
@@ -68,10 +67,8 @@ fn sorted_indexes<E>(
   claim terminates
 
   var indexes = List.filled_by(size, k => Index(k))
-  prove indexes == in_turn(size)
   proof if is_order(before) { ranking.sorting_ranks(indexes, index => index, before) }
   schedule.merge_runs(Copying<Index> {}, edit indexes, found, tuning, before)
-  proof each_is_named_once(indexes, size)
   indexes
 }
 
@@ -98,7 +95,6 @@ fn gather<T>(edit items: [T], take sources: List<Index>) {
   // Once a place is filled, its number in `sources` says where the item that was there has gone.
   // That's always further on, and each is followed once.
   for at in 0..items.size {
-    invariant is_permutation(items, old items) and sources.size == items.size
     invariant if are_sound { is_gathering(items, sources, old items, old sources, at) }
 
     spec was = (items, sources)

@@ -11,14 +11,6 @@ spec fn in_turn(size: Int) -> List<Index> {
   range_list(0, size).map(k => Index(k))
 }
 
-proof fn each_is_named_once(indexes: [Index], size: Int) {
-  require 0 <= size <= most_items, is_permutation(indexes, in_turn(size))
-  claim name_each_once(indexes, size)
-
-  permutation_all(indexes, in_turn(size), index => index < size)
-  permutation_distinct(indexes, in_turn(size), index => index)
-}
-
 // Without the last item they're sorted, and it's just where the simple sort would add it.
 proof fn ranked_is_sorted<T>(indexes: [Index], items: [T], before: fn(T, T) -> Bool) {
   require is_order(before), indexes.size == items.size, name_each_once(indexes, items.size)
@@ -38,7 +30,6 @@ proof fn ranked_is_sorted<T>(indexes: [Index], items: [T], before: fn(T, T) -> B
   at = indexes.find_where(index => index == last) else never
   ranked_is_sorted(indexes.without(at), items[..last], before)
   ranking.added_at(items[..last], items[last], at, before)
-  prove identical(items, items[..last] + [items[last]])
 }
 
 // Where the item that began at `place` is, once the places before `at` are filled.

@@ -119,8 +119,6 @@ proof fn turns_name_rows<T: Exact>(plan: Plan, items: [T]) {
 
   landings_are_goals(plan)
   rising_rows_spread(plan.listed, plan.size)
-  prove names_each_once(plan.turns, plan.listed.size)
-  prove holes_going_down(plan, 0) == plan.listed
 }
 
 proof fn holes_meet(plan: Plan) {
@@ -128,7 +126,6 @@ proof fn holes_meet(plan: Plan) {
   claim holes_going_down(plan, plan.size) == holes_going_up(plan, plan.size)
 
   rising_rows_spread(plan.listed, plan.size)
-  prove below(plan.listed, plan.size) == plan.listed.size
 }
 
 // Says that each hole is wholly on one side of an unlisted block, before the refresh and after it.
@@ -164,19 +161,7 @@ proof fn block_passes_holes(plan: Plan, block: Block) {
   ahead = below(plan.listed, block.start)
   prove ahead == plan.listed.size or plan.listed[ahead] >= block.end
   prove below(plan.listed, block.end - 1) == ahead and below(plan.listed, block.end) == ahead
-  prove block.to == plan.goal(block.start)
-  prove block.to + block.end - 1 - block.start == plan.goal(block.end - 1)
   prove lies_between_holes(plan, block)
-}
-
-// Says that the holes from `start` to `end` are side by side from `first` on.
-spec fn are_a_gap(spots: [Int], start: Int, end: Int, first: Int) -> Bool {
-  0 <= start <= end <= spots.size and every k in start..end { spots[k] == first + k - start }
-}
-
-proof fn rotating_keeps_names(now: [Int], was: [Int], start: Int, end: Int, count: Int) {
-  require is_rotated(now, was, start, end, count), names_each_once(was, was.size)
-  claim names_each_once(now, was.size)
 }
 
 proof fn holes_move_up<T: Exact>(
@@ -199,17 +184,6 @@ proof fn holes_move_up<T: Exact>(
   }
 
   claim are_in_holes(now.0, now.1, listed, holes_going_down(plan, block.end))
-
-  (earlier, later) = (holes_going_down(plan, block.start), holes_going_down(plan, block.end))
-  rotating_keeps_names(now.1, was.1, ahead - gap, ahead, by_count)
-  prove are_a_gap(earlier, ahead - gap, ahead, block.to)
-  prove are_a_gap(later, ahead - gap, ahead, block.end - gap)
-  prove every k in 0..ahead - gap { later[k] == earlier[k] < block.to }
-  prove every k in ahead..later.size { later[k] == earlier[k] >= block.end }
-  prove every k in ahead - gap..ahead { identical(now.0[later[k]], listed[now.1[k]]) } by {
-    from = ahead - gap + rotated_from(k - ahead + gap, by_count, gap)
-    prove now.1[k] == was.1[from] and identical(now.0[later[k]], was.0[earlier[from]])
-  }
 }
 
 proof fn holes_move_down<T: Exact>(
@@ -232,17 +206,6 @@ proof fn holes_move_down<T: Exact>(
   }
 
   claim are_in_holes(now.0, now.1, listed, holes_going_up(plan, block.start))
-
-  (earlier, later) = (holes_going_up(plan, block.end), holes_going_up(plan, block.start))
-  rotating_keeps_names(now.1, was.1, ahead, ahead + gap, by_count)
-  prove are_a_gap(earlier, ahead, ahead + gap, block.end)
-  prove are_a_gap(later, ahead, ahead + gap, block.start)
-  prove every k in 0..ahead { later[k] == earlier[k] < block.start }
-  prove every k in ahead + gap..later.size { later[k] == earlier[k] >= block.end + gap }
-  prove every k in ahead..ahead + gap { identical(now.0[later[k]], listed[now.1[k]]) } by {
-    from = ahead + rotated_from(k - ahead, by_count, gap)
-    prove now.1[k] == was.1[from] and identical(now.0[later[k]], was.0[earlier[from]])
-  }
 }
 
 spec fn are_unlisted_same<T>(plan: Plan, now: [T], was: [T]) -> Bool {
@@ -263,8 +226,6 @@ proof fn landings_are_free(plan: Plan) {
   } by {
     if not plan.listed.has(row) { unlisted_goal(plan, row) }
   }
-
-  prove below(plan.listed, 0) == 0
 }
 
 // How many of the first `count` items aren't at their goals.

@@ -1,6 +1,6 @@
 #!/bin/sh
-# Checks a separate program that says `must terminate` and makes each of the five calls. It's left
-# in the folder that's given, if any, for slow/release.sh.
+# Checks a separate program that says `must terminate` and `must only panic explicitly`, and makes
+# each of the five calls. It's left in the folder that's given, if any, for slow/release.sh.
 set -eu
 
 package=$PWD
@@ -11,6 +11,7 @@ cd "${1:-$temporary}"
 stet new . tool empty > /dev/null
 cat > src/main.stet <<'END'
 must terminate
+must only panic explicitly
 
 import quiz/powersort
 

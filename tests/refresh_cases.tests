@@ -11,7 +11,7 @@ fn must_not_compare(_a: Player, _b: Player) -> Bool { panic("nothing should be c
 
 // The players are named A, B, C and so on.
 fn players(points: [Int]) -> List<Player> {
-  List.filled_by(points.size, k => Player { name: "ABCDEF"[k..k + 1], points: points[k] })
+  List.filled_by(points.size, k => Player { name: "ABCDEFGHIJ"[k..k + 1], points: points[k] })
 }
 
 fn names(table: [Player]) -> Text { table.map(player => player.name).join("") }
@@ -24,8 +24,8 @@ fn stretches(report: Report) -> List<(Int, Int)> {
   report.stretches.map(stretch => (stretch.first, stretch.last))
 }
 
-fn new_positions(report: Report) -> List<Int> {
-  [0, 1, 2, 3, 4, 5].map(row => report.new_position(row) else panic("the table has six rows"))
+fn new_positions(report: Report, size: Size) -> List<Int> {
+  List.filled_by(size, row => report.new_position(row) else panic("the table has this row"))
 }
 
 test "a gain into a tie" {
@@ -33,7 +33,7 @@ test "a gain into a tie" {
   report = powersort.refresh(edit table, is_ahead, changed: [4], left: [])
   expect names(table) == "ABECDF" and report.staying == 6
   expect report.moves == [Move { from: 4, to: 2, rank: 2 }]
-  expect new_positions(report) == [0, 1, 3, 4, 2, 5]
+  expect new_positions(report, table.size) == [0, 1, 3, 4, 2, 5]
   expect report.new_position(each(6, -1, Int.max_value(), Int.min_value())) is none
   expect report.stretches == [Stretch { first: 2, last: 4 }]
 }
@@ -94,9 +94,26 @@ test "a newcomer and two leavers" {
 
   expect names(table) == "ACFEBD" and report.staying == 4
   expect moves(report) == [(5, 2)] and ranks(report) == [2]
-  expect new_positions(report) == [0, 4, 1, 5, 3, 2]
+  expect new_positions(report, table.size) == [0, 4, 1, 5, 3, 2]
   expect stretches(report) == [(1, 5)]
   expect not seen.has('B') and not seen.has('D')
+}
+
+test "a tie reaches across a leaver" {
+  var table = players([80, 80, 80, 70, 80])
+  report = powersort.refresh(edit table, is_ahead, changed: [4], left: [1])
+  expect names(table) == "ACEDB" and report.staying == 4
+  expect report.moves == [Move { from: 4, to: 2, rank: 1 }]
+  expect stretches(report) == [(1, 2), (4, 4)]
+}
+
+test "rows can shift both ways in one refresh" {
+  var table = players([100, 90, 80, 70, 60, 50, 40, 30, 95, 105])
+  report = powersort.refresh(edit table, is_ahead, changed: [8, 9], left: [2, 3, 4, 6])
+  expect names(table) == "JAIBFHCDEG" and report.staying == 6
+  expect moves(report) == [(9, 0), (8, 2)] and ranks(report) == [1, 3]
+  expect new_positions(report, table.size) == [1, 3, 6, 7, 8, 4, 9, 5, 2, 0]
+  expect stretches(report) == [(0, 9)]
 }
 
 test "stretches that touch are joined" {
@@ -175,7 +192,7 @@ test "a comparison that lies" {
   report = powersort.refresh(edit table, (_, _) => true, changed: [3, 5], left: [3, 1])
   expect names(table[..4].sorted_by(player => player.name[..])) == "ACEF"
   expect names(table[4..]) == "BD" and report.staying == 4
-  for from, to in new_positions(report) {
+  for from, to in new_positions(report, table.size) {
     expect table[to] == original[from]
     expect report.stretches.any(stretch => stretch.first <= to <= stretch.last) == (from != to)
   }

@@ -1,7 +1,7 @@
-// Makes all of a refresh's comparisons, and moves no record. A row is named by its position.
+// Makes all of a refresh's comparisons, and moves no record. plan.stet explains the words.
 //
-// Whatever the answers are, a changed row's place takes about two comparisons per binary digit of
-// the gap since the last place, and its rank about one. The gaps add up to less than the table, so
+// Whatever the answers are, a changed row's new place takes about two comparisons per binary digit
+// of the gap since the last, and its rank about one. The gaps add up to less than the table, so
 // more rows have shorter gaps, which saves more than it costs to sort them. That keeps the total
 // within three per binary digit of the table's size for each row, but a lone row can need them all.
 
@@ -23,31 +23,32 @@ pub spec fn are_in_order<T>(items: [T], rows: [Int], count: Int, before: fn(T, T
   count <= rows.size and every k in 1..count { not precedes(items, rows[k], rows[k - 1], before) }
 }
 
-// How many unlisted rows are ahead of each listed one.
-pub spec fn places_of(listed: [Int]) -> List<Int> {
+// The old place of each listed row.
+pub spec fn old_places_of(listed: [Int]) -> List<Int> {
   opaque
 
   claim result.size == listed.size and every k in 0..listed.size { result[k] == listed[k] - k }
 
   last = listed.last() else return []
-  places_of(listed[..listed.size - 1]) + [last - (listed.size - 1)]
+  old_places_of(listed[..listed.size - 1]) + [last - (listed.size - 1)]
 }
 
-// The position of the unlisted row that has `index` others ahead of it, given the listed rows'
-// places.
-pub spec fn unlisted_row(places: [Int], index: Int) -> Int { index + below(places, index + 1) }
+// The position of the unlisted row that has `index` others ahead of it.
+pub spec fn unlisted_row(old_places: [Int], index: Int) -> Int {
+  index + below(old_places, index + 1)
+}
 
 // Says that the row goes after `place` unlisted rows, judging by the one on each side.
-pub spec fn is_place<T>(
+pub spec fn is_new_place<T>(
   items: [T],
-  listed: [Int],
+  old_places: [Int],
   row: Int,
   place: Int,
   before: fn(T, T) -> Bool,
 ) -> Bool {
-  (place == 0 or precedes(items, unlisted_row(places_of(listed), place - 1), row, before))
-    and (place == items.size - listed.size
-      or not precedes(items, unlisted_row(places_of(listed), place), row, before))
+  (place == 0 or precedes(items, unlisted_row(old_places, place - 1), row, before))
+    and (place == items.size - old_places.size
+      or not precedes(items, unlisted_row(old_places, place), row, before))
 }
 
 // Says that one row has to come before another, so they don't tie.
@@ -77,24 +78,24 @@ pub spec fn is_rank<T>(
   items: [T],
   old_places: [Int],
   rows: [Int],
-  places: [Int],
+  new_places: [Int],
   ranks: [Int],
   k: Int,
   before: fn(T, T) -> Bool,
 ) -> Bool {
-  if not (0 <= k < min(rows.size, min(places.size, ranks.size))) { return false }
-  (start, tie) = (if k == 0 { 0 } else { places[k - 1] }, ranks[k] - k - 1)
+  if not (0 <= k < min(rows.size, min(new_places.size, ranks.size))) { return false }
+  (start, tie) = (if k == 0 { 0 } else { new_places[k - 1] }, ranks[k] - k - 1)
   is_level = k > 0 and not beats(items, rows[k - 1], rows[k], before)
   (is_level and ranks[k] == ranks[k - 1])
-    or (is_tie_start(items, old_places, rows[k], start, tie, places[k], before)
+    or (is_tie_start(items, old_places, rows[k], start, tie, new_places[k], before)
       and not (is_level and tie == start))
 }
 
-// Says that none of the first `count` ranks is below 1, or above its row's new position plus 1.
-pub spec fn are_possible(ranks: [Int], places: [Int], count: Int) -> Bool {
+// Says that none of the first `count` ranks is below 1, or above its row's goal plus 1.
+pub spec fn are_possible(ranks: [Int], new_places: [Int], count: Int) -> Bool {
   count <= ranks.size
-    and count <= places.size
-    and every k in 0..count { 1 <= ranks[k] <= places[k] + k + 1 }
+    and count <= new_places.size
+    and every k in 0..count { 1 <= ranks[k] <= new_places[k] + k + 1 }
 }
 
 // Says whether one row ends up ahead of another. Of two that tie, the earlier one does.
@@ -177,12 +178,12 @@ fn merge<T, E>(items: [T], a: [Int], b: [Int], edit out: [Int], before: fn(T, T)
   }
 }
 
-// A row's place is how many unlisted rows end up ahead of it.
-pub data Placing { places: List<Int>, ranks: List<Int> }
+// Each list has a number for each changed row, in their new order.
+pub data Placing { new_places: List<Int>, ranks: List<Int> }
 
-// Finds each row's place and its rank. Each search gallops on from the last, so the places never
-// fall, even if the comparison contradicts itself.
-pub fn find_places<T, E>(
+// `rows` has the changed rows in their new order. Each search gallops on from the last, so the new
+// places never fall, even if the comparison contradicts itself.
+pub fn find_places_and_ranks<T, E>(
   items: [T],
   listed: [Int],
   rows: [Int],
@@ -190,60 +191,68 @@ pub fn find_places<T, E>(
 ) -> Placing fails E {
   proved require is_rising(listed), are_below(listed, items.size), are_below(rows, items.size)
   claim if succeeds {
-    result.places.size == rows.size and never_falls(result.places)
+    result.new_places.size == rows.size and never_falls(result.new_places)
   }
 
-  claim if succeeds { are_below(result.places, items.size - listed.size + 1) }
-  claim if succeeds { are_possible(result.ranks, result.places, rows.size) }
+  claim if succeeds { are_below(result.new_places, items.size - listed.size + 1) }
+  claim if succeeds { are_possible(result.ranks, result.new_places, rows.size) }
   claim if succeeds and is_order(before) and are_in_order(items, rows, rows.size, before) {
-    every k in 0..rows.size { is_place(items, listed, rows[k], result.places[k], before) }
+    every k in 0..rows.size {
+      is_new_place(items, old_places_of(listed), rows[k], result.new_places[k], before)
+    }
   }
 
   claim if succeeds and is_order(before) {
     every k in 0..rows.size {
-      is_rank(items, places_of(listed), rows, result.places, result.ranks, k, before)
+      is_rank(items, old_places_of(listed), rows, result.new_places, result.ranks, k, before)
     }
   }
 
   proof listing.rising_rows_spread(listed, items.size)
   old_places = List.filled_by(listed.size, k => listed[k] - k)
-  var places = List.filled(rows.size, 0), ranks = List.filled(rows.size, 0), place = 0, passed = 0
-  prove old_places == places_of(listed)
+  var new_places = List.filled(rows.size, 0), ranks = List.filled(rows.size, 0)
+  var place = 0, passed = 0
+  prove old_places == old_places_of(listed)
   for k, row in rows {
     invariant 0 <= place <= items.size - listed.size and 0 <= passed <= below(old_places, place + 1)
-    invariant places.size == rows.size and never_falls(places[..k])
-    invariant (k == 0 and place == 0) or (k > 0 and place == places[k - 1])
-    invariant every j in 0..k { 0 <= places[j] <= place }
+    invariant new_places.size == rows.size and never_falls(new_places[..k])
+    invariant (k == 0 and place == 0) or (k > 0 and place == new_places[k - 1])
+    invariant every j in 0..k { 0 <= new_places[j] <= place }
     invariant if is_order(before) and are_in_order(items, rows, rows.size, before) {
-      every j in 0..k { is_place(items, listed, rows[j], places[j], before) }
+      every j in 0..k {
+        is_new_place(items, old_places, rows[j], new_places[j], before)
+      }
     }
 
     invariant if is_order(before) {
-      every j in 0..k { is_rank(items, old_places, rows, places, ranks, j, before) }
+      every j in 0..k {
+        is_rank(items, old_places, rows, new_places, ranks, j, before)
+      }
     }
 
     proof if k > 0 {
-      compare_three(items, unlisted_row(places_of(listed), place - 1), row, rows[k - 1], before)
+      compare_three(items, unlisted_row(old_places, place - 1), row, rows[k - 1], before)
     }
 
     start = place
     place = next_place(items, old_places, row, start, passed, before)
     prove if is_order(before) and are_in_order(items, rows, rows.size, before) {
-      is_place(items, listed, row, place, before)
+      is_new_place(items, old_places, row, place, before)
     }
 
     // A tie that reaches back through the whole gap may include the last changed row.
     tie = tie_start(items, old_places, row, start, place, passed, before)
     shares_rank = k > 0 and tie == start and not before(items[rows[k - 1]], items[row])
     ranks[k] = if shares_rank { ranks[k - 1] } else { tie + k + 1 }
-    places[k] = place
+    new_places[k] = place
     passed = listed_ahead(old_places, place, passed)
   }
 
-  Placing { places, ranks }
+  Placing { new_places, ranks }
 }
 
-// Finds a place from `start` on. `passed` listed rows are known to have been ahead of that one.
+// Finds the row's new place, from `start` on. `passed` listed rows are known to have been ahead of
+// the unlisted one at that index.
 fn next_place<T, E>(
   items: [T],
   old_places: [Int],

@@ -1,35 +1,47 @@
 // Says where every row of a table goes, in three numbers for each listed row.
 //
 // The unlisted rows keep their order, and fill the positions that the listed ones don't take.
+//
+// All of the refresh's modules use these words:
+// - A *row* is named by its position before the refresh, and its *record* is the item that's there.
+// - The *listed* rows are those that changed or left, and the others are *unlisted*.
+// - An unlisted row's *index* is how many unlisted rows are ahead of it, which never changes.
+// - A listed row's *place* is how many unlisted rows are ahead of it. It has an *old place* before
+//   the refresh, and a *new place* after it.
+// - A listed row's *turn* is how many listed rows end up ahead of it.
+// - Any row's *goal* is its position after the refresh, which callers know as `new_position`. For a
+//   listed row, that's its new place plus its turn.
+//
+// Say that in A B C D, only D is listed, and that it goes between A and B. Its old place is 3, its
+// new place is 1, its turn is 0, and so its goal is 1.
 
 part proofs/plan
 
 import ./listing { are_below, below, count_below, is_rising, never_falls }
 
-// `turns` has how many listed rows end up ahead of each of the `listed` rows. `places` has how many
-// unlisted rows end up ahead of each, in their new order.
-pub data Plan { size: Size, listed: List<Int>, turns: List<Int>, places: List<Int> }
+// `turns` has the turn of each of the `listed` rows, and `new_places` has each turn's new place.
+pub data Plan { size: Size, listed: List<Int>, turns: List<Int>, new_places: List<Int> }
 
 pub spec fn Plan.is_tidy(self) -> Bool {
   @turns.size == @listed.size
     and are_below(@turns, @listed.size)
-    and @places.size == @listed.size
+    and @new_places.size == @listed.size
     and is_rising(@listed)
     and are_below(@listed, @size)
-    and never_falls(@places)
-    and are_below(@places, @size - @listed.size + 1)
+    and never_falls(@new_places)
+    and are_below(@new_places, @size - @listed.size + 1)
 }
 
-// A row's new position.
+// The claims are about this, so it doesn't share the code that `new_position` uses.
 pub spec fn Plan.goal(self, row: Int) -> Int {
   opaque
 
   ahead = below(@listed, row)
-  if @listed.has(row) and @turns.get(ahead) is some(turn) and @places.get(turn) is some(place) {
+  if @listed.has(row) and @turns.get(ahead) is some(turn) and @new_places.get(turn) is some(place) {
     return place + turn
   }
 
-  row - ahead + below(@places, row - ahead + 1)
+  row - ahead + below(@new_places, row - ahead + 1)
 }
 
 // Says that each row has a position of its own, and that the unlisted ones keep their order.
@@ -47,18 +59,23 @@ pub spec fn Plan.follows(self, rows: [Int]) -> Bool {
   @is_tidy()
     and rows.size == @listed.size
     and is_permutation(rows, @listed)
-    and every k in 0..rows.size { @goal(rows[k]) == @places[k] + k }
+    and every k in 0..rows.size { @goal(rows[k]) == @goal_of_turn(k) }
 }
 
-pub fn Plan.new(size: Size, take listed: List<Int>, rows: [Int], take places: List<Int>) -> Plan {
+pub fn Plan.new(
+  size: Size,
+  take listed: List<Int>,
+  rows: [Int],
+  take new_places: List<Int>,
+) -> Plan {
   proved require is_rising(listed), are_below(listed, size), is_permutation(rows, listed)
-  proved require places.size == rows.size,
-    never_falls(places),
-    are_below(places, size - listed.size + 1)
-  claim result.size == size and result.listed == old listed and result.places == old places
+  proved require new_places.size == rows.size,
+    never_falls(new_places),
+    are_below(new_places, size - listed.size + 1)
+  claim result.size == size and result.listed == old listed and result.new_places == old new_places
   claim result.follows(rows) and result.is_sound()
 
-  plan = Plan { size, turns: turns_of(listed, rows), listed, places }
+  plan = Plan { size, turns: turns_of(listed, rows), listed, new_places }
   proof no_goal_is_shared(plan, rows)
   plan
 }
@@ -93,16 +110,16 @@ fn turns_of(listed: [Int], rows: [Int]) -> List<Int> {
   turns
 }
 
-// The new position of the listed row that has this turn.
-pub fn Plan.landing(self, turn: Int) -> Int { @places[turn] + turn }
+// The goal of the listed row that has this turn.
+pub fn Plan.goal_of_turn(self, turn: Int) -> Int { @new_places[turn] + turn }
 
 pub fn Plan.new_position(self, row: Int) -> Int {
   claim if @is_tidy() { result == @goal(row) }
 
   ahead = count_below(@listed, row)
-  if ahead < @listed.size and @listed[ahead] == row { return @landing(@turns[ahead]) }
+  if ahead < @listed.size and @listed[ahead] == row { return @goal_of_turn(@turns[ahead]) }
   index = row - ahead
-  index + count_below(@places, index + 1)
+  index + count_below(@new_places, index + 1)
 }
 
 // The rows of `start..end` move together, and the first goes to `to`. A listed row moves alone.
@@ -134,24 +151,37 @@ pub fn Plan.blocks(self) -> List<Block> {
   claim @has_blocks(result, @size)
 
   // These count the listed rows that are ahead of `start`, before the refresh and after it.
-  var ahead = 0, landed = 0
+  var old_ahead = 0, new_ahead = 0
   var blocks = List<Block>(), start = 0
   while start < @size {
     invariant 0 <= start <= @size and @has_blocks(blocks, start)
-    invariant ahead == below(@listed, start) and 0 <= landed <= below(@places, start - ahead + 1)
-    decreases @size - start + @places.size - landed
+    invariant old_ahead == below(@listed, start)
+      and 0 <= new_ahead <= below(@new_places, start - old_ahead + 1)
+    decreases @size - start + @new_places.size - new_ahead
 
-    next_listed = if ahead < @listed.size { @listed[ahead] } else { @size }
+    next_listed = if old_ahead < @listed.size { @listed[old_ahead] } else { @size }
     if start >= next_listed {
-      proof landings_are_goals(self)
-      blocks.push(Block { start, end: start + 1, to: @landing(@turns[ahead]), is_listed: true })
-      (start, ahead) = (start + 1, ahead + 1)
-    } else if landed < @places.size and @places[landed] <= start - ahead {
-      landed += 1
+      proof turns_give_goals(self)
+      blocks.push(Block {
+        start,
+        end: start + 1,
+        to: @goal_of_turn(@turns[old_ahead]),
+        is_listed: true,
+      })
+
+      (start, old_ahead) = (start + 1, old_ahead + 1)
+    } else if new_ahead < @new_places.size and @new_places[new_ahead] <= start - old_ahead {
+      new_ahead += 1
     } else {
-      next_landing = if landed < @places.size { @places[landed] + ahead } else { @size }
-      end = min(next_listed, next_landing)
-      blocks.push(Block { start, end, to: start - ahead + landed, is_listed: false })
+      // The next listed row to arrive goes just ahead of this row.
+      next_arrival = if new_ahead < @new_places.size {
+        @new_places[new_ahead] + old_ahead
+      } else {
+        @size
+      }
+
+      end = min(next_listed, next_arrival)
+      blocks.push(Block { start, end, to: start - old_ahead + new_ahead, is_listed: false })
       start = end
     }
   }

@@ -1,11 +1,12 @@
 // Refreshes a table from its listed rows, and reports who moved. Every comparison is made before
-// the first record moves, so a failure has nothing to undo.
+// the first record moves, so a failure has nothing to undo. plan.stet explains the words.
 
 part proofs/refreshing
 
 import ./listing { Listing, are_below, is_rising, never_falls, rising_rows_spread }
 import ./placing {
-  Placing, are_in_order, are_possible, beats, is_place, is_rank, places_of, precedes, unlisted_row,
+  Placing, are_in_order, are_possible, beats, is_new_place, is_rank, old_places_of, precedes,
+  unlisted_row,
 }
 import ./plan { Block, Plan, Stretch, are_apart, covers, unlisted_goal }
 import ./ranking { is_order, simply_sorted }
@@ -147,8 +148,8 @@ pub fn refresh<T, E>(edit items: [T], listing: Listing, before: fn(T, T) -> Bool
   claim terminates
 
   rows = placing.in_order(items, listing.changed, before)
-  Placing { places, ranks } = placing.find_places(items, listing.listed, rows, before)
-  plan = plan_with_leavers(items.size, listing, rows, places)
+  Placing { new_places, ranks } = placing.find_places_and_ranks(items, listing.listed, rows, before)
+  plan = plan_with_leavers(items.size, listing, rows, new_places)
   blocks = plan.blocks()
   shifting.carry_out(edit items, plan, blocks)
   proof if is_order(before) and is_promise_kept(old items, listing.listed, before) {
@@ -165,21 +166,21 @@ spec fn is_plan_for(plan: Plan, listing: Listing, rows: [Int]) -> Bool {
     and plan.listed == listing.listed
     and is_permutation(rows, listing.changed)
     and plan.follows(rows + listing.left)
-    and (every k in 0..rows.size { plan.goal(rows[k]) == plan.places[k] + k })
+    and (every k in 0..rows.size { plan.goal(rows[k]) == plan.goal_of_turn(k) })
     and are_last(plan, listing.left, plan.size - listing.left.size)
 }
 
 // The rows that left go after all the others.
-fn plan_with_leavers(size: Size, listing: Listing, rows: [Int], places: [Int]) -> Plan {
+fn plan_with_leavers(size: Size, listing: Listing, rows: [Int], new_places: [Int]) -> Plan {
   proved require listing.is_tidy(size), is_permutation(rows, listing.changed)
-  proved require places.size == rows.size, never_falls(places)
-  proved require are_below(places, size - listing.listed.size + 1)
+  proved require new_places.size == rows.size, never_falls(new_places)
+  proved require are_below(new_places, size - listing.listed.size + 1)
   claim result.size == size and result.is_sound() and is_plan_for(result, listing, rows)
-  claim every k in 0..rows.size { result.places[k] == places[k] }
+  claim every k in 0..rows.size { result.new_places[k] == new_places[k] }
 
   proof rising_rows_spread(listing.listed, size)
-  last_places = List.filled(listing.left.size, size - listing.listed.size)
-  plan = Plan.new(size, listing.listed, rows + listing.left, places + last_places)
+  leavers_places = List.filled(listing.left.size, size - listing.listed.size)
+  plan = Plan.new(size, listing.listed, rows + listing.left, new_places + leavers_places)
   proof leavers_are_last(plan, rows, listing.left)
   plan
 }
@@ -192,7 +193,7 @@ fn report_of(
   ranks: [Int],
 ) -> Report {
   proved require is_plan_for(plan, listing, rows), plan.has_blocks(blocks, plan.size)
-  proved require are_possible(ranks, plan.places, rows.size)
+  proved require are_possible(ranks, plan.new_places, rows.size)
   claim identical(result.plan, old plan) and result.staying == result.size() - listing.left.size
   claim result.has_true_moves(listing.changed, listing.left) and result.has_true_stretches()
   claim result.has_possible_ranks() and result.moves.size == rows.size
@@ -201,6 +202,6 @@ fn report_of(
   }
 
   moves =
-    List.filled_by(rows.size, k => Move { from: rows[k], to: plan.places[k] + k, rank: ranks[k] })
+    List.filled_by(rows.size, k => Move { from: rows[k], to: plan.goal_of_turn(k), rank: ranks[k] })
   Report { staying: plan.size - listing.left.size, moves, stretches: plan.stretches(blocks), plan }
 }

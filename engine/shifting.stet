@@ -1,4 +1,5 @@
 // Moves the records as a plan says. It compares nothing, so it can't fail partway.
+// plan.stet explains the words.
 //
 // Rows only ever change places. The unlisted ones slide by swapping with listed ones, which fill
 // the holes between them. That jumbles the listed rows, so `Holes` keeps the turn of the row in
@@ -6,11 +7,11 @@
 
 part proofs/shifting
 
-import ./holes as rotating { Holes, is_rotated }
+import ./holes { Holes, is_rotated }
 import ./keeping { differs_within }
 import ./listing { are_below, below, rising_rows_spread }
 import ./moves { rotated_from }
-import ./plan { Block, Plan, end_of, landings_are_goals, unlisted_goal }
+import ./plan { Block, Plan, end_of, turns_give_goals, unlisted_goal }
 
 // Says that each row of `was` is now where the plan sends it.
 pub spec fn is_carried_out<T>(plan: Plan, now: [T], was: [T]) -> Bool {
@@ -29,13 +30,13 @@ pub fn carry_out<T>(edit items: [T], plan: Plan, blocks: [Block]) {
   claim is_permutation(items, old items) by { sending_reorders(items, old items, goals_of(plan)) }
   claim terminates
 
-  spec listed = by_turn(plan, items)
+  spec records = records_by_turn(plan, items)
   proof turns_name_rows(plan, items)
   var holes = Holes.new(plan.turns)
-  slide_down(edit items, edit holes, blocks, proof_only(plan), proof_only(listed))
-  slide_up(edit items, edit holes, blocks, proof_only(plan), proof_only(listed))
-  land(edit items, holes.into_list(), plan, proof_only(listed))
-  proof landings_are_goals(plan)
+  slide_down(edit items, edit holes, blocks, proof_only(plan), proof_only(records))
+  slide_up(edit items, edit holes, blocks, proof_only(plan), proof_only(records))
+  swap_to_goals(edit items, holes.into_list(), plan, proof_only(records))
+  proof turns_give_goals(plan)
 }
 
 // Going from the start, a block's way is clear by the time that it's reached.
@@ -44,18 +45,18 @@ fn slide_down<T>(
   edit holes: Holes,
   blocks: [Block],
   plan: ProofOnly<Plan>,
-  listed: ProofOnly<List<T>>,
+  records: ProofOnly<List<T>>,
 ) {
   proved require is_ready(plan, blocks, items.size)
-  proved require are_in_holes(items, holes.list(), listed, holes_going_down(plan, 0))
+  proved require are_in_holes(items, holes.list(), records, holes_going_down(plan, 0))
   claim have_slid_down(plan, items, old items, items.size)
-  claim are_in_holes(items, holes.list(), listed, holes_going_up(plan, plan.size))
+  claim are_in_holes(items, holes.list(), records, holes_going_up(plan, plan.size))
 
   var ahead = 0
   for k, block in blocks {
     invariant have_slid_down(plan, items, old items, end_of(blocks, k))
     invariant ahead == below(plan.listed, end_of(blocks, k))
-    invariant are_in_holes(items, holes.list(), listed, holes_going_down(plan, end_of(blocks, k)))
+    invariant are_in_holes(items, holes.list(), records, holes_going_down(plan, end_of(blocks, k)))
 
     proof block_passes_holes(plan, block)
     if block.is_listed { ahead += 1 }
@@ -66,7 +67,7 @@ fn slide_down<T>(
     moves.swap_down(edit items[block.to..block.end], count)
     holes.rotate_left(ahead - gap, ahead, count % gap)
     proof one_more_slides_down(plan, block, items, was.0, old items)
-    proof holes_move_up(plan, block, count % gap, (items, holes.list()), was, listed)
+    proof sliding_down_tracks_holes(plan, block, count % gap, (items, holes.list()), was, records)
   }
 
   proof holes_meet(plan)
@@ -77,18 +78,18 @@ fn slide_up<T>(
   edit holes: Holes,
   blocks: [Block],
   plan: ProofOnly<Plan>,
-  listed: ProofOnly<List<T>>,
+  records: ProofOnly<List<T>>,
 ) {
   proved require is_ready(plan, blocks, items.size)
-  proved require are_in_holes(items, holes.list(), listed, holes_going_up(plan, plan.size))
+  proved require are_in_holes(items, holes.list(), records, holes_going_up(plan, plan.size))
   claim have_slid_up(plan, items, old items, 0)
-  claim are_in_holes(items, holes.list(), listed, holes_going_up(plan, 0))
+  claim are_in_holes(items, holes.list(), records, goals_by_turn(plan))
 
   var ahead = holes.size
   for k, block in reverse blocks {
     invariant have_slid_up(plan, items, old items, end_of(blocks, k))
     invariant ahead == below(plan.listed, end_of(blocks, k))
-    invariant are_in_holes(items, holes.list(), listed, holes_going_up(plan, end_of(blocks, k)))
+    invariant are_in_holes(items, holes.list(), records, holes_going_up(plan, end_of(blocks, k)))
 
     proof block_passes_holes(plan, block)
     if block.is_listed { ahead -= 1 }
@@ -99,30 +100,44 @@ fn slide_up<T>(
     moves.swap_up(edit items[block.start..block.to + count], count)
     holes.rotate_right(ahead, ahead + gap, count % gap)
     proof one_more_slides_up(plan, block, items, was.0, old items)
-    proof holes_move_down(plan, block, gap - count % gap, (items, holes.list()), was, listed)
+    proof sliding_up_tracks_holes(
+      plan,
+      block,
+      gap - count % gap,
+      (items, holes.list()),
+      was,
+      records,
+    )
   }
+
+  proof holes_end_at_goals(plan)
 }
 
-// The holes are now at the listed rows' landings, and `turns` says whose row is in each.
+// The holes are now at the listed rows' goals, and `turns` says whose row is in each.
 //
-// Each swap lands one row, so each pass lands at least half of those that are left. Following one
-// cycle at a time would wait for memory at every swap.
-fn land<T>(edit items: [T], take turns: List<Int>, plan: Plan, listed: ProofOnly<List<T>>) {
-  spec landings = holes_going_up(plan, 0)
+// Each swap takes one row to its goal, so each pass deals with at least half of those that are
+// left. Following one cycle at a time would wait for memory at every swap.
+fn swap_to_goals<T>(
+  edit items: [T],
+  take turns: List<Int>,
+  plan: Plan,
+  records: ProofOnly<List<T>>,
+) {
+  spec goals = goals_by_turn(plan)
   proved require plan.is_tidy(), plan.size == items.size
-  proved require are_in_holes(items, turns, listed, landings)
-  claim every turn in 0..listed.size { identical(items[plan.places[turn] + turn], listed[turn]) }
+  proved require are_in_holes(items, turns, records, goals)
+  claim every turn in 0..records.size { identical(items[plan.goal_of_turn(turn)], records[turn]) }
   claim are_unlisted_same(plan, items, old items)
 
-  proof landings_are_free(plan)
+  proof listed_goals_are_free(plan)
   for passes in 0..turns.size + 1 {
-    invariant are_in_holes(items, turns, listed, landings)
+    invariant are_in_holes(items, turns, records, goals)
     invariant are_unlisted_same(plan, items, old items)
     invariant misplaced(turns, turns.size) + passes <= turns.size
 
     var is_done = true
     for at in 0..turns.size {
-      invariant are_in_holes(items, turns, listed, landings)
+      invariant are_in_holes(items, turns, records, goals)
       invariant are_unlisted_same(plan, items, old items)
       invariant misplaced(turns, turns.size) + passes + Int(not is_done) <= turns.size
       invariant if is_done {
@@ -132,7 +147,7 @@ fn land<T>(edit items: [T], take turns: List<Int>, plan: Plan, listed: ProofOnly
       turn = turns[at]
       if turn == at { continue }
       spec was = turns
-      items.swap(plan.landing(at), plan.landing(turn))
+      items.swap(plan.goal_of_turn(at), plan.goal_of_turn(turn))
       turns.swap(at, turn)
       is_done = false
       proof fewer_are_misplaced(turns, was, turn, turns.size)

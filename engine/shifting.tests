@@ -7,8 +7,8 @@ test "each row ends where the plan says, whether few or most are listed" (seed: 
   listed = rows.filter(_ => rng.chance(share))
   var order = copy listed
   rng.shuffle(edit order)
-  places = listed.map(_ => rng.between(0, rows.size - listed.size)).sorted()
-  plan = Plan.new(rows.size, listed, order, places)
+  new_places = listed.map(_ => rng.between(0, rows.size - listed.size)).sorted()
+  plan = Plan.new(rows.size, listed, order, new_places)
 
   var table = rows.map(row => "row {row}")
   carry_out(edit table, plan, plan.blocks())

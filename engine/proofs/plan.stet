@@ -2,29 +2,29 @@
 
 part of plan
 
-pub proof fn landings_are_goals(plan: Plan) {
+pub proof fn turns_give_goals(plan: Plan) {
   require plan.is_tidy()
   claim every k in 0..plan.listed.size {
-    plan.goal(plan.listed[k]) == plan.places[plan.turns[k]] + plan.turns[k]
+    plan.goal(plan.listed[k]) == plan.goal_of_turn(plan.turns[k])
   }
 }
 
 // How many unlisted rows are ahead of this one.
 pub spec fn Plan.index(self, row: Int) -> Int { row - below(@listed, row) }
 
-// An unlisted row ends up after just those listed ones whose place is at most its index.
+// An unlisted row ends up after just those listed ones whose new place is at most its index.
 pub proof fn unlisted_goal(plan: Plan, row: Int) {
   spec index = plan.index(row)
 
   require plan.is_tidy(), 0 <= row < plan.size, not plan.listed.has(row)
 
   claim 0 <= index < plan.size - plan.listed.size
-  claim plan.goal(row) == index + below(plan.places, index + 1)
-  claim every k in 0..plan.places.size {
-    if plan.places[k] <= index {
-      plan.places[k] + k < plan.goal(row)
+  claim plan.goal(row) == index + below(plan.new_places, index + 1)
+  claim every k in 0..plan.new_places.size {
+    if plan.new_places[k] <= index {
+      plan.goal_of_turn(k) < plan.goal(row)
     } else {
-      plan.goal(row) < plan.places[k] + k
+      plan.goal(row) < plan.goal_of_turn(k)
     }
   }
 

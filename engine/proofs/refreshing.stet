@@ -8,16 +8,18 @@ proof fn leavers_are_last(plan: Plan, rows: [Int], left: [Int]) {
   spec staying = plan.size - left.size
 
   require plan.follows(all), is_rising(left)
-  require every k in rows.size..all.size { plan.places[k] == plan.size - all.size }
+  require every k in rows.size..all.size { plan.new_places[k] == plan.size - all.size }
 
-  claim every k in 0..rows.size { plan.goal(rows[k]) == plan.places[k] + k }
+  claim every k in 0..rows.size { plan.goal(rows[k]) == plan.goal_of_turn(k) }
   claim are_last(plan, left, staying)
 
   rising_rows_spread(plan.listed, plan.size)
   prove every k in 0..rows.size { all[k] == rows[k] and plan.goal(rows[k]) < staying }
   prove every k in 0..left.size { plan.goal(left[k]) == staying + k }
 
-  prove every row in 0..plan.size { left.has(row) or plan.goal(row) < staying }
+  prove every row in 0..plan.size { left.has(row) or plan.goal(row) < staying } by {
+    if not plan.listed.has(row) { unlisted_goal(plan, row) }
+  }
 }
 
 pub proof fn same_rows_stay<T>(items: [T], left: [Int], others: [Int]) {
@@ -29,7 +31,7 @@ pub proof fn same_rows_stay<T>(items: [T], left: [Int], others: [Int]) {
 
 proof fn index_finds_row(plan: Plan, row: Int) {
   require plan.is_tidy(), not plan.listed.has(row)
-  claim unlisted_row(places_of(plan.listed), plan.index(row)) == row
+  claim unlisted_row(old_places_of(plan.listed), plan.index(row)) == row
 
   rising_rows_spread(plan.listed, plan.size)
 }
@@ -39,9 +41,9 @@ spec fn is_decided<T>(plan: Plan, rows: [Int], items: [T], before: fn(T, T) -> B
   is_order(before)
     and is_promise_kept(items, plan.listed, before)
     and are_in_order(items, rows, rows.size, before)
-    and rows.size <= plan.places.size
+    and rows.size <= plan.new_places.size
     and every k in 0..rows.size {
-      is_place(items, plan.listed, rows[k], plan.places[k], before)
+      is_new_place(items, old_places_of(plan.listed), rows[k], plan.new_places[k], before)
     }
 }
 
@@ -58,7 +60,7 @@ proof fn neighbors_are_in_order<T>(
     plan.is_sound(),
     plan.size == items.size,
     is_decided(plan, rows, items, before)
-  require every k in 0..rows.size { plan.goal(rows[k]) == plan.places[k] + k }
+  require every k in 0..rows.size { plan.goal(rows[k]) == plan.goal_of_turn(k) }
   require 0 <= row < items.size, 0 <= next < items.size, plan.goal(next) == plan.goal(row) + 1
   require rows.has(row) or not plan.listed.has(row), rows.has(next) or not plan.listed.has(next)
   claim precedes(items, row, next, before)
@@ -70,13 +72,13 @@ proof fn neighbors_are_in_order<T>(
   } else if rows.find(row) is some(j) {
     index_finds_row(plan, next)
 
-    // The search for the row's place stopped at `next`.
-    prove plan.places[j] == plan.index(next)
+    // The search for the row's new place stopped at `next`.
+    prove plan.new_places[j] == plan.index(next)
   } else if rows.find(next) is some(k) {
     unlisted_goal(plan, row)
 
-    // The row was the last that the search for the place of `next` passed.
-    prove plan.places[k] == plan.index(row) + 1
+    // The row was the last that the search for the new place of `next` passed.
+    prove plan.new_places[k] == plan.index(row) + 1
   }
 }
 
@@ -180,12 +182,12 @@ proof fn stayers_are_sorted<T>(
   order_is_the_simple_one(now[..staying], sources, was, listing.left, before)
 }
 
-// An unlisted row whose index is between two places ends up between those two changed rows.
+// An unlisted row whose index is between two new places ends up between those two changed rows.
 proof fn index_has_goal(plan: Plan, index: Int, k: Int) {
-  spec row = unlisted_row(places_of(plan.listed), index)
+  spec row = unlisted_row(old_places_of(plan.listed), index)
 
-  require plan.is_tidy(), 0 <= k < plan.places.size
-  require 0 <= index < plan.places[k], k == 0 or plan.places[k - 1] <= index
+  require plan.is_tidy(), 0 <= k < plan.new_places.size
+  require 0 <= index < plan.new_places[k], k == 0 or plan.new_places[k - 1] <= index
 
   claim 0 <= row < plan.size and plan.goal(row) == index + k
 }
@@ -220,7 +222,7 @@ proof fn ranks_are_true<T>(
     is_permutation(now[..staying], stayers)
   require 0 <= count <= rows.size, count <= ranks.size
   require every k in 0..count {
-    is_rank(was, places_of(plan.listed), rows, plan.places, ranks, k, before)
+    is_rank(was, old_places_of(plan.listed), rows, plan.new_places, ranks, k, before)
   }
 
   claim every k in 0..count { ranks[k] == rank_among(stayers, was[rows[k]], before) }
@@ -236,9 +238,9 @@ proof fn ranks_are_true<T>(
   if k > 0 and not beats(was, rows[k - 1], rows[k], before) and ranks[k] == ranks[k - 1] { return }
 
   // Otherwise the search compared the rows that end up on each side of the tie's start.
-  (start, tie) = (if k == 0 { 0 } else { plan.places[k - 1] }, ranks[k] - k - 1)
+  (start, tie) = (if k == 0 { 0 } else { plan.new_places[k - 1] }, ranks[k] - k - 1)
   if tie > start { index_has_goal(plan, tie - 1, k) }
-  if tie < plan.places[k] { index_has_goal(plan, tie, k) }
+  if tie < plan.new_places[k] { index_has_goal(plan, tie, k) }
   ranking.sorting_is_stable(stayers, before)
   neighbors_settle_rank(now[..staying], item, tie + k, before)
 }

@@ -66,19 +66,19 @@ proof fn one_more_slides_up<T>(plan: Plan, block: Block, now: [T], was: [T], fir
   claim have_slid_up(plan, now, first, block.start)
 }
 
-// The listed rows, in their new order.
-spec fn by_turn<T: Exact>(plan: Plan, items: [T]) -> List<T> {
+// The listed rows' records, in their new order.
+spec fn records_by_turn<T: Exact>(plan: Plan, items: [T]) -> List<T> {
   require plan.is_tidy(), plan.size == items.size
 
   range_list(0, plan.turns.size).map(turn => items[plan.listed[plan.turns.find(turn) else 0]])
 }
 
-// Says that the holes are at `spots`, and that `turns` names the listed row in each.
-spec fn are_in_holes<T: Exact>(items: [T], turns: [Int], listed: [T], spots: [Int]) -> Bool {
-  listed.size == spots.size
+// Says that the holes are at `spots`, and that `turns` says which of the `records` is in each.
+spec fn are_in_holes<T: Exact>(items: [T], turns: [Int], records: [T], spots: [Int]) -> Bool {
+  records.size == spots.size
     and names_each_once(turns, spots.size)
     and are_below(spots, items.size)
-    and every k in 0..spots.size { identical(items[spots[k]], listed[turns[k]]) }
+    and every k in 0..spots.size { identical(items[spots[k]], records[turns[k]]) }
 }
 
 // Where the holes are once the rows before `done` have slid down, if they had to. A hole's position
@@ -88,11 +88,11 @@ spec fn holes_going_down(plan: Plan, done: Int) -> List<Int> {
 
   require plan.is_tidy()
   claim result.size == plan.listed.size and every k in 0..result.size {
-    result[k] == max(plan.listed[k], k + min(plan.places[k], plan.index(done)))
+    result[k] == max(plan.listed[k], k + min(plan.new_places[k], plan.index(done)))
   }
 
   range_list(0, plan.listed.size).map(k => {
-    max(plan.listed[k], k + min(plan.places[k], plan.index(done)))
+    max(plan.listed[k], k + min(plan.new_places[k], plan.index(done)))
   })
 }
 
@@ -102,22 +102,38 @@ spec fn holes_going_up(plan: Plan, done: Int) -> List<Int> {
 
   require plan.is_tidy()
   claim result.size == plan.listed.size and every k in 0..result.size {
-    result[k] == max(k + plan.places[k], min(plan.listed[k], k + plan.index(done)))
+    result[k] == max(k + plan.new_places[k], min(plan.listed[k], k + plan.index(done)))
   }
 
   range_list(0, plan.listed.size).map(k => {
-    max(k + plan.places[k], min(plan.listed[k], k + plan.index(done)))
+    max(k + plan.new_places[k], min(plan.listed[k], k + plan.index(done)))
   })
+}
+
+// The listed rows' goals, in their new order.
+spec fn goals_by_turn(plan: Plan) -> List<Int> {
+  opaque
+
+  require plan.is_tidy()
+  claim result.size == plan.listed.size
+    and every turn in 0..result.size { result[turn] == plan.goal_of_turn(turn) }
+
+  range_list(0, plan.listed.size).map(turn => plan.goal_of_turn(turn))
+}
+
+proof fn holes_end_at_goals(plan: Plan) {
+  require plan.is_tidy()
+  claim holes_going_up(plan, 0) == goals_by_turn(plan)
 }
 
 proof fn turns_name_rows<T: Exact>(plan: Plan, items: [T]) {
   require plan.is_tidy(), plan.is_sound(), plan.size == items.size
-  claim are_in_holes(items, plan.turns, by_turn(plan, items), holes_going_down(plan, 0))
+  claim are_in_holes(items, plan.turns, records_by_turn(plan, items), holes_going_down(plan, 0))
   claim every k in 0..plan.turns.size {
-    identical(by_turn(plan, items)[plan.turns[k]], items[plan.listed[k]])
+    identical(records_by_turn(plan, items)[plan.turns[k]], items[plan.listed[k]])
   }
 
-  landings_are_goals(plan)
+  turns_give_goals(plan)
   rising_rows_spread(plan.listed, plan.size)
 }
 
@@ -131,14 +147,14 @@ proof fn holes_meet(plan: Plan) {
 // Says that each hole is wholly on one side of an unlisted block, before the refresh and after it.
 spec fn lies_between_holes(plan: Plan, block: Block) -> Bool {
   (ahead, first) = (below(plan.listed, block.start), plan.index(block.start))
-  (landed, last) = (block.to - first, first + block.end - block.start)
+  (new_ahead, last) = (block.to - first, first + block.end - block.start)
   plan.is_tidy()
     and below(plan.listed, block.end) == ahead
-    and 0 <= landed <= plan.listed.size
+    and 0 <= new_ahead <= plan.listed.size
     and 0 <= first < last <= plan.size - plan.listed.size
     and every k in 0..plan.listed.size {
       (if k < ahead { plan.listed[k] - k <= first } else { plan.listed[k] - k >= last })
-        and if k < landed { plan.places[k] <= first } else { plan.places[k] >= last }
+        and if k < new_ahead { plan.new_places[k] <= first } else { plan.new_places[k] >= last }
     }
 }
 
@@ -164,48 +180,48 @@ proof fn block_passes_holes(plan: Plan, block: Block) {
   prove lies_between_holes(plan, block)
 }
 
-proof fn holes_move_up<T: Exact>(
+proof fn sliding_down_tracks_holes<T: Exact>(
   plan: Plan,
   block: Block,
   by_count: Int,
   now: ([T], [Int]),
   was: ([T], [Int]),
-  listed: [T],
+  records: [T],
 ) {
   spec gap = block.start - block.to
   spec ahead = below(plan.listed, block.start)
 
   require lies_between_holes(plan, block), gap > 0, was.0.size == plan.size
-  require are_in_holes(was.0, was.1, listed, holes_going_down(plan, block.start))
+  require are_in_holes(was.0, was.1, records, holes_going_down(plan, block.start))
   require is_rotated(now.1, was.1, ahead - gap, ahead, by_count)
   require differs_within(now.0, was.0, block.to, block.end)
   require every at in block.end - gap..block.end {
     identical(now.0[at], was.0[block.to + rotated_from(at - block.end + gap, by_count, gap)])
   }
 
-  claim are_in_holes(now.0, now.1, listed, holes_going_down(plan, block.end))
+  claim are_in_holes(now.0, now.1, records, holes_going_down(plan, block.end))
 }
 
-proof fn holes_move_down<T: Exact>(
+proof fn sliding_up_tracks_holes<T: Exact>(
   plan: Plan,
   block: Block,
   by_count: Int,
   now: ([T], [Int]),
   was: ([T], [Int]),
-  listed: [T],
+  records: [T],
 ) {
   spec gap = block.to - block.start
   spec ahead = below(plan.listed, block.start)
 
   require lies_between_holes(plan, block), gap > 0, was.0.size == plan.size
-  require are_in_holes(was.0, was.1, listed, holes_going_up(plan, block.end))
+  require are_in_holes(was.0, was.1, records, holes_going_up(plan, block.end))
   require is_rotated(now.1, was.1, ahead, ahead + gap, by_count)
   require differs_within(now.0, was.0, block.start, block.end + gap)
   require every at in block.start..block.to {
     identical(now.0[at], was.0[block.end + rotated_from(at - block.start, by_count, gap)])
   }
 
-  claim are_in_holes(now.0, now.1, listed, holes_going_up(plan, block.start))
+  claim are_in_holes(now.0, now.1, records, holes_going_up(plan, block.start))
 }
 
 spec fn are_unlisted_same<T>(plan: Plan, now: [T], was: [T]) -> Bool {
@@ -215,14 +231,13 @@ spec fn are_unlisted_same<T>(plan: Plan, now: [T], was: [T]) -> Bool {
   }
 }
 
-proof fn landings_are_free(plan: Plan) {
-  spec landings = holes_going_up(plan, 0)
+proof fn listed_goals_are_free(plan: Plan) {
+  spec goals = goals_by_turn(plan)
 
   require plan.is_tidy()
 
-  claim every k in 0..landings.size { landings[k] == plan.places[k] + k }
   claim every row in 0..plan.size {
-    plan.listed.has(row) or (0 <= plan.goal(row) < plan.size and not landings.has(plan.goal(row)))
+    plan.listed.has(row) or (0 <= plan.goal(row) < plan.size and not goals.has(plan.goal(row)))
   } by {
     if not plan.listed.has(row) { unlisted_goal(plan, row) }
   }

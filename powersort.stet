@@ -8,7 +8,7 @@ import ./engine/indexed
 import ./engine/listing { Listing, are_below, is_lowest_outside }
 import ./engine/moves { Copying, Swapping }
 import ./engine/plan
-import ./engine/ranking { has_same_ties, is_order, is_run, simply_sorted }
+import ./engine/ranking { is_order, is_stably_sorted, simply_sorted }
 import ./engine/refreshing { is_promise_kept, those_staying }
 import ./engine/schedule
 import ./engine/sharing
@@ -28,13 +28,7 @@ import ./engine/tuning { Tuning }
 // the slice ends with the originals.
 pub fn sort<T: Copy, E>(edit items: [T], before: fn(T, T) -> Bool fails E) fails E {
   claim is_permutation(items, old items)
-  claim if succeeds and is_order(before) { identical(items, simply_sorted(old items, before)) }
-  claim if succeeds and is_order(before) {
-    is_run(items, 0, items.size, before) and has_same_ties(items, old items, before)
-  } by {
-    ranking.sorting_is_stable(old items, before)
-  }
-
+  claim if succeeds and is_order(before) { is_stably_sorted(items, old items, before) }
   claim terminates
 
   tuning = Tuning.for_size(items.size)
@@ -49,13 +43,7 @@ pub fn sort<T: Copy, E>(edit items: [T], before: fn(T, T) -> Bool fails E) fails
 // own and borrow nothing, such as numbers and records of them.
 pub fn sort_plain<T: Plain, E>(edit items: [T], before: fn(T, T) -> Bool fails E) fails E {
   claim is_permutation(items, old items)
-  claim if succeeds and is_order(before) { identical(items, simply_sorted(old items, before)) }
-  claim if succeeds and is_order(before) {
-    is_run(items, 0, items.size, before) and has_same_ties(items, old items, before)
-  } by {
-    ranking.sorting_is_stable(old items, before)
-  }
-
+  claim if succeeds and is_order(before) { is_stably_sorted(items, old items, before) }
   claim terminates
 
   schedule.sort(Copying<T> {}, edit items, Tuning.for_size(items.size), before)
@@ -70,18 +58,12 @@ pub fn sort_parallel<T: Copy + Owned, E>(
   threads: Size = usual_threads,
 ) fails E {
   claim is_permutation(items, old items)
-  claim if succeeds and is_order(before) { identical(items, simply_sorted(old items, before)) }
-  claim if succeeds and is_order(before) {
-    is_run(items, 0, items.size, before) and has_same_ties(items, old items, before)
-  } by {
-    ranking.sorting_is_stable(old items, before)
-  }
-
+  claim if succeeds and is_order(before) { is_stably_sorted(items, old items, before) }
   claim terminates
 
   tuning = Tuning.for_size(items.size)
-  if items.size <= indexed.most_items {
-    indexed.sort(edit items, tuning, before)
+  if tuning.parts(items.size, threads) <= 1 {
+    sort(edit items, before)
   } else {
     sharing.sort(Swapping<T> {}, edit items, threads, tuning, before)
   }
@@ -94,13 +76,7 @@ pub fn sort_plain_parallel<T: Plain, E>(
   threads: Size = usual_threads,
 ) fails E {
   claim is_permutation(items, old items)
-  claim if succeeds and is_order(before) { identical(items, simply_sorted(old items, before)) }
-  claim if succeeds and is_order(before) {
-    is_run(items, 0, items.size, before) and has_same_ties(items, old items, before)
-  } by {
-    ranking.sorting_is_stable(old items, before)
-  }
-
+  claim if succeeds and is_order(before) { is_stably_sorted(items, old items, before) }
   claim terminates
 
   sharing.sort(Copying<T> {}, edit items, threads, Tuning.for_size(items.size), before)

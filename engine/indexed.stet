@@ -23,15 +23,8 @@ pub fn sort<T, E>(edit items: [T], tuning: Tuning, before: fn(T, T) -> Bool fail
   claim if succeeds and is_order(before) { identical(items, simply_sorted(old items, before)) }
   claim terminates
 
-  found = runs.find(edit items, before)
-  proof ranking.run_stays(items, before)
-  if found == items.size { return }
-
-  if items.size <= tuning.min_run {
-    runs.extend(Swapping<T> {}, edit items, found, before)
-  } else {
-    sort_by_index(edit items, found, tuning, before)
-  }
+  found = runs.start_sort(Swapping<T> {}, edit items, tuning.min_run, before)
+  if found < items.size { sort_by_index(edit items, found, tuning, before) }
 }
 
 // The last `found` items are a run already.

@@ -55,6 +55,18 @@ spec fn ties<T>(items: [T], item: T, before: fn(T, T) -> Bool) -> List<T> {
   items.filter(other => not before(item, other) and not before(other, item))
 }
 
+// Says all that a sort promises about order. The simple sort defines it, and the other two parts
+// say what that's for without it.
+pub spec fn is_stably_sorted<T>(now: [T], was: [T], before: fn(T, T) -> Bool) -> Bool {
+  claim if is_order(before) and identical(now, simply_sorted(was, before)) { result } by {
+    sorting_is_stable(was, before)
+  }
+
+  identical(now, simply_sorted(was, before))
+    and is_run(now, 0, now.size, before)
+    and has_same_ties(now, was, before)
+}
+
 // Says that nothing has been done to `was` that would change how it's sorted.
 pub spec fn sorts_alike<T>(now: [T], was: [T], before: fn(T, T) -> Bool) -> Bool {
   identical(simply_sorted(now, before), simply_sorted(was, before))

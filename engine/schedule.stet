@@ -30,15 +30,8 @@ pub fn sort<T: Copy, E>(
   claim if succeeds and is_order(before) { identical(items, simply_sorted(old items, before)) }
   claim terminates
 
-  found = runs.find(edit items, before)
-  proof ranking.run_stays(items, before)
-  if found == items.size { return }
-
-  if items.size <= tuning.min_run {
-    runs.extend(mover, edit items, found, before)
-  } else {
-    merge_runs(mover, edit items, found, tuning, before)
-  }
+  found = runs.start_sort(mover, edit items, tuning.min_run, before)
+  if found < items.size { merge_runs(mover, edit items, found, tuning, before) }
 }
 
 // A run that's waiting to be merged, and the power of the boundary at its start.

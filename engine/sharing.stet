@@ -27,7 +27,7 @@ pub fn sort<T: Copy + Owned, E>(
   claim if succeeds and is_order(before) { identical(items, simply_sorted(old items, before)) }
   claim terminates
 
-  parts = min(threads, items.size / tuning.least_share)
+  parts = tuning.parts(items.size, threads)
   if parts <= 1 {
     schedule.sort(mover, edit items, tuning, before)
     return

@@ -38,6 +38,9 @@ pub data Tuning {
   least_share: Size where it >= 1 = 16_384,
 }
 
+// How many threads are worth using for `size` items.
+pub fn Tuning.parts(self, size: Size, threads: Size) -> Size { min(threads, size / @least_share) }
+
 // Returns a merger for `size` items.
 pub fn Tuning.merger<T>(self, size: Size) -> Merger<T> {
   claim 2 * result.capacity <= size and result.capacity <= @scratch

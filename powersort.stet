@@ -4,8 +4,9 @@
 
 pub module
 
+import ./engine/numbers { are_below }
 import ./engine/indexed
-import ./engine/listing { Listing, are_below, is_lowest_outside }
+import ./engine/listing { Listing, is_lowest_outside }
 import ./engine/moves { Copying, Swapping }
 import ./engine/plan
 import ./engine/ranking { is_order, is_stably_sorted, simply_sorted }

@@ -1,22 +1,16 @@
 // Cuts some indexes into a power of two of pieces, which are then merged in pairs. At the deepest
 // level each piece is a run, and each level above that has half as many.
 
+import ./numbers { are_bounds, starts_with_bounds }
 import ./lanes { Place }
-import ./ranking { are_bounds }
 
 // That's enough for each index to have a piece of its own.
 pub type Depth = Int where 0 <= it <= 14
 
 // The pieces are equal, unless their bounds are listed.
 pub type Bounds { pub readonly size: Place, pub readonly depth: Depth, listed: [Place] }
-  claim @listed.size == 0 or (are_in_turn(@listed, 1 << @depth) and @listed[1 << @depth] == @size)
-
-// Says that the first `count` + 1 bounds start at 0 and never fall.
-pub spec fn are_in_turn(bounds: [Place], count: Int) -> Bool {
-  0 <= count < bounds.size and bounds[0] == 0 and every last in 0..count + 1 {
-    every k in 0..last { bounds[k] <= bounds[last] }
-  }
-}
+  claim @listed.size == 0
+    or (starts_with_bounds(@listed, 1 << @depth) and @listed[1 << @depth] == @size)
 
 pub fn Bounds.even(size: Place, depth: Depth) -> Bounds {
   claim result.size == size and result.depth == depth
@@ -30,7 +24,7 @@ pub fn Bounds.even(size: Place, depth: Depth) -> Bounds {
 }
 
 pub fn Bounds.of(listed: [Place], depth: Depth) -> Bounds {
-  proved require are_in_turn(listed, 1 << depth)
+  proved require starts_with_bounds(listed, 1 << depth)
   claim result.size == listed[1 << depth] and result.depth == depth
   claim every piece in 0..(1 << depth) + 1 { result.at(depth, piece) == listed[piece] }
 

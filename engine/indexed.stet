@@ -6,9 +6,9 @@
 
 part proofs/indexed
 
-import ./lanes { Index, are_below, picked }
+import ./numbers { first_are_below, names_each_once }
+import ./lanes { Index, picked }
 import ./moves { Copying, Swapping }
-import ./order { name_each_once }
 import ./ranking { ends_in_run, is_order, is_ranked, simply_sorted }
 import ./runs
 import ./schedule
@@ -52,7 +52,7 @@ fn sorted_indexes<E>(
   before: fn(Index, Index) -> Bool fails E,
 ) -> List<Index> fails E {
   require found < size <= most_items
-  claim if succeeds { result.size == size and name_each_once(result, size) }
+  claim if succeeds { result.size == size and names_each_once(result, size) }
   claim if succeeds and ends_in_run(in_turn(size), found, before) {
     is_ranked(result, index => index, before)
   }
@@ -79,7 +79,7 @@ inline fn comes_first<T, E>(
 // Puts `items[sources[k]]` at k, for each k. Unlike `Order.apply`, it goes through the slice in
 // order, which is quicker when most items only shift a little.
 fn gather<T>(edit items: [T], take sources: List<Index>) {
-  spec are_sound = name_each_once(old sources, items.size)
+  spec are_sound = names_each_once(old sources, items.size)
   require sources.size == items.size <= most_items
   claim is_permutation(items, old items)
   claim if are_sound { identical(items, picked(old items, old sources)) }

@@ -3,6 +3,7 @@
 
 part proofs/lanes
 
+import ./numbers { first_are_below }
 import ./bounds { Bounds, Depth }
 import ./gallop
 import ./keeping { Cut, Snapshot, cut, fills, is_same, is_stretch }
@@ -21,16 +22,11 @@ const turns = 32
 // It takes a search to share a merge between lanes, which isn't worth it for fewer items than this.
 const least_share = 256
 
-// Says that the first `count` indexes are all less than `limit`.
-pub spec fn are_below(indexes: [Index], count: Int, limit: Int) -> Bool {
-  0 <= count <= indexes.size and every k in 0..count { indexes[k] < limit }
-}
-
 // The items that these indexes stand for.
 pub spec fn picked<T>(items: [T], indexes: [Index]) -> List<T> {
   opaque
 
-  claim if are_below(indexes, indexes.size, items.size) {
+  claim if first_are_below(indexes, indexes.size, items.size) {
     result.size == indexes.size and stand_for(indexes, items, result, 0, indexes.size)
   }
 
@@ -59,7 +55,7 @@ pub fn merge_pairs<T, E>(
   spec seen = picked(items, from[..size])
   spec goal = each_sorted(seen, runs.list(level - 1), before)
   spec has_runs = are_all_runs(seen, runs.list(level), before)
-  proved require 1 <= level <= runs.depth, are_below(from, size, items.size)
+  proved require 1 <= level <= runs.depth, first_are_below(from, size, items.size)
   claim if succeeds { is_permutation(to[..size], from[..size]) }
   claim if succeeds { is_same(to, old to, size, capacity) }
   claim if succeeds and has_runs { stand_for(to, items, goal, 0, size) }
@@ -150,7 +146,7 @@ fn Lane.split_off<T, E>(
   from: Indexes,
   before: fn(T, T) -> Bool fails E,
 ) -> Lane fails E {
-  proved require count <= @size(), are_below(from, @right_end, items.size)
+  proved require count <= @size(), first_are_below(from, @right_end, items.size)
   claim if succeeds {
     result.start() == (old self).start() and result.end() == @start()
   }
@@ -193,7 +189,7 @@ fn run<T, E>(
   require 1 <= merges.size <= lane_count
   proved require stand_for(from, items, seen, 0, seen.size)
   proved require is_chain(merges), is_done(to, from, merges[0].start())
-  proved require every lane in merges { are_below(from, lane.right_end, items.size) }
+  proved require every lane in merges { first_are_below(from, lane.right_end, items.size) }
   claim if succeeds { is_done(to, from, last.end()) }
   claim if succeeds { is_same(to, old to, 0, merges[0].out()) }
   claim if succeeds { is_same(to, old to, last.out_end(), capacity) }
@@ -298,7 +294,7 @@ inline fn Lane.take_one<T, E>(
   edit to: Indexes,
   before: fn(T, T) -> Bool fails E,
 ) fails E {
-  proved require @is_busy(), are_below(from, @right_end, items.size)
+  proved require @is_busy(), first_are_below(from, @right_end, items.size)
   claim if succeeds {
     @has_moved(old self, to, old to, from) and @size() < (old self).size()
   }
@@ -321,7 +317,7 @@ fn Lane.gallop<T, E>(
   edit to: Indexes,
   before: fn(T, T) -> Bool fails E,
 ) fails E {
-  proved require @is_busy(), are_below(from, @right_end, items.size)
+  proved require @is_busy(), first_are_below(from, @right_end, items.size)
   claim if succeeds { @has_moved(old self, to, old to, from) }
   claim if succeeds { @has_won(old self, items, from, before) }
 

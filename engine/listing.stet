@@ -2,24 +2,10 @@
 
 part proofs/listing
 
+import ./numbers { are_below, is_rising, never_falls }
+
 // A listed position that the table doesn't have.
 pub data OutsideTable { position: Int }
-
-pub spec fn are_below(positions: [Int], size: Int) -> Bool {
-  every position in positions { 0 <= position < size }
-}
-
-pub spec fn is_rising(numbers: [Int]) -> Bool {
-  every last in 0..numbers.size {
-    every k in 0..last { numbers[k] < numbers[last] }
-  }
-}
-
-pub spec fn never_falls(numbers: [Int]) -> Bool {
-  every last in 0..numbers.size {
-    every k in 0..last { numbers[k] <= numbers[last] }
-  }
-}
 
 pub spec fn is_lowest_outside(position: Int, positions: [Int], size: Int) -> Bool {
   positions.has(position)

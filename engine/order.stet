@@ -7,9 +7,10 @@
 
 part proofs/order
 
+import ./numbers { fewer_are_misplaced, first_are_below, misplaced, names_each_once }
 import ./bounds { Bounds, Depth }
 import ./keeping { is_copy, is_same }
-import ./lanes { Index, Indexes, Place, are_below, picked, stand_for }
+import ./lanes { Index, Indexes, Place, picked, stand_for }
 import ./ranking { are_all_runs, each_sorted, is_order, simply_sorted, sorts_alike }
 
 pub data Order { indexes: Indexes = [0; lanes.capacity], spare: Indexes = [0; lanes.capacity] }
@@ -17,21 +18,14 @@ pub data Order { indexes: Indexes = [0; lanes.capacity], spare: Indexes = [0; la
 const longest_piece = 16
 pub type PieceSize = Int where 1 <= it <= longest_piece
 
-// Says that the first `count` indexes name each of `count` items once.
-pub spec fn name_each_once(indexes: [Index], count: Int) -> Bool {
-  are_below(indexes, count, count) and every last in 0..count {
-    every k in 0..last { indexes[k] != indexes[last] }
-  }
-}
-
 // Says that the first `count` indexes have only changed places, and that the rest are as they were.
 pub spec fn are_reordered(now: Indexes, was: Indexes, count: Place) -> Bool {
   is_permutation(now[..count], was[..count]) and is_same(now, was, count, lanes.capacity)
 }
 
 pub proof fn still_below(now: Indexes, was: Indexes, count: Place, limit: Int) {
-  require is_permutation(now[..count], was[..count]), are_below(was, count, limit)
-  claim are_below(now, count, limit)
+  require is_permutation(now[..count], was[..count]), first_are_below(was, count, limit)
+  claim first_are_below(now, count, limit)
 
   permutation_all(now[..count], was[..count], index => index < limit)
   prove every k in 0..count { now[..count][k] < limit }
@@ -46,9 +40,9 @@ pub proof fn more_are_reordered(now: Indexes, was: Indexes, count: Place, total:
   keeping.reordered_within(now[..total], was[..total], 0, count)
 }
 
-pub proof fn still_name_each_once(now: Indexes, was: Indexes, total: Place) {
-  require is_permutation(now[..total], was[..total]), name_each_once(was, total)
-  claim name_each_once(now, total)
+pub proof fn still_names_each_once(now: Indexes, was: Indexes, total: Place) {
+  require is_permutation(now[..total], was[..total]), names_each_once(was, total)
+  claim names_each_once(now, total)
 
   still_below(now, was, total, total)
   permutation_distinct(now[..total], was[..total], index => index)
@@ -67,7 +61,7 @@ pub fn Order.sort<T, E>(
   before: fn(T, T) -> Bool fails E,
 ) fails E {
   spec seen = picked(items, (old @indexes)[..size])
-  proved require are_below(@indexes, size, items.size)
+  proved require first_are_below(@indexes, size, items.size)
   claim if succeeds { are_reordered(@indexes, old @indexes, size) }
   claim if succeeds and is_order(before) {
     identical(picked(items, @indexes[..size]), simply_sorted(seen, before))
@@ -96,7 +90,7 @@ pub fn Order.merge_pieces<T, E>(
 ) fails E {
   spec seen = picked(items, (old @indexes)[..pieces.size])
   spec has_runs = are_all_runs(seen, pieces.list(pieces.depth), before)
-  proved require are_below(@indexes, pieces.size, items.size)
+  proved require first_are_below(@indexes, pieces.size, items.size)
   claim if succeeds { are_reordered(@indexes, old @indexes, pieces.size) }
   claim if succeeds and has_runs {
     identical(picked(items, @indexes[..pieces.size]), simply_sorted(seen, before))
@@ -135,7 +129,7 @@ pub fn Order.merge_pieces<T, E>(
 pub fn Order.apply<T>(edit self, edit items: [T]) {
   spec sources = old @indexes
   require items.size <= lanes.capacity
-  proved require name_each_once(@indexes, items.size)
+  proved require names_each_once(@indexes, items.size)
   claim is_permutation(items, old items)
   claim identical(items, picked(old items, sources[..items.size]))
   claim terminates
@@ -151,15 +145,16 @@ pub fn Order.apply<T>(edit self, edit items: [T]) {
       invariant is_in_cycle(items, old items, @indexes, sources, start, at)
       invariant misplaced(@indexes, items.size) + swaps <= items.size
 
-      proof if @indexes[at] != at { one_fewer_misplaced(@indexes, items.size, at) }
+      spec was = @indexes
       next = Int(replace(edit @indexes[at], Index(at)))
       if next == start { break }
+      proof fewer_are_misplaced(@indexes, was, at, items.size)
       items.swap(at, next)
       at = next
     }
   }
 
-  prove are_below(sources[..items.size], items.size, items.size)
+  prove first_are_below(sources[..items.size], items.size, items.size)
 }
 
 // A piece of the indexes that's being sorted by insertion. `run` has those that are done, and
@@ -183,7 +178,7 @@ simd fn insert_pieces<T, E>(
 ) fails E {
   spec most = all.size.ceil_div(1 << all.depth)
   spec goal = each_sorted(picked(items, (old indexes)[..all.size]), all.list(all.depth), before)
-  proved require are_below(indexes, all.size, items.size), most <= longest_piece
+  proved require first_are_below(indexes, all.size, items.size), most <= longest_piece
   proved require every k in 0..1 << all.depth {
     all.at(all.depth, k + 1) - all.at(all.depth, k) <= most
   }
@@ -233,7 +228,7 @@ inline fn insert_all<T, E>(
 ) fails E {
   proved require pieces.size <= pieces_at_once, longest <= longest_piece
   proved require every piece in pieces { piece.place == 0 and piece.size <= longest }
-  proved require every piece in pieces { are_below(indexes, piece.end(), items.size) }
+  proved require every piece in pieces { first_are_below(indexes, piece.end(), items.size) }
   claim if succeeds { have_same_bounds(pieces, old pieces) }
   claim if succeeds {
     every piece in pieces { piece.has_taken(indexes, piece.size) }
@@ -262,7 +257,7 @@ inline fn insert_all<T, E>(
     }
 
     prove every k in 0..pieces.size {
-      if done < pieces[k].size { are_below(pieces[k].run, done, items.size) }
+      if done < pieces[k].size { first_are_below(pieces[k].run, done, items.size) }
     } by {
       taken_are_below(ready[k], indexes, done, items.size)
     }
@@ -326,7 +321,7 @@ inline fn find_places<T, E>(
   proved require pieces.size <= pieces_at_once, every piece in pieces { piece.place == 0 }
   proved require every piece in pieces {
     if done < piece.size {
-      piece.index < items.size and are_below(piece.run, done, items.size)
+      piece.index < items.size and first_are_below(piece.run, done, items.size)
     }
   }
 

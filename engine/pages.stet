@@ -3,6 +3,7 @@
 
 part proofs/pages
 
+import ./numbers { are_below, are_bounds, names_each_once, never_falls, starts_with_bounds }
 import ./keeping { Snapshot, differs_within, is_copy, is_same }
 import ./lanes
 import ./merge { Merger }
@@ -26,9 +27,7 @@ pub type Layout {
   pub readonly first_pages: [Size; most_runs + 1],
 }
   claim @page_size * (2 << @depth) <= @block <= lanes.capacity and @odd < @page_size
-  claim @first_pages[0] == 0 and every last in 0..(1 << @depth) + 1 {
-    every run in 0..last { @first_pages[run] <= @first_pages[last] }
-  }
+  claim starts_with_bounds(@first_pages, 1 << @depth)
   claim @odd + @first_pages[1 << @depth] * @page_size <= Size.largest()
 
 // Cuts `size` items into 2^depth runs that are nearly equal.
@@ -141,22 +140,16 @@ pub type Queue {
   slot_of: List<Size>,
   page_at: List<Size>,
 }
-  claim @fetched <= @pages.size and are_pages(@pages, @layout)
+  claim @fetched <= @pages.size == @layout.pages() and names_each_once(@pages, @pages.size)
   claim are_pages(@slot_of, @layout) and are_pages(@page_at, @layout)
-  claim are_distinct(@pages)
   claim every turn in @fetched..@pages.size {
     @slot_of[@pages[turn]] >= @fetched and @page_at[@slot_of[@pages[turn]]] == @pages[turn]
   }
   claim every slot in @fetched..@pages.size { @slot_of[@page_at[slot]] == slot }
 
-pub spec fn are_pages(numbers: [Size], layout: Layout) -> Bool {
-  numbers.size == layout.pages() and every number in numbers { number < numbers.size }
-}
-
-pub spec fn are_distinct(numbers: [Size]) -> Bool {
-  every last in 0..numbers.size {
-    every k in 0..last { numbers[k] != numbers[last] }
-  }
+// Says that there's a number for each page, and that each number is a page's.
+spec fn are_pages(numbers: [Size], layout: Layout) -> Bool {
+  numbers.size == layout.pages() and are_below(numbers, layout.pages())
 }
 
 // Says that one page goes before another, by their first items and then by their numbers.
@@ -176,7 +169,7 @@ pub spec fn Layout.precedes<T>(
 
 // Says that each page is listed once, and before all that it precedes.
 pub spec fn Layout.ranks<T>(self, pages: [Size], items: [T], before: fn(T, T) -> Bool) -> Bool {
-  are_pages(pages, self) and are_distinct(pages) and every last in 0..pages.size {
+  pages.size == @pages() and names_each_once(pages, pages.size) and every last in 0..pages.size {
     every k in 0..last { @precedes(pages[k], pages[last], items, before) }
   }
 }
@@ -217,7 +210,10 @@ pub fn Queue.new<T, E>(items: [T], layout: Layout, before: fn(T, T) -> Bool fail
 fn in_order<T, E>(items: [T], layout: Layout, before: fn(T, T) -> Bool fails E) -> List<Size>
     fails E {
   require items.size == layout.size()
-  claim if succeeds { are_pages(result, layout) and are_distinct(result) }
+  claim if succeeds {
+    result.size == layout.pages() and names_each_once(result, result.size)
+  }
+
   claim if succeeds and layout.has_runs(items, before) { layout.ranks(result, items, before) }
   claim terminates
 
@@ -236,8 +232,7 @@ fn merge_heads<T, E>(
   before: fn(Head<T>, Head<T>) -> Bool fails E,
 ) fails E {
   require 2 <= bounds.size <= most_runs + 1
-  proved require ranking.are_bounds(bounds, heads.size),
-    every k in 0..heads.size { heads[k].page == k }
+  proved require are_bounds(bounds, heads.size), every k in 0..heads.size { heads[k].page == k }
   claim is_permutation(heads, old heads)
   claim if succeeds and have_runs(old heads, bounds, before) {
     is_ranked(heads, head => head.page, before)
@@ -259,10 +254,7 @@ fn merge_in_pairs<T: Copy, E>(
   before: fn(T, T) -> Bool fails E,
 ) fails E {
   require 2 <= bounds.size <= most_runs + 1
-  proved require every last in 0..bounds.size {
-    bounds[last] <= items.size and every k in 0..last { bounds[k] <= bounds[last] }
-  }
-
+  proved require never_falls(bounds), are_below(bounds, items.size + 1)
   claim is_permutation(items, old items)
   claim if succeeds {
     differs_within(items, old items, bounds[0], bounds[bounds.size - 1])

@@ -7,8 +7,9 @@
 
 part proofs/placing
 
+import ./numbers { are_below, is_rising, never_falls }
 import ./gallop
-import ./listing { are_below, below, is_rising, never_falls }
+import ./listing { below }
 import ./ranking { is_order }
 
 // Says that a stable sort puts one row ahead of another.

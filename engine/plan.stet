@@ -17,7 +17,8 @@
 
 part proofs/plan
 
-import ./listing { are_below, below, count_below, is_rising, never_falls }
+import ./numbers { are_below, is_rising, never_falls }
+import ./listing { below, count_below }
 
 // `turns` has the turn of each of the `listed` rows, and `new_places` has each turn's new place.
 pub data Plan { size: Size, listed: List<Int>, turns: List<Int>, new_places: List<Int> }
@@ -197,7 +198,7 @@ pub spec fn covers(stretches: [Stretch], position: Int) -> Bool {
 }
 
 // Says that the stretches are in order below `end`, that none is empty, and that no two touch.
-pub spec fn are_apart(stretches: [Stretch], end: Int) -> Bool {
+pub spec fn never_touch(stretches: [Stretch], end: Int) -> Bool {
   (every stretch in stretches { 0 <= stretch.first <= stretch.last < end })
     and every k in 1..stretches.size { stretches[k - 1].last + 1 < stretches[k].first }
 }
@@ -205,12 +206,12 @@ pub spec fn are_apart(stretches: [Stretch], end: Int) -> Bool {
 // Joins the blocks that move. Wherever a row has gone, another has come.
 pub fn Plan.stretches(self, blocks: [Block]) -> List<Stretch> {
   proved require @has_blocks(blocks, @size)
-  claim are_apart(result, @size)
+  claim never_touch(result, @size)
   claim every row in 0..@size { covers(result, row) == (@goal(row) != row) }
 
   var joined = List<Stretch>()
   for k, block in blocks {
-    invariant are_apart(joined, end_of(blocks, k))
+    invariant never_touch(joined, end_of(blocks, k))
     invariant every row in 0..end_of(blocks, k) { covers(joined, row) == (@goal(row) != row) }
 
     if block.to == block.start { continue }

@@ -2,6 +2,7 @@
 
 part proofs/ranking
 
+import ./numbers { are_bounds }
 import ./keeping { Cut, are_cuts, differs_within, is_stretch }
 
 // Says that a comparison never contradicts itself. No two items each come before the other, and if
@@ -82,16 +83,6 @@ pub spec fn are_runs<T>(items: [T], middle: Int, before: fn(T, T) -> Bool) -> Bo
 // Says that the last `count` items are a run, by a comparison that can be trusted.
 pub spec fn ends_in_run<T>(items: [T], count: Int, before: fn(T, T) -> Bool) -> Bool {
   is_order(before) and is_run(items, items.size - count, items.size, before)
-}
-
-// Says that the bounds cut all of `size` items into parts.
-pub spec fn are_bounds(bounds: [Int], size: Int) -> Bool {
-  bounds.size >= 1
-    and bounds[0] == 0
-    and bounds[bounds.size - 1] == size
-    and every last in 0..bounds.size {
-      every k in 0..last { bounds[k] <= bounds[last] }
-    }
 }
 
 // Says that each part is a run, by a comparison that can be trusted.

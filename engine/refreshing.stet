@@ -3,12 +3,13 @@
 
 part proofs/refreshing
 
-import ./listing { Listing, are_below, is_rising, never_falls, rising_rows_spread }
+import ./numbers { are_below, is_rising, never_falls }
+import ./listing { Listing, rising_rows_spread }
 import ./placing {
   Placing, are_in_order, are_possible, beats, is_new_place, is_rank, old_places_of, precedes,
   unlisted_row,
 }
-import ./plan { Block, Plan, Stretch, are_apart, covers, unlisted_goal }
+import ./plan { Block, Plan, Stretch, never_touch, covers, unlisted_goal }
 import ./ranking { is_order, simply_sorted }
 import ./shifting { goals_of, is_carried_out }
 
@@ -72,7 +73,7 @@ pub spec fn Report.has_true_moves(self, changed: [Int], left: [Int]) -> Bool {
 
 // Says that the stretches have just the positions whose row didn't stay put.
 pub spec fn Report.has_true_stretches(self) -> Bool {
-  are_apart(@stretches, @size())
+  never_touch(@stretches, @size())
     and every row in 0..@size() { covers(@stretches, row) == (@goal(row) != row) }
 }
 

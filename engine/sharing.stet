@@ -5,12 +5,13 @@
 part proofs/sharing
 
 import parallel
+import ./numbers { are_bounds }
 import ./keeping { differs_within, have_crossed, is_same }
 import ./moves { Mover }
 import ./order { Order }
 import ./pair as merges { Pair }
 import ./ranking {
-  are_all_runs, are_bounds, are_runs, each_sorted, is_order, is_run, simply_sorted, sorts_alike,
+  are_all_runs, are_runs, each_sorted, is_order, is_run, simply_sorted, sorts_alike,
 }
 import ./schedule
 import ./sweep
@@ -40,7 +41,7 @@ pub fn sort<T: Copy + Owned, E>(
   // In a table that has barely changed, the parts only overlap near the seams between them. Those
   // merges don't touch each other, so their order doesn't matter and they can all be done at once.
   seams = seams_between(items, bounds, before)
-  if are_apart(seams) {
+  if have_items_between(seams) {
     proof seams_are_enough(items, bounds, seams, before)
     merge_each(mover, edit items, seams, 1, tuning, before)
   } else {
@@ -141,7 +142,7 @@ fn seams_between<T, E>(items: [T], bounds: [Size], before: fn(T, T) -> Bool fail
 }
 
 // Says whether there's an item between each seam and the next, which keeps their items in order.
-fn are_apart(seams: [Pair]) -> Bool {
+fn have_items_between(seams: [Pair]) -> Bool {
   claim if result {
     every last in 0..seams.size {
       every k in 0..last { seams[k].end < seams[last].start }
@@ -198,7 +199,7 @@ fn paired(bounds: [Size]) -> (List<Pair>, List<Size>) {
   spec size = bounds[bounds.size - 1]
   proved require bounds.size >= 2, are_bounds(bounds, size)
   claim are_paired(bounds, result.0, result.1)
-    and are_in_turn(result.0, size)
+    and lie_left_to_right(result.0, size)
     and are_bounds(result.1, size)
   claim result.1.size == bounds.size / 2 + 1
 
@@ -220,14 +221,14 @@ fn merge_each<T: Copy + Owned, E>(
 ) fails E {
   spec goal = each_merged(old items, pairs, items.size, before)
   spec has_runs = have_runs(old items, pairs, before)
-  proved require are_in_turn(pairs, items.size)
+  proved require lie_left_to_right(pairs, items.size)
   claim is_permutation(items, old items)
   claim if succeeds and has_runs { identical(items, goal) }
   claim terminates
 
   var shares = copy pairs, each_has = 1
   while each_has < threads {
-    invariant are_in_turn(shares, items.size) and is_permutation(items, old items)
+    invariant lie_left_to_right(shares, items.size) and is_permutation(items, old items)
     invariant if has_runs {
       have_runs(items, shares, before)
         and identical(each_merged(items, shares, items.size, before), goal)
@@ -250,7 +251,7 @@ fn merge_shares<T: Copy + Owned, E>(
 ) fails E {
   spec goal = each_merged(old items, shares, items.size, before)
   spec has_runs = have_runs(old items, shares, before)
-  proved require are_in_turn(shares, items.size)
+  proved require lie_left_to_right(shares, items.size)
   claim is_permutation(items, old items)
   claim if has_runs { identical(items, goal) }
   claim terminates
@@ -311,9 +312,9 @@ fn divide_each<T: Owned, E>(
 ) -> List<Pair> fails E {
   spec goal = each_merged(old items, pairs, items.size, before)
   spec has_runs = have_runs(old items, pairs, before)
-  proved require are_in_turn(pairs, items.size)
+  proved require lie_left_to_right(pairs, items.size)
   claim is_permutation(items, old items)
-  claim if succeeds { are_in_turn(result, items.size) }
+  claim if succeeds { lie_left_to_right(result, items.size) }
   claim if succeeds and has_runs {
     have_runs(items, result, before)
       and identical(each_merged(items, result, items.size, before), goal)
@@ -327,7 +328,7 @@ fn divide_each<T: Owned, E>(
     spec end = end_of(pairs, k)
 
     invariant is_permutation(items, old items) and shares.size <= 2 * k
-    invariant are_in_turn(shares, end) and is_same(items, old items, end, items.size)
+    invariant lie_left_to_right(shares, end) and is_same(items, old items, end, items.size)
     invariant if has_runs { lead_to(items, shares, goal, end, before) }
 
     spec (was, earlier) = (items, shares)

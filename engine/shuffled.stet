@@ -1,5 +1,6 @@
 // Makes one run of a stretch that has no order to profit from.
 
+import ./numbers { first_are_below }
 import ./lanes
 import ./order as ordering { Order }
 import ./pages { Layout }
@@ -145,9 +146,9 @@ fn sort_block<T, E>(
   }
 
   spec in_turn = order.indexes
-  prove lanes.are_below(in_turn[..items.size], items.size, items.size)
+  prove first_are_below(in_turn[..items.size], items.size, items.size)
   prove identical(lanes.picked(items, in_turn[..items.size]), items)
   order.sort(items, items.size, tuning.piece, before)
-  proof ordering.still_name_each_once(order.indexes, in_turn, items.size)
+  proof ordering.still_names_each_once(order.indexes, in_turn, items.size)
   order.apply(edit items)
 }

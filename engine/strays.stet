@@ -7,10 +7,11 @@
 
 part proofs/strays
 
+import ./numbers { first_are_below, is_rising }
 import ./bounds { Bounds }
 import ./gallop
 import ./keeping { Cut, Snapshot, cut, differs_within, fills, is_copy, is_same }
-import ./lanes { Index, Indexes, Place, are_below, picked }
+import ./lanes { Index, Indexes, Place, picked }
 import ./merge { Merger }
 import ./moves { Mover }
 import ./order as ordering { Order, are_reordered }
@@ -233,7 +234,8 @@ fn place<T: Copy, E>(
   }
 
   prove identical(aside, items_at(old window, as_numbers(lifted)))
-  prove are_below(lifted, lifted.size, window.size) and identical(aside, picked(old window, lifted))
+  prove first_are_below(lifted, lifted.size, window.size)
+    and identical(aside, picked(old window, lifted))
   proof strays_are_insertable(old window, spans, aside, before)
   insert(
     mover,

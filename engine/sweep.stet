@@ -10,12 +10,13 @@
 
 part proofs/groups, proofs/sweep
 
-import ./bounds as pieces { Bounds, are_in_turn }
+import ./numbers { first_are_below, names_each_once, starts_with_bounds }
+import ./bounds as pieces { Bounds }
 import ./keeping { Snapshot, differs_within, is_copy, is_same }
-import ./lanes { Index, Indexes, Place, are_below, picked }
+import ./lanes { Index, Indexes, Place, picked }
 import ./merge { Merger }
 import ./moves { Mover }
-import ./order as ordering { Order, name_each_once }
+import ./order as ordering { Order }
 import ./pages { Layout, Queue, most_runs }
 import ./pair as pairs { Pair }
 import ./ranking { are_runs, is_order, is_run, simply_sorted, sorts_alike }
@@ -277,8 +278,8 @@ fn hold_back<T, E>(
   layout: Layout,
   before: fn(T, T) -> Bool fails E,
 ) -> PerRun fails E {
-  proved require are_in_turn(groups, layout.runs()), groups[layout.runs()] == window.size
-  proved require name_each_once(indexes, window.size)
+  proved require starts_with_bounds(groups, layout.runs()), groups[layout.runs()] == window.size
+  proved require names_each_once(indexes, window.size)
   claim if succeeds {
     every run in 0..layout.runs() {
       result[run] <= min(layout.page_size, groups[run + 1] - groups[run])
@@ -343,8 +344,8 @@ fn merge_ready<T, E>(
       ends[run] - starts[run] == groups[run + 1] - groups[run] - held[run]
     }
 
-  proved require are_in_turn(groups, layout.runs()), groups[layout.runs()] == window.size
-  proved require name_each_once(order.spare, window.size)
+  proved require starts_with_bounds(groups, layout.runs()), groups[layout.runs()] == window.size
+  proved require names_each_once(order.spare, window.size)
   proved require every run in 0..layout.runs() { held[run] <= groups[run + 1] - groups[run] }
   claim is_permutation(window, old window)
   claim if succeeds { result + total(held, layout.runs()) == window.size }
@@ -358,7 +359,7 @@ fn merge_ready<T, E>(
   ready = list_ready_first(order.spare, edit order.indexes, groups, held, layout.runs())
   spec listed = order.indexes
   proof ready_first_has_all(listed, order.spare, ready, groups, held, layout.runs(), layout.runs())
-  proof ordering.still_name_each_once(listed, order.spare, window.size)
+  proof ordering.still_names_each_once(listed, order.spare, window.size)
   parts = Bounds.of(ready, layout.depth)
   proof if is_sound {
     ready_are_gathered(
@@ -381,7 +382,7 @@ fn merge_ready<T, E>(
   spec grouped = order.spare
   order.merge_pieces(window, parts, before)
   proof ordering.more_are_reordered(order.indexes, listed, ready[layout.runs()], window.size)
-  proof ordering.still_name_each_once(order.indexes, listed, window.size)
+  proof ordering.still_names_each_once(order.indexes, listed, window.size)
   spec merged = order.indexes
   order.apply(edit window)
   proof if is_sound {
@@ -407,7 +408,7 @@ fn group_by_run(edit indexes: Indexes, held: PerRun, fresh: [Size], layout: Layo
   spec size = total(held, runs) + fresh.size * layout.page_size
   spec owners = owners_of(held, fresh, layout)
   proved require size <= lanes.capacity
-  claim are_in_turn(result, runs) and result[runs] == size and name_each_once(indexes, size)
+  claim starts_with_bounds(result, runs) and result[runs] == size and names_each_once(indexes, size)
   claim are_grouped(indexes, result, result[1..], owners, size, runs)
   claim every r in 0..runs {
     result[r + 1] == result[r] + held[r] + share(fresh, fresh.size, layout, r)
@@ -452,7 +453,7 @@ fn group_bounds(held: PerRun, fresh: [Size], layout: Layout) -> PerRun {
   spec runs = layout.runs()
   spec size = total(held, runs) + fresh.size * layout.page_size
   proved require size <= lanes.capacity
-  claim are_in_turn(result, runs) and result[runs] == size
+  claim starts_with_bounds(result, runs) and result[runs] == size
   claim every r in 0..runs {
     result[r + 1] == result[r] + held[r] + share(fresh, fresh.size, layout, r)
   }
@@ -506,13 +507,13 @@ fn list_ready_first(
   held: PerRun,
   runs: Size,
 ) -> PerRun {
-  proved require runs <= most_runs, are_in_turn(groups, runs)
+  proved require runs <= most_runs, starts_with_bounds(groups, runs)
   proved require every run in 0..runs { held[run] <= groups[run + 1] - groups[run] }
-  claim are_in_turn(result, runs) and is_ready_first(to, from, result, groups, held, runs)
+  claim starts_with_bounds(result, runs) and is_ready_first(to, from, result, groups, held, runs)
 
   var bounds: PerRun = [0; most_runs + 1]
   for run in 0..runs {
-    invariant are_in_turn(bounds, run) and are_ready(to, from, bounds, groups, held, run)
+    invariant starts_with_bounds(bounds, run) and are_ready(to, from, bounds, groups, held, run)
 
     ready = from[groups[run]..groups[run + 1] - held[run]]
     bounds[run + 1] = bounds[run] + ready.size

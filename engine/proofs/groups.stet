@@ -148,7 +148,7 @@ proof fn more_are_grouped(
   spec start = ends[run]
 
   require 0 <= run < runs <= most_runs,
-    are_in_turn(bounds, runs),
+    starts_with_bounds(bounds, runs),
     0 <= count <= bounds[run + 1] - start
   require are_grouped(was, bounds, ends, owners, next, runs),
     are_from(owners, next, count, run, start - bounds[run])
@@ -184,11 +184,11 @@ proof fn groups_name_each_once(
 ) {
   spec size = bounds[runs]
 
-  require 0 <= runs <= most_runs, are_in_turn(bounds, runs)
+  require 0 <= runs <= most_runs, starts_with_bounds(bounds, runs)
   require every run in 0..runs { ends[run] == bounds[run + 1] }
   require are_grouped(indexes, bounds, ends, owners, size, runs)
 
-  claim name_each_once(indexes, size)
+  claim names_each_once(indexes, size)
     and are_grouped(indexes, bounds, bounds[1..], owners, size, runs)
 
   prove every at in 0..size {
@@ -252,7 +252,7 @@ proof fn ready_first_has_all(
   spec end = ready + total(held, count)
 
   require is_ready_first(to, from, bounds, groups, held, runs),
-    are_in_turn(bounds, runs),
+    starts_with_bounds(bounds, runs),
     0 <= count <= runs
 
   claim end <= lanes.capacity

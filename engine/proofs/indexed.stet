@@ -13,7 +13,7 @@ spec fn in_turn(size: Int) -> List<Index> {
 
 // Without the last item they're sorted, and it's just where the simple sort would add it.
 proof fn ranked_is_sorted<T>(indexes: [Index], items: [T], before: fn(T, T) -> Bool) {
-  require is_order(before), indexes.size == items.size, name_each_once(indexes, items.size)
+  require is_order(before), indexes.size == items.size, names_each_once(indexes, items.size)
   require every last in 0..indexes.size {
     every k in 0..last {
       (a, b) = (items[indexes[k]], items[indexes[last]])
@@ -69,7 +69,7 @@ spec fn is_gathering<T: Exact>(
     and sources.size == size
     and wanted.size == size
     and 0 <= at <= size
-    and are_below(wanted, size, size)
+    and first_are_below(wanted, size, size)
     and (every k in 0..at { identical(items[k], first[wanted[k]]) })
     and every k in at..size {
       place = led_to(sources, wanted[k], at)

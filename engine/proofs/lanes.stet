@@ -82,7 +82,7 @@ spec fn Lane.has_filled(self, first: Lane, to: Indexes, from: Indexes) -> Bool {
   fills(to, from[..@middle], from[@middle..], first.cut(), @cut())
 }
 
-spec fn are_apart(lanes: [Lane]) -> Bool {
+spec fn write_separately(lanes: [Lane]) -> Bool {
   every k in 0..lanes.size {
     every j in 0..k { lanes[j].out_end() <= lanes[k].out() }
   }
@@ -108,7 +108,7 @@ spec fn are_going(
   }
 
   1 <= merges.size <= lanes.size
-    and are_apart(merges)
+    and write_separately(merges)
     and (every k in merges.size..lanes.size { lanes[k].size() == 0 })
     and (every k in 0..merges.size { lanes[k].continues(merges[k]) })
     and (every k in 0..merges.size { lanes[k].has_filled(merges[k], to, from) })
@@ -211,11 +211,11 @@ spec fn Lane.has_won<T>(
   @continues(earlier)
     and (@left == earlier.left
       or @right == @right_end
-      or (are_below(from, @right_end, items.size)
+      or (first_are_below(from, @right_end, items.size)
         and not before(items[from[@right]], items[from[@left - 1]])))
     and (@right == earlier.right
       or @left == @left_end
-      or (are_below(from, @right_end, items.size)
+      or (first_are_below(from, @right_end, items.size)
         and before(items[from[@right - 1]], items[from[@left]])))
 }
 
@@ -357,7 +357,7 @@ proof fn lane_won<T>(
   unfold are_right(moved, merges, to, items, seen, goal, before)
   if not all_yield(merges, goal, seen, before) { return }
   unfold are_right(lanes, merges, was, items, seen, goal, before)
-  prove are_apart(merges) by { unfold are_going(lanes, merges, was, arrays.2, from) }
+  prove write_separately(merges) by { unfold are_going(lanes, merges, was, arrays.2, from) }
   stretch_is_right(lane, lanes[k], to, from, items, seen, goal, before)
   prove every j in 0..merges.size { stand_for(to, items, goal, merges[j].out(), moved[j].out()) }
 }

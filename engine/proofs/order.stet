@@ -15,7 +15,7 @@ spec fn is_in_cycle<T: Exact>(
 ) -> Bool {
   size = items.size
   size == was.size
-    and are_below(sources, size, size)
+    and first_are_below(sources, size, size)
     and 0 <= start <= at <= size
     and (every k in 0..start { indexes[k] == k })
     and (at == start or (at < size and indexes[start] == start and indexes[at] != at))
@@ -33,29 +33,6 @@ spec fn is_in_cycle<T: Exact>(
           and (source != at or at == start)
       }
     }
-}
-
-spec fn misplaced(indexes: [Index], size: Int) -> Int {
-  opaque
-
-  claim 0 <= result <= max(size, 0)
-
-  range_list(0, size).count(k => indexes.get(k) is some(index) and index != k)
-}
-
-proof fn one_fewer_misplaced(indexes: Indexes, size: Place, at: Int) {
-  spec placed = indexes.with_item_at(at, Index(at))
-
-  require 0 <= at < size, indexes[at] != at
-
-  claim misplaced(placed, size) < misplaced(indexes, size)
-
-  count_differs_at(
-    range_list(0, size),
-    at,
-    k => indexes.get(k) is some(index) and index != k,
-    k => placed.get(k) is some(index) and index != k,
-  )
 }
 
 spec fn Piece.end(self) -> Int { @start + @size }
@@ -109,8 +86,8 @@ spec fn is_inserted(now: [Index], was: [Index], index: Index, place: Int) -> Boo
 }
 
 proof fn taken_are_below(piece: Piece, indexes: Indexes, count: Int, limit: Int) {
-  require piece.has_taken(indexes, count), are_below(indexes, piece.start + count, limit)
-  claim are_below(piece.run, count, limit)
+  require piece.has_taken(indexes, count), first_are_below(indexes, piece.start + count, limit)
+  claim first_are_below(piece.run, count, limit)
 
   unfold is_taken(piece.run, indexes, piece.start, count)
   permutation_all(
@@ -165,7 +142,7 @@ spec fn Piece.goes_between<T>(
   done >= @size
     or (0 <= low <= high <= done
       and @index < items.size
-      and are_below(@run, done, items.size)
+      and first_are_below(@run, done, items.size)
       and (low == 0 or not before(items[@index], items[@run[low - 1]]))
       and (high == done or before(items[@index], items[@run[high]])))
 }
@@ -238,7 +215,7 @@ proof fn one_more_sorted<T>(
 ) {
   spec next = was.start + done
 
-  require 0 <= done < min(was.size, longest_piece), are_below(indexes, next + 1, items.size)
+  require 0 <= done < min(was.size, longest_piece), first_are_below(indexes, next + 1, items.size)
   require was.has_sorted(indexes, done, items, before), was.goes_within(1, done, items, before)
   require was.index == indexes[next],
     now.start == was.start,
@@ -250,8 +227,8 @@ proof fn one_more_sorted<T>(
   if not is_order(before) { return }
   unfold is_sorted(was.run, indexes, was.start, done, items, before)
   (taken, item) = (picked(items, indexes[was.start..next]), items[was.index])
-  prove are_below(indexes[was.start..next], done, items.size)
-  prove are_below(indexes[was.start..next + 1], done + 1, items.size)
+  prove first_are_below(indexes[was.start..next], done, items.size)
+  prove first_are_below(indexes[was.start..next + 1], done + 1, items.size)
   prove identical(picked(items, indexes[was.start..next + 1]), taken + [item])
   ranking.added_at(taken, item, was.place, before)
 }
@@ -273,7 +250,7 @@ proof fn batch_is_right<T>(
 
   require is_order(before),
     0 <= first <= (1 << all.depth) - pieces.size,
-    are_below(arrays.2, all.size, items.size)
+    first_are_below(arrays.2, all.size, items.size)
   require every k in 0..pieces.size {
     pieces[k].start == all.at(all.depth, first + k)
       and pieces[k].end() == all.at(all.depth, first + k + 1)
@@ -287,7 +264,7 @@ proof fn batch_is_right<T>(
   claim stand_for(now, items, goal, 0, all.at(all.depth, first + pieces.size))
 
   bounds.each_level_covers(all, all.depth)
-  prove are_below(arrays.2[..all.size], all.size, items.size)
+  prove first_are_below(arrays.2[..all.size], all.size, items.size)
   prove every k in 0..pieces.size {
     stand_for(now, items, goal, pieces[k].start, pieces[k].end())
   } by {
@@ -326,7 +303,7 @@ proof fn piece_is_right<T>(
   claim stand_for(now, items, goal, start, end)
 
   unfold is_sorted(piece.run, was, start, piece.size, items, before)
-  prove are_below(was[start..end], piece.size, items.size)
+  prove first_are_below(was[start..end], piece.size, items.size)
   prove identical(picked(items, was[start..end]), seen[start..end])
   prove every k in start..end { identical(goal[k], goal[start..end][k - start]) }
 }
@@ -360,7 +337,7 @@ proof fn level_is_sorted<T>(
   }
 
   if not stand_for(indexes, items, goal, 0, pieces.size) { return }
-  prove are_below(indexes[..pieces.size], pieces.size, items.size)
+  prove first_are_below(indexes[..pieces.size], pieces.size, items.size)
   prove identical(now, goal)
   bounds.each_level_covers(pieces, level)
   ranking.parts_are_runs(was, pieces.list(level), before)

@@ -101,8 +101,8 @@ proof fn heads_are_kept<T>(heads: [Head<T>], unsorted: [Head<T>], items: [T], la
     is_permutation(heads, unsorted),
     heads.size == unsorted.size
 
-  claim are_pages(pages, layout)
-    and are_distinct(pages)
+  claim pages.size == layout.pages()
+    and names_each_once(pages, pages.size)
     and every head in heads { head.is_of(items, layout) }
 
   permutation_all(heads, unsorted, head => head.is_of(items, layout))

@@ -3,7 +3,7 @@
 part of sharing
 
 // Says that the pairs lie from left to right among `size` items, and don't overlap.
-spec fn are_in_turn(pairs: [Pair], size: Int) -> Bool {
+spec fn lie_left_to_right(pairs: [Pair], size: Int) -> Bool {
   every last in 0..pairs.size {
     pairs[last].end <= size and every k in 0..last { pairs[k].end <= pairs[last].start }
   }
@@ -79,7 +79,7 @@ proof fn leading_is_merging<T>(
 ) {
   spec merged = each_merged(items, pairs, end, before)
 
-  require are_in_turn(pairs, end), 0 <= end <= items.size, goal.size == items.size
+  require lie_left_to_right(pairs, end), 0 <= end <= items.size, goal.size == items.size
 
   claim if is_order(before) {
     lead_to(items, pairs, goal, end, before)
@@ -153,7 +153,7 @@ proof fn still_lead<T>(
   before: fn(T, T) -> Bool,
 ) {
   require lead_to(was, pairs, goal, end, before),
-    are_in_turn(pairs, end),
+    lie_left_to_right(pairs, end),
     now.size == was.size,
     is_same(now, was, 0, end)
   claim lead_to(now, pairs, goal, end, before)
@@ -177,7 +177,7 @@ proof fn whole_is_shared<T>(
   goal: [T],
   before: fn(T, T) -> Bool,
 ) {
-  require 0 <= k < pairs.size, are_in_turn(pairs, items.size), items.size == original.size
+  require 0 <= k < pairs.size, lie_left_to_right(pairs, items.size), items.size == original.size
   require lead_to(original, pairs, goal, items.size, before),
     lead_to(items, shares, goal, end_of(pairs, k), before)
   require is_same(items, original, end_of(pairs, k), items.size),
@@ -213,9 +213,9 @@ proof fn halves_are_shared<T>(
   spec count = pair.middle - left.middle
 
   require 0 <= k < pairs.size,
-    are_in_turn(pairs, was.size),
+    lie_left_to_right(pairs, was.size),
     was.size == lists.2.size,
-    are_in_turn(shares, end_of(pairs, k))
+    lie_left_to_right(shares, end_of(pairs, k))
   require lead_to(lists.2, pairs, goal, was.size, before),
     lead_to(was, shares, goal, end_of(pairs, k), before)
   require is_same(was, lists.2, end_of(pairs, k), was.size), pairs[k].narrows_to(pair, was, before)
@@ -248,7 +248,7 @@ proof fn all_are_shared<T>(
     items.size == original.size,
     goal.size == items.size,
     end <= items.size,
-    are_in_turn(shares, end)
+    lie_left_to_right(shares, end)
   require lead_to(original, pairs, goal, items.size, before),
     lead_to(items, shares, goal, end, before)
   require is_same(items, original, end, items.size)
@@ -277,7 +277,7 @@ spec fn with_share_merged<T>(part: [T], share: Pair, before: fn(T, T) -> Bool) -
 proof fn parts_have_shares<T>(items: [T], shares: [Pair], bounds: [Int], before: fn(T, T) -> Bool) {
   spec goal = each_merged(items, shares, items.size, before)
 
-  require are_in_turn(shares, items.size),
+  require lie_left_to_right(shares, items.size),
     have_runs(items, shares, before),
     bounds.size == shares.size + 1
   require bounds[shares.size] == items.size,
@@ -326,7 +326,7 @@ proof fn part_has_share<T>(items: [T], share: Pair, end: Int, goal: [T], before:
 }
 
 proof fn merging_sorts_alike<T>(items: [T], pairs: [Pair], end: Int, before: fn(T, T) -> Bool) {
-  require is_order(before), are_in_turn(pairs, end), 0 <= end <= items.size
+  require is_order(before), lie_left_to_right(pairs, end), 0 <= end <= items.size
   claim sorts_alike(each_merged(items, pairs, end, before), items[..end], before)
   decreases pairs.size
 
@@ -375,7 +375,7 @@ proof fn level_is_merged<T>(
 
   require are_bounds(bounds, items.size),
     are_paired(bounds, pairs, longer),
-    are_in_turn(pairs, items.size)
+    lie_left_to_right(pairs, items.size)
 
   claim if are_all_runs(items, bounds, before) {
     have_runs(items, pairs, before)
@@ -459,7 +459,7 @@ proof fn seams_are_enough<T>(items: [T], bounds: [Size], seams: [Pair], before: 
   spec goal = each_merged(items, seams, items.size, before)
 
   require are_bounds(bounds, items.size), seams.size == bounds.size - 2, seams.size >= 1
-  require are_seams(seams, items, bounds, before), are_in_turn(seams, items.size)
+  require are_seams(seams, items, bounds, before), lie_left_to_right(seams, items.size)
   require every k in 1..seams.size { seams[k - 1].end < seams[k].start }
 
   claim if are_all_runs(items, bounds, before) {

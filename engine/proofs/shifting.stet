@@ -10,12 +10,8 @@ pub spec fn goals_of(plan: Plan) -> List<Int> {
   range_list(0, plan.size).map(row => plan.goal(row))
 }
 
-spec fn names_each_once(goals: [Int], size: Int) -> Bool {
-  goals.size == size and are_below(goals, size) and goals.all_distinct(goal => goal)
-}
-
 proof fn sending_reorders<T: Exact>(now: [T], was: [T], goals: [Int]) {
-  require now.size == was.size, names_each_once(goals, was.size)
+  require now.size == was.size, goals.size == was.size, names_each_once(goals, was.size)
   require every row in 0..was.size { identical(now[goals[row]], was[row]) }
   claim is_permutation(now, was)
   decreases was.size
@@ -76,6 +72,7 @@ spec fn records_by_turn<T: Exact>(plan: Plan, items: [T]) -> List<T> {
 // Says that the holes are at `spots`, and that `turns` says which of the `records` is in each.
 spec fn are_in_holes<T: Exact>(items: [T], turns: [Int], records: [T], spots: [Int]) -> Bool {
   records.size == spots.size
+    and turns.size == spots.size
     and names_each_once(turns, spots.size)
     and are_below(spots, items.size)
     and every k in 0..spots.size { identical(items[spots[k]], records[turns[k]]) }
@@ -241,21 +238,4 @@ proof fn listed_goals_are_free(plan: Plan) {
   } by {
     if not plan.listed.has(row) { unlisted_goal(plan, row) }
   }
-}
-
-// How many of the first `count` items aren't at their goals.
-spec fn misplaced(goals: [Int], count: Int) -> Int {
-  claim 0 <= result <= max(count, 0)
-
-  if not (1 <= count <= goals.size) { return 0 }
-  misplaced(goals, count - 1) + Int(goals[count - 1] != count - 1)
-}
-
-proof fn fewer_are_misplaced(now: [Int], was: [Int], placed: Int, count: Int) {
-  require now.size == was.size, 0 <= placed < now.size, 0 <= count <= now.size
-  require now[placed] == placed, was[placed] != placed
-  require every at in 0..was.size { was[at] != at or now[at] == at }
-  claim misplaced(now, count) + Int(placed < count) <= misplaced(was, count)
-
-  if count > 0 { fewer_are_misplaced(now, was, placed, count - 1) }
 }

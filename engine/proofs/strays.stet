@@ -44,9 +44,7 @@ proof fn holes_are_apart(spans: [Span], count: Int, end: Int) {
   require are_within(spans, 0, end), 0 <= count <= spans.size
 
   claim every k in 0..holes.size { is_hole(holes[k], spans, count, end) }
-  claim every last in 0..holes.size {
-    every k in 0..last { holes[k] < holes[last] }
-  }
+  claim is_rising(holes)
 
   if count > 0 { holes_are_apart(spans, count - 1, end) }
 }
@@ -570,7 +568,7 @@ proof fn halves_are_runs<T>(
     0 <= head <= was.size,
     as_numbers(was) == holes
   require now.size == was.size, is_same(now, was, strays, now.size)
-  require are_below(now, now.size, window.size), are_below(was, was.size, window.size)
+  require first_are_below(now, now.size, window.size), first_are_below(was, was.size, window.size)
 
   claim if is_sound {
     ranking.are_all_runs(picked(window, now), [0, strays, now.size], before)
@@ -595,8 +593,8 @@ proof fn halves_are_runs<T>(
   }
 
   prove identical(listed, items_at(window, as_numbers(was)))
-  prove are_below(now[..strays], strays, window.size)
-    and are_below(was[..strays], strays, window.size)
+  prove first_are_below(now[..strays], strays, window.size)
+    and first_are_below(was[..strays], strays, window.size)
   prove identical(sorted[..strays], picked(window, now[..strays]))
   prove identical(listed[..strays], picked(window, was[..strays]))
   ranking.sorted_within(sorted, listed, 0, strays, before)

@@ -224,7 +224,7 @@ spec fn are_first_pages(layout: Layout, turns: [Size], fetched: Int) -> Bool {
 spec fn turn_of(layout: Layout, turns: [Size], page: Int, run: Int) -> Int {
   opaque
 
-  require pages.are_pages(turns, layout), pages.are_distinct(turns), 0 <= run < layout.runs()
+  require turns.size == layout.pages(), names_each_once(turns, turns.size), 0 <= run < layout.runs()
   require layout.first_pages[run] <= page < layout.first_pages[run + 1]
   claim 0 <= result < turns.size and turns[result] == page and layout.run_at(page) == run by {
     pigeonhole_in_range(turns, number => Int(number), 0, turns.size)
@@ -687,7 +687,7 @@ proof fn ready_are_gathered<T>(
 
   require 0 <= count <= runs,
     are_ready(listed, view.1, bounds, view.2, held, runs),
-    are_in_turn(bounds, runs)
+    starts_with_bounds(bounds, runs)
   require show_stretches(view, original, starts, runs),
     are_sorted(original, starts, ends, runs, before)
   require every run in 0..runs {
@@ -713,7 +713,7 @@ proof fn ready_are_gathered<T>(
     prove is_run(ready, bounds[run], bounds[count], before)
   }
 
-  prove are_below(listed[..bounds[count]], bounds[count], view.0.size)
+  prove first_are_below(listed[..bounds[count]], bounds[count], view.0.size)
 }
 
 proof fn window_is_applied<T>(
@@ -730,7 +730,8 @@ proof fn window_is_applied<T>(
 
   require 0 <= runs <= min(most_runs, stretches.2.size),
     are_held(listed, view.1, ready, view.2, held, runs)
-  require ready + total(held, runs) == window.size, are_below(merged, window.size, view.0.size)
+  require ready + total(held, runs) == window.size,
+    first_are_below(merged, window.size, view.0.size)
   require is_same(merged, listed, ready, window.size),
     identical(window, picked(view.0, merged[..window.size]))
   require show_stretches(view, stretches.0, stretches.1, runs),
@@ -742,8 +743,8 @@ proof fn window_is_applied<T>(
   claim identical(window[..ready], picked(view.0, merged[..ready]))
   claim hold_stretches(window, ready, held, stretches.0, stretches.2, runs)
 
-  prove are_below(merged[..window.size], window.size, view.0.size)
-    and are_below(merged[..ready], ready, view.0.size)
+  prove first_are_below(merged[..window.size], window.size, view.0.size)
+    and first_are_below(merged[..ready], ready, view.0.size)
   prove lanes.stand_for(merged, view.0, window, 0, window.size)
   prove every run in 0..runs {
     is_copy(

@@ -9,8 +9,8 @@
 // - A listed row's *place* is how many unlisted rows are ahead of it. It has an *old place* before
 //   the refresh, and a *new place* after it.
 // - A listed row's *turn* is how many listed rows end up ahead of it.
-// - Any row's *goal* is its position after the refresh, which callers know as `new_position`. For a
-//   listed row, that's its new place plus its turn.
+// - Any row's *goal* is the position that it should end at. For a listed row, that's its new place
+//   plus its turn. The claims define it, and the code works it out by itself as a *new position*.
 //
 // Say that in A B C D, only D is listed, and that it goes between A and B. Its old place is 3, its
 // new place is 1, its turn is 0, and so its goal is 1.
@@ -33,7 +33,6 @@ pub spec fn Plan.is_tidy(self) -> Bool {
     and are_below(@new_places, @size - @listed.size + 1)
 }
 
-// The claims are about this, so it doesn't share the code that `new_position` uses.
 pub spec fn Plan.goal(self, row: Int) -> Int {
   opaque
 
@@ -43,6 +42,12 @@ pub spec fn Plan.goal(self, row: Int) -> Int {
   }
 
   row - ahead + below(@new_places, row - ahead + 1)
+}
+
+pub spec fn Plan.goal_of_turn(self, turn: Int) -> Int {
+  require 0 <= turn < @new_places.size
+
+  @new_places[turn] + turn
 }
 
 // Says that each row has a position of its own, and that the unlisted ones keep their order.
@@ -111,14 +116,14 @@ fn turns_of(listed: [Int], rows: [Int]) -> List<Int> {
   turns
 }
 
-// The goal of the listed row that has this turn.
-pub fn Plan.goal_of_turn(self, turn: Int) -> Int { @new_places[turn] + turn }
+// The new position of the listed row that has this turn.
+pub fn Plan.new_position_of_turn(self, turn: Int) -> Int { @new_places[turn] + turn }
 
 pub fn Plan.new_position(self, row: Int) -> Int {
   claim if @is_tidy() { result == @goal(row) }
 
   ahead = count_below(@listed, row)
-  if ahead < @listed.size and @listed[ahead] == row { return @goal_of_turn(@turns[ahead]) }
+  if ahead < @listed.size and @listed[ahead] == row { return @new_position_of_turn(@turns[ahead]) }
   index = row - ahead
   index + count_below(@new_places, index + 1)
 }
@@ -166,7 +171,7 @@ pub fn Plan.blocks(self) -> List<Block> {
       blocks.push(Block {
         start,
         end: start + 1,
-        to: @goal_of_turn(@turns[old_ahead]),
+        to: @new_position_of_turn(@turns[old_ahead]),
         is_listed: true,
       })
 

@@ -202,7 +202,11 @@ fn report_of(
     result.moves[k].from == rows[k] and result.moves[k].rank == ranks[k]
   }
 
-  moves =
-    List.filled_by(rows.size, k => Move { from: rows[k], to: plan.goal_of_turn(k), rank: ranks[k] })
+  moves = List.filled_by(rows.size, k => Move {
+    from: rows[k],
+    to: plan.new_position_of_turn(k),
+    rank: ranks[k],
+  })
+
   Report { staying: plan.size - listing.left.size, moves, stretches: plan.stretches(blocks), plan }
 }

@@ -148,7 +148,7 @@ fn swap_to_goals<T>(
       turn = turns[at]
       if turn == at { continue }
       spec was = turns
-      items.swap(plan.goal_of_turn(at), plan.goal_of_turn(turn))
+      items.swap(plan.new_position_of_turn(at), plan.new_position_of_turn(turn))
       turns.swap(at, turn)
       is_done = false
       proof fewer_are_misplaced(turns, was, turn, turns.size)

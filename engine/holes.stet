@@ -5,7 +5,7 @@
 // of that has to cost no more than the slide did.
 
 import ./keeping { differs_within }
-import ./moves { rotated_from }
+import ./swaps { rotated_from }
 
 // The latest stretch is `start..end`. The numbers before it are at the start of `slots`, those
 // after it are at the end, and its own are `shift` further on, with free slots on both sides.

@@ -1,8 +1,8 @@
-// The two ways that items are moved. Everything else in the sort is the same for both.
+// The two ways that a sort moves items. Its runs and merges are the same for both.
 //
 // Each move is into a gap, whose contents no longer matter, and leaves a gap where the item was.
 
-import ./cache
+import ./swaps
 
 // The claims say where each item goes, and nothing about what's left in a gap.
 pub trait Mover<T> {
@@ -80,7 +80,7 @@ pub data Swapping<T> {}
 pub Swapping<T> is Mover<T> {
   fn move(self, edit to: T, edit from: T) { swap(edit to, edit from) }
 
-  fn move_all(self, edit to: [T], edit from: [T]) { swap_all(edit to, edit from) }
+  fn move_all(self, edit to: [T], edit from: [T]) { swaps.swap_all(edit to, edit from) }
 
   fn move_within(self, edit items: [T], to: Int, from: Int) { items.swap(to, from) }
 
@@ -88,9 +88,9 @@ pub Swapping<T> is Mover<T> {
     if is_from_items { items.swap(to, from) } else { swap(edit items[to], edit other) }
   }
 
-  fn slide_down(self, edit items: [T], count: Size) { swap_down(edit items, count) }
+  fn slide_down(self, edit items: [T], count: Size) { swaps.swap_down(edit items, count) }
 
-  fn slide_up(self, edit items: [T], count: Size) { swap_up(edit items, count) }
+  fn slide_up(self, edit items: [T], count: Size) { swaps.swap_up(edit items, count) }
 
   fn first_to_back(self, edit items: [T]) {
     for i in 1..items.size {
@@ -100,64 +100,5 @@ pub Swapping<T> is Mover<T> {
 
       items.swap(i - 1, i)
     }
-  }
-}
-
-pub fn swap_all<T>(edit one: [T], edit other: [T]) {
-  require one.size == other.size
-  claim identical(one, old other) and identical(other, old one)
-
-  for i in 0..one.size { swap(edit one[i], edit other[i]) }
-}
-
-// Which of `size` items is at k, once the first `count` have gone to the end.
-pub spec fn rotated_from(k: Int, count: Int, size: Int) -> Int {
-  if k + count < size { k + count } else { k + count - size }
-}
-
-// Moves the last `count` items down to the start. Each sends the gap's first item to its end.
-pub fn swap_down<T>(edit items: [T], count: Size) {
-  spec holes = items.size - count
-  require count <= items.size
-  claim identical(items[..count], (old items)[items.size - count..])
-  claim every k in count..items.size {
-    identical(items[k], (old items)[rotated_from(k - count, count % holes, holes)])
-  }
-
-  gap = items.size - count
-  for i in 0..count {
-    invariant every k in 0..i { identical(items[k], (old items)[k + gap]) }
-    invariant every k in i..i + gap {
-      identical(items[k], (old items)[rotated_from(k - i, i % gap, gap)])
-    }
-
-    invariant every k in i + gap..items.size { identical(items[k], (old items)[k]) }
-
-    items.prefetch(i + gap + 256)
-    items.swap(i, i + gap)
-  }
-}
-
-// Moves the first `count` items up to the end. Each sends the gap's last item to its start.
-pub fn swap_up<T>(edit items: [T], count: Size) {
-  spec holes = items.size - count
-  require count <= items.size
-  claim identical(items[items.size - count..], (old items)[..count])
-  claim every k in 0..holes {
-    identical(items[k], (old items)[count + rotated_from(k, holes - count % holes, holes)])
-  }
-
-  gap = items.size - count
-  for i in reverse 0..count {
-    invariant every k in i + gap..items.size { identical(items[k], (old items)[k - gap]) }
-    invariant every k in i..i + gap {
-      identical(items[k], (old items)[count + rotated_from(k - i, gap - (count - i) % gap, gap)])
-    }
-
-    invariant every k in 0..i { identical(items[k], (old items)[k]) }
-
-    // Swaps take long enough for the next block to be fetched meanwhile.
-    cache.look_ahead(items, i, 8192)
-    items.swap(i, i + gap)
   }
 }

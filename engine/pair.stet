@@ -4,8 +4,8 @@ part proofs/pair
 
 import ./gallop
 import ./keeping { cut, have_crossed, is_same }
-import ./moves
 import ./ranking { are_runs, is_order, is_run, simply_sorted }
+import ./swaps
 
 // The runs `start..middle` and `middle..end` of a slice, which are waiting to be merged.
 pub data Pair { start: Size, middle: Size, end: Size } where start <= middle <= end
@@ -105,7 +105,7 @@ pub fn Pair.cross<T>(self, edit items: [T], count: Size) {
   require @end <= items.size, count <= @shorter()
   claim have_crossed(items, old items, @middle, count) and is_permutation(items, old items)
 
-  moves.swap_all(edit items[@middle - count..@middle], edit items[@middle..@middle + count])
+  swaps.swap_all(edit items[@middle - count..@middle], edit items[@middle..@middle + count])
   proof keeping.crossing_reorders(items, old items, @middle, count)
 }
 

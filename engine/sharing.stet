@@ -16,6 +16,7 @@ import ./ranking {
 import ./schedule
 import ./sweep
 import ./tuning { Tuning }
+import ./swaps
 
 pub fn sort<T: Copy + Owned, E>(
   mover: any Mover<T>,
@@ -386,6 +387,6 @@ fn swap_all<T: Owned>(edit one: [T], edit other: [T], at_once: Size) {
       }
     }
 
-    moves.swap_all(edit one.chunk_up_to(k, at_once), edit other.chunk_up_to(k, at_once))
+    swaps.swap_all(edit one.chunk_up_to(k, at_once), edit other.chunk_up_to(k, at_once))
   })
 }

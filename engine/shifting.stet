@@ -11,8 +11,8 @@ import ./numbers { are_below, fewer_are_misplaced, misplaced, names_each_once }
 import ./holes { Holes, is_rotated }
 import ./keeping { differs_within }
 import ./listing { below, rising_rows_spread }
-import ./moves { rotated_from }
 import ./plan { Block, Plan, end_of, turns_give_goals, unlisted_goal }
+import ./swaps { rotated_from }
 
 // Says that each row of `was` is now where the plan sends it.
 pub spec fn is_carried_out<T>(plan: Plan, now: [T], was: [T]) -> Bool {
@@ -65,7 +65,7 @@ fn slide_down<T>(
     spec was = (items, holes.list())
     (count, gap) = (block.end - block.start, block.start - block.to)
     prove block.to == plan.goal(block.start)
-    moves.swap_down(edit items[block.to..block.end], count)
+    swaps.swap_down(edit items[block.to..block.end], count)
     holes.rotate_left(ahead - gap, ahead, count % gap)
     proof one_more_slides_down(plan, block, items, was.0, old items)
     proof sliding_down_tracks_holes(plan, block, count % gap, (items, holes.list()), was, records)
@@ -98,7 +98,7 @@ fn slide_up<T>(
     spec was = (items, holes.list())
     (count, gap) = (block.end - block.start, block.to - block.start)
     prove block.to + count - 1 == plan.goal(block.end - 1)
-    moves.swap_up(edit items[block.start..block.to + count], count)
+    swaps.swap_up(edit items[block.start..block.to + count], count)
     holes.rotate_right(ahead, ahead + gap, count % gap)
     proof one_more_slides_up(plan, block, items, was.0, old items)
     proof sliding_up_tracks_holes(

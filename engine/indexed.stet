@@ -15,7 +15,14 @@ import ./schedule
 import ./tuning { Tuning }
 
 // A larger slice is worth the copies, since reaching its items by their indexes would be slower.
+// README.md promises this size to users.
 pub const most_items = 16_384
+
+// Sorting more indexes than a block holds could take a sweep, and so over 3 bytes for each item.
+claim most_items <= lanes.capacity
+
+// `sort_parallel` only comes here with a slice that's too small for two threads.
+claim Tuning.for_size(most_items).parts(most_items, threads: 2) <= 1
 
 pub fn sort<T, E>(edit items: [T], tuning: Tuning, before: fn(T, T) -> Bool fails E) fails E {
   require items.size <= most_items
@@ -93,6 +100,8 @@ fn gather<T>(edit items: [T], take sources: List<Index>) {
     spec was = (items, sources)
     var source = sources[at]
     if source != at {
+      // This is really `while source < at`. Keep the count, which is how a release of a program
+      // that says `must terminate` sees that it ends.
       for steps in 0..at {
         invariant if are_sound {
           source >= steps and led_to(sources, source, at) == led_to(sources, sources[at], at)

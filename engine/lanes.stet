@@ -9,6 +9,8 @@ import ./gallop
 import ./keeping { Cut, Snapshot, cut, fills, is_same, is_stretch }
 import ./ranking { are_all_runs, each_sorted }
 
+// The most items that are sorted by their indexes at once. An Index has to reach twice this, for a
+// block of strays and the run's head, and `bounds.Depth` has to reach its binary logarithm.
 pub const capacity = 16_384
 pub type Index = u16
 pub type Indexes = [Index; capacity]
@@ -206,7 +208,8 @@ fn run<T, E>(
   proof lanes_start(lanes, merges, to, from)
   proof lanes_start_right(lanes, merges, to, items, seen, goal, before)
 
-  // Each round but the last takes at least one index.
+  // It's the `break` that ends this, since each round but the last takes an index. Keep the count,
+  // which is how a release of a program that says `must terminate` sees that it ends.
   indexes = lanes.sum(lane => lane.size())
   for round in 0..indexes + 1 {
     invariant are_going(lanes, merges, to, old to, from)

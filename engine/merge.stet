@@ -26,6 +26,9 @@ pub fn Merger.new(capacity: Size, min_gallop: Streak) -> Merger<T> {
 
 pub type Streak = Int where it >= 1
 
+// How many wins in a row first make a merge gallop.
+pub const usual_min_gallop = 7
+
 // A merge starts to gallop once one side has won `streak` times in a row, and goes on while that
 // finds stretches of at least `min_gallop` items.
 type Pace { min_gallop: Streak, streak: Streak }

@@ -139,6 +139,8 @@ pub fn Order.apply<T>(edit self, edit items: [T]) {
     invariant is_permutation(items, old items)
     invariant is_in_cycle(items, old items, @indexes, sources, start, start)
 
+    // It's the `break` that ends this, since no cycle is longer than the slice. Keep the count,
+    // which is how a release of a program that says `must terminate` sees that it ends.
     var at = start
     for swaps in 0..items.size + 1 {
       invariant is_permutation(items, old items) and start <= at < items.size

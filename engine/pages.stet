@@ -240,7 +240,7 @@ fn merge_heads<T, E>(
 
   claim terminates
 
-  var merger = Merger<Head<T>>.new(heads.size / 2, 7)
+  var merger = Merger<Head<T>>.new(heads.size / 2, merge.usual_min_gallop)
   merge_in_pairs(edit merger, edit heads, bounds, before)
   proof ranking.run_stays(heads, before)
   proof if is_order(before) { ranking.sorting_ranks(old heads, head => head.page, before) }

@@ -166,6 +166,8 @@ pub fn Plan.blocks(self) -> List<Block> {
     decreases @size - start + @new_places.size - new_ahead
 
     next_listed = if old_ahead < @listed.size { @listed[old_ahead] } else { @size }
+
+    // `start` never passes it, but with `==` a release couldn't see that the loop ends.
     if start >= next_listed {
       proof turns_give_goals(self)
       blocks.push(Block {

@@ -131,6 +131,9 @@ fn swap_to_goals<T>(
   claim are_unlisted_same(plan, items, old items)
 
   proof listed_goals_are_free(plan)
+
+  // It's the `return` that ends this, since each pass but the last puts a row at its goal. Keep the
+  // count, which is how a release of a program that says `must terminate` sees that it ends.
   for passes in 0..turns.size + 1 {
     invariant are_in_holes(items, turns, records, goals)
     invariant are_unlisted_same(plan, items, old items)

@@ -39,8 +39,10 @@ fn ends_in_order<T, E>(items: [T], count: Size, before: fn(T, T) -> Bool fails E
 const most_levels = 170
 type Levels = Int where 0 <= it <= most_levels
 
-// Sorts a stretch of any size, as equal runs that are then merged in one sweep. It never
-// recurses through more than `levels`.
+// Sorts a stretch of any size, as equal runs that are then merged in one sweep.
+//
+// `levels` never runs out, and decides nothing. Keep it and its range, which are how a release of a
+// program that says `must terminate` sees that the recursion ends, and how deep it can go.
 pub fn sort<T, E>(
   edit order: Order,
   edit items: [T],

@@ -45,7 +45,8 @@ pub fn extend<T: Copy, E>(
   far = start + tuning.most_passed
   if start > 0 and far < items.size and before(items[far], items[start - 1]) { return found }
 
-  // Each block adds at least one item to the run.
+  // Each block adds at least one item to the run, so this is really `while start > 0`. Keep the
+  // count, which is how a release of a program that says `must terminate` sees that it ends.
   for _ in 0..items.size - found {
     invariant 0 <= start <= items.size - found and is_permutation(items, old items)
     invariant if has_run {

@@ -87,7 +87,8 @@ pub fn merge_runs<T, E>(
   proof only_first_counts(held, layout.runs())
   proof sweep_starts(items, layout, turns, held, before)
 
-  // Each window but the last takes at least one fresh page.
+  // It's the `break` that ends this, since each window but the last takes a fresh page. Keep the
+  // count, which is how a release of a program that says `must terminate` sees that it ends.
   for windows in 0..layout.pages() + 1 {
     invariant queue.layout == layout and queue.pages == turns and queue.keeps(items, original)
     invariant is_permutation(items, original)
@@ -239,7 +240,7 @@ fn advance<T, E>(
     groups,
     held,
     layout,
-    proof_only((snapshot, queue, first, old held)),
+    proof_only(Progress { original: snapshot, queue, first_fresh: first, was_held: old held }),
     before,
   )
   proof pages.still_keeps(queue, items, old items, original)
@@ -318,9 +319,9 @@ fn hold_back<T, E>(
   held
 }
 
-// The slice as it first was, the queue, the window's first fresh turn, and what it began by
-// holding.
-type Progress<T> = (Snapshot<T>, Queue, Size, PerRun)
+// How far the sweep has got, which only its proof needs. `first_fresh` is the turn of the window's
+// first fresh page, and `was_held` is what each run held as the window began.
+data Progress<T> { original: Snapshot<T>, queue: Queue, first_fresh: Size, was_held: PerRun }
 
 // Puts the ready items at the start of the window, in order, and counts them. The others follow,
 // run by run.
@@ -333,9 +334,9 @@ fn merge_ready<T, E>(
   progress: ProofOnly<Progress<T>>,
   before: fn(T, T) -> Bool fails E,
 ) -> Size fails E {
-  spec original = progress.0.items
-  spec starts = starts_of(layout, progress.1.pages, progress.2, progress.3)
-  spec ends = starts_of(layout, progress.1.pages, progress.1.fetched, held)
+  spec original = progress.original.items
+  spec starts = starts_of(layout, progress.queue.pages, progress.first_fresh, progress.was_held)
+  spec ends = starts_of(layout, progress.queue.pages, progress.queue.fetched, held)
   spec stretches = (original, starts, ends)
   spec runs = layout.runs()
   spec is_sound = show_stretches((old window, old order.spare, groups), original, starts, runs)

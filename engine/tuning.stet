@@ -7,7 +7,7 @@ import ./order { PieceSize }
 pub data Tuning {
   // A shorter run than this is extended by insertion.
   min_run: Size where it >= 1,
-  min_gallop: Streak = 7,
+  min_gallop: Streak = merge.usual_min_gallop,
 
   // The most items that scratch space holds, if that's no more than half of them.
   scratch: Size where it >= 1 = 8192,
@@ -34,7 +34,8 @@ pub data Tuning {
   // Strays are inserted in a span of up to this many item by item, and in a longer one by search.
   short_span: Size = 100,
 
-  // It isn't worth a thread to sort or merge fewer items than this.
+  // It isn't worth a thread to sort or merge fewer items than this. It needn't equal
+  // `lanes.capacity` or `indexed.most_items`, but two shares have to be more than the latter.
   least_share: Size where it >= 1 = 16_384,
 }
 

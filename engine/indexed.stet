@@ -30,8 +30,8 @@ pub fn sort<T, E>(edit items: [T], tuning: Tuning, before: fn(T, T) -> Bool fail
   claim if succeeds and is_order(before) { identical(items, simply_sorted(old items, before)) }
   claim terminates
 
-  found = runs.start_sort(Swapping<T> {}, edit items, tuning.min_run, before)
-  if found < items.size { sort_by_index(edit items, found, tuning, before) }
+  found = runs.start_sort(Swapping<T> {}, edit items, tuning.min_run, before) else return
+  sort_by_index(edit items, found, tuning, before)
 }
 
 // The last `found` items are a run already.

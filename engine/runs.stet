@@ -9,21 +9,21 @@ import ./keeping
 import ./moves { Mover }
 import ./ranking { ends_in_run, is_order, is_run, simply_sorted, sorts_alike }
 
-// Every sort starts here, and a slice of up to `min_run` items needs nothing more. Returns the size
-// of the run at the end of `items`, which is all of them if there's nothing to merge.
+// Every sort starts here. Returns the size of the run at the end of `items`, or none if they're now
+// all in order, as up to `min_run` of them always are.
 pub inline fn start_sort<T, E>(
   mover: any Mover<T>,
   edit items: [T],
   min_run: Size,
   before: fn(T, T) -> Bool fails E,
-) -> Size fails E {
-  claim if succeeds { result <= items.size }
+) -> Size? fails E {
+  claim if succeeds and result is some(found) { found < items.size }
   claim is_permutation(items, old items)
-  claim if succeeds and is_order(before) {
-    ends_in_run(items, result, before) and sorts_alike(items, old items, before)
+  claim if succeeds and is_order(before) and result is some(found) {
+    ends_in_run(items, found, before) and sorts_alike(items, old items, before)
   }
 
-  claim if succeeds and is_order(before) and result == items.size {
+  claim if succeeds and is_order(before) and result is none {
     identical(items, simply_sorted(old items, before))
   }
 
@@ -31,12 +31,11 @@ pub inline fn start_sort<T, E>(
 
   found = find(edit items, before)
   proof ranking.run_stays(items, before)
-  if found == items.size or items.size > min_run { return found }
+  if found == items.size { return none }
+  if items.size > min_run { return found }
 
   extend(mover, edit items, found, before)
-  proof ranking.sorting_is_stable(old items, before)
-  proof ranking.run_stays(items, before)
-  items.size
+  none
 }
 
 // Returns the size of the run at the end of `items`, after reversing it if it descends.

@@ -30,8 +30,8 @@ pub fn sort<T: Copy, E>(
   claim if succeeds and is_order(before) { identical(items, simply_sorted(old items, before)) }
   claim terminates
 
-  found = runs.start_sort(mover, edit items, tuning.min_run, before)
-  if found < items.size { merge_runs(mover, edit items, found, tuning, before) }
+  found = runs.start_sort(mover, edit items, tuning.min_run, before) else return
+  merge_runs(mover, edit items, found, tuning, before)
 }
 
 // A run that's waiting to be merged, and the power of the boundary at its start.

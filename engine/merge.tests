@@ -1,11 +1,10 @@
+import /tests/unreliable { Answers }
 import ./moves { Copying, Swapping }
 
 // Each item is a key and a label, and only the keys are compared.
 type Item = (Int, Int)
 type Key = Int where 0 <= it < 8
 type Keys = List<Key> where it.size >= 1
-
-data GaveUp {}
 
 fn labeled(keys: [Int]) -> List<Item> { List.filled_by(keys.size, i => (keys[i], i)) }
 
@@ -60,20 +59,14 @@ test "runs that are longer than the scratch space are merged too" (left: Keys, r
   expect items == expected and merger.scratch.size <= merger.capacity
 }
 
-// The answers are the bits of a number. Its highest one marks where the comparison fails.
 fn keeps_every_item(mover: any Mover<Item>) {
   original = labeled([0; 8])
   (capacity, min_gallop) = each((4, 1), (4, 2), (4, 7), (1, 7))
   for middle in 1..8 {
-    for answers in 1..1 << 13 {
-      var items = copy original, merger = Merger<Item>.new(capacity, min_gallop), rest = answers
-      merger.merge(mover, edit items, middle, (_, _) => {
-        if rest == 1 { fail GaveUp {} }
-        answer = rest & 1 == 1
-        rest >>= 1
-        answer
-      }) catch _ {}
-
+    for bits in 1..1 << 13 {
+      var items = copy original, merger = Merger<Item>.new(capacity, min_gallop)
+      var answers = Answers { bits }
+      merger.merge(mover, edit items, middle, (_, _) => answers.next()) catch _ {}
       expect items.sorted() == original
     }
   }

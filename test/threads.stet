@@ -3,6 +3,7 @@
 
 import powersort
 import /demo/league { Round }
+import /tests/unreliable { draw_for }
 
 const players = 200_000
 
@@ -35,7 +36,7 @@ data GaveUp { why: Text }
 
 // A parallel comparison is pure, so whether it misbehaves depends only on the two records.
 fn Trouble.compare(self, a: Entry, b: Entry) -> Bool fails GaveUp {
-  draw = (Int(a.rank) * 7919 + Int(b.rank) * 104_729) % 1_000_003
+  draw = draw_for(a.rank, b.rank) % 1_000_003
 
   // Records from different parts only meet once each part is sorted.
   is_merging = a.part != b.part

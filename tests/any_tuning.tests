@@ -2,15 +2,12 @@
 // blocks, as a few million would be.
 
 import random { Rng }
-import /engine/indexed
 import /engine/moves { Copying, Swapping }
-import /engine/schedule
 import /engine/sharing
 import /engine/tuning { Tuning }
 import ./model { Standing, after_a_round, has_same_records, is_ahead, patchwork, simply_sorted }
-
-data GaveUp {}
-type Way = copying | swapping | by_index
+import ./unreliable { GaveUp, Judge }
+import ./ways { Way }
 
 fn any_tuning(edit rng: Rng) -> Tuning {
   Tuning {
@@ -33,11 +30,7 @@ fn sort<E>(seed: Int, edit table: [Standing], before: fn(Standing, Standing) -> 
     fails E {
   var rng = random.stream(seed, 1)
   tuning = any_tuning(edit rng)
-  match Way.all[rng.below(Way.all.size)] {
-    :copying => schedule.sort(Copying<Standing> {}, edit table, tuning, before)
-    :swapping => schedule.sort(Swapping<Standing> {}, edit table, tuning, before)
-    :by_index => indexed.sort(edit table, tuning, before)
-  }
+  Way.all[rng.below(Way.all.size)].sort(edit table, tuning, before)
 }
 
 fn sort_in_parts<E>(
@@ -118,13 +111,12 @@ test "a sort that's shared between threads gives the same result" (seed: Int) {
 test "a shared sort loses no record to a comparison that lies or fails" (seed: Int) {
   original = any_table(seed)
   var table = copy original, rng = random.stream(seed, 2)
-  (lie_odds, failure_odds) = ([1, 2, 10, 1000][rng.below(4)], rng.between(1, 5000))
-  sort_in_parts(seed, edit table, (a, b) => {
-    draw = a.place * 7919 + b.place * 104_729 + 1
-    if draw % failure_odds == 0 { fail GaveUp {} }
-    is_ahead(a, b) != (draw % lie_odds == 0)
-  }) catch _ {}
-
+  judge = Judge { lie_odds: [1, 2, 10, 1000][rng.below(4)], failure_odds: rng.between(1, 5000) }
+  sort_in_parts(
+    seed,
+    edit table,
+    (a, b) => judge.answer(is_ahead(a, b), a.place, b.place),
+  ) catch _ {}
   expect has_same_records(table, original)
 }
 

@@ -5,12 +5,12 @@ import powersort
 import random
 import sim
 import ./model { Standing, after_a_round, is_ahead, patchwork, shuffled }
+import ./unreliable { GaveUp, Judge }
 
 // This is README.md's limit, and isn't taken from the code.
 const most_without_copies = 16_384
 
 data Team { standing: Standing, answers: List<Int> }
-data GaveUp {}
 
 fn teams(table: [Standing], answers: Size) -> List<Team> {
   table.map(standing => Team { standing, answers: List.filled(answers, standing.place) })
@@ -24,25 +24,20 @@ fn expect_no_copies<E>(table: [Standing], call: fn(edit [Team]) fails E) {
   expect owning.sorted_by(team => team.standing.place) == teams(table, 3)
 }
 
-// A comparison that lies about one pair in `lie_odds`, and fails on one in `failure_odds`.
-data Judge { lie_odds: Int, failure_odds: Int }
-
 fn any_judge() -> Judge {
   no_chance = Int.max_value()
   Judge { lie_odds: each(no_chance, 100, 2), failure_odds: each(no_chance, 1009) }
 }
 
-fn Judge.compare(self, a: Team, b: Team) -> Bool fails GaveUp {
-  draw = a.standing.place * 7919 + b.standing.place * 104_729 + 1
-  if draw % @failure_odds == 0 { fail GaveUp {} }
-  is_ahead(a.standing, b.standing) != (draw % @lie_odds == 0)
+fn compare(judge: Judge, a: Team, b: Team) -> Bool fails GaveUp {
+  judge.answer(is_ahead(a.standing, b.standing), a.standing.place, b.standing.place)
 }
 
 fn expect_sorts_without_copies(table: [Standing], threads: Size) {
   judge = any_judge()
-  expect_no_copies(table, (edit rows) => powersort.sort(edit rows, (a, b) => judge.compare(a, b)))
+  expect_no_copies(table, (edit rows) => powersort.sort(edit rows, (a, b) => compare(judge, a, b)))
   expect_no_copies(table, (edit rows) => {
-    powersort.sort_parallel(edit rows, (a, b) => judge.compare(a, b), threads)
+    powersort.sort_parallel(edit rows, (a, b) => compare(judge, a, b), threads)
   })
 }
 
@@ -68,7 +63,7 @@ test "a refresh copies nothing that a row owns, whatever it's told" (seed: Int) 
   (changed, left) = (all.filter(_ => rng.chance(changes)), all.filter(_ => rng.chance(leavers)))
   judge = any_judge()
   expect_no_copies(table, (edit rows) => {
-    _ = powersort.refresh(edit rows, (a, b) => judge.compare(a, b), changed, left)
+    _ = powersort.refresh(edit rows, (a, b) => compare(judge, a, b), changed, left)
   })
 }
 

@@ -6,29 +6,9 @@ import sim
 import ./model {
   Standing, after_a_round, has_same_records, is_ahead, patchwork, shuffled, simply_sorted, table_of,
 }
+import ./ways { Call }
 
 data GaveUp { after: Int }
-
-type Call = sort | sort_plain
-
-fn Call.run<E>(self, edit table: [Standing], before: fn(Standing, Standing) -> Bool fails E)
-    fails E {
-  match self {
-    :sort => powersort.sort(edit table, before)
-    :sort_plain => powersort.sort_plain(edit table, before)
-  }
-}
-
-fn Call.run_parallel<E>(
-  self,
-  edit table: [Standing],
-  before: pure fn(Standing, Standing) -> Bool fails E,
-) fails E {
-  match self {
-    :sort => powersort.sort_parallel(edit table, before)
-    :sort_plain => powersort.sort_plain_parallel(edit table, before)
-  }
-}
 
 fn comparisons(call: Call, edit table: [Standing]) -> Int {
   var count = 0

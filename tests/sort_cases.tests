@@ -3,7 +3,7 @@
 import powersort
 import sim
 import ./model { is_ahead, table_of }
-import ./ways { Sort }
+import ./ways { Call }
 
 data Player { name: Text, points: Int, seconds: Int }
 
@@ -28,7 +28,13 @@ test "ties keep their order on each side of the limits for indexes and for threa
   (size, last) = each((16_384, 16_383), (16_385, 16_383), (32_767, 32_766), (32_768, 32_766))
   rows = List.filled_by(size, row => row)
   var table = table_of(rows.map(row => row % 3))
-  each(Sort.all).run(edit table, is_ahead, threads: each(1, 2))
+  call = each(Call.all)
+  if each(false, true) {
+    call.run_parallel(edit table, is_ahead, threads: each(1, 2))
+  } else {
+    call.run(edit table, is_ahead)
+  }
+
   expect table.map(record => record.place)
     == [2, 1, 0].flat_map(points => rows.filter(row => row % 3 == points))
   expect table[size - 1].place == last
@@ -36,8 +42,16 @@ test "ties keep their order on each side of the limits for indexes and for threa
 
 test "a tiny table that's out of order is sorted with no memory" {
   var table = table_of(List.filled_by(32, row => 7 * row % 11))
-  sort = each(Sort.all)
-  expect sim.bytes_allocated(() => sort.run(edit table, is_ahead)) == 0
+  (call, is_parallel) = (each(Call.all), each(false, true))
+  allocated = sim.bytes_allocated(() => {
+    if is_parallel {
+      call.run_parallel(edit table, is_ahead)
+    } else {
+      call.run(edit table, is_ahead)
+    }
+  })
+
+  expect allocated == 0
   rows = table.map(record => record.place)
   expect rows[..3] == [3, 14, 25] and rows[29..] == [0, 11, 22]
 }

@@ -1,8 +1,7 @@
-// Checks a refresh against a slow model, and checks what it costs.
+// Checks a refresh against a slow model, and counts its comparisons.
 
 import powersort { Move, Report, Stretch }
 import random
-import sim
 import ./model { Standing, has_same_records, is_ahead, shuffled, simply_sorted, table_of }
 
 data GaveUp { after: Int }
@@ -175,40 +174,10 @@ test "part of a list of borrowed text can be refreshed" {
   expect words.join(" ") == "z a b c a" and report.moves == [Move { from: 0, to: 2, rank: 3 }]
 }
 
-// The last row goes to the top, and the first two leave.
-fn bytes_for_three_rows(size: Size) -> Int {
-  var table = table_of(List.filled_by(size, place => if place == size - 1 { 1 } else { -place }))
-  sim.bytes_allocated(() => _ = powersort.refresh(edit table, is_ahead, [size - 1], [0, 1]))
-}
+unique type Trophy { points: Int }
 
-test "memory doesn't grow with the table, though every row shifts" {
-  expect bytes_for_three_rows(50_000) == bytes_for_three_rows(50)
-}
-
-// The first rows leave, and the next ones drop to the bottom.
-fn bytes_for_lists(size: Size, changes: Size, leavers: Size) -> Int {
-  changed = List.filled_by(changes, k => leavers + k)
-  left = List.filled_by(leavers, row => row)
-  var table = table_of(List.filled_by(size, place => -place))
-  for row in changed { table[row].points = -size }
-  sim.bytes_allocated(() => _ = powersort.refresh(edit table, is_ahead, changed, left))
-}
-
-test "memory doesn't grow with the table, whether the lists are empty or long" {
-  (changes, leavers) = (each(0, 1, 200), each(0, 1, 200))
-  expect bytes_for_lists(20_000, changes, leavers) == bytes_for_lists(1000, changes, leavers)
-}
-
-test "scratch space holds at most half of the records, however many have changed or left" {
-  // One name outweighs all of the refresh's numbers.
-  (size, name_bytes) = (each(100, 101), 100_000)
-  listed = List.filled_by(each(1, 50, 51, size), row => row)
-  leavers = each(0, listed.size / 2, listed.size)
-  (changed, left) = (listed[leavers..], listed[..leavers])
-  var table = shuffled(size).map(standing => (standing, "n".repeat(name_bytes)))
-  allocated = sim.bytes_allocated(() => {
-    _ = powersort.refresh(edit table, (a, b) => is_ahead(a.0, b.0), changed, left)
-  })
-
-  expect allocated / name_bytes <= min(listed.size, size / 2)
+test "rows that can't be copied can be refreshed" {
+  var table = List.filled_by(4, k => Trophy { points: [9, 1, 7, 8][k] })
+  _ = powersort.refresh(edit table, (a, b) => a.points > b.points, changed: [1, 3], left: [0])
+  expect table.map(trophy => trophy.points) == [8, 7, 1, 9]
 }

@@ -2,7 +2,6 @@
 
 import powersort
 import random
-import sim
 import ./model {
   Standing, after_a_round, has_same_records, is_ahead, patchwork, shuffled, simply_sorted, table_of,
 }
@@ -110,13 +109,12 @@ test "a failure at any comparison is passed on, and loses no record" {
   }
 }
 
-test "sorted, tied or strictly reversed input takes one pass and no memory" {
+test "sorted, tied or strictly reversed input takes one pass" {
   call = each(Call.all)
   size = each(0, 1, 2, 31, 33, 5000)
   step = each(-1, 0, 1)
-  var table = table_of(List.filled_by(size, i => i * step)), count = 0
-  expect sim.bytes_allocated(() => count = comparisons(call, edit table)) == 0
-  expect count == max(size - 1, 0)
+  var table = table_of(List.filled_by(size, i => i * step))
+  expect comparisons(call, edit table) == max(size - 1, 0)
   expect table.is_sorted_by(record => (-record.points, record.place))
 }
 

@@ -1,7 +1,6 @@
-// The owner's cases for the sorts.
+// The owner's cases for the sorts. Those about memory are in memory.tests.
 
 import powersort
-import sim
 import ./model { is_ahead, table_of }
 import ./ways { Call }
 
@@ -38,20 +37,4 @@ test "ties keep their order on each side of the limits for indexes and for threa
   expect table.map(record => record.place)
     == [2, 1, 0].flat_map(points => rows.filter(row => row % 3 == points))
   expect table[size - 1].place == last
-}
-
-test "a tiny table that's out of order is sorted with no memory" {
-  var table = table_of(List.filled_by(32, row => 7 * row % 11))
-  (call, is_parallel) = (each(Call.all), each(false, true))
-  allocated = sim.bytes_allocated(() => {
-    if is_parallel {
-      call.run_parallel(edit table, is_ahead)
-    } else {
-      call.run(edit table, is_ahead)
-    }
-  })
-
-  expect allocated == 0
-  rows = table.map(record => record.place)
-  expect rows[..3] == [3, 14, 25] and rows[29..] == [0, 11, 22]
 }

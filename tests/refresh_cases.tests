@@ -28,7 +28,7 @@ fn new_positions(report: Report, size: Size) -> List<Int> {
   List.filled_by(size, row => report.new_position(row) else panic("the table has this row"))
 }
 
-test "a gain into a tie" {
+test "a row that gains its way into a tie goes after it, and shares its rank" {
   var table = players([90, 80, 70, 60, 80, 40])
   report = powersort.refresh(edit table, is_ahead, changed: [4], left: [])
   expect names(table) == "ABECDF" and report.staying == 6
@@ -38,20 +38,20 @@ test "a gain into a tie" {
   expect report.stretches == [Stretch { first: 2, last: 4 }]
 }
 
-test "just below a tie" {
+test "a row just below a tie is ranked after all of its rows" {
   var table = players([90, 80, 80, 60, 75])
   report = powersort.refresh(edit table, is_ahead, changed: [4], left: [])
   expect names(table) == "ABCED" and report.moves == [Move { from: 4, to: 3, rank: 4 }]
 }
 
-test "joint leaders" {
+test "joint leaders are all ranked 1" {
   var table = players([90, 80, 90, 70, 90])
   report = powersort.refresh(edit table, is_ahead, changed: [2, 4], left: [])
   expect names(table) == "ACEBD"
   expect moves(report) == [(2, 1), (4, 2)] and ranks(report) == [1, 1]
 }
 
-test "two changed rows that tie only with each other" {
+test "two changed rows that tie only with each other share a rank" {
   var table = players([90, 60, 75, 50, 75])
   report = powersort.refresh(edit table, is_ahead, changed: [2, 4], left: [])
   expect names(table) == "ACEBD"
@@ -66,13 +66,13 @@ test "rows that a tie-break separates don't share a rank" {
   expect moves(report) == [(3, 2), (4, 3)] and ranks(report) == [2, 4]
 }
 
-test "a league of one" {
+test "the only player is ranked 1, with no comparison" {
   var table = players([10])
   report = powersort.refresh(edit table, must_not_compare, changed: [0], left: [])
   expect report.moves == [Move { from: 0, to: 0, rank: 1 }]
 }
 
-test "a penalty into a tie, a repeat, and a changed row that keeps its place" {
+test "each changed row has one move, even if it's listed twice or keeps its position" {
   var table = players([70, 80, 70, 60, 50, 55])
   report = powersort.refresh(edit table, is_ahead, changed: [5, 0, 5, 3], left: [])
   expect names(table) == "BACDFE"
@@ -80,7 +80,7 @@ test "a penalty into a tie, a repeat, and a changed row that keeps its place" {
   expect stretches(report) == [(0, 1), (4, 5)]
 }
 
-test "a newcomer and two leavers" {
+test "leavers go after a newcomer, in their earlier order, and are never compared" {
   var table = players([90, 80, 70, 95, 50, 70]), seen = ""
   report = powersort.refresh(
     edit table,
@@ -137,7 +137,7 @@ fn expect_no_change(points: [Int], left: [Int], staying: Int) {
   expect report.moves.is_empty() and report.stretches.is_empty()
 }
 
-test "nothing to compare" {
+test "with no changed row, nothing is compared" {
   expect_no_change([10, 50, 90], left: [], staying: 3)
   expect_no_change([10, 50, 90], left: [2, 0, 1], staying: 0)
   expect_no_change([], left: [], staying: 0)
@@ -186,7 +186,7 @@ test "a caller can tell a refusal from a failed comparison" {
   expect what_went_wrong([1]) == "gave up"
 }
 
-test "a comparison that lies" {
+test "a comparison that lies still gets a true report, with the leavers last" {
   original = players([90, 80, 70, 95, 50, 70])
   var table = copy original
   report = powersort.refresh(edit table, (_, _) => true, changed: [3, 5], left: [3, 1])

@@ -87,7 +87,7 @@ test "the rows that stay come out as a simple stable sort leaves them, with true
   drawn_round(seed, 150).expect_order_and_ranks()
 }
 
-test "every table of up to five rows with three scores, with each row unlisted, changed or gone" {
+test "the rules hold for all rounds of up to five rows, each unlisted, changed or gone" {
   size = each(0..=5)
   rows = List.filled_by(size, row => row)
   for digits in 0..Int(9).pow(size) {

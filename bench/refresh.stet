@@ -2,18 +2,13 @@
 
 import powersort
 import random
+import /demo/columns { Columns }
 import /demo/league { Standing, is_ahead }
+import ./names { has_more_points, named }
 
 const players = 4_000_000
 const most_points = 500
-
-data Named { name: Text, points: Int }
-
-fn named(standing: Standing) -> Named {
-  Named { name: "player number {standing.player}", points: standing.points }
-}
-
-fn has_more_points(a: Named, b: Named) -> Bool { a.points > b.points }
+const layout = Columns {}
 
 // The median of five runs, each on a fresh copy.
 fn time<T: Copy + Equal, E>(unsorted: [T], expected: [T], work: fn(edit [T]) fails E) -> Text
@@ -30,16 +25,12 @@ fn time<T: Copy + Equal, E>(unsorted: [T], expected: [T], work: fn(edit [T]) fai
   (times.sorted()[2].float_seconds() * 1000.0).to_fixed(2)
 }
 
-fn print_row(title: Str, cells: [Text]) {
-  Console.print(title.pad_end(24) + cells.map(cell => cell.pad_start(12)).join(""))
-}
-
 fn time_round(sorted: [Standing], changed: [Int], title: Str, sign: Int) {
   var plain = copy sorted, rng = random.new(2027)
   for row in changed { plain[row].points += sign * rng.between(1, most_points) }
   plain_sorted = plain.sorted_by(standing => -standing.points)
   (owning, owning_sorted) = (plain.map(named), plain_sorted.map(named))
-  print_row("{title} for {changed.size.with_commas()}", [
+  layout.print_row("{title} for {changed.size.with_commas()}", [
     time(
       plain,
       plain_sorted,
@@ -59,8 +50,8 @@ fn main() {
   sorted = league.table_after(:rest, players)
   var rows = List.filled_by(players, row => row), rng = random.new(2027)
   rng.shuffle(edit rows)
-  print_row("{players.with_commas()} players", ["plain", "", "with a name"])
-  print_row("", ["refresh", "sort_plain", "refresh", "sort"])
+  layout.print_row("{players.with_commas()} players", ["plain", "", "with a name"])
+  layout.print_row("", ["refresh", "sort_plain", "refresh", "sort"])
   for (title, sign) in [("Gains", 1), ("Penalties", -1)] {
     for count in [1, 40, 400, 4000, 40_000, 200_000, 1_000_000, players] {
       time_round(sorted, rows[..count], title, sign)

@@ -2,8 +2,10 @@
 
 import powersort
 import random { Rng }
+import /demo/columns { Columns }
 
 const records = 1_000_000
+const layout = Columns { title_width: 36 }
 
 data Entry { key: Int, place: Int }
 data Named { key: Int, name: Text }
@@ -49,10 +51,6 @@ fn time<T: Copy>(tables: [T], size: Size, sort: fn(edit [T])) -> Text {
   (best.float_seconds() * 1e9 / F64(tables.size)).to_fixed(1)
 }
 
-fn print_row(title: Str, cells: [Text]) {
-  Console.print(title.pad_end(36) + cells.map(cell => cell.pad_start(12)).join(""))
-}
-
 fn measure(shape: Shape, size: Size) {
   var rng = random.new(2027)
   plain = List.filled_by(records, place => {
@@ -60,14 +58,14 @@ fn measure(shape: Shape, size: Size) {
   })
 
   named = plain.map(entry => Named { key: entry.key, name: "player number {entry.place}" })
-  print_row("{shape.title}, {size.with_commas()}", [
+  layout.print_row("{shape.title}, {size.with_commas()}", [
     time(plain, size, (edit table) => powersort.sort_plain(edit table, (a, b) => a.key < b.key)),
     time(named, size, (edit table) => powersort.sort(edit table, (a, b) => a.key < b.key)),
   ])
 }
 
 fn main() {
-  print_row("", ["sort_plain", "sort, named"])
+  layout.print_row("", ["sort_plain", "sort, named"])
   for size in [2, 5, 20, 100, 1000, 10_000] {
     measure(:sorted, size)
     measure(:shuffled, size)

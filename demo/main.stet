@@ -1,9 +1,12 @@
-// Refreshes a made-up league table after several kinds of round, and shows how many comparisons
-// and how much time that takes beside an ordinary merge sort.
+// Sorts a made-up league table after several kinds of round, and shows how many comparisons and
+// how much time that takes beside an ordinary merge sort.
 
 import powersort
+import ./columns { Columns }
 import ./league { Round, Standing, is_ahead }
 import ./ordinary
+
+const layout = Columns { cell_width: 13 }
 
 type Sorter = ordinary | powersort
 
@@ -35,10 +38,6 @@ fn percent_saved(usual: Int, ours: Int) -> Text {
   if usual == 0 { "-" } else { "{(100.0 * F64(usual - ours) / F64(usual)).to_fixed(1)}%" }
 }
 
-fn print_row(title: Str, cells: [Text]) {
-  Console.print(title.pad_end(24) + cells.map(cell => cell.pad_start(13)).join(""))
-}
-
 fn players_wanted() -> Size? {
   match Env.args() {
     [] => 3_000_000
@@ -53,15 +52,15 @@ fn main() -> u8 {
     return 2
   }
 
-  print_row("{players.with_commas()} players", ["comparisons", "", "", "milliseconds"])
-  print_row("", ["merge sort", "powersort", "saved", "merge sort", "powersort"])
+  layout.print_row("{players.with_commas()} players", ["comparisons", "", "", "milliseconds"])
+  layout.print_row("", ["merge sort", "powersort", "saved", "merge sort", "powersort"])
   for round in Round.all {
     unsorted = league.table_after(round, players)
     usual = measure(:ordinary, unsorted)
     ours = measure(:powersort, unsorted)
     if ours.table != usual.table { panic("the two sorts disagree") }
 
-    print_row(round.title, [
+    layout.print_row(round.title, [
       usual.comparisons.with_commas(),
       ours.comparisons.with_commas(),
       percent_saved(usual.comparisons, ours.comparisons),

@@ -4,10 +4,10 @@
 
 pub module
 
-import ./engine/numbers { are_below }
 import ./engine/indexed
 import ./engine/listing { Listing, is_lowest_outside }
 import ./engine/moves { Copying, Swapping }
+import ./engine/numbers { are_below }
 import ./engine/plan
 import ./engine/ranking { is_order, is_stably_sorted, simply_sorted }
 import ./engine/refreshing { is_promise_kept, those_staying }

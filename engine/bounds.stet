@@ -1,8 +1,8 @@
 // Cuts some indexes into a power of two of pieces, which are then merged in pairs. At the deepest
 // level each piece is a run, and each level above that has half as many.
 
-import ./numbers { are_bounds, starts_with_bounds }
 import ./lanes { Place }
+import ./numbers { are_bounds, starts_with_bounds }
 
 // That's enough for each index to have a piece of its own.
 pub type Depth = Int where 0 <= it <= 14

@@ -6,9 +6,9 @@
 
 part proofs/indexed
 
-import ./numbers { first_are_below, names_each_once }
 import ./lanes { Index, picked }
 import ./moves { Copying, Swapping }
+import ./numbers { first_are_below, names_each_once }
 import ./ranking { ends_in_run, is_order, is_ranked, simply_sorted }
 import ./runs
 import ./schedule

@@ -3,10 +3,10 @@
 
 part proofs/lanes
 
-import ./numbers { first_are_below }
 import ./bounds { Bounds, Depth }
 import ./gallop
 import ./keeping { Cut, Snapshot, cut, fills, is_same, is_stretch }
+import ./numbers { first_are_below }
 import ./ranking { are_all_runs, each_sorted }
 
 // The most items that are sorted by their indexes at once. An Index has to reach twice this, for a

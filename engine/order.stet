@@ -7,10 +7,10 @@
 
 part proofs/order
 
-import ./numbers { fewer_are_misplaced, first_are_below, misplaced, names_each_once }
 import ./bounds { Bounds, Depth }
 import ./keeping { is_copy, is_same }
 import ./lanes { Index, Indexes, Place, picked, stand_for }
+import ./numbers { fewer_are_misplaced, first_are_below, misplaced, names_each_once }
 import ./ranking { are_all_runs, each_sorted, is_order, simply_sorted, sorts_alike }
 
 pub data Order { indexes: Indexes = [0; lanes.capacity], spare: Indexes = [0; lanes.capacity] }

@@ -3,11 +3,11 @@
 
 part proofs/pages
 
-import ./numbers { are_below, are_bounds, names_each_once, never_falls, starts_with_bounds }
 import ./keeping { Snapshot, differs_within, is_copy, is_same }
 import ./lanes
 import ./merge { Merger }
 import ./moves { Swapping }
+import ./numbers { are_below, are_bounds, names_each_once, never_falls, starts_with_bounds }
 import ./ranking { is_order, is_ranked, is_run, sorts_alike }
 
 // How many levels of merges make one run of them all.

@@ -7,9 +7,9 @@
 
 part proofs/placing
 
-import ./numbers { are_below, is_rising, never_falls }
 import ./gallop
 import ./listing { below }
+import ./numbers { are_below, is_rising, never_falls }
 import ./ranking { is_order }
 
 // Says that a stable sort puts one row ahead of another.

@@ -17,8 +17,8 @@
 
 part proofs/plan
 
-import ./numbers { are_below, is_rising, never_falls }
 import ./listing { below, count_below }
+import ./numbers { are_below, is_rising, never_falls }
 
 // `turns` has the turn of each of the `listed` rows, and `new_places` has each turn's new place.
 pub data Plan { size: Size, listed: List<Int>, turns: List<Int>, new_places: List<Int> }

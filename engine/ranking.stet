@@ -2,8 +2,8 @@
 
 part proofs/ranking
 
-import ./numbers { are_bounds }
 import ./keeping { Cut, are_cuts, differs_within, is_stretch }
+import ./numbers { are_bounds }
 
 // Says that a comparison never contradicts itself. No two items each come before the other, and if
 // `a` comes before `c`, then any `b` comes after `a` or before `c`.

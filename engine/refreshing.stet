@@ -3,13 +3,13 @@
 
 part proofs/refreshing
 
-import ./numbers { are_below, is_rising, never_falls }
 import ./listing { Listing, rising_rows_spread }
+import ./numbers { are_below, is_rising, never_falls }
 import ./placing {
   Placing, are_in_order, are_possible, beats, is_new_place, is_rank, old_places_of, precedes,
   unlisted_row,
 }
-import ./plan { Block, Plan, Stretch, never_touch, covers, unlisted_goal }
+import ./plan { Block, Plan, Stretch, covers, never_touch, unlisted_goal }
 import ./ranking { is_order, simply_sorted }
 import ./shifting { goals_of, is_carried_out }
 

@@ -5,18 +5,18 @@
 part proofs/sharing
 
 import parallel
-import ./numbers { are_bounds }
 import ./keeping { differs_within, have_crossed, is_same }
 import ./moves { Mover }
+import ./numbers { are_bounds }
 import ./order { Order }
 import ./pair as merges { Pair }
 import ./ranking {
   are_all_runs, are_runs, each_sorted, is_order, is_run, simply_sorted, sorts_alike,
 }
 import ./schedule
+import ./swaps
 import ./sweep
 import ./tuning { Tuning }
-import ./swaps
 
 pub fn sort<T: Copy + Owned, E>(
   mover: any Mover<T>,

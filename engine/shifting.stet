@@ -7,10 +7,10 @@
 
 part proofs/shifting
 
-import ./numbers { are_below, fewer_are_misplaced, misplaced, names_each_once }
 import ./holes { Holes, is_rotated }
 import ./keeping { differs_within }
 import ./listing { below, rising_rows_spread }
+import ./numbers { are_below, fewer_are_misplaced, misplaced, names_each_once }
 import ./plan { Block, Plan, end_of, turns_give_goals, unlisted_goal }
 import ./swaps { rotated_from }
 

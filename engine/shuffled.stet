@@ -1,7 +1,7 @@
 // Makes one run of a stretch that has no order to profit from.
 
-import ./numbers { first_are_below }
 import ./lanes
+import ./numbers { first_are_below }
 import ./order as ordering { Order }
 import ./pages { Layout }
 import ./ranking { is_order, is_run, simply_sorted, sorts_alike }

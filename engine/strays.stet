@@ -7,13 +7,13 @@
 
 part proofs/strays
 
-import ./numbers { first_are_below, is_rising }
 import ./bounds { Bounds }
 import ./gallop
 import ./keeping { Cut, Snapshot, cut, differs_within, fills, is_copy, is_same }
 import ./lanes { Index, Indexes, Place, picked }
 import ./merge { Merger }
 import ./moves { Mover }
+import ./numbers { first_are_below, is_rising }
 import ./order as ordering { Order, are_reordered }
 import ./ranking { ends_in_run, is_order, is_run, simply_sorted, sorts_alike }
 import ./spans as scanning { Span, Spans, are_in_order, are_within, covered, next_start, strays_of }

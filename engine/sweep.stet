@@ -10,12 +10,12 @@
 
 part proofs/groups, proofs/sweep
 
-import ./numbers { first_are_below, names_each_once, starts_with_bounds }
 import ./bounds as pieces { Bounds }
 import ./keeping { Snapshot, differs_within, is_copy, is_same }
 import ./lanes { Index, Indexes, Place, picked }
 import ./merge { Merger }
 import ./moves { Mover }
+import ./numbers { first_are_below, names_each_once, starts_with_bounds }
 import ./order as ordering { Order }
 import ./pages { Layout, Queue, most_runs }
 import ./pair as pairs { Pair }

@@ -6,7 +6,7 @@ Add it to your program with `stet add PATH/TO/THIS/FOLDER quiz/powersort`.
 
 ## Which call to choose
 
-Start with `sort`. The four sorts all give the same order, so you can change to another later.
+Start with `sort`, which uses one core, as `sort_plain` does. The four sorts all give the same order, so you can change to another later.
 
 | Call | When to choose it |
 |-|-|
